@@ -1,0 +1,38 @@
+import shading { vec2 }
+
+fn Heat.near(self, x: F32, y: F32) -> Int { @at(slide.cell_at(vec2(x, y))) }
+
+test "an even heat is the same in every cell" (cell: Cell) { expect Heat(900).at(cell) == 900 }
+
+test "a jet cools where it's aimed, and not across the slide" {
+  var heat = Heat(1000)
+  heat.blow(vec2(102, 258), 40, 600, 0.5)
+  expect 800 <= heat.near(102, 258) < 805
+  expect heat.near(258, 102) == 1000
+}
+
+test "the temperature has no steps at a parcel's edge" {
+  var heat = Heat(1000)
+  heat.blow(slide.center, 40, 600, 1)
+  for x in 1..slide.width {
+    expect (heat.near(F32(x), 190) - heat.near(F32(x - 1), 190)).abs() <= 10
+  }
+}
+
+test "a cold spot spreads, and the average stays the same" {
+  var heat = Heat(1000)
+  heat.blow(slide.center, 12, 600, 1)
+  before = heat
+  for _ in 0..40 { heat.conduct(0.1) }
+  expect heat.near(192, 192) > before.near(192, 192)
+  expect heat.near(230, 192) < before.near(230, 192)
+  expect (heat.average() - before.average()).abs() < 0.1
+}
+
+test "cooling stops at 500 degrees" {
+  var heat = Heat(530)
+  heat.cool_by(20)
+  expect heat.average() == 510
+  heat.cool_by(20)
+  expect heat.average() == 500
+}
