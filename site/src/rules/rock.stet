@@ -1,0 +1,127 @@
+// The rock: what's still melt, which grain holds each cell, and how each grain began. Other modules
+// can only change it through these methods, so its rules hold whatever they ask for.
+import ./heat { Heat }
+import ./ingredients { Amounts, Ingredient }
+import ./minerals { Mineral, recipe }
+import ./slide { Cell, Parcel, Side }
+
+// A cell's owner is a grain's position in `grains`, or this.
+pub const no_grain = -1
+
+// The record of how a grain began, which never changes. `melt` is what its parcel held just before.
+pub data Birth { mineral: Mineral, seed: Cell, tick: Int, degrees: Int, melt: Amounts }
+
+// `size` is in cells.
+pub data Grain { birth: Birth, size: Size }
+
+pub fn Grain.holds(self, ingredient: Ingredient) -> Int {
+  @size * recipe(@birth.mineral).of(ingredient)
+}
+
+// `pools` has each parcel's melt. `grains` is the history, oldest first, and a grain stays in it
+// even if it melts away.
+pub type Rock {
+  pub readonly poured: Amounts,
+  pub readonly pools: List<Amounts>,
+  pub readonly owners: List<i32>,
+  pub readonly grains: List<Grain> = [],
+  pub readonly tick: Int = 0,
+} where pools.size == slide.parcel_count and owners.size == slide.cell_count
+  // Every unit that was poured is in the melt, or in a grain as part of a whole recipe.
+  claim every ingredient: Ingredient {
+    @pools.sum(pool => pool.of(ingredient)) + @grains.sum(grain => grain.holds(ingredient))
+      == @poured.of(ingredient)
+  }
+  // Each grain has all the cells that it has paid for to itself, so no two overlap.
+  claim every id in 0..@grains.size { @grains[id].size == @owners.count(owner => owner == id) }
+  claim every owner in @owners { no_grain <= owner < @grains.size }
+  // Every grain began when both the temperature and the melt allowed it.
+  claim every grain in @grains {
+    grain.birth.mineral.can_start(grain.birth.degrees, grain.birth.melt)
+  }
+  // The history is in order of time.
+  claim every grain in @grains { grain.birth.tick <= @tick }
+  claim every later in 0..@grains.size {
+    every earlier in 0..later { @grains[earlier].birth.tick <= @grains[later].birth.tick }
+  }
+
+// Pours the same melt into each parcel.
+pub fn Rock.new(pool: Amounts) -> Rock {
+  pools = slide.is_poured.map(is_poured => if is_poured { pool } else { Amounts {} })
+  Rock {
+    poured: Amounts.by(ingredient => pools.sum(each => each.of(ingredient))),
+    pools,
+    owners: List.filled(slide.cell_count, i32(no_grain)),
+  }
+}
+
+pub fn Rock.owner(self, cell: Cell) -> Size? { Size.of(@owners[cell]) }
+
+pub fn Rock.melt_at(self, cell: Cell) -> Amounts { @pools[slide.parcel_of(cell)] }
+
+pub fn Rock.is_beside(self, id: Size, cell: Cell) -> Bool {
+  Side.all.any(side => slide.neighbor(cell, side) is some(other) and @owners[other] == id)
+}
+
+pub fn Rock.advance_clock(edit self) {
+  claim identical(self, Rock { ..old self, tick: @tick }) and @tick == old @tick + 1
+
+  @tick += 1
+}
+
+// Starts a new grain of one cell, if the rules allow it.
+pub fn Rock.start(edit self, mineral: Mineral, seed: Cell, heat: Heat) -> Bool {
+  claim result
+    == (old @owners[seed] == no_grain and mineral.can_start(heat.at(seed), old @melt_at(seed)))
+  claim if not result { identical(self, old self) }
+  claim if result {
+    birth = Birth { mineral, seed, tick: @tick, degrees: heat.at(seed), melt: old @melt_at(seed) }
+    @grains == old @grains + [Grain { birth, size: 1 }] and @owners[seed] == old @grains.size
+  }
+
+  claim differ_only_at(seed, self, old self)
+
+  birth = Birth { mineral, seed, tick: @tick, degrees: heat.at(seed), melt: @melt_at(seed) }
+  if @owners[seed] != no_grain or not mineral.can_start(birth.degrees, birth.melt) { return false }
+  @pools[slide.parcel_of(seed)] = birth.melt.without(recipe(mineral))
+  @owners[seed] = i32(@grains.size)
+  @grains.push(Grain { birth, size: 1 })
+  true
+}
+
+// Adds a cell of melt to the grain beside it, if the rules allow it.
+pub fn Rock.grow(edit self, id: Size, cell: Cell, heat: Heat) -> Bool {
+  require id < @grains.size
+  claim result
+    == old (@owners[cell] == no_grain
+      and @is_beside(id, cell)
+      and @grains[id].birth.mineral.can_grow(heat.at(cell), @melt_at(cell)))
+  claim if result { @owners[cell] == id } else { identical(self, old self) }
+  claim differ_only_at(cell, self, old self) and have_same_history(self, old self)
+
+  mineral = @grains[id].birth.mineral
+  if @owners[cell] != no_grain or not @is_beside(id, cell) { return false }
+  if not mineral.can_grow(heat.at(cell), @melt_at(cell)) { return false }
+  @pools[slide.parcel_of(cell)] = @melt_at(cell).without(recipe(mineral))
+  @owners[cell] = i32(id)
+  @grains[id].size += 1
+  true
+}
+
+// Moves melt from one parcel to another, if the first has that much.
+pub fn Rock.move_melt(edit self, from: Parcel, to: Parcel, moved: Amounts) {
+  claim identical(self, Rock { ..old self, pools: @pools })
+
+  if not @pools[from].covers(moved) { return }
+  @pools[from] = @pools[from].without(moved)
+  @pools[to] = @pools[to].with_added(moved)
+}
+
+spec fn differ_only_at(cell: Cell, a: Rock, b: Rock) -> Bool {
+  every other in 0..slide.cell_count { other == cell or a.owners[other] == b.owners[other] }
+}
+
+spec fn have_same_history(a: Rock, b: Rock) -> Bool {
+  a.grains.size == b.grains.size
+    and every id in 0..a.grains.size { a.grains[id].birth == b.grains[id].birth }
+}
