@@ -1,0 +1,73 @@
+import ../rules/ingredients { Ingredient }
+import ../rules/minerals { Mineral, recipe }
+import ./mix { Preset }
+
+pub fn cooled(parts: Amounts, degrees_per_second: F32, down_to: Int = 500) -> Magma {
+  var magma = Magma(parts, 1)
+  while magma.heat.at(0) > down_to {
+    magma.heat.cool_by(degrees_per_second * F32(tick_seconds))
+    magma.tick()
+  }
+
+  magma
+}
+
+const granite = mix.parts_of(:granite)
+
+fn Magma.percent_of(self, mineral: Mineral) -> Int {
+  cells = @rock.grains.filter(grain => grain.birth.mineral == mineral).sum(grain => grain.size)
+  cells * 100 / (slide.is_poured.count(is_poured => is_poured) * slide.cells_per_parcel)
+}
+
+fn Magma.order(self) -> List<Mineral> {
+  var order = List<Mineral>()
+  for grain in @rock.grains {
+    if not order.has(grain.birth.mineral) { order.push(grain.birth.mineral) }
+  }
+
+  order
+}
+
+test "granite crystallizes in Bowen's order, and leaves almost no melt" {
+  magma = cooled(granite, 5)
+  expect magma.order() == [:hornblende, :biotite, :plagioclase, :microcline, :muscovite, :quartz]
+  expect [Mineral.plagioclase, :microcline, :quartz].all(mineral => magma.percent_of(mineral) >= 18)
+  expect Mineral.all.sum(mineral => magma.percent_of(mineral)) >= 95
+}
+
+test "gabbro is olivine, augite and plagioclase" {
+  magma = cooled(mix.parts_of(:gabbro), 5)
+  expect Mineral.all.filter(mineral => magma.percent_of(mineral) > 2)
+    == [:olivine, :augite, :plagioclase]
+}
+
+test "early minerals can enrich the melt until a later one may start" {
+  parts = Amounts { ..granite, potash: 4, iron: 0 }
+  expect not Mineral.microcline.can_start(800, mix.pool_of(parts))
+  expect cooled(parts, 5).percent_of(:microcline) > 10
+}
+
+test "faster cooling gives more grains, a wet melt fewer, and quenching gives glass" {
+  slow = cooled(granite, 5).rock.grains.size
+  expect cooled(granite, 20).rock.grains.size > slow * 3 / 2
+  expect cooled(mix.parts_of(:pegmatite), 5).rock.grains.size < slow * 2 / 3
+  quenched = cooled(granite, 150)
+  expect Mineral.all.sum(mineral => quenched.percent_of(mineral)) < 15
+}
+
+test "any mix cools with every unit accounted for, counted cell by cell" (parts: [u8; 6]) {
+  set_time_limit(120s)
+  poured = Amounts.by(ingredient => parts[Int(ingredient)])
+  rock = cooled(poured, 200).rock
+  var found = Amounts {}
+  for pool in rock.pools { found = found.with_added(pool) }
+  for cell in 0..slide.cell_count {
+    if rock.owner(cell) is some(id) {
+      found = found.with_added(recipe(rock.grains[id].birth.mineral))
+    }
+  }
+
+  expect found == rock.poured
+}
+
+test "an empty mix grows nothing" { expect cooled(Amounts {}, 50).rock.grains.is_empty() }
