@@ -40,3 +40,13 @@ pub fn Facets.reach_to(self, place: Vec2) -> F32 {
   for face in @faces { reach = max(reach, face.dot(place - @center).abs()) }
   reach
 }
+
+// How many cells a place is inside the outline at this reach. It's negative outside.
+pub fn Facets.depth_at(self, place: Vec2, reach: F32) -> F32 {
+  var depth: F32 = 1000
+  for face in @faces {
+    depth = min(depth, (reach - face.dot(place - @center).abs()) / face.length())
+  }
+
+  depth
+}

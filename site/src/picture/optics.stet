@@ -1,7 +1,7 @@
 // Why a grain has a color. A crystal splits polarized light into two rays, and delays one behind
 // the other. The second filter then passes some wavelengths and cancels others.
 import math { pi }
-import shading { Rgb, Vec2, black, direction, exp, rgb }
+import shading { Rgb, black, direction, exp, rgb }
 
 // `plain` light goes through one filter. `crossed` adds a second at right angles to it, and
 // `tinted` puts a gypsum plate between them.
@@ -10,6 +10,12 @@ pub table Filters | label: Str {
   crossed         | "Crossed"
   tinted          | "Tint plate"
 }
+
+// `angle` is the first filter's, in radians, and `microns` is the slice's thickness.
+pub data Light { filters: Filters, angle: F32, microns: F32 }
+
+// Real filters let a little light by, so a dark grain is never quite black.
+pub const leak = rgb(0.008, 0.009, 0.014)
 
 // The gypsum plate's delay, in nanometers.
 const plate_delay: F32 = 540
