@@ -1,2 +1,61 @@
-html, body { margin: 0; color: white; background: #0b0a0c; }
-canvas { display: block; margin: auto; width: 100vmin; height: 100vmin; border-radius: 50%; }
+@import "stet/look";
+@palette { color: #e0b068; gray: warm }
+
+:root {
+  color-scheme: dark;
+  --font-size: 14px;
+  --font-heading: "Iowan Old Style", Palatino, Georgia, serif;
+  --spacing: 3.5px;
+  --room: #0d0c0f;
+  --brass: #e0b068;
+}
+
+body { margin: 0; background: var(--room); }
+
+/* On a phone the microscope stays at the top, and the controls scroll under it. */
+main { display: flex; flex-direction: column; gap: 0 1.5rem; padding: 0 1rem; background: var(--room); }
+main > header { grid-area: title; padding-top: 1rem; }
+.microscope { grid-area: microscope; position: sticky; top: 0; z-index: 1; --size: min(100%, 50dvh); }
+.making { grid-area: making; }
+.reading { grid-area: reading; }
+
+@media (min-width: 700px) {
+  main {
+    display: grid;
+    grid-template: "microscope title" auto "microscope making" auto "microscope reading" 1fr / minmax(0, 1fr) 19rem;
+    padding: 0 1.5rem;
+  }
+  .microscope { height: 100dvh; --size: min(100%, 100dvh - 5rem); }
+}
+
+@media (min-width: 1200px) {
+  main { grid-template: "title microscope reading" auto "making microscope reading" 1fr / 17rem minmax(0, 1fr) 18rem; }
+}
+
+h1 { margin: 0 0 0.3rem; font-size: 2rem; font-weight: 500; line-height: 1.05; }
+h1 em { display: block; color: var(--brass); font-size: 1.25rem; }
+h2 { margin: 0; font-size: 1.1rem; font-weight: 500; }
+p { margin: 0; }
+
+.panel { display: flex; flex-direction: column; gap: 0.9rem; padding: 0.9rem 0; }
+.panel section { display: grid; gap: 0.5rem; padding-top: 0.7rem; border-top: 1px solid #2a2729; }
+.panel .muted, header .muted { font-size: 0.8rem; }
+.segmented { display: flex; width: 100%; }
+.segmented button { flex: auto; padding-inline: 0.3rem; font-size: 0.8rem; }
+.segmented [aria-pressed="true"] { color: #1b1408; background: var(--brass); }
+
+.microscope {
+  display: flex;
+  flex-direction: column;
+  align-items: center;
+  justify-content: center;
+  gap: 0.6rem;
+  box-sizing: border-box;
+  margin: 0;
+  padding-top: 0.8rem;
+  background: var(--room);
+}
+.eyepiece { position: relative; width: var(--size); aspect-ratio: 1; user-select: none; }
+canvas { position: absolute; width: 100%; height: 100%; border-radius: 50%; touch-action: none; cursor: crosshair; }
+.no-gpu { position: absolute; inset: 0; display: grid; place-items: center; }
+figcaption { height: 2.6rem; margin: 0; color: #d9d2c7; font-size: 0.9rem; line-height: 1.3; text-align: center; }

@@ -14,9 +14,9 @@ table appetite(mineral: Mineral) -> Appetite {
   :olivine     => Appetite { speed: 1.0, starves_at: 11.0 }
   :augite      => Appetite { speed: 1.0, starves_at: 4.0 }
   :hornblende  => Appetite { speed: 1.2, starves_at: 4.6 }
-  :biotite     => Appetite { speed: 1.0, starves_at: 0.3 }
-  :plagioclase => Appetite { speed: 1.2, starves_at: 0.4 }
-  :microcline  => Appetite { speed: 1.4, starves_at: 0.6 }
+  :biotite     => Appetite { speed: 1.0, starves_at: 0.0 }
+  :plagioclase => Appetite { speed: 1.2, starves_at: 0.0 }
+  :microcline  => Appetite { speed: 1.4, starves_at: 0.3 }
   :muscovite   => Appetite { speed: 1.0, starves_at: 2.0 }
   :quartz      => Appetite { speed: 1.6, starves_at: 0.0 }
 }
@@ -26,6 +26,9 @@ fn speed_of(mineral: Mineral, degrees: Int, melt: Amounts) -> F64 {
   if not mineral.can_grow(degrees, melt) { return 0.0 }
   Appetite { speed, starves_at } = appetite(mineral)
   richness = (melt.percent(mineral.key) - starves_at) / (F64(mineral.least_percent) - starves_at)
+
+  // A crystal that crept on after others had closed in would lose its faces.
+  if richness < 0.12 { return 0.0 }
   chill = min(0.6 + F64(mineral.hottest - degrees) / 100.0, 2.5)
   speed * richness.clamp(0.0, 1.0) * chill
 }

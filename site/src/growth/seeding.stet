@@ -11,12 +11,12 @@ import ../rules/slide { Cell, Parcel }
 table eagerness(mineral: Mineral) -> F64 {
   :olivine     => 0.003
   :augite      => 0.003
-  :hornblende  => 0.007
-  :biotite     => 0.008
+  :hornblende  => 0.005
+  :biotite     => 0.006
   :plagioclase => 0.008
-  :microcline  => 0.008
+  :microcline  => 0.005
   :muscovite   => 0.008
-  :quartz      => 0.04
+  :quartz      => 0.03
 }
 
 fn seeds_per_second(mineral: Mineral, degrees: Int, melt: Amounts) -> F64 {

@@ -12,6 +12,8 @@ pub data Lens { focus: Vec2 = slide.center, zoom: F32 = 1 }
 
 pub fn Lens.place_at(self, spot: Vec2) -> Vec2 { @focus + spot * @cells_per_unit() }
 
+pub fn Lens.spot_of(self, place: Vec2) -> Vec2 { (place - @focus) / @cells_per_unit() }
+
 pub fn Lens.cells_per_unit(self) -> F32 { slide.radius / field_radius / @zoom }
 
 const steel = rgb(0.016, 0.017, 0.021)

@@ -1,9 +1,10 @@
 // How each grain looks in the microscope.
-import shading { Rgb, Vec2, cos, mix, random, srgb }
+import shading { Rgb, Vec2, cos, direction, mix, noise, random, smoothstep, srgb }
 import ../growth/crystal { Crystal }
 import ../growth/facets { Facets }
 import ../rules/minerals { Mineral }
 import ../rules/rock { Birth }
+import ./markings
 import ./optics { Light }
 
 // `birefringence` is the most that a micron of the mineral delays light, in nanometers. `slant` is
@@ -24,6 +25,8 @@ table properties(mineral: Mineral) -> Properties {
 
 // What a shader knows of a grain.
 pub data Grain {
+  mineral: Mineral,
+  luck: F32,
   facets: Facets,
   reach: F32,
   birefringence: F32,
@@ -38,6 +41,8 @@ pub fn Grain.new(birth: Birth, crystal: Crystal) -> Grain {
   // The slice cuts each crystal at a different tilt, so grains of one mineral differ in color.
   tilt = mix(0.5, 1, random(birth.seed))
   Grain {
+    mineral: birth.mineral,
+    luck: random(-birth.seed),
     facets: crystal.facets,
     reach: crystal.reach,
     birefringence: typical.birefringence * tilt,
@@ -47,10 +52,22 @@ pub fn Grain.new(birth: Birth, crystal: Crystal) -> Grain {
   }
 }
 
-pub fn Grain.color(self, light: Light) -> Rgb {
-  turn = @slow_angle - light.angle
-  if light.filters is :plain { return @across.mix(@along, cos(turn).powi(2)) }
-  passed =
-    optics.through_crossed_filters(@birefringence * light.microns, turn, light.filters is :tinted)
-  @across.mix(@along, 0.4) * (passed + optics.leak)
+// The lamp is turned up when the second filter goes in, since that stops most of the light.
+const crossed_exposure: F32 = 1.25
+
+// `edge` is how many cells the place is from the grain's boundary.
+pub fn Grain.color_at(self, place: Vec2, edge: F32, light: Light) -> Rgb {
+  at = (place - @facets.center).rotate(direction(-@facets.angle))
+  marking = markings.of(@mineral, at, @facets.reach_to(place), @luck)
+  shade = marking.shade * mix(0.9, 1, noise(place * 2.3))
+  turn = @slow_angle + marking.twist - light.angle
+  if light.filters is :plain { return @across.mix(@along, cos(turn).powi(2)) * shade * 0.9 }
+
+  // No slice is ground quite flat, and a grain thins to a wedge at its edge, which fringes it with
+  // color.
+  microns =
+    light.microns * mix(0.94, 1.06, noise(place * 0.045)) * mix(0.84, 1, smoothstep(0, 1.3, edge))
+  delay = @birefringence * marking.delay * microns
+  passed = optics.through_crossed_filters(delay, turn, light.filters is :tinted)
+  @across.mix(@along, 0.25) * (passed * crossed_exposure + optics.leak) * shade
 }

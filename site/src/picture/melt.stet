@@ -23,14 +23,14 @@ pub fn grid_of(magma: Magma) -> Grid<Melt> {
 // From a dull red at 600 degrees, through orange, to yellow at 1,300.
 pub fn glow(degrees: F32) -> Rgb {
   heat = saturate((degrees - 500) / 800)
-  rgb(1.5 * heat.pow(1.6), 0.62 * heat.pow(3.6), 0.1 * heat.powi(6) + 0.012 * heat)
+  rgb(1.5 * heat.pow(2.1), 0.7 * heat.powi(4), 0.14 * heat.powi(7) + 0.016 * heat)
 }
 
 pub fn Melt.color_at(self, place: Vec2, light: Light, time: F32) -> Rgb {
   // Currents slow down and fade as the melt stiffens.
-  fluidity = smoothstep(500, 900, @degrees)
+  fluidity = smoothstep(500, 850, @degrees)
   streaks = currents(place, time)
-  shine = glow(@degrees + (streaks - 0.55) * 190 * fluidity)
+  shine = glow(@degrees + (streaks - 0.55) * 260 * fluidity)
 
   // Iron darkens a melt, so a crystal that takes iron is soon ringed with a paler halo.
   clearness = 1 - 0.55 * smoothstep(0, 14, @iron)

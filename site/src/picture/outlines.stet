@@ -8,7 +8,10 @@ import ./grains { Grain }
 // `edge` is roughly how many cells away the nearest boundary is, up to `far`.
 pub data Found { owner: i32, edge: F32 }
 
-const far: F32 = 1
+const far: F32 = 1.4
+
+// A pixel looks at a square of this many cells each way.
+const span = 5
 
 // A grain shows where it has this share of the cells nearby. It's under a quarter, so that there's
 // no hole where four grains meet.
@@ -24,11 +27,11 @@ pub fn find(place: Vec2, owners: [i32], grains: [Grain]) -> Found {
     owner = next_after(owner, nearby)
     grain = grains.get(owner) else break
     var share: F32 = 0
-    for index in 0..9 {
-      if nearby[index] == owner { share += across[index % 3] * down[index / 3] }
+    for index in 0..span * span {
+      if nearby[index] == owner { share += across[index % span] * down[index / span] }
     }
 
-    depth = min((share - least_share) * 1.5, grain.facets.depth_at(place, grain.reach))
+    depth = min((share - least_share) * 2.6, grain.facets.depth_at(place, grain.reach))
     if depth > 0 { return Found { owner, edge: min(edge, depth) } }
 
     // A share can't fall below nothing, so the distance is stretched as it nears that.
@@ -38,26 +41,33 @@ pub fn find(place: Vec2, owners: [i32], grains: [Grain]) -> Found {
   Found { owner: no_grain, edge }
 }
 
-fn owners_around(place: Vec2, owners: [i32]) -> [i32; 9] {
-  column = place.x.to_int_clamped(1, slide.width - 2)
-  row = place.y.to_int_clamped(1, slide.width - 2)
-  var nearby = [i32(no_grain); 9]
-  for index in 0..9 {
+fn owners_around(place: Vec2, owners: [i32]) -> [i32; span * span] {
+  left = place.x.to_int_clamped(2, slide.width - 3) - 2
+  top = place.y.to_int_clamped(2, slide.width - 3) - 2
+  var nearby = [i32(no_grain); span * span]
+  for index in 0..span * span {
     nearby[index] =
-      owners.get((row + index / 3 - 1) * slide.width + column + index % 3 - 1) else no_grain
+      owners.get((top + index / span) * slide.width + left + index % span) else no_grain
   }
 
   nearby
 }
 
-// How much three cells in a row count at a position in the middle one. It's a quadratic B-spline.
-fn weights(position: F32) -> [F32; 3] {
-  t = fract(position)
-  [0.5 * (1 - t) * (1 - t), 0.5 + t * (1 - t), 0.5 * t * t]
+// How much each of five cells in a row counts at a position in the middle one. They add up to 1.
+fn weights(position: F32) -> [F32; span] {
+  var shares = [F32(0); span], sum: F32 = 0
+  for index in 0..span {
+    distance = (F32(index) - 1.5 - fract(position)) / 2.5
+    shares[index] = (1 - distance * distance).powi(2)
+    sum += shares[index]
+  }
+
+  for edit share in shares { share /= sum }
+  shares
 }
 
 // If there's no later owner, this gives a number that no grain has.
-fn next_after(owner: i32, nearby: [i32; 9]) -> i32 {
+fn next_after(owner: i32, nearby: [i32; span * span]) -> i32 {
   var next = i32.max_value()
   for other in nearby {
     if other > owner { next = min(next, other) }

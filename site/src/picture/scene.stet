@@ -3,6 +3,7 @@ import browser
 import gpu
 import graphics { Frame, Grid }
 import shading { Camera2d, Rgb, Vec2, black, mix, smoothstep, vec2 }
+import ../furnace { Jet }
 import ../growth/magma { Magma }
 import ../rules/slide
 import ./eyepiece { Lens, field_radius }
@@ -10,9 +11,15 @@ import ./grains { Grain }
 import ./melt { Melt }
 import ./optics { Light }
 import ./outlines
+import ./sparks { Spark }
 
 // The GPU's copy of the magma.
-pub type Scene { owners: gpu.Buffer<i32>, grains: gpu.Buffer<Grain>, melts: Grid<Melt> }
+pub type Scene {
+  owners: gpu.Buffer<i32>,
+  grains: gpu.Buffer<Grain>,
+  melts: Grid<Melt>,
+  glints: List<Spark>,
+}
 
 // How the scene is being looked at. `time` is in seconds.
 pub data Viewing { light: Light, lens: Lens, time: F32 }
@@ -26,27 +33,40 @@ pub fn Scene.new(magma: Magma) -> Scene {
     owners: gpu.Buffer.of(magma.rock.owners),
     grains: gpu.Buffer.of(looks),
     melts: melt.grid_of(magma),
+    glints: sparks.glints(magma.rock),
   }
 }
 
-pub fn Scene.draw(self, canvas: HTMLCanvasElement, viewing: Viewing) {
+pub fn Scene.draw(self, canvas: HTMLCanvasElement, viewing: Viewing, jet: Jet?) {
+  var specks = copy @glints
+  if jet is some(gas) { specks.append(sparks.spray(gas, viewing.time)) }
+
   frame = Frame.new(canvas)
   pixel_width = 2 / F32(frame.height)
   frame.render_to_screen(black, (edit pass) => {
     pass.camera = Camera2d { top_left: vec2(-1, -1), size: vec2(2, 2) }
-    pass.fill(pixel => {
-      spot = pixel.position_2d()
-      inside = field_radius - spot.length()
-      if inside < 0 {
-        return eyepiece.ring_color(spot, viewing.light.angle, pixel_width)
-          * smoothstep(0, -1.5 * pixel_width, inside)
-      }
-
-      vignette = smoothstep(0, 0.012, inside) * mix(0.7, 1, smoothstep(0, 0.2, inside))
-      @color_at(viewing.lens.place_at(spot), pixel_width * viewing.lens.cells_per_unit(), viewing)
-        * vignette
-    })
+    pass.fill(pixel => @color_in_eyepiece(pixel.position_2d(), pixel_width, viewing))
+    pass.draw_quads(
+      gpu.Buffer.of(specks),
+      :add,
+      spark => spark.quad(viewing.lens),
+      (pixel, spark) => {
+        if pixel.position_2d().length() > field_radius { return none }
+        spark.color_at(pixel.uv)
+      },
+    )
   })
+}
+
+fn Scene.color_in_eyepiece(self, spot: Vec2, pixel: F32, viewing: Viewing) -> Rgb {
+  inside = field_radius - spot.length()
+  if inside < 0 {
+    return eyepiece.ring_color(spot, viewing.light.angle, pixel)
+      * smoothstep(0, -1.5 * pixel, inside)
+  }
+
+  vignette = smoothstep(0, 0.012, inside) * mix(0.7, 1, smoothstep(0, 0.2, inside))
+  @color_at(viewing.lens.place_at(spot), pixel * viewing.lens.cells_per_unit(), viewing) * vignette
 }
 
 // `pixel` is the width of one, in cells.
@@ -54,11 +74,14 @@ fn Scene.color_at(self, place: Vec2, pixel: F32, viewing: Viewing) -> Rgb {
   found = outlines.find(place, @owners.items(), @grains.items())
   liquid = @melts.sample(place / F32(slide.width), (a, b, t) => a + (b - a) * t)
   color = if @grains.items().get(found.owner) is some(grain) {
-    grain.color(viewing.light) + melt.glow(liquid.degrees) * 0.05
+    grain.color_at(place, found.edge, viewing.light) + melt.glow(liquid.degrees) * 0.03
   } else {
     liquid.color_at(place, viewing.light, viewing.time)
   }
 
   // A boundary scatters light, so it shows as a fine dark line.
-  color * mix(0.12, 1, smoothstep(0, 0.12 + pixel * 1.1, found.edge))
+  soften(color) * mix(0.12, 1, smoothstep(0, 0.12 + pixel * 1.1, found.edge))
 }
+
+// Eases the brightest colors in under white, so that their markings aren't clipped away.
+fn soften(color: Rgb) -> Rgb { color.map(x => x / (1 + x.powi(4)).sqrt().sqrt()) }

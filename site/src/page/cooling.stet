@@ -1,0 +1,22 @@
+// The controls for the temperature.
+import ../furnace { Pace }
+import ./choice { Choice }
+
+pub var pace = Pace.slow
+
+table advice(chosen: Pace) -> Str {
+  :hold   => "Only your pointer takes heat away."
+  :slow   => "Deep underground, a few crystals grow large."
+  :fast   => "Near the surface, many crystals stay small."
+  :quench => "After an eruption, the melt freezes to glass."
+}
+
+pub view Cooling() {
+  <section>
+    <h2>"Cool it"</h2>
+    <Choice title="Cooling" items={Pace.all} chosen={edit @pace}>
+      view label(item) { {item.label} }
+    </Choice>
+    <p class="muted">{advice(@pace)}</p>
+  </section>
+}

@@ -1,0 +1,42 @@
+// At each frame, this passes the controls to the world, moves it on and draws it.
+import graphics
+import ../furnace { Jet }
+import ../growth/mix
+import ../picture/optics { Light }
+import ../picture/scene { Scene, Viewing }
+import ../world { World }
+import ./cooling
+import ./microscope
+
+// The first melt has already cooled for this many seconds, so that the page opens on crystals.
+const head_start = 27.0
+
+// The world is a local, since a var's lists would be copied at every frame. It keeps nothing on the
+// GPU, so the rock outlasts the loss of one.
+pub fn run() {
+  var world = World(mix.parts_of(:granite), Random.below(1_000_000))
+  world.advance(head_start, :slow)
+  var last_frame = await Window.next_frame()
+  loop {
+    now = await Window.next_frame()
+
+    // A hidden tab gets no frames, so the gap is limited.
+    seconds = min((now - last_frame) / 1000.0, 0.25)
+    last_frame = now
+    world.advance(seconds, cooling.pace, jet: jet_on(world))
+    draw(world)
+  }
+}
+
+fn jet_on(world: World) -> Jet? {
+  if not microscope.is_pressed { return none }
+  Jet { place: world.lens.place_at(try microscope.spot), degrees: furnace.cold_jet_degrees }
+}
+
+fn draw(world: World) {
+  canvas = microscope.canvas else return
+  graphics.resize_to_display(canvas, most_pixels: 2_000_000)
+  light = Light { filters: :crossed, angle: F32(world.time) * 0.15, microns: 30 }
+  Scene(world.magma)
+    .draw(canvas, Viewing { light, lens: world.lens, time: F32(world.time) }, jet_on(world))
+}
