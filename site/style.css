@@ -44,6 +44,12 @@ p { margin: 0; }
 .segmented button { flex: auto; padding-inline: 0.3rem; font-size: 0.8rem; }
 .segmented [aria-pressed="true"] { color: #1b1408; background: var(--brass); }
 
+.panel label { font-size: 0.8rem; font-weight: 400; }
+.slider { display: grid; grid-template-columns: 6.6rem 1fr 3rem; align-items: center; gap: 0.3rem; font-size: 0.8rem; }
+.slider label { display: block; white-space: nowrap; }
+.slider input { width: 100%; min-width: 0; height: 1.1rem; min-height: 0; margin: 0; }
+.slider > span { text-align: right; white-space: nowrap; font-variant-numeric: tabular-nums; }
+
 .microscope {
   display: flex;
   flex-direction: column;
@@ -57,5 +63,6 @@ p { margin: 0; }
 }
 .eyepiece { position: relative; width: var(--size); aspect-ratio: 1; user-select: none; }
 canvas { position: absolute; width: 100%; height: 100%; border-radius: 50%; touch-action: none; cursor: crosshair; }
+canvas.on-ring { cursor: grab; }
 .no-gpu { position: absolute; inset: 0; display: grid; place-items: center; }
 figcaption { height: 2.6rem; margin: 0; color: #d9d2c7; font-size: 0.9rem; line-height: 1.3; text-align: center; }

@@ -1,7 +1,9 @@
 // The page: a microscope, with its controls on either side.
+import widgets/tooltips
 import ./page/cooling { Cooling }
 import ./page/lab
 import ./page/microscope { Microscope }
+import ./page/polarizer { Polarizer }
 
 task play { await lab.run() }
 
@@ -13,5 +15,7 @@ view Page() {
     </header>
     <Microscope/>
     <div class="panel making"><Cooling/></div>
+    <div class="panel reading"><Polarizer/></div>
+    <tooltips.Tooltips/>
   </main>
 }

@@ -62,6 +62,66 @@ test "holding the pointer down sprays cold gas there, and dims the melt" {
   expect colors_around(tab, 260, 120, 12).count(is_glowing) > 25
 }
 
+fn solidify(tab: BrowserTab) {
+  tab.click("Fast")
+  wait(21s)
+}
+
+fn picture_with(tab: BrowserTab, filters: Str, degrees: Int) -> List<TestColor> {
+  tab.click(filters)
+  tab.type("Angle", "{degrees}")
+  develop(tab)
+  whole_slide(tab)
+}
+
+fn difference(a: TestColor, b: TestColor) -> Int {
+  (a.r - b.r).abs() + (a.g - b.g).abs() + (a.b - b.b).abs()
+}
+
+fn count_changes(before: [TestColor], after: [TestColor]) -> Int {
+  List
+    .filled_by(before.size, index => difference(before[index], after[index]))
+    .count(change => change > 20)
+}
+
+fn is_colorful(color: TestColor) -> Bool {
+  max(color.r, max(color.g, color.b)) - min(color.r, min(color.g, color.b)) > 50
+}
+
+test "grains flash as the filters turn, and look the same after a quarter turn" {
+  set_time_limit(120s)
+  tab = open_lab()
+  solidify(tab)
+  first = picture_with(tab, "Crossed", 10)
+  expect count_changes(first, picture_with(tab, "Crossed", 55)) > 30
+  expect count_changes(first, picture_with(tab, "Crossed", 100)) == 0
+
+  // Most of a granite is clear through one filter and gray through two, unless it's tinted or
+  // thick.
+  expect picture_with(tab, "One filter", 10).count(color => color.b > 170) > 24
+  expect first.count(color => color.b > 170) < 24 and first.count(is_colorful) < 18
+  expect picture_with(tab, "Tint plate", 10).count(is_colorful) > 35
+  tab.type("Thickness", "90")
+  expect tab.is_visible("90 µm")
+  expect picture_with(tab, "Crossed", 10).count(is_colorful) > 24
+}
+
+test "dragging the ring turns its arrow and the filters, which then stay put" {
+  set_time_limit(120s)
+  tab = open_lab()
+  wait(1s)
+  expect tab.value("Angle") != "0"
+  tab.type("Angle", "0")
+  tab.point_at(canvas, 392.0, 200.0)
+  tab.pointer_down()
+  tab.point_at(canvas, 335.0, 335.0)
+  tab.pointer_up()
+  develop(tab)
+  expect tab.is_visible("45°") and not tab.is_checked("Keep turning")
+  expect is_colorful(tab.color_at(canvas, 334.0, 334.0))
+  expect not is_colorful(tab.color_at(canvas, 334.0, 65.0))
+}
+
 test "the picture comes back after the GPU is lost" {
   set_time_limit(120s)
   tab = open_lab()

@@ -2,11 +2,11 @@
 import graphics
 import ../furnace { Jet }
 import ../growth/mix
-import ../picture/optics { Light }
 import ../picture/scene { Scene, Viewing }
 import ../world { World }
 import ./cooling
 import ./microscope
+import ./polarizer
 
 // The first melt has already cooled for this many seconds, so that the page opens on crystals.
 const head_start = 27.0
@@ -24,6 +24,7 @@ pub fn run() {
     seconds = min((now - last_frame) / 1000.0, 0.25)
     last_frame = now
     world.advance(seconds, cooling.pace, jet: jet_on(world))
+    polarizer.drift(seconds)
     draw(world)
   }
 }
@@ -36,7 +37,6 @@ fn jet_on(world: World) -> Jet? {
 fn draw(world: World) {
   canvas = microscope.canvas else return
   graphics.resize_to_display(canvas, most_pixels: 2_000_000)
-  light = Light { filters: :crossed, angle: F32(world.time) * 0.15, microns: 30 }
-  Scene(world.magma)
-    .draw(canvas, Viewing { light, lens: world.lens, time: F32(world.time) }, jet_on(world))
+  viewing = Viewing { light: polarizer.light, lens: world.lens, time: F32(world.time) }
+  Scene(world.magma).draw(canvas, viewing, jet_on(world))
 }

@@ -1,8 +1,10 @@
 // The canvas, and the pointer on it.
 import browser
 import gpu
+import math { tau }
 import shading { Vec2, vec2 }
 import ../picture/eyepiece { field_radius }
+import ./polarizer
 
 var element_on_page: HTMLCanvasElement? = none
 var has_gpu: Bool? = none
@@ -13,6 +15,9 @@ pub live canvas = if @has_gpu == true { @element_on_page } else { none }
 // Where the pointer is in the eyepiece, if it's over the slide.
 pub var spot: Vec2? = none
 pub var is_pressed = false
+
+// Where the ring is being held, while it's dragged round.
+var grip: Vec2? = none
 
 // A browser may take its GPU away, as after a long sleep, and then have none for a while.
 task find_gpu {
@@ -33,12 +38,23 @@ fn spot_of(event: PointerEvent) -> Vec2 {
 
 fn move(event: PointerEvent) {
   to = spot_of(event)
-  @spot = if to.length() < field_radius { to } else { none }
+  if @grip is some(from) {
+    polarizer.turn_by_hand(F64(from.cross(to).atan2(from.dot(to))) / tau * 360.0)
+    @grip = to
+  } else {
+    @spot = if to.length() < field_radius { to } else { none }
+  }
 }
 
 fn press(event: PointerEvent) {
+  if event.button != 0 { return }
   move(event)
-  @is_pressed = event.button == 0
+  if @spot is none { @grip = spot_of(event) } else { @is_pressed = true }
+}
+
+fn release() {
+  @is_pressed = false
+  @grip = none
 }
 
 pub view Microscope() {
@@ -47,15 +63,18 @@ pub view Microscope() {
       <canvas
         role="img"
         aria-label="A slice of cooling magma under a microscope"
+        class.on-ring={@spot is none}
         on.mount={@element_on_page = element}
         on.pointerdown={press(event)}
         on.pointermove={move(event)}
-        on.pointerup={@is_pressed = false}
-        on.pointercancel={@is_pressed = false}
+        on.pointerup={release()}
+        on.pointercancel={release()}
         on.pointerleave={if not event.touch { @spot = none }}
       ></canvas>
       if @has_gpu == false { <p class="no-gpu">"This page needs WebGPU."</p> }
     </div>
-    <figcaption>"Press and hold on the melt to cool it."</figcaption>
+    <figcaption>
+      "Press and hold on the melt to cool it. Drag the ring to turn the filters."
+    </figcaption>
   </figure>
 }

@@ -52,8 +52,7 @@ pub fn Grain.new(birth: Birth, crystal: Crystal) -> Grain {
   }
 }
 
-// The lamp is turned up when the second filter goes in, since that stops most of the light.
-const crossed_exposure: F32 = 1.25
+const lamp: F32 = 1.25
 
 // `edge` is how many cells the place is from the grain's boundary.
 pub fn Grain.color_at(self, place: Vec2, edge: F32, light: Light) -> Rgb {
@@ -61,7 +60,7 @@ pub fn Grain.color_at(self, place: Vec2, edge: F32, light: Light) -> Rgb {
   marking = markings.of(@mineral, at, @facets.reach_to(place), @luck)
   shade = marking.shade * mix(0.9, 1, noise(place * 2.3))
   turn = @slow_angle + marking.twist - light.angle
-  if light.filters is :plain { return @across.mix(@along, cos(turn).powi(2)) * shade * 0.9 }
+  if light.filters is :plain { return @across.mix(@along, cos(turn).powi(2)) * shade * lamp }
 
   // No slice is ground quite flat, and a grain thins to a wedge at its edge, which fringes it with
   // color.
@@ -69,5 +68,5 @@ pub fn Grain.color_at(self, place: Vec2, edge: F32, light: Light) -> Rgb {
     light.microns * mix(0.94, 1.06, noise(place * 0.045)) * mix(0.84, 1, smoothstep(0, 1.3, edge))
   delay = @birefringence * marking.delay * microns
   passed = optics.through_crossed_filters(delay, turn, light.filters is :tinted)
-  @across.mix(@along, 0.25) * (passed * crossed_exposure + optics.leak) * shade
+  @across.mix(@along, 0.25) * (passed * lamp + optics.leak) * shade
 }

@@ -80,7 +80,7 @@ fn Scene.color_at(self, place: Vec2, pixel: F32, viewing: Viewing) -> Rgb {
   }
 
   // A boundary scatters light, so it shows as a fine dark line.
-  soften(color) * mix(0.12, 1, smoothstep(0, 0.12 + pixel * 1.1, found.edge))
+  soften(color) * mix(0.16, 1, smoothstep(0, 0.06 + pixel * 0.9, found.edge))
 }
 
 // Eases the brightest colors in under white, so that their markings aren't clipped away.
