@@ -10,6 +10,14 @@
   --brass: #e0b068;
 }
 
+.silica { --ingredient: #dfe3ea; }
+.alumina { --ingredient: #c3a2f2; }
+.iron { --ingredient: #7cc576; }
+.soda { --ingredient: #f0cf65; }
+.potash { --ingredient: #f58f9f; }
+.water { --ingredient: #62bdf0; }
+.dot { display: inline-block; width: 0.55rem; height: 0.55rem; margin-right: 0.35rem; border-radius: 50%; background: var(--ingredient); }
+
 body { margin: 0; background: var(--room); }
 
 /* On a phone the microscope stays at the top, and the controls scroll under it. */
@@ -39,6 +47,7 @@ p { margin: 0; }
 
 .panel { display: flex; flex-direction: column; gap: 0.9rem; padding: 0.9rem 0; }
 .panel section { display: grid; gap: 0.5rem; padding-top: 0.7rem; border-top: 1px solid #2a2729; }
+.reading section:first-child { border: 0; }
 .panel .muted, header .muted { font-size: 0.8rem; }
 .segmented { display: flex; width: 100%; }
 .segmented button { flex: auto; padding-inline: 0.3rem; font-size: 0.8rem; }

@@ -3,7 +3,9 @@ import widgets/tooltips
 import ./page/cooling { Cooling }
 import ./page/lab
 import ./page/microscope { Microscope }
+import ./page/mixer { Mixer }
 import ./page/polarizer { Polarizer }
+import ./page/progress { Progress }
 
 task play { await lab.run() }
 
@@ -13,9 +15,12 @@ view Page() {
       <h1>"Granite " <em>"in Polarized Light"</em></h1>
       <p class="muted">"Early minerals take perfect shapes. Late ones fill the gaps."</p>
     </header>
-    <Microscope/>
-    <div class="panel making"><Cooling/></div>
-    <div class="panel reading"><Polarizer/></div>
+    <Microscope caption={lab.words}/>
+    <div class="panel making"><Mixer/><Cooling/></div>
+    <div class="panel reading">
+      if lab.latest is some(census) { <Progress census={census}/> }
+      <Polarizer/>
+    </div>
     <tooltips.Tooltips/>
   </main>
 }

@@ -106,6 +106,36 @@ test "grains flash as the filters turn, and look the same after a quarter turn" 
   expect picture_with(tab, "Crossed", 10).count(is_colorful) > 24
 }
 
+// Whether a color is the right one, through one filter, for the thing that the caption names.
+fn suits(color: TestColor, name: Str) -> Bool {
+  match name {
+    "Hornblende" => color.g > color.r and color.g > color.b + 15
+    "Biotite" | "Glass" => color.r > color.g > color.b and color.r > color.b + 25
+    "Microcline" => color.b > 170 and color.r > color.g + 4
+    else => color.b > 170 and (color.r - color.g).abs() <= 4
+  }
+}
+
+test "each mineral is drawn where the caption says it is" {
+  set_time_limit(240s)
+  tab = open_lab()
+  solidify(tab)
+  colors = picture_with(tab, "One filter", 0)
+  var seen = List<Text>()
+  for index, color in colors {
+    tab.point_at(canvas, F64(86 + index % 7 * 38), F64(86 + index / 7 * 38))
+    wait(250ms)
+    name = tab.texts(css("figcaption"))[0].cut(',').0
+    if suits(color, name) { seen.push(name) }
+  }
+
+  // The other points fall on the dark lines between grains.
+  expect seen.size >= 35
+  expect ["Hornblende", "Biotite", "Plagioclase", "Microcline", "Quartz"].all(
+    name => seen.has(name)
+  )
+}
+
 test "dragging the ring turns its arrow and the filters, which then stay put" {
   set_time_limit(120s)
   tab = open_lab()
@@ -130,6 +160,44 @@ test "the picture comes back after the GPU is lost" {
   wait(5s)
   develop(tab)
   expect whole_slide(tab).count(is_glowing) > 25
+}
+
+// The world runs without a GPU too, which is much quicker for a test that only reads.
+fn open_unlit() -> BrowserTab {
+  tab = open_tab("/")
+  tab.set_frame_rate(4)
+  tab
+}
+
+test "a new mix is poured only when asked, and starts as all melt" {
+  tab = open_unlit()
+  tab.click("Hold")
+  tab.type("Iron, magnesia", "32")
+  wait(1s)
+  expect tab.texts(css(".making .slider span")) == ["50%", "11%", "26%", "5%", "4%", "4%"]
+  expect tab.is_visible("890 °C")
+
+  tab.click("Pour this mix")
+  wait(1s)
+  expect tab.is_visible("1,185 °C")
+  expect tab.texts(css(".share")) == List.filled(8, "0%")
+  expect tab.texts(css(".leftovers li"))
+    == ["Si 100%", "Al 100%", "Fe 100%", "Na 100%", "K 100%", "H₂O 100%"]
+}
+
+test "pure silica becomes all quartz, which leaves one unit in thirteen" {
+  set_time_limit(120s)
+  tab = open_unlit()
+  for label in ["Alumina", "Iron, magnesia", "Soda, lime", "Potash", "Water"] {
+    tab.type(label, "0")
+  }
+
+  tab.type("Silica", "72")
+  tab.click("Pour this mix")
+  wait(95s)
+  expect tab.texts(css(".share")) == ["0%", "0%", "0%", "0%", "0%", "0%", "0%", "100%"]
+  expect tab.is_visible("Si 7%") and tab.is_visible("500 °C")
+  expect tab.has_text(css("figcaption"), "You've made quartzolite")
 }
 
 test "a browser with no GPU is told so" {

@@ -16,7 +16,7 @@ const granite = mix.parts_of(:granite)
 
 fn Magma.percent_of(self, mineral: Mineral) -> Int {
   cells = @rock.grains.filter(grain => grain.birth.mineral == mineral).sum(grain => grain.size)
-  cells * 100 / (slide.is_poured.count(is_poured => is_poured) * slide.cells_per_parcel)
+  cells * 100 / slide.poured_cells
 }
 
 fn Magma.order(self) -> List<Mineral> {

@@ -57,7 +57,7 @@ fn release() {
   @grip = none
 }
 
-pub view Microscope() {
+pub view Microscope(caption: Str) {
   <figure class="microscope">
     <div class="eyepiece">
       <canvas
@@ -73,8 +73,6 @@ pub view Microscope() {
       ></canvas>
       if @has_gpu == false { <p class="no-gpu">"This page needs WebGPU."</p> }
     </div>
-    <figcaption>
-      "Press and hold on the melt to cool it. Drag the ring to turn the filters."
-    </figcaption>
+    <figcaption>{caption}</figcaption>
   </figure>
 }

@@ -33,7 +33,7 @@ pub fn Heat.average(self) -> F32 {
     if slide.is_poured[parcel] { sum += degrees }
   }
 
-  sum / F32(slide.is_poured.count(is_poured => is_poured))
+  sum / F32(slide.poured_parcels)
 }
 
 pub fn Heat.cool_by(edit self, drop: F32) {

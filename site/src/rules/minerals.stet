@@ -16,6 +16,10 @@ pub table Mineral | label: Str | hottest: Int | coldest: Int | key: Ingredient
   quartz      | "Quartz"      | 710  | 540 | :silica  | 45
 }
 
+// Nothing grows below this, so any melt that's left is glass.
+pub const glass_degrees = Mineral.quartz.coldest
+claim every mineral: Mineral { mineral.coldest >= glass_degrees }
+
 // What one cell of a mineral takes from the melt. Each is the real formula, rounded to twelve
 // units.
 pub table recipe(mineral: Mineral) -> Amounts {

@@ -46,6 +46,9 @@ pub const is_poured: List<Bool> = List.filled_by(
   parcel => (middle_of_parcel(parcel) - center).length() < radius + F32(parcel_width) * 0.75,
 )
 
+pub const poured_parcels = is_poured.count(has_melt => has_melt)
+pub const poured_cells = poured_parcels * cells_per_parcel
+
 // Each pair of parcels that are side by side.
 pub const borders: List<(Parcel, Parcel)> = list_borders()
 

@@ -1,0 +1,57 @@
+// A summary of the slide, for the page to show.
+import ./growth/magma { Magma }
+import ./rules/ingredients { Amounts }
+import ./rules/minerals { Mineral }
+import ./rules/slide
+
+// `cells` has a count for each mineral, and `degrees` is the average. `is_cold` means that it's too
+// cold everywhere for anything to grow.
+pub data Census {
+  degrees: Int,
+  is_cold: Bool,
+  poured: Amounts,
+  in_melt: Amounts,
+  in_crystals: Amounts,
+  cells: List<Int>,
+  grain_count: Int,
+}
+
+pub fn Census.new(magma: Magma) -> Census {
+  rock = magma.rock
+  var cells = List.filled(Mineral.all.size, 0)
+  for grain in rock.grains { cells[Int(grain.birth.mineral)] += grain.size }
+  Census {
+    degrees: magma.heat.average().round().to_int_clamped(),
+    is_cold: magma.heat.degrees.all(degrees => degrees < F32(minerals.glass_degrees)),
+    poured: rock.poured,
+    in_melt: Amounts.by(ingredient => rock.pools.sum(pool => pool.of(ingredient))),
+    in_crystals: Amounts.by(ingredient => rock.grains.sum(grain => grain.holds(ingredient))),
+    cells,
+    grain_count: rock.grains.count(grain => grain.size > 0),
+  }
+}
+
+// How much of the slide these minerals cover, to the nearest percent.
+pub fn Census.percent(self, kinds: [Mineral]) -> Int {
+  covered = kinds.sum(mineral => @cells[Int(mineral)])
+  (covered * 100 + slide.poured_cells / 2) / slide.poured_cells
+}
+
+pub fn Census.is_solid(self) -> Bool { @is_cold or @percent(Mineral.all) >= 99 }
+
+// A much shortened version of the way that geologists name an igneous rock.
+pub fn Census.rock_name(self) -> Text {
+  (quartz, microcline) = (@percent([:quartz]), @percent([:microcline]))
+  if @percent(Mineral.all) < 50 { return "volcanic glass" }
+  if @percent([:olivine]) >= 40 { return "peridotite" }
+  if @percent([:olivine, :augite]) >= 30 { return "gabbro" }
+  if quartz >= 75 { return "quartzolite" }
+  name_by_light_minerals(quartz >= 15, microcline * 2 >= @percent([:plagioclase]))
+}
+
+table name_by_light_minerals(has_quartz: Bool, has_microcline: Bool) -> Str {
+  true  | true  => "granite"
+  true  | false => "granodiorite"
+  false | true  => "syenite"
+  false | false => "diorite"
+}

@@ -1,0 +1,31 @@
+import ./growth/mix
+import ./world { World }
+
+fn census_of(parts: Amounts) -> Census {
+  var world = World(parts, 1)
+  world.advance(140.0, :slow)
+  Census(world.magma)
+}
+
+test "each ready-made mix cools into the rock that it's named for" {
+  set_time_limit(120s)
+  names = mix.Preset.all.map(preset => census_of(mix.parts_of(preset)).rock_name())
+  expect names == ["granite", "granite", "diorite", "gabbro"]
+}
+
+test "other mixes make other rocks" {
+  set_time_limit(120s)
+  expect census_of(Amounts { silica: 1 }).rock_name() == "quartzolite"
+  expect census_of(Amounts { silica: 35, iron: 40, soda: 5 }).rock_name() == "peridotite"
+  expect census_of(Amounts { silica: 64, alumina: 19, soda: 4, potash: 13 }).rock_name()
+    == "syenite"
+  expect census_of(Amounts { silica: 70, alumina: 18, soda: 12 }).rock_name() == "granodiorite"
+  expect census_of(Amounts { silica: 35, soda: 40, water: 40 }).rock_name() == "volcanic glass"
+}
+
+test "the melt and the crystals add up to what was poured" {
+  set_time_limit(120s)
+  census = census_of(mix.parts_of(:granite))
+  expect census.is_solid() and census.in_crystals.silica > census.in_melt.silica
+  expect census.in_melt.with_added(census.in_crystals) == census.poured
+}

@@ -1,0 +1,28 @@
+// The words under the microscope, which say what's under the pointer, or else what to try.
+import ../census { Census }
+import ../growth/magma { Magma, tick_seconds }
+import ../rules/minerals
+import ../rules/slide { Cell }
+
+pub fn of_slide(census: Census) -> Text {
+  if not census.is_solid() {
+    return "Press and hold on the melt to cool it. Drag the ring to turn the filters."
+  }
+
+  "You've made {census.rock_name()}, with {census.grain_count.with_noun("grain", "grains")}."
+}
+
+pub fn of_cell(magma: Magma, cell: Cell) -> Text {
+  if magma.rock.owner(cell) is some(id) {
+    birth = magma.rock.grains[id].birth
+    return "{birth.mineral.label}, which began after {time_of(birth.tick)}, at {birth.degrees.with_commas()} °C"
+  }
+
+  degrees = magma.heat.at(cell)
+  if degrees < minerals.glass_degrees { "Glass" } else { "Melt at {degrees.with_commas()} °C" }
+}
+
+// Two decimals are enough to tell any two ticks apart.
+pub fn time_of(tick: Int) -> Text { "{(F64(tick) * tick_seconds).to_fixed(2)} s" }
+
+expect time_of(247) == "12.35 s"
