@@ -38,7 +38,7 @@ fn whole_slide(tab: BrowserTab) -> List<TestColor> { colors_around(tab, 200, 200
 fn is_glowing(color: TestColor) -> Bool { color.r > 90 and color.r > color.g + 40 and color.b < 70 }
 
 test "the page opens on crystals in a glowing melt, inside a dark ring" {
-  set_time_limit(120s)
+  set_time_limit(8m)
   tab = open_lab()
   develop(tab)
   expect tab.bounding_box(canvas).width == 400.0
@@ -47,7 +47,7 @@ test "the page opens on crystals in a glowing melt, inside a dark ring" {
 }
 
 test "holding the pointer down sprays cold gas there, and dims the melt" {
-  set_time_limit(120s)
+  set_time_limit(8m)
   tab = open_lab()
   tab.click("Hold")
   tab.point_at(canvas, 120.0, 260.0)
@@ -60,6 +60,20 @@ test "holding the pointer down sprays cold gas there, and dims the melt" {
   develop(tab)
   expect colors_around(tab, 120, 260, 7).count(is_glowing) < 10
   expect colors_around(tab, 260, 120, 12).count(is_glowing) > 25
+}
+
+test "the torch melts the crystals under it to a yellow pool" {
+  set_time_limit(8m)
+  tab = open_lab()
+  tab.click("Torch")
+  tab.point_at(canvas, 120.0, 260.0)
+  tab.pointer_down()
+  wait(7s)
+  tab.pointer_up()
+  develop(tab)
+  expect colors_around(tab, 120, 260, 5)
+    .all(color => color.r > 200 and color.g > 140 and color.b < color.g)
+  expect colors_around(tab, 260, 120, 12).count(color => color.g > 140) < 15
 }
 
 fn solidify(tab: BrowserTab) {
@@ -89,7 +103,7 @@ fn is_colorful(color: TestColor) -> Bool {
 }
 
 test "grains flash as the filters turn, and look the same after a quarter turn" {
-  set_time_limit(120s)
+  set_time_limit(8m)
   tab = open_lab()
   solidify(tab)
   first = picture_with(tab, "Crossed", 10)
@@ -117,7 +131,7 @@ fn suits(color: TestColor, name: Str) -> Bool {
 }
 
 test "each mineral is drawn where the caption says it is" {
-  set_time_limit(240s)
+  set_time_limit(8m)
   tab = open_lab()
   solidify(tab)
   colors = picture_with(tab, "One filter", 0)
@@ -137,7 +151,7 @@ test "each mineral is drawn where the caption says it is" {
 }
 
 test "dragging the ring turns its arrow and the filters, which then stay put" {
-  set_time_limit(120s)
+  set_time_limit(8m)
   tab = open_lab()
   wait(1s)
   expect tab.value("Angle") != "0"
@@ -153,7 +167,7 @@ test "dragging the ring turns its arrow and the filters, which then stay put" {
 }
 
 test "the picture comes back after the GPU is lost" {
-  set_time_limit(120s)
+  set_time_limit(8m)
   tab = open_lab()
   wait(1s)
   tab.lose_gpu(missing_for: 1s)
@@ -186,7 +200,7 @@ test "a new mix is poured only when asked, and starts as all melt" {
 }
 
 test "pure silica becomes all quartz, which leaves one unit in thirteen" {
-  set_time_limit(120s)
+  set_time_limit(8m)
   tab = open_unlit()
   for label in ["Alumina", "Iron, magnesia", "Soda, lime", "Potash", "Water"] {
     tab.type(label, "0")

@@ -29,7 +29,7 @@ fn speed_of(mineral: Mineral, degrees: Int, melt: Amounts) -> F64 {
 
   // A crystal that crept on after others had closed in would lose its faces.
   if richness < 0.12 { return 0.0 }
-  chill = min(0.6 + F64(mineral.hottest - degrees) / 100.0, 2.5)
+  chill = min(0.6 + F64(mineral.hottest - degrees) / 80.0, 3.5)
   speed * richness.clamp(0.0, 1.0) * chill
 }
 
@@ -42,11 +42,13 @@ fn is_nearer(a: Opening, b: Opening) -> Bool { a.reach < b.reach }
 // one before it, so that the crystal is seen to flow around.
 const least_advance: F32 = 0.15
 
-// `id` is its grain's position in the rock's history.
+// `id` is its grain's position in the rock's history. `reach` is the farthest that it has ever
+// grown, and `front` is where it's growing now, which is less if it has partly melted.
 pub type Crystal {
   id: Size,
   pub readonly facets: Facets,
   pub readonly reach: F32 = 0,
+  front: F32 = 0,
   openings: Heap<Opening> = Heap(),
 }
 
@@ -60,18 +62,26 @@ pub fn Crystal.new(id: Size, facets: Facets, rock: Rock) -> Crystal {
 pub fn Crystal.grow(edit self, edit rock: Rock, heat: Heat, seconds: F64) {
   nearest = @nearest_opening(rock) else return
   mineral = rock.grains[@id].birth.mineral
-  @reach += F32(speed_of(mineral, heat.at(nearest.cell), rock.melt_at(nearest.cell)) * seconds)
-  while @nearest_opening(rock) is some(opening) and opening.reach <= @reach {
+  @front += F32(speed_of(mineral, heat.at(nearest.cell), rock.melt_at(nearest.cell)) * seconds)
+  @reach = max(@reach, @front)
+  while @nearest_opening(rock) is some(opening) and opening.reach <= @front {
     if not rock.grow(@id, opening.cell, heat) { return }
     @look_around(opening, rock)
   }
 }
 
-// Forgets the openings that have been filled.
+// Lets the crystal grow into a cell beside it that has just melted.
+pub fn Crystal.reopen(edit self, cell: Cell) {
+  reach = @facets.reach_to(slide.middle_of_cell(cell))
+  @openings.push(Opening { reach, cell }, is_nearer)
+  @front = min(@front, reach)
+}
+
+// Forgets the openings that have been filled, or that the crystal has melted away from.
 fn Crystal.nearest_opening(edit self, rock: Rock) -> Opening? {
   loop {
     opening = try @openings.peek()
-    if rock.owner(opening.cell) is none { return opening }
+    if rock.owner(opening.cell) is none and rock.is_beside(@id, opening.cell) { return opening }
     @openings.pop(is_nearer)
   }
 }

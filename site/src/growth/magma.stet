@@ -7,6 +7,7 @@ import ../rules/slide
 import ./crystal { Crystal }
 import ./diffusion
 import ./facets { Facets }
+import ./melting
 import ./mix
 import ./seeding
 
@@ -35,6 +36,17 @@ pub fn Magma.tick(edit self) {
   diffusion.step(edit @rock)
   for edit crystal in @crystals { crystal.grow(edit @rock, @heat, tick_seconds) }
   @sow()
+  @remelt()
+}
+
+fn Magma.remelt(edit self) {
+  for cell in melting.propose(@rock, @heat) {
+    if not @rock.melt(cell, @heat) { continue }
+    for side in slide.Side.all {
+      beside = slide.neighbor(cell, side) else continue
+      if @rock.owner(beside) is some(id) { @crystals[id].reopen(cell) }
+    }
+  }
 }
 
 fn Magma.sow(edit self) {

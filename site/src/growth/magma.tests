@@ -70,4 +70,21 @@ test "any mix cools with every unit accounted for, counted cell by cell" (parts:
   expect found == rock.poured
 }
 
+test "a reheated granite loses its late minerals, keeps its early ones, and can set again" {
+  set_time_limit(120s)
+  var magma = cooled(granite, 10)
+  hornblende = magma.percent_of(:hornblende)
+  magma.heat = Heat(900)
+  for _ in 0..400 { magma.tick() }
+  expect magma.percent_of(:quartz) == 0 and magma.percent_of(:microcline) == 0
+  expect magma.percent_of(:hornblende) == hornblende > 0
+
+  for _ in 0..800 {
+    magma.heat.cool_by(0.5)
+    magma.tick()
+  }
+
+  expect Mineral.all.sum(mineral => magma.percent_of(mineral)) >= 95
+}
+
 test "an empty mix grows nothing" { expect cooled(Amounts {}, 50).rock.grains.is_empty() }

@@ -4,11 +4,8 @@ import ../growth/magma { Magma, tick_seconds }
 import ../rules/minerals
 import ../rules/slide { Cell }
 
-pub fn of_slide(census: Census) -> Text {
-  if not census.is_solid() {
-    return "Press and hold on the melt to cool it. Drag the ring to turn the filters."
-  }
-
+pub fn of_slide(census: Census, hint: Str) -> Text {
+  if not census.is_solid() { return "{hint} Drag the ring to turn the filters." }
   "You've made {census.rock_name()}, with {census.grain_count.with_noun("grain", "grains")}."
 }
 

@@ -2,6 +2,13 @@
 import ../furnace { Pace }
 import ./choice { Choice }
 
+// What the pointer does on the slide.
+pub table Tool | label: Str | hint: Str {
+  cool         | "Cold jet" | "Press and hold on the melt to cool it."
+  heat         | "Torch"    | "Press and hold on a crystal to melt it."
+}
+
+pub var tool = Tool.cool
 pub var pace = Pace.slow
 
 table advice(chosen: Pace) -> Str {
@@ -14,6 +21,9 @@ table advice(chosen: Pace) -> Str {
 pub view Cooling() {
   <section>
     <h2>"Cool it"</h2>
+    <Choice title="Pointer" items={Tool.all} chosen={edit @tool}>
+      view label(item) { {item.label} }
+    </Choice>
     <Choice title="Cooling" items={Pace.all} chosen={edit @pace}>
       view label(item) { {item.label} }
     </Choice>

@@ -49,7 +49,7 @@ fn report(world: World) {
   @words = if microscope.spot is some(spot) {
     caption.of_cell(world.magma, slide.cell_at(world.lens.place_at(spot)))
   } else {
-    caption.of_slide(counted)
+    caption.of_slide(counted, cooling.tool.hint)
   }
 
   @latest = counted
@@ -57,7 +57,7 @@ fn report(world: World) {
 
 fn jet_on(world: World) -> Jet? {
   if not microscope.is_pressed { return none }
-  Jet { place: world.lens.place_at(try microscope.spot), degrees: furnace.cold_jet_degrees }
+  Jet { place: world.lens.place_at(try microscope.spot), is_hot: cooling.tool is :heat }
 }
 
 fn draw(world: World) {

@@ -25,7 +25,7 @@ pub fn glints(rock: Rock) -> List<Spark> {
 }
 
 pub fn spray(jet: Jet, time: F32) -> List<Spark> {
-  color = rgb(0.25, 0.65, 1)
+  color = if jet.is_hot { rgb(1, 0.55, 0.12) } else { rgb(0.25, 0.65, 1) }
   List.filled_by(140, index => {
     flight = fract(time * (0.5 + random(index)) + random(index + 1000))
     heading = direction(random(index + 2000) * tau + flight * 0.9)

@@ -40,11 +40,13 @@ pub fn Heat.cool_by(edit self, drop: F32) {
   for parcel in 0..slide.parcel_count { @degrees[parcel] = max(@degrees[parcel] - drop, coldest) }
 }
 
-// A jet of gas, which brings the spot that it's aimed at `strength` of the way to `degrees`.
-pub fn Heat.blow(edit self, spot: Vec2, radius: F32, degrees: F32, strength: F32) {
+// A jet of gas, which brings the spot that it's aimed at `strength` of the way to a goal. That may
+// depend on the temperature that it finds there.
+pub fn Heat.blow(edit self, spot: Vec2, radius: F32, strength: F32, goal: fn(F32) -> F32) {
   for parcel in 0..slide.parcel_count {
     distance = (slide.middle_of_parcel(parcel) - spot).length() / radius
-    @degrees[parcel] = mix(@degrees[parcel], degrees, strength * exp(-distance * distance))
+    @degrees[parcel] =
+      mix(@degrees[parcel], goal(@degrees[parcel]), strength * exp(-distance * distance))
   }
 }
 

@@ -6,14 +6,14 @@ test "an even heat is the same in every cell" (cell: Cell) { expect Heat(900).at
 
 test "a jet cools where it's aimed, and not across the slide" {
   var heat = Heat(1000)
-  heat.blow(vec2(102, 258), 40, 600, 0.5)
+  heat.blow(vec2(102, 258), 40, 0.5, _ => 600)
   expect 800 <= heat.near(102, 258) < 805
   expect heat.near(258, 102) == 1000
 }
 
 test "the temperature has no steps at a parcel's edge" {
   var heat = Heat(1000)
-  heat.blow(slide.center, 40, 600, 1)
+  heat.blow(slide.center, 40, 1, _ => 600)
   for x in 1..slide.width {
     expect (heat.near(F32(x), 190) - heat.near(F32(x - 1), 190)).abs() <= 10
   }
@@ -21,7 +21,7 @@ test "the temperature has no steps at a parcel's edge" {
 
 test "a cold spot spreads, and the average stays the same" {
   var heat = Heat(1000)
-  heat.blow(slide.center, 12, 600, 1)
+  heat.blow(slide.center, 12, 1, _ => 600)
   before = heat
   for _ in 0..40 { heat.conduct(0.1) }
   expect heat.near(192, 192) > before.near(192, 192)

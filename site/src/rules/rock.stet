@@ -108,6 +108,22 @@ pub fn Rock.grow(edit self, id: Size, cell: Cell, heat: Heat) -> Bool {
   true
 }
 
+// Gives a cell's recipe back to the melt, if it's too hot for its mineral.
+pub fn Rock.melt(edit self, cell: Cell, heat: Heat) -> Bool {
+  claim result
+    == old (@owner(cell) is some(holder) and heat.at(cell) > @grains[holder].birth.mineral.hottest)
+  claim if result { @owners[cell] == no_grain } else { identical(self, old self) }
+  claim differ_only_at(cell, self, old self) and have_same_history(self, old self)
+
+  id = @owner(cell) else return false
+  mineral = @grains[id].birth.mineral
+  if heat.at(cell) <= mineral.hottest { return false }
+  @pools[slide.parcel_of(cell)] = @melt_at(cell).with_added(recipe(mineral))
+  @owners[cell] = no_grain
+  @grains[id].size -= 1
+  true
+}
+
 // Moves melt from one parcel to another, if the first has that much.
 pub fn Rock.move_melt(edit self, from: Parcel, to: Parcel, moved: Amounts) {
   claim identical(self, Rock { ..old self, pools: @pools })

@@ -29,6 +29,15 @@ test "a grain can't take another's cell, jump a gap or grow when it's too hot" {
   expect rock.grow(0, middle - 1, Heat(710))
 }
 
+test "a melted grain gives its recipe back, and stays in the history" {
+  var rock = Rock(sandy)
+  expect rock.start(:quartz, middle, Heat(700))
+  expect not rock.melt(middle, Heat(710))
+  expect rock.melt(middle, Heat(711))
+  expect rock.melt_at(middle) == sandy and rock.owner(middle) is none
+  expect rock.grains.map(grain => (grain.birth.degrees, grain.size)) == [(700, 0)]
+}
+
 test "a parcel can give only what it has" {
   var rock = Rock(sandy)
   parcel = slide.parcel_of(middle)
