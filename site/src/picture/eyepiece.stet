@@ -10,6 +10,13 @@ pub const field_radius: F32 = 0.91
 // `focus` is the place on the slide that's in the middle of the field.
 pub data Lens { focus: Vec2 = slide.center, zoom: F32 = 1 }
 
+// Looks as near to a place as it can without seeing past the edge of the slide.
+pub fn Lens.near(place: Vec2, zoom: F32) -> Lens {
+  offset = place - slide.center
+  distance = min(offset.length(), slide.radius * (1 - 1 / zoom))
+  Lens { focus: slide.center + offset.normalize_or_zero() * distance, zoom }
+}
+
 pub fn Lens.place_at(self, spot: Vec2) -> Vec2 { @focus + spot * @cells_per_unit() }
 
 pub fn Lens.spot_of(self, place: Vec2) -> Vec2 { (place - @focus) / @cells_per_unit() }

@@ -1,0 +1,94 @@
+// Chooses a question that's worth asking, and how to show it.
+import math { tau }
+import random { Rng }
+import shading { Vec2 }
+import ../picture/eyepiece { Lens }
+import ../rules/question { Candidate, Question }
+import ../rules/rock { Rock }
+import ../rules/slide { Cell, Side }
+
+// In cells, a grain that's too small to see, and one that's as large as anyone needs.
+const speck = 15
+const ample = 220
+
+// Steps of this size visit every cell once, in a scattered order.
+const stride = 91_129
+
+pub fn pick(rock: Rock, asked: [Question], edit rng: Rng) -> Question? {
+  var found = List<Question>()
+  first = rng.below(slide.cell_count)
+  for turn in 0..slide.cell_count {
+    cell = (first + turn * stride) % slide.cell_count
+    if (slide.middle_of_cell(cell) - slide.center).length() > slide.radius * 0.8 { continue }
+
+    // Each contact is met from both of its sides, so the answer is as often A as B.
+    for side in Side.all {
+      if slide.neighbor(cell, side) is some(other) and rock.owners[other] == rock.owners[cell] {
+        continue
+      }
+
+      if question.ask(rock, cell, side) is some(one) and smaller_size(one, rock) > speck {
+        found.push(one)
+      }
+    }
+  }
+
+  found.max_by(one => merit(one, rock, asked))
+}
+
+// The best question is a new one, about large grains of two different minerals.
+fn merit(one: Question, rock: Rock, asked: [Question]) -> (Bool, Bool, Int) {
+  (
+    not asked.any(earlier => ids(earlier) == ids(one)),
+    one.a.birth.mineral != one.b.birth.mineral,
+    min(smaller_size(one, rock), ample),
+  )
+}
+
+fn ids(one: Question) -> (Int, Int) { (min(one.a.id, one.b.id), max(one.a.id, one.b.id)) }
+
+fn smaller_size(one: Question, rock: Rock) -> Int {
+  min(rock.grains[one.a.id].size, rock.grains[one.b.id].size)
+}
+
+pub fn cells_of(candidate: Candidate, rock: Rock) -> List<Cell> {
+  var cells = List<Cell>()
+  for cell in 0..slide.cell_count {
+    if rock.owners[cell] == candidate.id { cells.push(cell) }
+  }
+
+  cells
+}
+
+// Closes in on where the two grains touch.
+pub fn lens_for(one: Question, rock: Rock) -> Lens {
+  contact = slide.middle_of_cell(one.a.cell)
+  var farthest: F32 = 1
+  for cell in cells_of(one.a, rock) + cells_of(one.b, rock) {
+    farthest = max(farthest, (slide.middle_of_cell(cell) - contact).length())
+  }
+
+  Lens.near(contact, (slide.radius / (farthest + 6)).clamp(2, 4))
+}
+
+// A place for a grain's letter that's well inside it, and otherwise near the contact.
+pub fn pin_for(candidate: Candidate, rock: Rock, lens: Lens) -> Vec2 {
+  contact = slide.middle_of_cell(candidate.cell)
+  in_view = cells_of(candidate, rock)
+    .map(slide.middle_of_cell)
+    .filter(place => lens.spot_of(place).length() < 0.8)
+  in_view.max_by(place => F32(clearance(place, rock)) - (place - contact).length() * 0.05)
+    else contact
+}
+
+fn clearance(place: Vec2, rock: Rock) -> Int {
+  owner = rock.owner(slide.cell_at(place))
+  for distance in 1..8 {
+    for heading in 0..8 {
+      probe = place + shading.direction(F32(heading) * tau / 8) * F32(distance)
+      if rock.owner(slide.cell_at(probe)) != owner { return distance }
+    }
+  }
+
+  8
+}

@@ -1,0 +1,58 @@
+// A quiz question, which asks which of two touching grains began first.
+import ./rock { Birth, Rock }
+import ./slide { Cell, Side }
+
+pub table Letter | label: Str {
+  a              | "A"
+  b              | "B"
+}
+
+// One of the two grains. `cell` is where it touches the other.
+pub data Candidate { id: Size, cell: Cell, birth: Birth }
+
+// Only `ask` can make one, so no question is made up, and none is a tie.
+pub type Question { pub readonly a: Candidate, pub readonly b: Candidate }
+  claim @a.birth.tick != @b.birth.tick
+  claim slide.share_a_side(@a.cell, @b.cell)
+
+// Asks about the grains on either side of a cell's edge, if they began at different times.
+pub fn ask(rock: Rock, cell: Cell, side: Side) -> Question? {
+  claim (result is not none)
+    == (slide.neighbor(cell, side) is some(other)
+      and rock.owner(cell) is some(one)
+      and rock.owner(other) is some(two)
+      and rock.grains[one].birth.tick != rock.grains[two].birth.tick)
+  claim if result is some(asked) { is_on_record(asked.a, rock) and is_on_record(asked.b, rock) }
+
+  // A student is never marked wrong for choosing the grain that entered the history first.
+  claim if result is some(asked) { (asked.answer() == :a) == (asked.a.id < asked.b.id) }
+
+  a = try candidate_at(rock, cell)
+  b = try candidate_at(rock, try slide.neighbor(cell, side))
+  if a.birth.tick == b.birth.tick { return none }
+  Question { a, b }
+}
+
+spec fn is_on_record(candidate: Candidate, rock: Rock) -> Bool {
+  rock.owners[candidate.cell] == candidate.id and rock.grains[candidate.id].birth == candidate.birth
+}
+
+fn candidate_at(rock: Rock, cell: Cell) -> Candidate? {
+  id = try rock.owner(cell)
+  Candidate { id, cell, birth: rock.grains[id].birth }
+}
+
+pub fn Question.candidate(self, letter: Letter) -> Candidate {
+  match letter {
+    :a => @a
+    :b => @b
+  }
+}
+
+pub fn Question.answer(self) -> Letter {
+  claim every other: Letter {
+    other == result or @candidate(result).birth.tick < @candidate(other).birth.tick
+  }
+
+  if @a.birth.tick < @b.birth.tick { :a } else { :b }
+}
