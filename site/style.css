@@ -42,7 +42,8 @@ main > header { grid-area: title; padding-top: 1rem; }
 
 h1 { margin: 0 0 0.3rem; font-size: 2rem; font-weight: 500; line-height: 1.05; }
 h1 em { display: block; color: var(--brass); font-size: 1.25rem; }
-h2 { margin: 0; font-size: 1.1rem; font-weight: 500; }
+h2 { display: flex; justify-content: space-between; margin: 0; font-size: 1.1rem; font-weight: 500; }
+h2 small { color: var(--brass); font-size: inherit; font-variant-numeric: tabular-nums; }
 p { margin: 0; }
 
 .panel { display: flex; flex-direction: column; gap: 0.9rem; padding: 0.9rem 0; }
@@ -70,8 +71,8 @@ p { margin: 0; }
   padding-top: 0.8rem;
   background: var(--room);
 }
-.eyepiece { position: relative; width: var(--size); aspect-ratio: 1; user-select: none; }
+.eyepiece { position: relative; width: var(--size); aspect-ratio: 1; overflow: clip; user-select: none; }
 canvas { position: absolute; width: 100%; height: 100%; border-radius: 50%; touch-action: none; cursor: crosshair; }
 canvas.on-ring { cursor: grab; }
-.no-gpu { position: absolute; inset: 0; display: grid; place-items: center; }
+.no-gpu { position: absolute; inset: 0; display: grid; place-items: center; pointer-events: none; }
 figcaption { height: 2.6rem; margin: 0; color: #d9d2c7; font-size: 0.9rem; line-height: 1.3; text-align: center; }

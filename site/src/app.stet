@@ -1,6 +1,8 @@
 // The page: a microscope, with its controls on either side.
+import widgets/toasts
 import widgets/tooltips
 import ./page/cooling { Cooling }
+import ./page/examiner { Examiner, Pins }
 import ./page/lab
 import ./page/microscope { Microscope }
 import ./page/mixer { Mixer }
@@ -15,12 +17,16 @@ view Page() {
       <h1>"Granite " <em>"in Polarized Light"</em></h1>
       <p class="muted">"Early minerals take perfect shapes. Late ones fill the gaps."</p>
     </header>
-    <Microscope caption={lab.words}/>
+    <Microscope caption={lab.words}>
+      if lab.standing.round is some(round) { <Pins round={round} lens={lab.lens}/> }
+    </Microscope>
     <div class="panel making"><Mixer/><Cooling/></div>
     <div class="panel reading">
       if lab.latest is some(census) { <Progress census={census}/> }
       <Polarizer/>
+      <Examiner standing={lab.standing}/>
     </div>
     <tooltips.Tooltips/>
+    <toasts.ToastList/>
   </main>
 }

@@ -166,6 +166,40 @@ test "dragging the ring turns its arrow and the filters, which then stay put" {
   expect not is_colorful(tab.color_at(canvas, 334.0, 65.0))
 }
 
+// The colors along a line from a grain's letter to the right.
+fn colors_from_pin(tab: BrowserTab, letter: Str) -> List<TestColor> {
+  (pin, frame) = (tab.bounding_box("Grain {letter}"), tab.bounding_box(canvas))
+  (x, y) = (pin.x + pin.width / 2.0 - frame.x, pin.y + pin.height / 2.0 - frame.y)
+  List.filled_by(100, step => tab.color_at(canvas, min(x + F64(step), 399.0), y))
+}
+
+test "a question's letters are inside their outlines, the rest is dim, and an answer is replayed" {
+  set_time_limit(8m)
+  tab = open_lab()
+  solidify(tab)
+  tab.click("Ask me")
+  wait(2s)
+  expect 28 < picture_with(tab, "One filter", 0).count(color => color.g < 130) < 48
+
+  yellow = TestColor { r: 255, g: 211, b: 77 }
+  blue = TestColor { r: 95, g: 227, b: 255 }
+  for (letter, own) in [("A", yellow), ("B", blue)] {
+    outline = colors_from_pin(tab, letter)
+      .first_where(color => min(difference(color, yellow), difference(color, blue)) < 10)
+    expect outline is some(color) and difference(color, own) < 10
+  }
+
+  // An answer winds the slide back to melt, and then it sets again.
+  solid = whole_slide(tab)
+  tab.click("Grain B")
+  develop(tab)
+  expect tab.has_text(css("figcaption"), "Replaying the record: ")
+  expect whole_slide(tab).count(color => color.r > color.g + 25 and color.b < 40) > 24
+  wait(9s)
+  develop(tab)
+  expect count_changes(solid, whole_slide(tab)) == 0
+}
+
 test "the picture comes back after the GPU is lost" {
   set_time_limit(8m)
   tab = open_lab()
@@ -212,6 +246,48 @@ test "pure silica becomes all quartz, which leaves one unit in thirteen" {
   expect tab.texts(css(".share")) == ["0%", "0%", "0%", "0%", "0%", "0%", "0%", "100%"]
   expect tab.is_visible("Si 7%") and tab.is_visible("500 °C")
   expect tab.has_text(css("figcaption"), "You've made quartzolite")
+}
+
+test "the quiz marks each answer by the times that it then shows, and keeps the score" {
+  set_time_limit(8m)
+  tab = open_unlit()
+  solidify(tab)
+  tab.click("Ask me")
+  var right = 0
+  for count in 1..=8 {
+    wait(500ms)
+    tab.point_at(canvas, tab.bounding_box(canvas).width / 2.0, 50.0)
+    wait(250ms)
+    expect tab.texts(css("figcaption")) == ["Which began first, A or B?"]
+    expect tab.count(css(".candidate small")) == 0 and tab.count(css(".first")) == 0
+
+    tab.click("Grain A")
+    wait(500ms)
+    times = tab.texts(css(".candidate small")).filter_map(text => text.cut(' ').0.to_float())
+    is_right = times[0] < times[1]
+    if is_right { right += 1 }
+    expect tab.has_text(
+      css(".quiz p"),
+      if is_right { "Right, A began first." } else { "No, B began first." },
+    )
+    expect tab.texts(css(".first b")) == [if is_right { "A" } else { "B" }]
+    expect tab.texts(css(".score")) == ["{right} of {count}"]
+    tab.click("Next pair")
+  }
+
+  expect 0 < right < 8
+
+  tab.click("Gabbro")
+  wait(500ms)
+  expect tab.count(css(".score")) == 0 and tab.count(css(".pin")) == 0
+}
+
+test "a fresh melt has nothing to ask about" {
+  tab = open_unlit()
+  tab.click("Diorite")
+  tab.click("Ask me")
+  wait(1s)
+  expect tab.is_visible("No large grains touch yet. Let them grow some more.")
 }
 
 test "a browser with no GPU is told so" {

@@ -1,25 +1,65 @@
-// The magma, and the microscope that it's under.
+// The magma, the microscope that it's under, and the quiz about it.
+import shading { exp }
 import ./furnace { Jet, Pace }
 import ./growth/magma { Magma, tick_seconds }
 import ./picture/eyepiece { Lens }
+import ./quiz/quiz { Quiz }
+import ./quiz/replay { Replay }
 import ./rules/ingredients { Amounts }
+import ./rules/question { Letter }
+
+// What a student can ask of the quiz.
+pub type Request = ask | choose(Letter) | replay | close
 
 // Times are in seconds. `unspent` is what has passed since the magma's last tick.
 pub type World {
   pub readonly magma: Magma,
+  pub readonly quiz: Quiz,
+  replay: Replay? = none,
   pub readonly lens: Lens = Lens {},
   pub readonly time: F64 = 0.0,
   unspent: F64 = 0.0,
 }
 
-pub fn World.new(parts: Amounts, seed: Int) -> World { World { magma: Magma(parts, seed) } }
+pub fn World.new(parts: Amounts, seed: Int) -> World {
+  World { magma: Magma(parts, seed), quiz: Quiz(seed) }
+}
 
 pub fn World.advance(edit self, seconds: F64, pace: Pace, jet: Jet? = none) {
   @time += seconds
+  if edit @replay is some(playing) { playing.advance(seconds) }
+
+  // The magma waits while a question is open, so that its two grains stay as they were.
+  if @quiz.round is not none { return }
   @unspent += seconds
   while @unspent >= tick_seconds {
     @unspent -= tick_seconds
     furnace.apply(edit @magma.heat, pace, jet, F32(tick_seconds))
     @magma.tick()
   }
+}
+
+pub fn World.handle(edit self, request: Request) {
+  match request {
+    :ask => @quiz.ask(@magma.rock)
+    :choose(letter) => @quiz.choose(letter)
+    :close => @quiz.close()
+    :replay => {}
+  }
+
+  // A replay would give the answer away, so there's one only for a question that's been answered.
+  @replay = if @quiz.round is some(round) and round.choice is not none {
+    Replay(round.question, @magma.rock)
+  } else {
+    none
+  }
+}
+
+// The earlier tick that's being shown, during a replay.
+pub fn World.flashback(self) -> Int? { (try @replay).tick() }
+
+// The lens glides toward an open question, or else toward what the student wants to see.
+pub fn World.move_lens(edit self, wanted: Lens, seconds: F64) {
+  goal = @quiz.round?.lens else wanted
+  @lens = @lens.toward(goal, 1 - exp(-5 * F32(seconds)))
 }

@@ -32,3 +32,25 @@ test "the hot jet melts a hole in cold rock, and the cold one doesn't warm it" {
   expect world.magma.rock.owner(slide.cell_at(place)) is none
   expect untouched is not none and world.magma.rock.owner(slide.cell_at(far_off)) == untouched
 }
+
+test "the magma waits while a question is open, and only the first answer counts" {
+  var world = granite()
+  world.advance(40.0, :slow)
+  world.handle(:ask)
+  world.handle(:replay)
+  expect world.flashback() is none
+  tick = world.magma.rock.tick
+  world.advance(5.0, :quench)
+  expect world.magma.rock.tick == tick
+
+  answer = world.quiz.round?.question.answer() else panic("a question was asked")
+  world.handle(:choose(answer))
+  world.handle(:choose(answer))
+  expect world.flashback() is not none
+  expect (world.quiz.right, world.quiz.answered) == (1, 1)
+
+  world.handle(:close)
+  expect world.flashback() is none
+  world.advance(1.0, :slow)
+  expect 19 <= world.magma.rock.tick - tick <= 21
+}

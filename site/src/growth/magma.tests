@@ -2,7 +2,7 @@ import ../rules/ingredients { Ingredient }
 import ../rules/minerals { Mineral, recipe }
 import ./mix { Preset }
 
-pub fn cooled(parts: Amounts, degrees_per_second: F32, down_to: Int = 500) -> Magma {
+fn cooled(parts: Amounts, degrees_per_second: F32, down_to: Int = 500) -> Magma {
   var magma = Magma(parts, 1)
   while magma.heat.at(0) > down_to {
     magma.heat.cool_by(degrees_per_second * F32(tick_seconds))

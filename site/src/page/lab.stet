@@ -1,13 +1,18 @@
 // At each frame, this passes the controls to the world, moves it on and draws it.
 import graphics
+import widgets/toasts
 import ../census { Census }
 import ../furnace { Jet }
 import ../growth/mix
+import ../picture/eyepiece { Lens }
 import ../picture/scene { Scene, Viewing }
+import ../picture/spotlight { Spotlight }
+import ../quiz/quiz { Quiz }
 import ../rules/slide
 import ../world { World }
 import ./caption
 import ./cooling
+import ./examiner
 import ./microscope
 import ./mixer
 import ./polarizer
@@ -18,6 +23,9 @@ const head_start = 27.0
 // The figures on the page are brought up to date this often, in milliseconds.
 const census_interval = 200.0
 
+// These are copies of the parts of the world that the views show.
+pub var standing = Quiz(0)
+pub var lens = Lens {}
 pub var latest: Census? = none
 pub var words = ""
 
@@ -33,8 +41,10 @@ pub fn run() {
     // A hidden tab gets no frames, so the gap is limited.
     seconds = min((now - last_frame) / 1000.0, 0.25)
     last_frame = now
-    if mixer.take_order() is some(parts) { world = World(parts, Random.below(1_000_000)) }
+    take_orders(edit world)
     world.advance(seconds, cooling.pace, jet: jet_on(world))
+    world.move_lens(Lens {}, seconds)
+    @lens = world.lens
     polarizer.drift(seconds)
     draw(world)
     if now >= next_census {
@@ -44,25 +54,64 @@ pub fn run() {
   }
 }
 
-fn report(world: World) {
-  counted = Census(world.magma)
-  @words = if microscope.spot is some(spot) {
-    caption.of_cell(world.magma, slide.cell_at(world.lens.place_at(spot)))
-  } else {
-    caption.of_slide(counted, cooling.tool.hint)
+fn take_orders(edit world: World) {
+  if mixer.take_order() is some(parts) {
+    world = World(parts, Random.below(1_000_000))
+    @standing = world.quiz
   }
 
+  for request in examiner.take_requests() {
+    world.handle(request)
+    if request is :ask and world.quiz.round is none {
+      toasts.show("No large grains touch yet. Let them grow some more.")
+    }
+
+    @standing = world.quiz
+  }
+}
+
+fn report(world: World) {
+  counted = Census(world.magma)
+  @words = describe(world, counted)
   @latest = counted
 }
 
+fn describe(world: World, counted: Census) -> Text {
+  if world.flashback() is some(tick) { return "Replaying the record: {caption.time_of(tick)}" }
+
+  // Pointing at a grain would give the answer away.
+  if world.quiz.round is some(round) and round.choice is none {
+    return "Which began first, A or B?"
+  }
+
+  if microscope.spot is some(spot) {
+    return caption.of_cell(world.magma, slide.cell_at(world.lens.place_at(spot)))
+  }
+
+  if world.quiz.round is not none { return "The slide waits until you're done with the quiz." }
+  caption.of_slide(counted, cooling.tool.hint)
+}
+
 fn jet_on(world: World) -> Jet? {
-  if not microscope.is_pressed { return none }
+  if not microscope.is_pressed or world.quiz.round is not none { return none }
   Jet { place: world.lens.place_at(try microscope.spot), is_hot: cooling.tool is :heat }
 }
 
 fn draw(world: World) {
   canvas = microscope.canvas else return
   graphics.resize_to_display(canvas, most_pixels: 2_000_000)
-  viewing = Viewing { light: polarizer.light, lens: world.lens, time: F32(world.time) }
-  Scene(world.magma).draw(canvas, viewing, jet_on(world))
+  viewing = Viewing {
+    light: polarizer.light,
+    lens: world.lens,
+    time: F32(world.time),
+    spotlight: Spotlight(world.quiz.round?.question),
+  }
+
+  shown = if world.flashback() is some(tick) {
+    Scene.recalled(world.magma, tick)
+  } else {
+    Scene(world.magma)
+  }
+
+  shown.draw(canvas, viewing, jet_on(world))
 }

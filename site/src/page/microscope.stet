@@ -57,7 +57,7 @@ fn release() {
   @grip = none
 }
 
-pub view Microscope(caption: Str) {
+pub view Microscope(caption: Str, children: view()) {
   <figure class="microscope">
     <div class="eyepiece">
       <canvas
@@ -71,6 +71,7 @@ pub view Microscope(caption: Str) {
         on.pointercancel={release()}
         on.pointerleave={if not event.touch { @spot = none }}
       ></canvas>
+      children()
       if @has_gpu == false { <p class="no-gpu">"This page needs WebGPU."</p> }
     </div>
     <figcaption>{caption}</figcaption>

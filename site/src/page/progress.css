@@ -1,5 +1,3 @@
-h2 { display: flex; justify-content: space-between; }
-.degrees { color: var(--brass); font-size: 1.1rem; font-variant-numeric: tabular-nums; }
 ul { margin: 0; padding: 0; list-style: none; font-variant-numeric: tabular-nums; }
 li { margin: 0; }
 

@@ -1,7 +1,7 @@
 // The microscope around the slide. A spot in the eyepiece runs from -1 to 1 each way across the
 // canvas, which is square.
 import math { tau }
-import shading { Rgb, Vec2, cos, direction, fract, rgb, smoothstep }
+import shading { Rgb, Vec2, cos, direction, fract, mix, rgb, smoothstep }
 import ../rules/slide
 
 // The slide shows inside this radius, and the ring that turns the filters lies outside it.
@@ -15,6 +15,12 @@ pub fn Lens.near(place: Vec2, zoom: F32) -> Lens {
   offset = place - slide.center
   distance = min(offset.length(), slide.radius * (1 - 1 / zoom))
   Lens { focus: slide.center + offset.normalize_or_zero() * distance, zoom }
+}
+
+// This blends the fields' widths and not their zooms, which keeps the field on the slide all the
+// way.
+pub fn Lens.toward(self, goal: Lens, share: F32) -> Lens {
+  Lens { focus: @focus.mix(goal.focus, share), zoom: 1 / mix(1 / @zoom, 1 / goal.zoom, share) }
 }
 
 pub fn Lens.place_at(self, spot: Vec2) -> Vec2 { @focus + spot * @cells_per_unit() }

@@ -42,10 +42,10 @@ fn simple_twin(at: Vec2, luck: F32) -> F32 {
 
 // Mica is a stack of sheets. Grinding dimples them, which gives it a speckled "bird's eye" look.
 fn mica(at: Vec2, shade: F32) -> Marking {
-  dimples = noise(at * vec2(1.1, 1.6)) - 0.5
+  dimples = noise(at.rotate(direction(0.5)) * 1.3) - noise(at.rotate(direction(1.1)) * 2.1)
   sheets = noise(at * vec2(0.04, 0.5)) - 0.5
   Marking {
-    twist: dimples * 0.2,
+    twist: dimples * 0.11,
     delay: 1 + sheets * 0.1,
     shade: shade * cleavage(at * vec2(0.4, 1.5)),
   }

@@ -10,8 +10,12 @@ import ./optics { Light }
 pub data Melt { degrees: F32, iron: F32 }
 pub Melt is vector
 
+pub fn even_grid(degrees: F32) -> Grid<Melt> {
+  Grid.filled(slide.parcels_across, slide.parcels_across, Melt { degrees, iron: 0 })
+}
+
 pub fn grid_of(magma: Magma) -> Grid<Melt> {
-  var grid = Grid.filled(slide.parcels_across, slide.parcels_across, Melt { degrees: 0, iron: 0 })
+  var grid = even_grid(0)
   grid.cells = gpu.Buffer.of(List.filled_by(slide.parcel_count, parcel => Melt {
     degrees: magma.heat.degrees[parcel],
     iron: F32(magma.rock.pools[parcel].percent(:iron)),

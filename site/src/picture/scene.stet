@@ -5,6 +5,7 @@ import graphics { Frame, Grid }
 import shading { Camera2d, Rgb, Vec2, black, mix, smoothstep, vec2 }
 import ../furnace { Jet }
 import ../growth/magma { Magma }
+import ../rules/rock { no_grain }
 import ../rules/slide
 import ./eyepiece { Lens, field_radius }
 import ./grains { Grain }
@@ -12,6 +13,7 @@ import ./melt { Melt }
 import ./optics { Light }
 import ./outlines
 import ./sparks { Spark }
+import ./spotlight { Spotlight }
 
 // The GPU's copy of the magma.
 pub type Scene {
@@ -21,20 +23,40 @@ pub type Scene {
   glints: List<Spark>,
 }
 
-// How the scene is being looked at. `time` is in seconds.
-pub data Viewing { light: Light, lens: Lens, time: F32 }
+// How the scene is being looked at. `time` is in seconds, and `spotlight` picks out a question's
+// grains.
+pub data Viewing { light: Light, lens: Lens, time: F32, spotlight: Spotlight }
 
 pub fn Scene.new(magma: Magma) -> Scene {
-  looks = List.filled_by(
-    magma.crystals.size,
-    id => Grain(magma.rock.grains[id].birth, magma.crystals[id]),
-  )
   Scene {
     owners: gpu.Buffer.of(magma.rock.owners),
-    grains: gpu.Buffer.of(looks),
+    grains: gpu.Buffer.of(looks_of(magma)),
     melts: melt.grid_of(magma),
-    glints: sparks.glints(magma.rock),
+    glints: sparks.glints(magma.rock, magma.rock.tick),
   }
+}
+
+// The slide as it was at an earlier tick. The melt's past isn't recorded, so it has an even glow.
+pub fn Scene.recalled(magma: Magma, tick: Int) -> Scene {
+  owners = magma.rock.owners_at(tick)
+  var looks = looks_of(magma)
+  for edit look in looks { look.reach = 0 }
+  for cell, owner in owners {
+    if owner == no_grain { continue }
+    edit look = looks[owner]
+    look.reach = max(look.reach, look.facets.reach_to(slide.middle_of_cell(cell)))
+  }
+
+  Scene {
+    owners: gpu.Buffer.of(owners),
+    grains: gpu.Buffer.of(looks),
+    melts: melt.even_grid(950),
+    glints: sparks.glints(magma.rock, tick),
+  }
+}
+
+fn looks_of(magma: Magma) -> List<Grain> {
+  List.filled_by(magma.crystals.size, id => Grain(magma.rock.grains[id].birth, magma.crystals[id]))
 }
 
 pub fn Scene.draw(self, canvas: HTMLCanvasElement, viewing: Viewing, jet: Jet?) {
@@ -80,7 +102,8 @@ fn Scene.color_at(self, place: Vec2, pixel: F32, viewing: Viewing) -> Rgb {
   }
 
   // A boundary scatters light, so it shows as a fine dark line.
-  soften(color) * mix(0.16, 1, smoothstep(0, 0.06 + pixel * 0.9, found.edge))
+  lined = soften(color) * mix(0.16, 1, smoothstep(0, 0.06 + pixel * 0.9, found.edge))
+  viewing.spotlight.shine_on(lined, found, pixel)
 }
 
 // Eases the brightest colors in under white, so that their markings aren't clipped away.

@@ -12,10 +12,10 @@ pub data Spark { place: Vec2, radius: F32, color: Rgb }
 
 const glint_ticks = 18
 
-pub fn glints(rock: Rock) -> List<Spark> {
+pub fn glints(rock: Rock, tick: Int) -> List<Spark> {
   rock.grains.filter_map(grain => {
-    age = F32(rock.tick - grain.birth.tick) / F32(glint_ticks)
-    if age >= 1 { return none }
+    age = F32(tick - grain.birth.tick) / F32(glint_ticks)
+    if age < 0 or age >= 1 { return none }
     Spark {
       place: slide.middle_of_cell(grain.birth.seed),
       radius: 6 + 8 * age.sqrt(),

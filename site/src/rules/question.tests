@@ -4,7 +4,7 @@ import ./ingredients { Amounts }
 const middle: Cell = 198 * 384 + 198
 
 // Quartz usually comes after microcline, but here it starts first, on the left.
-pub fn quartz_then_microcline(ticks_between: Int) -> Rock {
+fn quartz_then_microcline(ticks_between: Int) -> Rock {
   var rock = Rock(Amounts { silica: 80, alumina: 10, potash: 10 })
   expect rock.start(:quartz, middle, Heat(700))
   for _ in 0..ticks_between { rock.advance_clock() }

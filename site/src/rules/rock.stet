@@ -19,14 +19,15 @@ pub fn Grain.holds(self, ingredient: Ingredient) -> Int {
 }
 
 // `pools` has each parcel's melt. `grains` is the history, oldest first, and a grain stays in it
-// even if it melts away.
+// even if it melts away. `set_at` has the tick at which each cell last became part of a grain.
 pub type Rock {
   pub readonly poured: Amounts,
   pub readonly pools: List<Amounts>,
   pub readonly owners: List<i32>,
+  pub readonly set_at: List<Int>,
   pub readonly grains: List<Grain> = [],
   pub readonly tick: Int = 0,
-} where pools.size == slide.parcel_count and owners.size == slide.cell_count
+} where pools.size == slide.parcel_count and owners.size == set_at.size == slide.cell_count
   // Every unit that was poured is in the melt, or in a grain as part of a whole recipe.
   claim every ingredient: Ingredient {
     @pools.sum(pool => pool.of(ingredient)) + @grains.sum(grain => grain.holds(ingredient))
@@ -52,10 +53,20 @@ pub fn Rock.new(pool: Amounts) -> Rock {
     poured: Amounts.by(ingredient => pools.sum(each => each.of(ingredient))),
     pools,
     owners: List.filled(slide.cell_count, i32(no_grain)),
+    set_at: List.filled(slide.cell_count, 0),
   }
 }
 
 pub fn Rock.owner(self, cell: Cell) -> Size? { Size.of(@owners[cell]) }
+
+// The owners as they were at an earlier tick, leaving out whatever has melted since.
+pub fn Rock.owners_at(self, tick: Int) -> List<i32> {
+  List.filled_by(slide.cell_count, cell => if @set_at[cell] <= tick {
+    @owners[cell]
+  } else {
+    no_grain
+  })
+}
 
 pub fn Rock.melt_at(self, cell: Cell) -> Amounts { @pools[slide.parcel_of(cell)] }
 
@@ -85,6 +96,7 @@ pub fn Rock.start(edit self, mineral: Mineral, seed: Cell, heat: Heat) -> Bool {
   if @owners[seed] != no_grain or not mineral.can_start(birth.degrees, birth.melt) { return false }
   @pools[slide.parcel_of(seed)] = birth.melt.without(recipe(mineral))
   @owners[seed] = i32(@grains.size)
+  @set_at[seed] = @tick
   @grains.push(Grain { birth, size: 1 })
   true
 }
@@ -104,6 +116,7 @@ pub fn Rock.grow(edit self, id: Size, cell: Cell, heat: Heat) -> Bool {
   if not mineral.can_grow(heat.at(cell), @melt_at(cell)) { return false }
   @pools[slide.parcel_of(cell)] = @melt_at(cell).without(recipe(mineral))
   @owners[cell] = i32(id)
+  @set_at[cell] = @tick
   @grains[id].size += 1
   true
 }

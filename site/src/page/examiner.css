@@ -1,0 +1,14 @@
+.quiz { outline: none; }
+.buttons { display: flex; gap: 0.5rem; }
+.buttons button { flex: auto; }
+[role="status"] { min-height: 2.4rem; color: #e8e2d8; }
+
+.candidate { justify-content: start; gap: 0.5rem; padding-inline: 0.5rem; opacity: 1; }
+.candidate.first { box-shadow: inset 0 0 0 2px #7cc576; }
+.candidate small { margin-left: auto; font-variant-numeric: tabular-nums; }
+
+/* The shader outlines the two grains in the same colors. */
+.letter-a { background: #ffd34d; }
+.letter-b { background: #5fe3ff; }
+.letter-a, .letter-b { display: grid; place-items: center; width: 1.3rem; height: 1.3rem; border-radius: 50%; color: black; font-weight: 700; }
+.pin { position: absolute; width: 1.8rem; height: 1.8rem; min-height: 0; padding: 0; translate: -50% -50%; box-shadow: 0 0 0 2px #000a; }

@@ -1,0 +1,103 @@
+// The quiz's panel, and the letters that it pins on the slide.
+import ../picture/eyepiece { Lens }
+import ../quiz/quiz { Quiz, Round }
+import ../rules/question { Letter, Question }
+import ../world { Request }
+import ./caption
+
+var requests: List<Request> = []
+
+pub fn take_requests() -> List<Request> {
+  if @requests.is_empty() { [] } else { replace(edit @requests, []) }
+}
+
+pub view Examiner(standing: Quiz) {
+  <section class="quiz" class.open={standing.round is not none} tabindex="-1">
+    <h2>
+      "Which began first?"
+      if standing.answered > 0 {
+        <small class="score">"{standing.right} of {standing.answered}"</small>
+      }
+    </h2>
+    if standing.round is some(round) {
+      <Choices round={round}/>
+      <p role="status" class="muted">{remark(round)}</p>
+    } else {
+      <p class="muted">"Read the order of two touching grains from their shapes."</p>
+    }
+    <div class="buttons">
+      <button
+        class.primary={standing.round is not some(Round { choice: none, .. })}
+        on.click={@requests.push(:ask)}
+      >
+        if standing.round is none { "Ask me" } else { "Next pair" }
+      </button>
+      if standing.round is some(Round { choice: some(_), .. }) {
+        <button on.click={@requests.push(:replay)}>"Replay"</button>
+      }
+      if standing.round is not none {
+        <button on.click={@requests.push(:close)}>"Done"</button>
+      }
+    </div>
+  </section>
+}
+
+view Choices(round: Round) {
+  for letter in Letter.all {
+    birth = round.question.candidate(letter).birth
+    is_answered = round.choice is not none
+    <button
+      class="candidate"
+      class.first={is_answered and letter == round.question.answer()}
+      aria-disabled={is_answered}
+      on.click={@requests.push(:choose(letter))}
+    >
+      <b class="letter-{letter.name}">{letter.label}</b>
+      if is_answered {
+        <span>{birth.mineral.label}</span>
+        <small>"{caption.time_of(birth.tick)}, {birth.degrees.with_commas()} °C"</small>
+      } else {
+        // With the minerals' names, a student could answer from the chart without looking.
+        <span>
+          if letter is :a { "Outlined in yellow" } else { "Outlined in blue" }
+        </span>
+      }
+    </button>
+  }
+}
+
+fn remark(round: Round) -> Text {
+  choice = round.choice else return "Look for the grain that had room to grow its own flat faces."
+  first = round.question.answer()
+  verdict = if choice == first { "Right" } else { "No" }
+  "{verdict}, {first.label} began first. {lesson(round.question)}"
+}
+
+fn lesson(asked: Question) -> Text {
+  (first, second) = if asked.answer() is :a { (asked.a, asked.b) } else { (asked.b, asked.a) }
+  (early, late) = (first.birth.mineral, second.birth.mineral)
+  if early == late {
+    return "They're the same mineral, so their shapes were the only clue."
+  }
+
+  if early.hottest < late.hottest {
+    return "That's unusual, since {late.name} can start in a hotter melt."
+  }
+
+  "{early.label} can start in a hotter melt than {late.name}."
+}
+
+pub view Pins(round: Round, lens: Lens) {
+  for letter in Letter.all {
+    percent = (lens.spot_of(round.pins[Int(letter)]) + 1) * 50
+    <button
+      class="plain pin letter-{letter.name}"
+      aria-label="Grain {letter.label}"
+      style.left="{percent.x}%"
+      style.top="{percent.y}%"
+      on.click={@requests.push(:choose(letter))}
+    >
+      {letter.label}
+    </button>
+  }
+}

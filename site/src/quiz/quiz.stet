@@ -1,0 +1,46 @@
+// The quiz on one slide: the question that's open, and the score so far.
+import random { Rng }
+import shading { Vec2 }
+import ../picture/eyepiece { Lens }
+import ../rules/question { Letter, Question }
+import ../rules/rock { Rock }
+import ./picking
+
+// `pins` has the places for the letters A and B, and `choice` is the student's answer.
+pub data Round { question: Question, lens: Lens, pins: [Vec2; 2], choice: Letter? = none }
+
+pub type Quiz {
+  pub readonly round: Round? = none,
+  pub readonly right: Size = 0,
+  pub readonly answered: Size = 0,
+  asked: List<Question> = [],
+  rng: Rng,
+}
+
+pub fn Quiz.new(seed: Int) -> Quiz { Quiz { rng: random.new(seed) } }
+
+// This does nothing if no two grains are worth asking about yet.
+pub fn Quiz.ask(edit self, rock: Rock) {
+  picked = picking.pick(rock, @asked, edit @rng) else return
+  lens = picking.lens_for(picked, rock)
+  pins = [picking.pin_for(picked.a, rock, lens), picking.pin_for(picked.b, rock, lens)]
+  @round = Round { question: picked, lens, pins }
+  @asked.push(picked)
+}
+
+// Only the first answer to a question counts.
+pub fn Quiz.choose(edit self, letter: Letter) {
+  spec scores = old @round is some(open) and open.choice is none and every other: Letter {
+    open.question.candidate(letter).birth.tick <= open.question.candidate(other).birth.tick
+  }
+
+  claim @right == old @right + (if scores { 1 } else { 0 })
+
+  current = @round else return
+  if current.choice is not none { return }
+  @round = Round { ..current, choice: letter }
+  @answered += 1
+  if letter == current.question.answer() { @right += 1 }
+}
+
+pub fn Quiz.close(edit self) { @round = none }
