@@ -76,3 +76,8 @@ canvas { position: absolute; width: 100%; height: 100%; border-radius: 50%; touc
 canvas.on-ring { cursor: grab; }
 .no-gpu { position: absolute; inset: 0; display: grid; place-items: center; pointer-events: none; }
 figcaption { height: 2.6rem; margin: 0; color: #d9d2c7; font-size: 0.9rem; line-height: 1.3; text-align: center; }
+
+.guide { width: min(58rem, 100vw - 1rem); max-width: none; }
+.guide h2 { align-items: center; margin: 0.8rem 0 0.4rem; }
+.guide h2:first-child { margin-top: 0; }
+.guide td, .guide th { height: auto; padding-block: 0.3rem; }

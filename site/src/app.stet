@@ -3,6 +3,7 @@ import widgets/toasts
 import widgets/tooltips
 import ./page/cooling { Cooling }
 import ./page/examiner { Examiner, Pins }
+import ./page/guide { Guide }
 import ./page/lab
 import ./page/microscope { Microscope }
 import ./page/mixer { Mixer }
@@ -20,7 +21,11 @@ view Page() {
     <Microscope caption={lab.words}>
       if lab.standing.round is some(round) { <Pins round={round} lens={lab.lens}/> }
     </Microscope>
-    <div class="panel making"><Mixer/><Cooling/></div>
+    <div class="panel making">
+      <Mixer/>
+      <Cooling/>
+      if lab.latest is some(census) { <Guide counted={census}/> }
+    </div>
     <div class="panel reading">
       if lab.latest is some(census) { <Progress census={census}/> }
       <Polarizer/>

@@ -282,6 +282,23 @@ test "the quiz marks each answer by the times that it then shows, and keeps the 
   expect tab.count(css(".score")) == 0 and tab.count(css(".pin")) == 0
 }
 
+test "the field guide has the recipes, and its account adds up" {
+  tab = open_unlit()
+  wait(1s)
+  tab.click("Field guide")
+  expect tab.texts(css(".entries td"))[15..19]
+    == ["Biotite", "4 Si + 1 Al + 4 Fe + 1 K + 2 H₂O", "960 to 620 °C", "4% Fe"]
+
+  units = tab.texts(css(".accounts td")).filter_map(text => text.replace(",", "").to_int())
+  expect units.size == 18 and units[2] * 14 == units[5] * 63
+  for row in units.chunks(3) { expect row[1] > 0 and row[0] + row[1] == row[2] }
+
+  // The dark minerals have taken most of the iron by now, and little of anything else.
+  expect units.chunks(3).map(row => row[0] > row[1]) == [true, true, false, true, true, true]
+  tab.click("Close")
+  expect tab.count(css("dialog")) == 0
+}
+
 test "a fresh melt has nothing to ask about" {
   tab = open_unlit()
   tab.click("Diorite")
