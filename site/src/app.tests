@@ -150,6 +150,24 @@ test "each mineral is drawn where the caption says it is" {
   )
 }
 
+test "the magnifier shows the same rock three times as large, around where it's pressed" {
+  set_time_limit(8m)
+  tab = open_lab()
+  solidify(tab)
+  _ = picture_with(tab, "Tint plate", 0)
+  before = colors_around(tab, 150, 230, 8)
+  tab.click("Magnifier")
+  tab.point_at(canvas, 150.5, 230.5)
+  tab.pointer_down()
+  tab.pointer_up()
+  wait(2s)
+  develop(tab)
+
+  // The lines between grains stay fine, so the points on those do change.
+  expect count_changes(before, colors_around(tab, 150, 230, 24)) < 20
+  expect count_changes(before, colors_around(tab, 150, 230, 8)) > 35
+}
+
 test "dragging the ring turns its arrow and the filters, which then stay put" {
   set_time_limit(8m)
   tab = open_lab()

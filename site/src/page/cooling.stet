@@ -1,4 +1,4 @@
-// The controls for the temperature.
+// The controls for the temperature, and the choice of what the pointer does.
 import ../furnace { Pace }
 import ./choice { Choice }
 
@@ -6,6 +6,7 @@ import ./choice { Choice }
 pub table Tool | label: Str | hint: Str {
   cool         | "Cold jet" | "Press and hold on the melt to cool it."
   heat         | "Torch"    | "Press and hold on a crystal to melt it."
+  magnify | "Magnifier" | "Press and drag to look around the slide."
 }
 
 pub var tool = Tool.cool

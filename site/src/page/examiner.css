@@ -1,4 +1,5 @@
-.quiz { outline: none; }
+/* Room is kept for a question, so that one doesn't open below the bottom of the window. */
+.quiz { align-content: start; min-height: 13.5rem; outline: none; }
 .buttons { display: flex; gap: 0.5rem; }
 .buttons button { flex: auto; }
 [role="status"] { min-height: 2.4rem; color: #e8e2d8; }

@@ -43,7 +43,7 @@ pub fn run() {
     last_frame = now
     take_orders(edit world)
     world.advance(seconds, cooling.pace, jet: jet_on(world))
-    world.move_lens(Lens {}, seconds)
+    world.move_lens(chosen_lens(), seconds)
     @lens = world.lens
     polarizer.drift(seconds)
     draw(world)
@@ -92,9 +92,18 @@ fn describe(world: World, counted: Census) -> Text {
   caption.of_slide(counted, cooling.tool.hint)
 }
 
+fn chosen_lens() -> Lens {
+  if cooling.tool is :magnify { Lens.magnifying(microscope.last_pressed) } else { Lens {} }
+}
+
 fn jet_on(world: World) -> Jet? {
   if not microscope.is_pressed or world.quiz.round is not none { return none }
-  Jet { place: world.lens.place_at(try microscope.spot), is_hot: cooling.tool is :heat }
+  place = world.lens.place_at(try microscope.spot)
+  match cooling.tool {
+    :cool => Jet { place, is_hot: false }
+    :heat => Jet { place, is_hot: true }
+    :magnify => none
+  }
 }
 
 fn draw(world: World) {

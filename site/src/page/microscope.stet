@@ -15,6 +15,7 @@ pub live canvas = if @has_gpu == true { @element_on_page } else { none }
 // Where the pointer is in the eyepiece, if it's over the slide.
 pub var spot: Vec2? = none
 pub var is_pressed = false
+pub var last_pressed = Vec2.zero()
 
 // Where the ring is being held, while it's dragged round.
 var grip: Vec2? = none
@@ -43,13 +44,17 @@ fn move(event: PointerEvent) {
     @grip = to
   } else {
     @spot = if to.length() < field_radius { to } else { none }
+    if @is_pressed and @spot is not none { @last_pressed = to }
   }
 }
 
 fn press(event: PointerEvent) {
   if event.button != 0 { return }
   move(event)
-  if @spot is none { @grip = spot_of(event) } else { @is_pressed = true }
+  if @spot is none { @grip = spot_of(event) } else {
+    @is_pressed = true
+    @last_pressed = spot_of(event)
+  }
 }
 
 fn release() {
@@ -69,7 +74,7 @@ pub view Microscope(caption: Str, children: view()) {
         on.pointermove={move(event)}
         on.pointerup={release()}
         on.pointercancel={release()}
-        on.pointerleave={if not event.touch { @spot = none }}
+        on.pointerleave={@spot = none}
       ></canvas>
       children()
       if @has_gpu == false { <p class="no-gpu">"This page needs WebGPU."</p> }

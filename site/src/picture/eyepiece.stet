@@ -17,6 +17,12 @@ pub fn Lens.near(place: Vec2, zoom: F32) -> Lens {
   Lens { focus: slide.center + offset.normalize_or_zero() * distance, zoom }
 }
 
+// Zooms in so that what the whole slide has at a spot stays at that spot.
+pub fn Lens.magnifying(spot: Vec2) -> Lens {
+  zoom: F32 = 3
+  Lens { focus: slide.center.mix(Lens {}.place_at(spot), 1 - 1 / zoom), zoom }
+}
+
 // This blends the fields' widths and not their zooms, which keeps the field on the slide all the
 // way.
 pub fn Lens.toward(self, goal: Lens, share: F32) -> Lens {
