@@ -260,7 +260,7 @@ test "pure silica becomes all quartz, which leaves one unit in thirteen" {
 
   tab.type("Silica", "72")
   tab.click("Pour this mix")
-  wait(95s)
+  wait(45s)
   expect tab.texts(css(".share")) == ["0%", "0%", "0%", "0%", "0%", "0%", "0%", "100%"]
   expect tab.is_visible("Si 7%") and tab.is_visible("500 °C")
   expect tab.has_text(css("figcaption"), "You've made quartzolite")
@@ -315,6 +315,16 @@ test "the field guide has the recipes, and its account adds up" {
   expect units.chunks(3).map(row => row[0] > row[1]) == [true, true, false, true, true, true]
   tab.click("Close")
   expect tab.count(css("dialog")) == 0
+}
+
+test "a quench lasts only until the next melt is poured" {
+  tab = open_unlit()
+  tab.click("Quench")
+  wait(4s)
+  expect tab.has_text(css("figcaption"), "You've made volcanic glass")
+  tab.click("Gabbro")
+  wait(1s)
+  expect tab.attribute("Slow", "aria-pressed") == "true" and tab.is_visible("1,180 °C")
 }
 
 test "a fresh melt has nothing to ask about" {

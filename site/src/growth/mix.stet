@@ -31,5 +31,5 @@ pub fn pool_of(parts: Amounts) -> Amounts {
 // A melt is poured just too hot for its first mineral, so that there's no long wait.
 pub fn pouring_degrees(pool: Amounts) -> F32 {
   first = Mineral.all.first_where(mineral => mineral.can_start(mineral.hottest, pool))
-  F32(max(first?.hottest else 0, 950) + 5)
+  F32((first?.hottest else 900) + 5)
 }

@@ -6,7 +6,8 @@ import ../rules/slide { Cell }
 
 pub fn of_slide(census: Census, hint: Str) -> Text {
   if not census.is_solid() { return "{hint} Drag the ring to turn the filters." }
-  "You've made {census.rock_name()}, with {census.grain_count.with_noun("grain", "grains")}."
+  grains = census.grain_count.with_noun("grain", "grains")
+  "You've made {census.rock_name()}, with {grains}. Try the quiz, the tint plate or the torch."
 }
 
 pub fn of_cell(magma: Magma, cell: Cell) -> Text {

@@ -3,14 +3,19 @@ import ../furnace { Pace }
 import ./choice { Choice }
 
 // What the pointer does on the slide.
-pub table Tool | label: Str | hint: Str {
-  cool         | "Cold jet" | "Press and hold on the melt to cool it."
-  heat         | "Torch"    | "Press and hold on a crystal to melt it."
-  magnify | "Magnifier" | "Press and drag to look around the slide."
+pub table Tool | label: Str  | hint: Str {
+  cool         | "Cold jet"  | "Press and hold on the melt to cool it."
+  heat         | "Torch"     | "Press and hold on a crystal to melt it."
+  magnify      | "Magnifier" | "Press and drag to look around the slide."
 }
 
 pub var tool = Tool.cool
 pub var pace = Pace.slow
+
+// Otherwise a new melt would be glass before anyone could watch it.
+pub fn end_quench() {
+  if @pace is :quench { @pace = :slow }
+}
 
 table advice(chosen: Pace) -> Str {
   :hold   => "Only your pointer takes heat away."

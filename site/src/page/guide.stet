@@ -1,7 +1,7 @@
 // A dialog with each mineral's rules, and an account of every unit that was poured.
 import fields
-import widgets/dialog
 import extra/data_table { column }
+import widgets/dialog
 import ../census { Census }
 import ../rules/ingredients { Ingredient }
 import ../rules/minerals { Mineral, recipe }
@@ -24,7 +24,9 @@ fn entry_for(mineral: Mineral) -> Entry {
   used = Ingredient.all.filter(ingredient => recipe(mineral).of(ingredient) > 0)
   Entry {
     name: mineral.label,
-    units: used.map(ingredient => "{recipe(mineral).of(ingredient)} {ingredient.symbol}").join(" + "),
+    units: used
+      .map(ingredient => "{recipe(mineral).of(ingredient)} {ingredient.symbol}")
+      .join(" + "),
     range: "{mineral.hottest.with_commas()} to {mineral.coldest} °C",
     needs: "{mineral.least_percent}% {mineral.key.symbol}",
     look: clue(mineral),

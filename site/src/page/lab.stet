@@ -57,6 +57,7 @@ pub fn run() {
 fn take_orders(edit world: World) {
   if mixer.take_order() is some(parts) {
     world = World(parts, Random.below(1_000_000))
+    cooling.end_quench()
     @standing = world.quiz
   }
 

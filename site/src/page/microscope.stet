@@ -51,7 +51,9 @@ fn move(event: PointerEvent) {
 fn press(event: PointerEvent) {
   if event.button != 0 { return }
   move(event)
-  if @spot is none { @grip = spot_of(event) } else {
+  if @spot is none {
+    @grip = spot_of(event)
+  } else {
     @is_pressed = true
     @last_pressed = spot_of(event)
   }
