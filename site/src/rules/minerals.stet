@@ -45,6 +45,9 @@ pub fn Mineral.can_grow(self, degrees: Int, melt: Amounts) -> Bool {
 
 // It takes a richer melt to start a crystal than to feed one that's already there.
 pub fn Mineral.can_start(self, degrees: Int, melt: Amounts) -> Bool {
+  spec whole = Ingredient.all.sum(ingredient => melt.of(ingredient))
+  claim result == (@can_grow(degrees, melt) and melt.of(@key) * 100 >= whole * @least_percent)
+
   @can_grow(degrees, melt) and melt.of(@key) * 100 >= melt.total() * @least_percent
 }
 

@@ -45,9 +45,18 @@ pub type Rock {
   claim every later in 0..@grains.size {
     every earlier in 0..later { @grains[earlier].birth.tick <= @grains[later].birth.tick }
   }
+  // No cell is on record as older than its grain, so a replay never shows a grain before it began.
+  claim every cell, owner in @owners {
+    owner == no_grain or @grains[owner].birth.tick <= @set_at[cell] <= @tick
+  }
 
 // Pours the same melt into each parcel.
 pub fn Rock.new(pool: Amounts) -> Rock {
+  claim result.grains.is_empty()
+  claim every parcel in 0..slide.parcel_count {
+    if slide.is_poured[parcel] { result.pools[parcel] == pool }
+  }
+
   pools = slide.is_poured.map(is_poured => if is_poured { pool } else { Amounts {} })
   Rock {
     poured: Amounts.by(ingredient => pools.sum(each => each.of(ingredient))),
@@ -71,6 +80,10 @@ pub fn Rock.owners_at(self, tick: Int) -> List<i32> {
 pub fn Rock.melt_at(self, cell: Cell) -> Amounts { @pools[slide.parcel_of(cell)] }
 
 pub fn Rock.is_beside(self, id: Size, cell: Cell) -> Bool {
+  claim if result {
+    any touched: Cell { slide.share_a_side(cell, touched) and @owners[touched] == id }
+  }
+
   Side.all.any(side => slide.neighbor(cell, side) is some(other) and @owners[other] == id)
 }
 
@@ -146,8 +159,10 @@ pub fn Rock.move_melt(edit self, from: Parcel, to: Parcel, moved: Amounts) {
   @pools[to] = @pools[to].with_added(moved)
 }
 
+// This also pins what was poured, or a change could balance the books by rewriting that.
 spec fn differ_only_at(cell: Cell, a: Rock, b: Rock) -> Bool {
-  every other in 0..slide.cell_count { other == cell or a.owners[other] == b.owners[other] }
+  a.poured == b.poured
+    and every other in 0..slide.cell_count { other == cell or a.owners[other] == b.owners[other] }
 }
 
 spec fn have_same_history(a: Rock, b: Rock) -> Bool {
