@@ -150,6 +150,35 @@ test "each mineral is drawn where the caption says it is" {
   )
 }
 
+test "a crystal begins with a glint, and a gabbro's first ones are vivid" {
+  set_time_limit(8m)
+  tab = open_lab()
+  tab.click("Gabbro")
+  tab.click("Hold")
+  develop(tab)
+  expect whole_slide(tab).all(color => color.r > color.g > color.b)
+
+  // So many seeds start in a quench that their glints are easy to find, while they're still specks.
+  tab.click("Quench")
+  wait(3s)
+  develop(tab)
+  glinting = whole_slide(tab) + colors_around(tab, 200, 200, 29) + colors_around(tab, 200, 200, 17)
+  wait(3s)
+  develop(tab)
+  glassy = whole_slide(tab) + colors_around(tab, 200, 200, 29) + colors_around(tab, 200, 200, 17)
+  expect glassy.count(is_black) > 100
+  expect List.filled_by(glassy.size, at => glinting[at].b > 70 and is_black(glassy[at])).has(true)
+
+  tab.click("Gabbro")
+  tab.click("Fast")
+  wait(13s)
+  expect tab.texts(css(".share")).map(share => share != "0%")[..3] == [true, true, false]
+  expect picture_with(tab, "Crossed", 0).count(color => is_colorful(color) and color.b > color.r)
+    > 2
+}
+
+fn is_black(color: TestColor) -> Bool { difference(color, TestColor {}) < 60 }
+
 test "the magnifier shows the same rock three times as large, around where it's pressed" {
   set_time_limit(8m)
   tab = open_lab()
@@ -236,6 +265,7 @@ fn open_unlit() -> BrowserTab {
 }
 
 test "a new mix is poured only when asked, and starts as all melt" {
+  set_time_limit(2m)
   tab = open_unlit()
   tab.click("Hold")
   tab.type("Iron, magnesia", "32")
@@ -301,6 +331,7 @@ test "the quiz marks each answer by the times that it then shows, and keeps the 
 }
 
 test "the field guide has the recipes, and its account adds up" {
+  set_time_limit(2m)
   tab = open_unlit()
   wait(1s)
   tab.click("Field guide")
@@ -318,6 +349,7 @@ test "the field guide has the recipes, and its account adds up" {
 }
 
 test "a quench lasts only until the next melt is poured" {
+  set_time_limit(2m)
   tab = open_unlit()
   tab.click("Quench")
   wait(4s)
@@ -328,6 +360,7 @@ test "a quench lasts only until the next melt is poured" {
 }
 
 test "a fresh melt has nothing to ask about" {
+  set_time_limit(2m)
   tab = open_unlit()
   tab.click("Diorite")
   tab.click("Ask me")
@@ -335,6 +368,15 @@ test "a fresh melt has nothing to ask about" {
   expect tab.is_visible("No large grains touch yet. Let them grow some more.")
 }
 
+test "the page fits a phone" {
+  set_time_limit(2m)
+  tab = open_unlit()
+  tab.resize(360, 740)
+  wait(1s)
+  expect not tab.overflows_horizontally(css("html")) and tab.bounding_box(canvas).width > 300.0
+}
+
 test "a browser with no GPU is told so" {
+  set_time_limit(2m)
   expect open_tab("/").is_visible("This page needs WebGPU.")
 }

@@ -12,7 +12,7 @@ pub fn take_requests() -> List<Request> {
 }
 
 pub view Examiner(standing: Quiz) {
-  <section class="quiz" class.open={standing.round is not none} tabindex="-1">
+  <section class="quiz" tabindex="-1">
     <h2>
       "Which began first?"
       if standing.answered > 0 {
