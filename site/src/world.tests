@@ -1,3 +1,4 @@
+import random
 import shading { Vec2, vec2 }
 import ./growth/mix
 import ./rules/slide
@@ -53,4 +54,24 @@ test "the magma waits while a question is open, and only the first answer counts
   expect world.flashback() is none
   world.advance(1.0, :slow)
   expect 19 <= world.magma.rock.tick - tick <= 21
+}
+
+test "after minutes of heating and cooling at random, the quiz still asks about grains that touch" {
+  set_time_limit(4m)
+  var world = granite(), rng = random.new(each(1, 2))
+  for _ in 0..40 {
+    place = vec2(F32(rng.below(slide.width)), F32(rng.below(slide.width)))
+    world.advance(5.0, :slow, jet: Jet { place, is_hot: rng.chance(0.6) })
+    world.handle(:ask)
+    if world.quiz.round is some(round) {
+      for candidate in [round.question.a, round.question.b] {
+        expect world.magma.rock.owner(candidate.cell) == candidate.id
+      }
+    }
+
+    world.handle(:choose(:a))
+    world.handle(:close)
+  }
+
+  expect world.quiz.answered > 30
 }
