@@ -296,6 +296,17 @@ test "pure silica becomes all quartz, which leaves one unit in thirteen" {
   expect tab.has_text(css("figcaption"), "You've made quartzolite")
 }
 
+test "a gabbro without its soda is named for the quartz and olivine in its chart" {
+  set_time_limit(8m)
+  tab = open_unlit()
+  tab.click("Gabbro")
+  tab.type("Soda, lime", "0")
+  tab.click("Pour this mix")
+  wait(135s)
+  expect tab.texts(css(".share")) == ["27%", "0%", "0%", "0%", "0%", "1%", "0%", "56%"]
+  expect tab.has_text(css("figcaption"), "You've made a rock of quartz and olivine, with")
+}
+
 test "the quiz marks each answer by the times that it then shows, and keeps the score" {
   set_time_limit(8m)
   tab = open_unlit()

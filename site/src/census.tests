@@ -23,6 +23,28 @@ test "other mixes make other rocks" {
   expect census_of(Amounts { silica: 35, soda: 40, water: 40 }).rock_name() == "volcanic glass"
 }
 
+test "a mix that grows almost no feldspar is named for its commonest minerals" {
+  set_time_limit(120s)
+  gabbro = mix.parts_of(:gabbro)
+  expect census_of(Amounts { ..gabbro, soda: 0 }).rock_name() == "a rock of quartz and olivine"
+  expect census_of(Amounts { ..gabbro, silica: 90 }).rock_name() == "a rock of augite and quartz"
+}
+
+test "one slider turns a ready-made mix into another rock with feldspar" {
+  set_time_limit(120s)
+  (gabbro, granite) = (mix.parts_of(:gabbro), mix.parts_of(:granite))
+  expect census_of(Amounts { ..gabbro, potash: 40 }).rock_name() == "syenite"
+  expect census_of(Amounts { ..gabbro, iron: 0 }).rock_name() == "tonalite"
+  expect census_of(Amounts { ..granite, silica: 35 }).rock_name() == "monzonite"
+  expect census_of(Amounts { ..granite, silica: 90 }).rock_name() == "granodiorite"
+}
+
+test "a mix that's rich in olivine is peridotite only if it has few light minerals" {
+  set_time_limit(120s)
+  expect census_of(Amounts { silica: 35, iron: 40, soda: 20 }).rock_name() == "peridotite"
+  expect census_of(Amounts { ..mix.parts_of(:gabbro), iron: 40 }).rock_name() == "gabbro"
+}
+
 test "the melt and the crystals add up to what was poured" {
   set_time_limit(120s)
   census = census_of(mix.parts_of(:granite))
