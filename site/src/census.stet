@@ -41,6 +41,28 @@ pub fn Census.is_solid(self) -> Bool { @is_cold or @percent(Mineral.all) >= 99 }
 
 // A much shortened version of the way that geologists name an igneous rock.
 pub fn Census.rock_name(self) -> Text {
+  spec total = Mineral.all.sum(mineral => @percent([mineral]))
+  spec feldspar = @percent([:plagioclase]) + @percent([:microcline])
+
+  // Wherever the lines are drawn, a student is never told of a rock that the chart contradicts.
+  claim if result == "granite" { @percent([:quartz]) > 0 and @percent([:microcline]) > 0 }
+  claim if result is "gabbro" | "diorite" | "granodiorite" | "tonalite" | "monzonite" {
+    @percent([:plagioclase]) > 0
+  }
+
+  claim if result is "syenite" | "monzonite" | "granodiorite" { @percent([:microcline]) > 0 }
+  claim if result is "quartzolite" | "quartz-rich granitoid" | "granodiorite" | "tonalite" {
+    @percent([:quartz]) > 0
+  }
+
+  claim if result == "peridotite" {
+    @percent([:olivine]) > 0 and (feldspar + @percent([:quartz])) * 10 < total
+  }
+
+  claim if feldspar * 10 < total {
+    result is "volcanic glass" | "quartzolite" | "peridotite" or result.starts_with("a rock of ")
+  }
+
   (quartz, microcline) = (@percent([:quartz]), @percent([:microcline]))
   if @percent(Mineral.all) < 50 { return "volcanic glass" }
   if @percent([:olivine]) >= 40 { return "peridotite" }
@@ -54,4 +76,10 @@ table name_by_light_minerals(has_quartz: Bool, has_microcline: Bool) -> Str {
   true  | false => "granodiorite"
   false | true  => "syenite"
   false | false => "diorite"
+}
+
+// A student can check the name, since nothing that the chart hides or rounds away can change it.
+pub proof fn same_chart_same_name(one: Census, other: Census) {
+  require every mineral: Mineral { one.percent([mineral]) == other.percent([mineral]) }
+  claim one.rock_name() == other.rock_name()
 }
