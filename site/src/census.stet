@@ -2,6 +2,7 @@
 import ./growth/magma { Magma }
 import ./rules/ingredients { Amounts }
 import ./rules/minerals { Mineral }
+import ./rules/naming
 import ./rules/slide
 
 // `cells` has a count for each mineral, and `degrees` is the average. `is_cold` means that it's too
@@ -12,13 +13,13 @@ pub data Census {
   poured: Amounts,
   in_melt: Amounts,
   in_crystals: Amounts,
-  cells: List<Int>,
+  cells: List<Size>,
   grain_count: Int,
 }
 
 pub fn Census.new(magma: Magma) -> Census {
   rock = magma.rock
-  var cells = List.filled(Mineral.all.size, 0)
+  var cells: List<Size> = List.filled(Mineral.all.size, 0)
   for grain in rock.grains { cells[Int(grain.birth.mineral)] += grain.size }
   Census {
     degrees: magma.heat.average().round().to_int_clamped(),
@@ -39,7 +40,7 @@ pub fn Census.percent(self, kinds: [Mineral]) -> Int {
 
 pub fn Census.is_solid(self) -> Bool { @is_cold or @percent(Mineral.all) >= 99 }
 
-// A much shortened version of the way that geologists name an igneous rock.
+// The rock is named from the percents that the chart shows, each of which is rounded by itself.
 pub fn Census.rock_name(self) -> Text {
   spec total = Mineral.all.sum(mineral => @percent([mineral]))
   spec feldspar = @percent([:plagioclase]) + @percent([:microcline])
@@ -63,23 +64,13 @@ pub fn Census.rock_name(self) -> Text {
     result is "volcanic glass" | "quartzolite" | "peridotite" or result.starts_with("a rock of ")
   }
 
-  (quartz, microcline) = (@percent([:quartz]), @percent([:microcline]))
-  if @percent(Mineral.all) < 50 { return "volcanic glass" }
-  if @percent([:olivine]) >= 40 { return "peridotite" }
-  if @percent([:olivine, :augite]) >= 30 { return "gabbro" }
-  if quartz >= 75 { return "quartzolite" }
-  name_by_light_minerals(quartz >= 15, microcline * 2 >= @percent([:plagioclase]))
-}
-
-table name_by_light_minerals(has_quartz: Bool, has_microcline: Bool) -> Str {
-  true  | true  => "granite"
-  true  | false => "granodiorite"
-  false | true  => "syenite"
-  false | false => "diorite"
+  naming.rock_name(Mineral.all.map(mineral => @percent([mineral])))
 }
 
 // A student can check the name, since nothing that the chart hides or rounds away can change it.
 pub proof fn same_chart_same_name(one: Census, other: Census) {
   require every mineral: Mineral { one.percent([mineral]) == other.percent([mineral]) }
-  claim one.rock_name() == other.rock_name()
+  claim if one.rock_name() returns name and other.rock_name() returns other_name {
+    name == other_name
+  }
 }

@@ -16,10 +16,11 @@ test "each ready-made mix cools into the rock that it's named for" {
 test "other mixes make other rocks" {
   set_time_limit(120s)
   expect census_of(Amounts { silica: 1 }).rock_name() == "quartzolite"
-  expect census_of(Amounts { silica: 35, iron: 40, soda: 5 }).rock_name() == "peridotite"
+  expect census_of(Amounts { silica: 35, iron: 40, soda: 5 }).rock_name()
+    == "a rock of olivine and quartz"
   expect census_of(Amounts { silica: 64, alumina: 19, soda: 4, potash: 13 }).rock_name()
     == "syenite"
-  expect census_of(Amounts { silica: 70, alumina: 18, soda: 12 }).rock_name() == "granodiorite"
+  expect census_of(Amounts { silica: 70, alumina: 18, soda: 12 }).rock_name() == "tonalite"
   expect census_of(Amounts { silica: 35, soda: 40, water: 40 }).rock_name() == "volcanic glass"
 }
 
@@ -43,6 +44,24 @@ test "a mix that's rich in olivine is peridotite only if it has few light minera
   set_time_limit(120s)
   expect census_of(Amounts { silica: 35, iron: 40, soda: 20 }).rock_name() == "peridotite"
   expect census_of(Amounts { ..mix.parts_of(:gabbro), iron: 40 }).rock_name() == "gabbro"
+}
+
+// Olivine, augite and hornblende cover these thousandths of the slide.
+fn census_covering(olivine: Int, augite: Int, hornblende: Int) -> Census {
+  Census {
+    ..Census(Magma(mix.parts_of(:gabbro), 1)),
+    cells: [olivine, augite, hornblende, 0, 0, 0, 0, 0].map(
+      share => Size(share * slide.poured_cells / 1000)
+    ),
+  }
+}
+
+test "the name goes by the total of the chart's figures, and not by the true cover" {
+  // This is 50.2% of the slide, but the chart shows 16, 16 and 17.
+  expect census_covering(164, 164, 174).rock_name() == "volcanic glass"
+
+  // This is 48.9%, but the chart shows 16, 17 and 17, which is a tie as well.
+  expect census_covering(156, 166, 167).rock_name() == "a rock of augite and hornblende"
 }
 
 test "the melt and the crystals add up to what was poured" {
