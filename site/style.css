@@ -34,6 +34,8 @@ main > header { grid-area: title; padding-top: 1rem; }
     padding: 0 1.5rem;
   }
   .microscope { height: 100dvh; --size: min(100%, 100dvh - 5rem); }
+  /* The slide is centered here, so a caption that grew would move it under the pointer. */
+  figcaption { height: 2.6rem; }
 }
 
 @media (min-width: 1200px) {
@@ -75,7 +77,7 @@ p { margin: 0; }
 canvas { position: absolute; width: 100%; height: 100%; border-radius: 50%; touch-action: none; cursor: crosshair; }
 canvas.on-ring { cursor: grab; }
 .no-gpu { position: absolute; inset: 0; display: grid; place-items: center; pointer-events: none; }
-figcaption { height: 2.6rem; margin: 0; color: #d9d2c7; font-size: 0.9rem; line-height: 1.3; text-align: center; }
+figcaption { min-height: 2.6rem; margin: 0; color: #d9d2c7; font-size: 0.9rem; line-height: 1.3; text-align: center; }
 
 .guide { width: min(58rem, 100vw - 1rem); max-width: none; }
 .guide h2 { align-items: center; margin: 0.8rem 0 0.4rem; }

@@ -305,6 +305,10 @@ test "a gabbro without its soda is named for the quartz and olivine in its chart
   wait(135s)
   expect tab.texts(css(".share")) == ["27%", "0%", "0%", "0%", "0%", "1%", "0%", "56%"]
   expect tab.has_text(css("figcaption"), "You've made a rock of quartz and olivine, with")
+
+  // So long a name takes a third line on a small phone, which mustn't spill over the controls.
+  tab.resize(320, 640)
+  expect tab.bounding_box(css("figcaption")).height > 3.0 * 18.0
 }
 
 test "the quiz marks each answer by the times that it then shows, and keeps the score" {
