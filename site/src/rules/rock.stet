@@ -52,9 +52,9 @@ pub type Rock {
 
 // Pours the same melt into each parcel.
 pub fn Rock.new(pool: Amounts) -> Rock {
-  claim result.grains.is_empty()
+  claim result.grains.is_empty() and result.tick == 0
   claim every parcel in 0..slide.parcel_count {
-    if slide.is_poured[parcel] { result.pools[parcel] == pool }
+    result.pools[parcel] == if slide.is_poured[parcel] { pool } else { Amounts {} }
   }
 
   pools = slide.is_poured.map(is_poured => if is_poured { pool } else { Amounts {} })
@@ -66,7 +66,11 @@ pub fn Rock.new(pool: Amounts) -> Rock {
   }
 }
 
-pub fn Rock.owner(self, cell: Cell) -> Size? { Size.of(@owners[cell]) }
+pub fn Rock.owner(self, cell: Cell) -> Size? {
+  claim if result is some(id) { @owners[cell] == id } else { @owners[cell] == no_grain }
+
+  Size.of(@owners[cell])
+}
 
 // The owners as they were at an earlier tick, leaving out whatever has melted since.
 pub fn Rock.owners_at(self, tick: Int) -> List<i32> {
@@ -103,6 +107,10 @@ pub fn Rock.start(edit self, mineral: Mineral, seed: Cell, heat: Heat) -> Bool {
     @grains == old @grains + [Grain { birth, size: 1 }] and @owners[seed] == old @grains.size
   }
 
+  claim if result {
+    @set_at[seed] == @tick and has_paid(seed, mineral, self, old self)
+  }
+
   claim differ_only_at(seed, self, old self)
 
   birth = Birth { mineral, seed, tick: @tick, degrees: heat.at(seed), melt: @melt_at(seed) }
@@ -122,6 +130,10 @@ pub fn Rock.grow(edit self, id: Size, cell: Cell, heat: Heat) -> Bool {
       and @is_beside(id, cell)
       and @grains[id].birth.mineral.can_grow(heat.at(cell), @melt_at(cell)))
   claim if result { @owners[cell] == id } else { identical(self, old self) }
+  claim if result {
+    @set_at[cell] == @tick and has_paid(cell, old @grains[id].birth.mineral, self, old self)
+  }
+
   claim differ_only_at(cell, self, old self) and have_same_history(self, old self)
 
   mineral = @grains[id].birth.mineral
@@ -139,6 +151,10 @@ pub fn Rock.melt(edit self, cell: Cell, heat: Heat) -> Bool {
   claim result
     == old (@owner(cell) is some(holder) and heat.at(cell) > @grains[holder].birth.mineral.hottest)
   claim if result { @owners[cell] == no_grain } else { identical(self, old self) }
+  claim if result and old @owner(cell) is some(holder) {
+    has_paid(cell, @grains[holder].birth.mineral, old self, self)
+  }
+
   claim differ_only_at(cell, self, old self) and have_same_history(self, old self)
 
   id = @owner(cell) else return false
@@ -153,6 +169,17 @@ pub fn Rock.melt(edit self, cell: Cell, heat: Heat) -> Bool {
 // Moves melt from one parcel to another, if the first has that much.
 pub fn Rock.move_melt(edit self, from: Parcel, to: Parcel, moved: Amounts) {
   claim identical(self, Rock { ..old self, pools: @pools })
+  claim if old @pools[from].covers(moved) {
+    every parcel in 0..slide.parcel_count {
+      every ingredient: Ingredient {
+        @pools[parcel].of(ingredient)
+          == old @pools[parcel].of(ingredient)
+            + (Int(parcel == to) - Int(parcel == from)) * moved.of(ingredient)
+      }
+    }
+  } else {
+    identical(self, old self)
+  }
 
   if not @pools[from].covers(moved) { return }
   @pools[from] = @pools[from].without(moved)
@@ -161,8 +188,23 @@ pub fn Rock.move_melt(edit self, from: Parcel, to: Parcel, moved: Amounts) {
 
 // This also pins what was poured, or a change could balance the books by rewriting that.
 spec fn differ_only_at(cell: Cell, a: Rock, b: Rock) -> Bool {
-  a.poured == b.poured
-    and every other in 0..slide.cell_count { other == cell or a.owners[other] == b.owners[other] }
+  a.poured == b.poured and a.tick == b.tick and every other in 0..slide.cell_count {
+    other == cell or (a.owners[other] == b.owners[other] and a.set_at[other] == b.set_at[other])
+  }
+}
+
+// The cell's own parcel has one recipe less in `poorer`, and no other parcel differs.
+spec fn has_paid(cell: Cell, mineral: Mineral, poorer: Rock, richer: Rock) -> Bool {
+  every parcel in 0..slide.parcel_count {
+    if parcel == slide.parcel_of(cell) {
+      every ingredient: Ingredient {
+        richer.pools[parcel].of(ingredient) - poorer.pools[parcel].of(ingredient)
+          == recipe(mineral).of(ingredient)
+      }
+    } else {
+      poorer.pools[parcel] == richer.pools[parcel]
+    }
+  }
 }
 
 spec fn have_same_history(a: Rock, b: Rock) -> Bool {

@@ -38,6 +38,20 @@ test "a melted grain gives its recipe back, and stays in the history" {
   expect rock.grains.map(grain => (grain.birth.degrees, grain.size)) == [(700, 0)]
 }
 
+test "a cell across a parcel's edge is paid for on its own side, and repaid there" {
+  (left, right) = (198 * 384 + 203, 198 * 384 + 204)
+  var rock = Rock(sandy)
+  expect rock.start(:microcline, left, Heat(800))
+  rock.advance_clock()
+  expect rock.grow(0, right, Heat(800))
+  paid = Amounts { silica: 22, alumina: 2, potash: 2 }
+  expect (rock.melt_at(left), rock.melt_at(right)) == (paid, paid)
+  expect (rock.set_at[left], rock.set_at[right], rock.tick) == (0, 1, 1)
+
+  expect rock.melt(right, Heat(811))
+  expect (rock.melt_at(left), rock.melt_at(right)) == (paid, sandy)
+}
+
 test "a parcel can give only what it has" {
   var rock = Rock(sandy)
   parcel = slide.parcel_of(middle)
