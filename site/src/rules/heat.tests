@@ -4,6 +4,23 @@ fn Heat.near(self, x: F32, y: F32) -> Int { @at(slide.cell_at(vec2(x, y))) }
 
 test "an even heat is the same in every cell" (cell: Cell) { expect Heat(900).at(cell) == 900 }
 
+test "on a steady slope, each cell has the temperature of its own middle" {
+  // This rises by 1 degree a cell to the right, and by 2 a cell downward.
+  slope = Heat {
+    degrees: List.filled_by(slide.parcel_count, parcel => {
+      middle = slide.middle_of_parcel(parcel)
+      500.5 + middle.x + 2 * middle.y
+    }),
+  }
+
+  for (x, y) in [(6, 6), (17, 18), (100, 251), (251, 100), (377, 377)] {
+    expect slope.at(y * 384 + x) == 502 + x + 2 * y
+  }
+
+  // Beyond the outer parcels' middles, it's level.
+  expect slope.at(0) == 519 and slope.at(383) == 891 and slope.at(383 * 384 + 383) == 1635
+}
+
 test "a jet cools where it's aimed, and not across the slide" {
   var heat = Heat(1000)
   heat.blow(vec2(102, 258), 40, 0.5, _ => 600)

@@ -84,9 +84,7 @@ pub fn Rock.owners_at(self, tick: Int) -> List<i32> {
 pub fn Rock.melt_at(self, cell: Cell) -> Amounts { @pools[slide.parcel_of(cell)] }
 
 pub fn Rock.is_beside(self, id: Size, cell: Cell) -> Bool {
-  claim if result {
-    any touched: Cell { slide.share_a_side(cell, touched) and @owners[touched] == id }
-  }
+  claim result == any touched: Cell { slide.share_a_side(cell, touched) and @owners[touched] == id }
 
   Side.all.any(side => slide.neighbor(cell, side) is some(other) and @owners[other] == id)
 }

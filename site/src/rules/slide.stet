@@ -26,7 +26,15 @@ pub fn cell_at(place: Vec2) -> Cell {
 pub fn middle_of_cell(cell: Cell) -> Vec2 { vec2(F32(cell % width) + 0.5, F32(cell / width) + 0.5) }
 
 pub fn parcel_of(cell: Cell) -> Parcel {
+  claim is_inside(cell, result)
+
   cell / width / parcel_width * parcels_across + cell % width / parcel_width
+}
+
+// Parcels don't overlap, so this holds of just one.
+pub spec fn is_inside(cell: Cell, parcel: Parcel) -> Bool {
+  (left, top) = (parcel % parcels_across * parcel_width, parcel / parcels_across * parcel_width)
+  left <= cell % width < left + parcel_width and top <= cell / width < top + parcel_width
 }
 
 pub fn middle_of_parcel(parcel: Parcel) -> Vec2 {
@@ -35,6 +43,7 @@ pub fn middle_of_parcel(parcel: Parcel) -> Vec2 {
 
 pub fn cell_in(parcel: Parcel, index: Int) -> Cell {
   require 0 <= index < cells_per_parcel
+  claim parcel_of(result) == parcel
 
   row = parcel / parcels_across * parcel_width + index / parcel_width
   row * width + parcel % parcels_across * parcel_width + index % parcel_width
@@ -74,6 +83,11 @@ pub fn neighbor(cell: Cell, side: Side) -> Cell? {
     :below if cell < cell_count - width => cell + width
     else => none
   }
+}
+
+// No cell that touches another is missed, so a crystal can grow every way.
+pub proof fn neighbors_are_all_found(cell: Cell, other: Cell) {
+  claim if share_a_side(cell, other) { Side.all.any(side => neighbor(cell, side) == other) }
 }
 
 pub spec fn share_a_side(a: Cell, b: Cell) -> Bool {

@@ -18,3 +18,10 @@ test "neighbors don't wrap around the edges" {
   expect Side.all.map(side => neighbor(383, side)) == [some(382), none, none, some(767)]
   expect Side.all.map(side => neighbor(384, side)) == [none, some(385), some(0), some(768)]
 }
+
+test "the borders are all the pairs of parcels that are side by side, once each" {
+  expect Set.of(borders).size == borders.size == 2 * 31 * 32
+  for (a, b) in borders {
+    expect a < b and (middle_of_parcel(a) - middle_of_parcel(b)).length() == 12
+  }
+}
