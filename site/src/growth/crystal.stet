@@ -2,7 +2,7 @@
 import ../rules/heat { Heat }
 import ../rules/ingredients { Amounts }
 import ../rules/minerals { Mineral }
-import ../rules/rock { Rock }
+import ../rules/rock { Rock, no_grain }
 import ../rules/slide { Cell, Side }
 import ./facets { Facets }
 
@@ -45,7 +45,7 @@ const least_advance: F32 = 0.15
 // `id` is its grain's position in the rock's history. `reach` is the farthest that it has ever
 // grown, and `front` is where it's growing now, which is less if it has partly melted.
 pub type Crystal {
-  id: Size,
+  pub readonly id: Size,
   pub readonly facets: Facets,
   pub readonly reach: F32 = 0,
   front: F32 = 0,
@@ -60,6 +60,15 @@ pub fn Crystal.new(id: Size, facets: Facets, rock: Rock) -> Crystal {
 
 // The whole crystal waits for its nearest opening, which keeps its faces flat.
 pub fn Crystal.grow(edit self, edit rock: Rock, heat: Heat, seconds: F64) {
+  claim @id == old @id and identical(@facets, old @facets)
+  claim rock.tick == old rock.tick and rock.grains.size == old rock.grains.size
+  claim rock.keeps_record(old rock, rock.tick) and rock.obeys(heat, old rock)
+
+  // It takes only melt, and only for its own grain.
+  claim every cell, owner in old rock.owners {
+    rock.owners[cell] == owner or (owner == no_grain and rock.owners[cell] == @id)
+  }
+
   nearest = @nearest_opening(rock) else return
   mineral = rock.grains[@id].birth.mineral
   @front += F32(speed_of(mineral, heat.at(nearest.cell), rock.melt_at(nearest.cell)) * seconds)

@@ -7,6 +7,8 @@ import ../rules/slide
 const turns = 3
 
 pub fn step(edit rock: Rock) {
+  claim rock.differs_only_in_melt(old rock)
+
   for index in rock.tick % turns..slide.borders.size by turns {
     (a, b) = slide.borders[index]
     if rock.pools[a] == rock.pools[b] { continue }

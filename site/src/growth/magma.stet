@@ -17,20 +17,33 @@ pub const tick_seconds = 1.0 / F64(ticks_per_second)
 // Each parcel gets a chance of a seed once in this many ticks.
 const seeding_turns = 7
 
-// There's a crystal for each of the rock's grains, in the same order.
 pub type Magma {
   pub readonly rock: Rock,
   pub readonly crystals: List<Crystal> = [],
   pub heat: Heat,
   rng: Rng,
 }
+  // There's a crystal for each of the rock's grains, in the same order, and around its seed.
+  claim @crystals.size == @rock.grains.size
+  claim every id, crystal in @crystals {
+    crystal.id == id
+      and identical(crystal.facets.center, slide.middle_of_cell(@rock.grains[id].birth.seed))
+  }
 
 pub fn Magma.new(parts: Amounts, seed: Int) -> Magma {
+  claim result.rock.grains.is_empty()
+  claim every parcel in 0..slide.parcel_count {
+    if slide.is_poured[parcel] { result.rock.pools[parcel] == mix.pool_of(parts) }
+  }
+
   pool = mix.pool_of(parts)
   Magma { rock: Rock(pool), heat: Heat(mix.pouring_degrees(pool)), rng: random.new(seed) }
 }
 
 pub fn Magma.tick(edit self) {
+  claim @rock.tick == old @rock.tick + 1 and @rock.keeps_record(old @rock, @rock.tick)
+  claim @rock.obeys(@heat, old @rock)
+
   @rock.advance_clock()
   @heat.conduct(0.008)
   diffusion.step(edit @rock)
@@ -40,6 +53,9 @@ pub fn Magma.tick(edit self) {
 }
 
 fn Magma.remelt(edit self) {
+  claim @rock.tick == old @rock.tick and @rock.keeps_record(old @rock, @rock.tick)
+  claim identical(@heat, old @heat) and @rock.obeys(@heat, old @rock)
+
   for cell in melting.propose(@rock, @heat) {
     if not @rock.melt(cell, @heat) { continue }
     for side in slide.Side.all {
@@ -50,6 +66,9 @@ fn Magma.remelt(edit self) {
 }
 
 fn Magma.sow(edit self) {
+  claim @rock.tick == old @rock.tick and @rock.keeps_record(old @rock, @rock.tick)
+  claim identical(@heat, old @heat) and @rock.obeys(@heat, old @rock)
+
   seconds = tick_seconds * F64(seeding_turns)
   for parcel in @rock.tick % seeding_turns..slide.parcel_count by seeding_turns {
     (mineral, cell) = seeding.propose(@rock, @heat, parcel, seconds, edit @rng) else continue

@@ -1,5 +1,5 @@
 // What a student stirs together before pouring.
-import ../rules/ingredients { Amounts }
+import ../rules/ingredients { Amounts, Ingredient }
 import ../rules/minerals { Mineral }
 import ../rules/slide
 
@@ -24,6 +24,13 @@ const units_per_cell = 13
 
 // One parcel's melt. It's a whole number of batches, so its proportions are exactly the mix's.
 pub fn pool_of(parts: Amounts) -> Amounts {
+  claim every ingredient: Ingredient {
+    result.of(ingredient) * parts.total() == parts.of(ingredient) * result.total()
+  }
+
+  // There's enough to fill every cell.
+  claim if parts.total() > 0 { result.total() > 12 * slide.cells_per_parcel }
+
   batches = (units_per_cell * slide.cells_per_parcel).ceil_div(max(parts.total(), 1))
   Amounts.by(ingredient => parts.of(ingredient) * batches)
 }

@@ -184,6 +184,47 @@ pub fn Rock.move_melt(edit self, from: Parcel, to: Parcel, moved: Amounts) {
   @pools[to] = @pools[to].with_added(moved)
 }
 
+// Nothing that `earlier` has on record is rewritten or backdated: any grain or cell that's new is
+// dated `since` or later. Cells may have melted.
+pub spec fn Rock.keeps_record(self, earlier: Rock, since: Int) -> Bool {
+  @poured == earlier.poured
+    and @tick >= earlier.tick
+    and @grains.size >= earlier.grains.size
+    and (every id in 0..earlier.grains.size { @grains[id].birth == earlier.grains[id].birth })
+    and (every id in earlier.grains.size..@grains.size { @grains[id].birth.tick >= since })
+    and every cell in 0..slide.cell_count {
+      @owners[cell] == no_grain
+        or @set_at[cell] >= since
+        or (@owners[cell] == earlier.owners[cell] and @set_at[cell] == earlier.set_at[cell])
+    }
+}
+
+// Since `earlier`, each new grain has recorded this heat at its seed, and a grain has gained cells
+// only where this heat is in its range, and lost them only where it's above that.
+pub spec fn Rock.obeys(self, heat: Heat, earlier: Rock) -> Bool {
+  (every id in earlier.grains.size..@grains.size {
+    @grains[id].birth.degrees == heat.at(@grains[id].birth.seed)
+  })
+    and (every cell, id in @owners {
+      if id != no_grain and id != earlier.owners[cell] {
+        @grains[id].birth.mineral.coldest <= heat.at(cell) <= @grains[id].birth.mineral.hottest
+      }
+    })
+    and every cell, id in earlier.owners {
+      if id != no_grain and id != @owners[cell] {
+        heat.at(cell) > earlier.grains[id].birth.mineral.hottest
+      }
+    }
+}
+
+pub spec fn Rock.differs_only_in_melt(self, other: Rock) -> Bool {
+  @poured == other.poured
+    and @tick == other.tick
+    and @grains == other.grains
+    and @owners == other.owners
+    and @set_at == other.set_at
+}
+
 // This also pins what was poured, or a change could balance the books by rewriting that.
 spec fn differ_only_at(cell: Cell, a: Rock, b: Rock) -> Bool {
   a.poured == b.poured and a.tick == b.tick and every other in 0..slide.cell_count {
