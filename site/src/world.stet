@@ -20,12 +20,20 @@ pub type World {
   pub readonly time: F64 = 0.0,
   unspent: F64 = 0.0,
 }
+  // An open question is about this rock as it is now.
+  claim if @quiz.round is some(round) { round.question.is_about(@magma.rock) }
+  // A replay would give the answer away, so there's one only for a question that's been answered.
+  claim if @replay is not none { @quiz.round is some(round) and round.choice is not none }
 
 pub fn World.new(parts: Amounts, seed: Int) -> World {
   World { magma: Magma(parts, seed), quiz: Quiz(seed) }
 }
 
 pub fn World.advance(edit self, seconds: F64, pace: Pace, jet: Jet? = none) {
+  claim identical(@quiz, old @quiz)
+  claim if @quiz.round is not none { identical(@magma, old @magma) }
+  claim @magma.rock.keeps_record(old @magma.rock, old @magma.rock.tick + 1)
+
   @time += seconds
   if edit @replay is some(playing) { playing.advance(seconds) }
 
@@ -40,6 +48,20 @@ pub fn World.advance(edit self, seconds: F64, pace: Pace, jet: Jet? = none) {
 }
 
 pub fn World.handle(edit self, request: Request) {
+  claim identical(@magma, old @magma)
+
+  // Only a question's first choice counts, and it scores if it's the older grain in the rock.
+  claim if request is :choose(letter) and old @quiz.round is some(open) and open.choice is none {
+    chosen = @magma.rock.owners[open.question.candidate(letter).cell]
+    oldest = min(@magma.rock.owners[open.question.a.cell], @magma.rock.owners[open.question.b.cell])
+    @quiz.answered == old @quiz.answered + 1
+      and @quiz.right == old @quiz.right + Int(chosen == oldest)
+  } else {
+    @quiz.answered == old @quiz.answered and @quiz.right == old @quiz.right
+  }
+
+  claim if request is :close { @quiz.round is none }
+
   match request {
     :ask => @quiz.ask(@magma.rock)
     :choose(letter) => @quiz.choose(letter)
@@ -47,7 +69,6 @@ pub fn World.handle(edit self, request: Request) {
     :replay => {}
   }
 
-  // A replay would give the answer away, so there's one only for a question that's been answered.
   @replay = if @quiz.round is some(round) and round.choice is not none {
     Replay(round.question, @magma.rock)
   } else {
@@ -56,10 +77,16 @@ pub fn World.handle(edit self, request: Request) {
 }
 
 // The earlier tick that's being shown, during a replay.
-pub fn World.flashback(self) -> Int? { (try @replay).tick() }
+pub fn World.flashback(self) -> Int? {
+  claim if result is not none { @quiz.round is some(round) and round.choice is not none }
+
+  (try @replay).tick()
+}
 
 // The lens glides toward an open question, or else toward what the student wants to see.
 pub fn World.move_lens(edit self, wanted: Lens, seconds: F64) {
+  claim identical(self, World { ..old self, lens: @lens })
+
   goal = @quiz.round?.lens else wanted
   @lens = @lens.toward(goal, 1 - exp(-5 * F32(seconds)))
 }

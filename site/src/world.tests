@@ -75,3 +75,65 @@ test "after minutes of heating and cooling at random, the quiz still asks about 
 
   expect world.quiz.answered > 30
 }
+
+type Step = press(Request) | wait
+
+// `replay_age` is in seconds, and a replay lasts for nine.
+data Model {
+  is_open: Bool = false,
+  choice: Letter? = none,
+  replay_age: Int = 0,
+  right: Int = 0,
+  answered: Int = 0,
+  seconds_cooled: Int = 0,
+}
+
+fn Model.follow(edit self, step: Step, older: Letter?) {
+  @replay_age = if step is :wait { @replay_age + 4 } else { 0 }
+  match step {
+    :wait => if not @is_open { @seconds_cooled += 4 }
+    :press(:ask) | :press(:close) => {
+      @is_open = step is :press(:ask)
+      @choice = none
+    }
+    :press(:choose(letter)) => if @is_open and @choice is none {
+      @choice = letter
+      @answered += 1
+      if letter == older { @right += 1 }
+    }
+    :press(:replay) => {}
+  }
+}
+
+// This goes by the rock's own history, and not by what the question says of it.
+fn World.older_grain(self) -> Letter? {
+  asked = (try @quiz.round).question
+  ticks = [asked.a, asked.b].map(one => @magma.rock.grains[@magma.rock.owners[one.cell]].birth.tick)
+  if ticks[0] < ticks[1] { Letter.a } else { Letter.b }
+}
+
+test "the quiz's buttons, pressed in any order, agree with a plain model" {
+  set_time_limit(4m)
+  steps: List<Step> = [
+    :wait, :wait, :press(:ask), :press(:choose(:a)), :press(:choose(:b)), :press(:replay),
+    :press(:close),
+  ]
+  var world = granite(), model = Model {}, rng = random.new(1)
+  world.advance(45.0, :slow)
+  first_tick = world.magma.rock.tick
+  for _ in 0..250 {
+    step = steps[rng.below(steps.size)]
+    model.follow(step, world.older_grain())
+    match step {
+      :wait => world.advance(4.0, :hold)
+      :press(request) => world.handle(request)
+    }
+
+    expect (world.quiz.round is not none, world.quiz.round?.choice) == (model.is_open, model.choice)
+    expect (world.quiz.right, world.quiz.answered) == (model.right, model.answered)
+    expect (world.flashback() is not none) == (model.choice is not none and model.replay_age < 9)
+    expect (world.magma.rock.tick - first_tick - 20 * model.seconds_cooled).abs() <= 1
+  }
+
+  expect 0 < model.right < model.answered and model.seconds_cooled > 0
+}

@@ -15,14 +15,20 @@ const ample = 220
 const stride = 91_129
 
 pub fn pick(rock: Rock, asked: [Question], edit rng: Rng) -> Question? {
+  claim if result is some(picked) { picked.is_about(rock) }
+
   var found = List<Question>()
   first = rng.below(slide.cell_count)
   for turn in 0..slide.cell_count {
+    invariant every each in found { each.is_about(rock) }
+
     cell = (first + turn * stride) % slide.cell_count
     if (slide.middle_of_cell(cell) - slide.center).length() > slide.radius * 0.8 { continue }
 
     // Each contact is met from both of its sides, so the answer is as often A as B.
     for side in Side.all {
+      invariant every each in found { each.is_about(rock) }
+
       if slide.neighbor(cell, side) is some(other) and rock.owners[other] == rock.owners[cell] {
         continue
       }

@@ -16,11 +16,22 @@ pub type Quiz {
   asked: List<Question> = [],
   rng: Rng,
 }
+  // No question is counted twice, or before it's answered.
+  claim @right <= @answered
+  claim @answered + Int(@round is some(Round { choice: none, .. })) <= @asked.size
 
-pub fn Quiz.new(seed: Int) -> Quiz { Quiz { rng: random.new(seed) } }
+pub fn Quiz.new(seed: Int) -> Quiz {
+  claim result.round is none and result.answered == 0
+
+  Quiz { rng: random.new(seed) }
+}
 
 // This does nothing if no two grains are worth asking about yet.
 pub fn Quiz.ask(edit self, rock: Rock) {
+  claim @right == old @right and @answered == old @answered
+  claim identical(@round, old @round)
+    or (@round is some(round) and round.choice is none and round.question.is_about(rock))
+
   picked = picking.pick(rock, @asked, edit @rng) else return
   lens = picking.lens_for(picked, rock)
   pins = [picking.pin_for(picked.a, rock, lens), picking.pin_for(picked.b, rock, lens)]
@@ -35,6 +46,11 @@ pub fn Quiz.choose(edit self, letter: Letter) {
   }
 
   claim @right == old @right + (if scores { 1 } else { 0 })
+  claim if old @round is some(open) and open.choice is none {
+    @answered == old @answered + 1 and identical(@round, some(Round { ..open, choice: letter }))
+  } else {
+    identical(self, old self)
+  }
 
   current = @round else return
   if current.choice is not none { return }
@@ -43,4 +59,8 @@ pub fn Quiz.choose(edit self, letter: Letter) {
   if letter == current.question.answer() { @right += 1 }
 }
 
-pub fn Quiz.close(edit self) { @round = none }
+pub fn Quiz.close(edit self) {
+  claim identical(self, Quiz { ..old self, round: none })
+
+  @round = none
+}

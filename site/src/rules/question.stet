@@ -22,7 +22,10 @@ pub fn ask(rock: Rock, cell: Cell, side: Side) -> Question? {
       and rock.owner(cell) is some(one)
       and rock.owner(other) is some(two)
       and rock.grains[one].birth.tick != rock.grains[two].birth.tick)
-  claim if result is some(asked) { is_on_record(asked.a, rock) and is_on_record(asked.b, rock) }
+  claim if result is some(asked) { asked.is_about(rock) }
+  claim if result is some(asked) {
+    asked.a.cell == cell and slide.neighbor(cell, side) == asked.b.cell
+  }
 
   // A student is never marked wrong for choosing the grain that entered the history first.
   claim if result is some(asked) { (asked.answer() == :a) == (asked.a.id < asked.b.id) }
@@ -31,6 +34,11 @@ pub fn ask(rock: Rock, cell: Cell, side: Side) -> Question? {
   b = try candidate_at(rock, try slide.neighbor(cell, side))
   if a.birth.tick == b.birth.tick { return none }
   Question { a, b }
+}
+
+// Both grains are where the question says in this rock, and began as it says.
+pub spec fn Question.is_about(self, rock: Rock) -> Bool {
+  is_on_record(@a, rock) and is_on_record(@b, rock)
 }
 
 spec fn is_on_record(candidate: Candidate, rock: Rock) -> Bool {
