@@ -58,6 +58,8 @@ fn smaller_size(one: Question, rock: Rock) -> Int {
 }
 
 pub fn cells_of(candidate: Candidate, rock: Rock) -> List<Cell> {
+  claim every cell: Cell { result.has(cell) == (rock.owners[cell] == candidate.id) }
+
   var cells = List<Cell>()
   for cell in 0..slide.cell_count {
     if rock.owners[cell] == candidate.id { cells.push(cell) }

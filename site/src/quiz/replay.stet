@@ -11,6 +11,16 @@ const catching_up_seconds = 2.0
 pub type Replay { first: Int, grown: Int, last: Int, seconds: F64 = 0.0 }
 
 pub fn Replay.new(asked: Question, rock: Rock) -> Replay {
+  proved require asked.is_about(rock)
+
+  // It opens before either grain began, and by its end every cell has set.
+  claim result.first == 0 or result.first < min(asked.a.birth.tick, asked.b.birth.tick)
+  claim every cell, owner in rock.owners {
+    if owner == asked.a.id or owner == asked.b.id { rock.set_at[cell] <= result.grown }
+  }
+
+  claim every tick in rock.set_at { tick <= result.last }
+
   cells = picking.cells_of(asked.a, rock) + picking.cells_of(asked.b, rock)
   began = asked.candidate(asked.answer()).birth.tick
   grown = cells.map(cell => rock.set_at[cell]).max() else began

@@ -74,11 +74,28 @@ pub fn Rock.owner(self, cell: Cell) -> Size? {
 
 // The owners as they were at an earlier tick, leaving out whatever has melted since.
 pub fn Rock.owners_at(self, tick: Int) -> List<i32> {
+  claim result.size == slide.cell_count
+  claim every cell, shown in result {
+    if @set_at[cell] > tick { shown == no_grain } else { shown == @owners[cell] }
+  }
+
+  // No grain shows before it began, and the present shows as it is.
+  claim every shown in result { shown == no_grain or @grains[shown].birth.tick <= tick }
+  claim if tick >= @tick { result == @owners }
+
   List.filled_by(slide.cell_count, cell => if @set_at[cell] <= tick {
     @owners[cell]
   } else {
     no_grain
   })
+}
+
+// However the rock has changed since, a replay shows a grain only where it really was at the time.
+pub proof fn replay_is_true(then: Rock, now: Rock) {
+  require now.keeps_record(then, then.tick + 1)
+  claim every cell, shown in now.owners_at(then.tick) {
+    shown == no_grain or shown == then.owners[cell]
+  }
 }
 
 pub fn Rock.melt_at(self, cell: Cell) -> Amounts { @pools[slide.parcel_of(cell)] }
