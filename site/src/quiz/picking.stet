@@ -15,31 +15,54 @@ const ample = 220
 const stride = 91_129
 
 pub fn pick(rock: Rock, asked: [Question], edit rng: Rng) -> Question? {
-  claim if result is some(picked) { picked.is_about(rock) }
+  claim if result is some(picked) { is_fair(picked, rock) }
 
   var found = List<Question>()
   first = rng.below(slide.cell_count)
   for turn in 0..slide.cell_count {
-    invariant every each in found { each.is_about(rock) }
+    invariant every each in found { is_fair(each, rock) }
 
     cell = (first + turn * stride) % slide.cell_count
     if (slide.middle_of_cell(cell) - slide.center).length() > slide.radius * 0.8 { continue }
 
     // Each contact is met from both of its sides, so the answer is as often A as B.
     for side in Side.all {
-      invariant every each in found { each.is_about(rock) }
+      invariant every each in found { is_fair(each, rock) }
 
       if slide.neighbor(cell, side) is some(other) and rock.owners[other] == rock.owners[cell] {
         continue
       }
 
-      if question.ask(rock, cell, side) is some(one) and smaller_size(one, rock) > speck {
+      if question.ask(rock, cell, side) is some(one) and is_worth_asking(one, rock) {
         found.push(one)
       }
     }
   }
 
   found.max_by(one => merit(one, rock, asked))
+}
+
+// A replay leaves out what has melted, so without its seed the older grain might appear second.
+fn is_worth_asking(one: Question, rock: Rock) -> Bool {
+  older = one.candidate(one.answer())
+  smaller_size(one, rock) > speck
+    and rock.owners[older.birth.seed] == older.id
+    and rock.set_at[older.birth.seed] == older.birth.tick
+}
+
+pub spec fn is_fair(one: Question, rock: Rock) -> Bool {
+  one.is_about(rock) and is_worth_asking(one, rock)
+}
+
+// A student never sees a replay that contradicts the answer. From the tick at which the older grain
+// began, it shows, and the other doesn't show until later.
+pub proof fn replay_agrees(one: Question, rock: Rock, tick: Int) {
+  require is_fair(one, rock)
+
+  older = one.candidate(one.answer())
+  younger = if one.answer() is :a { one.b } else { one.a }
+  claim if tick >= older.birth.tick { rock.owners_at(tick).any(shown => shown == older.id) }
+  claim if tick <= older.birth.tick { rock.owners_at(tick).all(shown => shown != younger.id) }
 }
 
 // The best question is a new one, about large grains of two different minerals.

@@ -1,5 +1,7 @@
 import random
 import ../growth/mix
+import ../rules/heat { Heat }
+import ../rules/ingredients { Amounts }
 import ../world { World }
 
 test "questions are new, fair between A and B, and pinned on their own grains in view" {
@@ -24,4 +26,43 @@ test "questions are new, fair between A and B, and pinned on their own grains in
 
   expect Set.of(asked.map(ids)).size == 30
   expect 8 < asked.count(one => one.answer() is :a) < 22
+}
+
+const row: Cell = 198 * 384 + 170
+
+// Two rows of quartz, of which the upper one is older. It has just its seed when the lower begins.
+fn two_rows() -> Rock {
+  var rock = Rock(Amounts { silica: 1000 })
+  for start in [row, row + 384] {
+    rock.advance_clock()
+    expect rock.start(:quartz, start, Heat(700))
+  }
+
+  rock.advance_clock()
+  for step in 1..20 {
+    expect rock.grow(0, row + step, Heat(700)) and rock.grow(1, row + 384 + step, Heat(700))
+  }
+
+  rock
+}
+
+test "there's no question whose replay would show the wrong grain first" {
+  var rock = two_rows(), rng = random.new(1)
+  expect pick(rock, [], edit rng) is not none
+
+  // All that's left of the older grain is now younger than the other's seed.
+  expect rock.melt(row, Heat(800))
+  expect pick(rock, [], edit rng) is none
+
+  // Growing back doesn't restore the record.
+  expect rock.grow(0, row, Heat(700))
+  expect pick(rock, [], edit rng) is none
+}
+
+test "the younger grain may have lost its seed, but neither may be a speck" {
+  var rock = two_rows(), rng = random.new(1)
+  for step in 0..4 { expect rock.melt(row + 384 + step, Heat(800)) }
+  expect pick(rock, [], edit rng) is not none
+  expect rock.melt(row + 384 + 4, Heat(800))
+  expect pick(rock, [], edit rng) is none
 }

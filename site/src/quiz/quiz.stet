@@ -30,7 +30,7 @@ pub fn Quiz.new(seed: Int) -> Quiz {
 pub fn Quiz.ask(edit self, rock: Rock) {
   claim @right == old @right and @answered == old @answered
   claim identical(@round, old @round)
-    or (@round is some(round) and round.choice is none and round.question.is_about(rock))
+    or (@round is some(round) and round.choice is none and picking.is_fair(round.question, rock))
 
   picked = picking.pick(rock, @asked, edit @rng) else return
   lens = picking.lens_for(picked, rock)
