@@ -1,4 +1,6 @@
+import ./furnace { Jet }
 import ./growth/mix
+import ./rules/heat { Heat }
 import ./world { World }
 
 fn census_of(parts: Amounts) -> Census {
@@ -69,4 +71,30 @@ test "the melt and the crystals add up to what was poured" {
   census = census_of(mix.parts_of(:granite))
   expect census.is_solid() and census.in_crystals.silica > census.in_melt.silica
   expect census.in_melt.with_added(census.in_crystals) == census.poured
+}
+
+test "grains that have melted away aren't counted" {
+  set_time_limit(120s)
+  var world = World(mix.parts_of(:granite), 1)
+  world.advance(24.0, :fast)
+  world.advance(6.0, :hold, jet: Jet { place: slide.center, is_hot: true })
+  made = world.magma.rock
+  showing = Set.of(made.owners.filter(owner => owner >= 0)).size
+  expect 0 < showing < made.grains.size and Census(world.magma).grain_count == showing
+}
+
+test "a slide that's still warm is solid once 99% of it is crystals" {
+  expect not census_covering(500, 400, 84).is_solid()
+  expect census_covering(500, 400, 86).is_solid()
+}
+
+test "a slide is cold exactly when it's too cold for quartz everywhere" {
+  var sand = Magma(Amounts { silica: 1 }, 1)
+  sand.heat = Heat(F32(each(539.0, 539.25, 539.5, 539.75, 540.0)))
+  middle = slide.cell_at(slide.center)
+  can_grow = Mineral.quartz.can_grow(sand.heat.at(middle), sand.rock.melt_at(middle))
+  expect Census(sand).is_cold == not can_grow
+
+  sand.heat.blow(slide.center, 12, 1, _ => 600)
+  expect not Census(sand).is_cold
 }

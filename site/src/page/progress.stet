@@ -15,7 +15,7 @@ pub view Progress(census: Census) {
     <p class="muted">"Left in the melt"</p>
     <ul class="leftovers">
       for ingredient in Ingredient.all {
-        left = census.in_melt.of(ingredient) * 100 / max(census.poured.of(ingredient), 1)
+        left = census.percent_left(ingredient)
         <li class={ingredient.name} data-tip={ingredient.label}>
           <div><i style.width="{left}%"></i></div>
           "{ingredient.symbol} {left}%"

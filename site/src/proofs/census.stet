@@ -1,0 +1,28 @@
+// Adding up the grains' sizes gives the same figures as counting the slide cell by cell.
+part of census
+
+spec fn cells_in(grains: [Grain], mineral: Mineral) -> Int {
+  grains.sum(grain => if grain.birth.mineral == mineral { grain.size } else { 0 })
+}
+
+proof fn sizes_count_the_cells(made: Rock, mineral: Mineral, end: Int) {
+  require 0 <= end <= made.grains.size
+  claim cells_in(made.grains[..end], mineral)
+    == made.owners.count(owner => owner < end and is_of(mineral, owner, made))
+
+  if end > 0 {
+    sizes_count_the_cells(made, mineral, end - 1)
+    one_more_grain(made.owners, made, mineral, end - 1)
+  }
+}
+
+proof fn one_more_grain(owners: [i32], made: Rock, mineral: Mineral, id: Int) {
+  claim owners.count(owner => owner < id + 1 and is_of(mineral, owner, made))
+    == owners.count(owner => owner < id and is_of(mineral, owner, made))
+      + (if is_of(mineral, id, made) { owners.count(owner => owner == id) } else { 0 })
+}
+
+proof fn grains_hold_recipes(grains: [Grain], ingredient: Ingredient) {
+  claim grains.sum(grain => grain.holds(ingredient))
+    == Mineral.all.sum(mineral => cells_in(grains, mineral) * recipe(mineral).of(ingredient))
+}
