@@ -104,6 +104,10 @@ pub fn lens_for(one: Question, rock: Rock) -> Lens {
 
 // A place for a grain's letter that's well inside it, and otherwise near the contact.
 pub fn pin_for(candidate: Candidate, rock: Rock, lens: Lens) -> Vec2 {
+  claim if rock.owners[candidate.cell] == candidate.id {
+    rock.owners[slide.cell_at(result)] == candidate.id
+  }
+
   contact = slide.middle_of_cell(candidate.cell)
   in_view = cells_of(candidate, rock)
     .map(slide.middle_of_cell)

@@ -4,10 +4,18 @@ import shading { Vec2 }
 import ../picture/eyepiece { Lens }
 import ../rules/question { Letter, Question }
 import ../rules/rock { Rock }
+import ../rules/slide
 import ./picking
 
 // `pins` has the places for the letters A and B, and `choice` is the student's answer.
 pub data Round { question: Question, lens: Lens, pins: [Vec2; 2], choice: Letter? = none }
+
+// Each letter also has to be pinned on its own grain.
+pub spec fn Round.is_fair(self, rock: Rock) -> Bool {
+  picking.is_fair(@question, rock) and every letter: Letter {
+    rock.owners[slide.cell_at(@pins[Int(letter)])] == @question.candidate(letter).id
+  }
+}
 
 pub type Quiz {
   pub readonly round: Round? = none,
@@ -30,7 +38,7 @@ pub fn Quiz.new(seed: Int) -> Quiz {
 pub fn Quiz.ask(edit self, rock: Rock) {
   claim @right == old @right and @answered == old @answered
   claim identical(@round, old @round)
-    or (@round is some(round) and round.choice is none and picking.is_fair(round.question, rock))
+    or (@round is some(round) and round.choice is none and round.is_fair(rock))
 
   picked = picking.pick(rock, @asked, edit @rng) else return
   lens = picking.lens_for(picked, rock)

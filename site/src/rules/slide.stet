@@ -23,7 +23,18 @@ pub fn cell_at(place: Vec2) -> Cell {
   place.y.to_int_clamped(0, width - 1) * width + place.x.to_int_clamped(0, width - 1)
 }
 
-pub fn middle_of_cell(cell: Cell) -> Vec2 { vec2(F32(cell % width) + 0.5, F32(cell / width) + 0.5) }
+pub fn middle_of_cell(cell: Cell) -> Vec2 {
+  claim cell_at(result) == cell
+
+  proof half_is_dropped(cell % width)
+  proof half_is_dropped(cell / width)
+  vec2(F32(cell % width) + 0.5, F32(cell / width) + 0.5)
+}
+
+proof fn half_is_dropped(position: Int) {
+  require 0 <= position < width
+  claim (F32(position) + 0.5).to_int_clamped(0, width - 1) == position
+}
 
 pub fn parcel_of(cell: Cell) -> Parcel {
   claim is_inside(cell, result)
