@@ -345,13 +345,55 @@ test "the quiz marks each answer by the times that it then shows, and keeps the 
   expect tab.count(css(".score")) == 0 and tab.count(css(".pin")) == 0
 }
 
+fn figures(tab: BrowserTab) -> List<Text> {
+  tab.texts(css(".degrees")) + tab.texts(css(".share")) + tab.texts(css(".leftovers li"))
+}
+
+test "the slide waits for the quiz, which can be replayed only after an answer" {
+  set_time_limit(8m)
+  tab = open_unlit()
+  wait(18s)
+  tab.click("Ask me")
+  wait(500ms)
+  paused = figures(tab)
+  tab.click("Fast")
+  wait(2s)
+  expect tab.count(css(".pin")) == 2 and not tab.is_visible("Replay")
+
+  tab.click("Grain B")
+  wait(10s)
+  expect tab.texts(css("figcaption")) == ["The slide waits until you're done with the quiz."]
+
+  // A second choice changes neither the verdict nor the score.
+  marked = tab.texts(css(".quiz"))
+  tab.click("Grain A")
+  wait(10s)
+  expect tab.texts(css(".quiz")) == marked
+  tab.click("Replay")
+  wait(500ms)
+  expect tab.has_text(css("figcaption"), "Replaying the record: ") and figures(tab) == paused
+
+  tab.click("Done")
+  wait(2s)
+  expect tab.count(css(".pin")) == 0 and tab.has_text(css(".score"), " of 1")
+  expect figures(tab)[0] != paused[0] and not tab.has_text(css("figcaption"), "Replaying")
+}
+
 test "the field guide has the recipes, and its account adds up" {
   set_time_limit(2m)
   tab = open_unlit()
   wait(1s)
   tab.click("Field guide")
-  expect tab.texts(css(".entries td"))[15..19]
-    == ["Biotite", "4 Si + 1 Al + 4 Fe + 1 K + 2 H₂O", "960 to 620 °C", "4% Fe"]
+  expect tab.texts(css(".entries td")).chunks(5).map(row => row[..4].join(" | ")) == [
+    "Olivine | 4 Si + 8 Fe | 1,180 to 950 °C | 16% Fe",
+    "Augite | 6 Si + 3 Fe + 3 Na | 1,100 to 800 °C | 10% Fe",
+    "Hornblende | 5 Si + 1 Al + 3 Fe + 2 Na + 1 H₂O | 1,020 to 720 °C | 6% Fe",
+    "Biotite | 4 Si + 1 Al + 4 Fe + 1 K + 2 H₂O | 960 to 620 °C | 4% Fe",
+    "Plagioclase | 7 Si + 3 Al + 2 Na | 900 to 580 °C | 5% Na",
+    "Microcline | 8 Si + 2 Al + 2 K | 810 to 560 °C | 5% K",
+    "Muscovite | 4 Si + 4 Al + 1 K + 3 H₂O | 780 to 560 °C | 10% Al",
+    "Quartz | 12 Si | 710 to 540 °C | 45% Si",
+  ]
 
   units = tab.texts(css(".accounts td")).filter_map(text => text.replace(",", "").to_int())
   expect units.size == 18 and units[2] * 14 == units[5] * 63
@@ -359,6 +401,13 @@ test "the field guide has the recipes, and its account adds up" {
 
   // The dark minerals have taken most of the iron by now, and little of anything else.
   expect units.chunks(3).map(row => row[0] > row[1]) == [true, true, false, true, true, true]
+
+  // The bars for what's left in the melt give the same account.
+  bars = tab.texts(css(".leftovers li"))
+  for index, row in units.chunks(3).list() {
+    expect bars[index].ends_with(" {row[0] * 100 / row[2]}%")
+  }
+
   tab.click("Close")
   expect tab.count(css("dialog")) == 0
 }

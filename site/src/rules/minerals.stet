@@ -20,6 +20,11 @@ pub table Mineral | label: Str | hottest: Int | coldest: Int | key: Ingredient
 pub const glass_degrees = Mineral.quartz.coldest
 claim every mineral: Mineral { mineral.coldest >= glass_degrees }
 
+// The chart is read from the top as the order of crystallization, and no range is empty.
+claim every early: Mineral {
+  early.coldest < early.hottest and every late: Mineral { Int(late) <= Int(early) or late.hottest < early.hottest }
+}
+
 // What one cell of a mineral takes from the melt. Each is the real formula, rounded to twelve
 // units.
 pub table recipe(mineral: Mineral) -> Amounts {
@@ -34,6 +39,7 @@ pub table recipe(mineral: Mineral) -> Amounts {
 }
 
 claim every mineral: Mineral { recipe(mineral).total() == 12 }
+claim every mineral: Mineral { recipe(mineral).of(mineral.key) > 0 }
 
 pub fn Mineral.can_grow(self, degrees: Int, melt: Amounts) -> Bool {
   claim result
@@ -58,4 +64,9 @@ pub proof fn nothing_starts_out_of_place(mineral: Mineral, degrees: Int, melt: A
   claim 500 < degrees < 1200
   claim if mineral is :hornblende | :biotite | :muscovite { melt.water > 0 }
   claim if mineral is :quartz { not Mineral.olivine.can_grow(degrees, melt) }
+}
+
+// Nor is any mineral impossible to start.
+pub proof fn each_starts_from_its_own_recipe(mineral: Mineral) {
+  claim mineral.can_start(mineral.hottest, recipe(mineral))
 }
