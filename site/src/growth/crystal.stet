@@ -61,8 +61,7 @@ pub fn Crystal.new(id: Size, facets: Facets, rock: Rock) -> Crystal {
 // The whole crystal waits for its nearest opening, which keeps its faces flat.
 pub fn Crystal.grow(edit self, edit rock: Rock, heat: Heat, seconds: F64) {
   claim @id == old @id and identical(@facets, old @facets)
-  claim rock.tick == old rock.tick and rock.grains.size == old rock.grains.size
-  claim rock.keeps_record(old rock, rock.tick) and rock.obeys(heat, old rock)
+  claim rock.carries_on(old rock, heat) and rock.grains.size == old rock.grains.size
 
   // It takes only melt, and only for its own grain.
   claim every cell, owner in old rock.owners {

@@ -47,14 +47,26 @@ pub fn Magma.tick(edit self) {
   @rock.advance_clock()
   @heat.conduct(0.008)
   diffusion.step(edit @rock)
-  for edit crystal in @crystals { crystal.grow(edit @rock, @heat, tick_seconds) }
+  spec seeped = @rock
+  @grow()
+  spec grown = @rock
   @sow()
+  spec sown = @rock
   @remelt()
+
+  // Without these two, the proof is found only now and then.
+  proof rock.parts_add_up(seeped, grown, sown, @heat)
+  proof rock.parts_add_up(seeped, sown, @rock, @heat)
+}
+
+fn Magma.grow(edit self) {
+  claim identical(@heat, old @heat) and @rock.carries_on(old @rock, @heat)
+
+  for edit crystal in @crystals { crystal.grow(edit @rock, @heat, tick_seconds) }
 }
 
 fn Magma.remelt(edit self) {
-  claim @rock.tick == old @rock.tick and @rock.keeps_record(old @rock, @rock.tick)
-  claim identical(@heat, old @heat) and @rock.obeys(@heat, old @rock)
+  claim identical(@heat, old @heat) and @rock.carries_on(old @rock, @heat)
 
   for cell in melting.propose(@rock, @heat) {
     if not @rock.melt(cell, @heat) { continue }
@@ -66,13 +78,17 @@ fn Magma.remelt(edit self) {
 }
 
 fn Magma.sow(edit self) {
-  claim @rock.tick == old @rock.tick and @rock.keeps_record(old @rock, @rock.tick)
-  claim identical(@heat, old @heat) and @rock.obeys(@heat, old @rock)
+  claim identical(@heat, old @heat) and @rock.carries_on(old @rock, @heat)
 
   seconds = tick_seconds * F64(seeding_turns)
   for parcel in @rock.tick % seeding_turns..slide.parcel_count by seeding_turns {
+    // This and the lemma below spare the prover a long search.
+    invariant @rock.carries_on(old @rock, @heat)
+
     (mineral, cell) = seeding.propose(@rock, @heat, parcel, seconds, edit @rng) else continue
+    spec before = @rock
     if not @rock.start(mineral, cell, @heat) { continue }
+    proof rock.parts_add_up(old @rock, before, @rock, @heat)
     facets = Facets(mineral, slide.middle_of_cell(cell), edit @rng)
     @crystals.push(Crystal(@crystals.size, facets, @rock))
   }

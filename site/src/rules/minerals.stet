@@ -22,7 +22,8 @@ claim every mineral: Mineral { mineral.coldest >= glass_degrees }
 
 // The chart is read from the top as the order of crystallization, and no range is empty.
 claim every early: Mineral {
-  early.coldest < early.hottest and every late: Mineral { Int(late) <= Int(early) or late.hottest < early.hottest }
+  early.coldest < early.hottest
+    and every late: Mineral { Int(late) <= Int(early) or late.hottest < early.hottest }
 }
 
 // What one cell of a mineral takes from the melt. Each is the real formula, rounded to twelve

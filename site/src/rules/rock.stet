@@ -234,6 +234,18 @@ pub spec fn Rock.obeys(self, heat: Heat, earlier: Rock) -> Bool {
     }
 }
 
+// What any part of a tick may do to the rock.
+pub spec fn Rock.carries_on(self, earlier: Rock, heat: Heat) -> Bool {
+  opaque
+
+  @tick == earlier.tick and @keeps_record(earlier, @tick) and @obeys(heat, earlier)
+}
+
+pub proof fn parts_add_up(first: Rock, second: Rock, third: Rock, heat: Heat) {
+  require second.carries_on(first, heat), third.carries_on(second, heat)
+  claim third.carries_on(first, heat)
+}
+
 pub spec fn Rock.differs_only_in_melt(self, other: Rock) -> Bool {
   @poured == other.poured
     and @tick == other.tick
