@@ -345,6 +345,45 @@ test "the quiz marks each answer by the times that it then shows, and keeps the 
   expect tab.count(css(".score")) == 0 and tab.count(css(".pin")) == 0
 }
 
+// A letter hides the slide under it, so this points just beyond each of its four sides, and gives
+// the caption that comes up most.
+fn caption_at_pin(tab: BrowserTab, letter: Str) -> Text {
+  (pin, frame) = (tab.bounding_box("Grain {letter}"), tab.bounding_box(canvas))
+  (x, y) = (pin.x + pin.width / 2.0 - frame.x, pin.y + pin.height / 2.0 - frame.y)
+  gap = pin.width / 2.0 + 2.0
+  var seen = List<Text>()
+  for (across, down) in [(gap, 0.0), (-gap, 0.0), (0.0, gap), (0.0, -gap)] {
+    tab.point_at(canvas, x + across, y + down)
+    wait(250ms)
+    seen.append(tab.texts(css("figcaption")))
+  }
+
+  seen.max_by(words => seen.count(other => other == words)) else panic("there's a caption")
+}
+
+test "the panel's two buttons choose, and then describe, the grains under their letters" {
+  set_time_limit(8m)
+  tab = open_unlit()
+  solidify(tab)
+  tab.click("Ask me")
+  for (letter, color) in [("A", "yellow"), ("B", "blue")] {
+    wait(500ms)
+    tab.click(css(".candidate", text: "{letter}Outlined in {color}"))
+    wait(10s)
+    first = tab.texts(css(".first b"))[0]
+    verdict = if first == letter { "Right" } else { "No" }
+    expect tab.has_text(css(".quiz p"), "{verdict}, {first} began first.")
+
+    (names, births) = (tab.texts(css(".candidate span")), tab.texts(css(".candidate small")))
+    for index, pinned in ["A", "B"] {
+      expect caption_at_pin(tab, pinned)
+        == "{names[index]}, which began after {births[index].replace(" s, ", " s, at ")}"
+    }
+
+    tab.click("Next pair")
+  }
+}
+
 fn figures(tab: BrowserTab) -> List<Text> {
   tab.texts(css(".degrees")) + tab.texts(css(".share")) + tab.texts(css(".leftovers li"))
 }

@@ -76,6 +76,32 @@ test "after minutes of heating and cooling at random, the quiz still asks about 
   expect world.quiz.answered > 30
 }
 
+test "the quiz doesn't repeat a pair while there are others" {
+  set_time_limit(120s)
+  var world = granite(), pairs = Set<(Int, Int)>()
+  world.advance(40.0, :slow)
+  while pairs.size < 12 {
+    world.handle(:ask)
+    asked = world.quiz.round?.question else panic("a question was asked")
+    pair: (Int, Int) = (min(asked.a.id, asked.b.id), max(asked.a.id, asked.b.id))
+    expect not pairs.has(pair)
+    pairs.add(pair)
+  }
+}
+
+test "the lens closes in on an open question, and draws back when that's done" {
+  var world = granite()
+  world.advance(40.0, :slow)
+  world.handle(:ask)
+  world.move_lens(Lens {}, 3.0)
+  goal = world.quiz.round?.lens else panic("a question was asked")
+  expect world.lens.zoom > 1.99 and (world.lens.focus - goal.focus).length() < 0.01
+
+  world.handle(:close)
+  world.move_lens(Lens {}, 3.0)
+  expect world.lens.zoom < 1.01 and (world.lens.focus - slide.center).length() < 0.01
+}
+
 type Step = press(Request) | wait
 
 // `replay_age` is in seconds, and a replay lasts for nine.

@@ -87,4 +87,30 @@ test "a reheated granite loses its late minerals, keeps its early ones, and can 
   expect Mineral.all.sum(mineral => magma.percent_of(mineral)) >= 95
 }
 
+fn Magma.hold_at(edit self, degrees: F32, ticks: Int) {
+  @heat = Heat(degrees)
+  for _ in 0..ticks { @tick() }
+}
+
+test "a partly melted grain grows back into the cells that it lost, a little at a time" {
+  set_time_limit(120s)
+  var magma = Magma(Amounts { silica: 1 }, 1)
+  magma.hold_at(700, 100)
+  whole = magma.rock
+  magma.hold_at(780, 20)
+  var lost = List<Int>()
+  for cell in 0..slide.cell_count {
+    if whole.owner(cell) is some(id)
+        and magma.rock.owner(cell) is none
+        and magma.rock.grains[id].size > 0 {
+      lost.push(cell)
+    }
+  }
+
+  magma.hold_at(700, 1)
+  expect lost.count(cell => magma.rock.owners[cell] == whole.owners[cell]) < lost.size / 4
+  magma.hold_at(700, 100)
+  expect lost.count(cell => magma.rock.owners[cell] == whole.owners[cell]) > lost.size * 9 / 10
+}
+
 test "an empty mix grows nothing" { expect cooled(Amounts {}, 50).rock.grains.is_empty() }

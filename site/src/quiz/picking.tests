@@ -66,3 +66,8 @@ test "the younger grain may have lost its seed, but neither may be a speck" {
   expect rock.melt(row + 384 + 4, Heat(800))
   expect pick(rock, [], edit rng) is none
 }
+
+test "the search for a question visits every cell" {
+  visited = List.filled_by(slide.cell_count, turn => turn * stride % slide.cell_count)
+  expect Set.of(visited).size == slide.cell_count
+}

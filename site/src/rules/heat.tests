@@ -46,6 +46,12 @@ test "a cold spot spreads, and the average stays the same" {
   expect (heat.average() - before.average()).abs() < 0.1
 }
 
+test "the average leaves out the corners, where there's no melt" {
+  expect Heat {
+    degrees: slide.is_poured.map(has_melt => if has_melt { F32(900) } else { 500 }),
+  }.average() == 900
+}
+
 test "cooling stops at 500 degrees" {
   var heat = Heat(530)
   heat.cool_by(20)
