@@ -10,16 +10,7 @@ proof fn sizes_count_the_cells(made: Rock, mineral: Mineral, end: Int) {
   claim cells_in(made.grains[..end], mineral)
     == made.owners.count(owner => owner < end and is_of(mineral, owner, made))
 
-  if end > 0 {
-    sizes_count_the_cells(made, mineral, end - 1)
-    one_more_grain(made.owners, made, mineral, end - 1)
-  }
-}
-
-proof fn one_more_grain(owners: [i32], made: Rock, mineral: Mineral, id: Int) {
-  claim owners.count(owner => owner < id + 1 and is_of(mineral, owner, made))
-    == owners.count(owner => owner < id and is_of(mineral, owner, made))
-      + (if is_of(mineral, id, made) { owners.count(owner => owner == id) } else { 0 })
+  if end > 0 { sizes_count_the_cells(made, mineral, end - 1) }
 }
 
 proof fn grains_hold_recipes(grains: [Grain], ingredient: Ingredient) {

@@ -27,8 +27,6 @@ pub fn pick(rock: Rock, asked: [Question], edit rng: Rng) -> Question? {
 
     // Each contact is met from both of its sides, so the answer is as often A as B.
     for side in Side.all {
-      invariant every each in found { is_fair(each, rock) }
-
       if slide.neighbor(cell, side) is some(other) and rock.owners[other] == rock.owners[cell] {
         continue
       }

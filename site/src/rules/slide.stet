@@ -26,6 +26,7 @@ pub fn cell_at(place: Vec2) -> Cell {
 pub fn middle_of_cell(cell: Cell) -> Vec2 {
   claim cell_at(result) == cell
 
+  // The column and the row each come back as they were.
   proof half_is_dropped(cell % width)
   proof half_is_dropped(cell / width)
   vec2(F32(cell % width) + 0.5, F32(cell / width) + 0.5)
