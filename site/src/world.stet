@@ -2,11 +2,13 @@
 import shading { exp }
 import ./furnace { Jet, Pace }
 import ./growth/magma { Magma, tick_seconds }
+import ./growth/mix
 import ./picture/eyepiece { Lens }
 import ./quiz/quiz { Quiz }
 import ./quiz/replay { Replay }
 import ./rules/ingredients { Amounts }
 import ./rules/question { Letter }
+import ./rules/slide
 
 // What a student can ask of the quiz.
 pub type Request = ask | choose(Letter) | replay | close
@@ -26,6 +28,11 @@ pub type World {
   claim if @replay is not none { @quiz.round is some(round) and round.choice is not none }
 
 pub fn World.new(parts: Amounts, seed: Int) -> World {
+  claim result.quiz.round is none and result.quiz.answered == 0
+  claim every parcel in 0..slide.parcel_count {
+    if slide.is_poured[parcel] { result.magma.rock.pools[parcel] == mix.pool_of(parts) }
+  }
+
   World { magma: Magma(parts, seed), quiz: Quiz(seed) }
 }
 

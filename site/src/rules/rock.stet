@@ -90,6 +90,12 @@ pub fn Rock.owners_at(self, tick: Int) -> List<i32> {
   })
 }
 
+// What each frame keeps of the record is kept over any number of frames.
+pub proof fn record_lasts(first: Rock, second: Rock, third: Rock) {
+  require second.keeps_record(first, first.tick + 1), third.keeps_record(second, second.tick + 1)
+  claim third.keeps_record(first, first.tick + 1)
+}
+
 // However the rock has changed since, a replay shows a grain only where it really was at the time.
 pub proof fn replay_is_true(then: Rock, now: Rock) {
   require now.keeps_record(then, then.tick + 1)
