@@ -418,6 +418,20 @@ test "the slide waits for the quiz, which can be replayed only after an answer" 
   expect figures(tab)[0] != paused[0] and not tab.has_text(css("figcaption"), "Replaying")
 }
 
+test "a second click on Ask me doesn't answer the question that the first one opened" {
+  set_time_limit(2m)
+  tab = open_unlit()
+  wait(1s)
+  tab.point_at("Ask me", 40.0, 8.0)
+  for _ in 0..2 {
+    tab.pointer_down()
+    tab.pointer_up()
+    wait(250ms)
+  }
+
+  expect tab.count(css(".pin")) == 2 and tab.count(css(".score")) == 0
+}
+
 test "the field guide has the recipes, and its account adds up" {
   set_time_limit(2m)
   tab = open_unlit()
