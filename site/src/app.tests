@@ -1,4 +1,4 @@
-import test_tabs { BrowserTab, TestColor, css, open_blank_tab, open_tab, wait }
+import test_tabs { BoundingBox, BrowserTab, TestColor, css, open_blank_tab, open_tab, wait }
 
 with test_tabs
 
@@ -430,6 +430,35 @@ test "a second click on Ask me doesn't answer the question that the first one op
   }
 
   expect tab.count(css(".pin")) == 2 and tab.count(css(".score")) == 0
+}
+
+// Where each of the quiz's buttons is, by its first word. "Next pair" counts as "Ask".
+fn quiz_buttons(tab: BrowserTab) -> Map<Text, BoundingBox> {
+  labels = tab.texts(css(".quiz button"))
+  var places = Map<Text, BoundingBox>()
+  for index, box in tab.bounding_boxes(css(".quiz button")) {
+    places[labels[index].cut(' ').0.replace("Next", "Ask")] = box
+  }
+
+  places
+}
+
+test "pressing one of the quiz's buttons never puts another in its place" {
+  set_time_limit(4m)
+  tab = open_unlit()
+  tab.resize(each(320, 800, 1280), 1400)
+  wait(1s)
+  for pressed in ["Ask", "Ask", "Done", "Ask", "A", "Replay", "Ask", "B", "Done"] {
+    place = quiz_buttons(tab).get(pressed) else panic("the button is showing")
+    panel = tab.bounding_box(css(".quiz"))
+    tab.point_at(css(".quiz"), place.x - panel.x + 20.0, place.y - panel.y + 10.0)
+    tab.pointer_down()
+    tab.pointer_up()
+    wait(500ms)
+    for name, box in quiz_buttons(tab) { expect name == pressed or not box.overlaps(place) }
+  }
+
+  expect tab.has_text(css(".score"), " of 2")
 }
 
 test "the field guide has the recipes, and its account adds up" {
