@@ -1,7 +1,7 @@
 /* Room is kept for a question, so that one doesn't open below the bottom of the window. */
 .quiz { align-content: start; min-height: 13.5rem; outline: none; }
-.buttons { display: flex; gap: 0.5rem; }
-.buttons button { flex: auto; }
+.buttons { display: grid; grid-template-columns: repeat(3, 1fr); gap: 0.5rem; }
+.buttons button { padding-inline: 0.3rem; }
 [role="status"] { min-height: 2.4rem; color: #e8e2d8; }
 
 .candidate { justify-content: start; gap: 0.5rem; padding-inline: 0.5rem; opacity: 1; }

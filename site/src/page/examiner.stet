@@ -19,12 +19,7 @@ pub view Examiner(standing: Quiz) {
         <small class="score">"{standing.right} of {standing.answered}"</small>
       }
     </h2>
-    if standing.round is some(round) {
-      <Choices round={round}/>
-      <p role="status" class="muted">{remark(round)}</p>
-    } else {
-      <p class="muted">"Read the order of two touching grains from their shapes."</p>
-    }
+    // These come first and keep their places, so that a second click can't land on anything else.
     <div class="buttons">
       <button
         class.primary={standing.round is not some(Round { choice: none, .. })}
@@ -32,13 +27,19 @@ pub view Examiner(standing: Quiz) {
       >
         if standing.round is none { "Ask me" } else { "Next pair" }
       </button>
-      if standing.round is some(Round { choice: some(_), .. }) {
-        <button on.click={@requests.push(:replay)}>"Replay"</button>
-      }
       if standing.round is not none {
         <button on.click={@requests.push(:close)}>"Done"</button>
       }
+      if standing.round is some(Round { choice: some(_), .. }) {
+        <button on.click={@requests.push(:replay)}>"Replay"</button>
+      }
     </div>
+    if standing.round is some(round) {
+      <Choices round={round}/>
+      <p role="status" class="muted">{remark(round)}</p>
+    } else {
+      <p class="muted">"Read the order of two touching grains from their shapes."</p>
+    }
   </section>
 }
 
