@@ -522,6 +522,23 @@ test "the page fits a phone" {
   expect not tab.overflows_horizontally(css("html")) and tab.bounding_box(canvas).width > 300.0
 }
 
+test "on a phone, neither letter covers the other, even on a quench's small grains" {
+  set_time_limit(4m)
+  tab = open_unlit()
+  tab.resize(360, 740)
+  tab.click("Granite")
+  wait(500ms)
+  tab.click("Quench")
+  wait(4s)
+  tab.click("Ask me")
+  for _ in 0..4 {
+    wait(2s)
+    (a, b) = (tab.bounding_box("Grain A"), tab.bounding_box("Grain B"))
+    expect (a.x - b.x).hypot(a.y - b.y) > a.width
+    tab.click("Next pair")
+  }
+}
+
 test "a browser with no GPU is told so" {
   set_time_limit(2m)
   expect open_tab("/").is_visible("This page needs WebGPU.")
