@@ -1,5 +1,5 @@
 // Chooses a question that's worth asking, and how to show it.
-import math { tau }
+import math { pi, tau }
 import random { Rng }
 import shading { Vec2 }
 import ../picture/eyepiece { Lens }
@@ -89,7 +89,10 @@ pub fn cells_of(candidate: Candidate, rock: Rock) -> List<Cell> {
   cells
 }
 
-// Closes in on where the two grains touch.
+// The most that a letter covers, as a distance in the eyepiece. examiner.css keeps it to this.
+const letter_radius: F32 = 0.08
+
+// Closes in on where the two grains touch, far enough that a letter hides at most half of either.
 pub fn lens_for(one: Question, rock: Rock) -> Lens {
   contact = slide.middle_of_cell(one.a.cell)
   var farthest: F32 = 1
@@ -97,7 +100,16 @@ pub fn lens_for(one: Question, rock: Rock) -> Lens {
     farthest = max(farthest, (slide.middle_of_cell(cell) - contact).length())
   }
 
-  Lens.near(contact, (slide.radius / (farthest + 6)).clamp(2, 4))
+  fitting = slide.radius / (farthest + 6)
+  legible =
+    letter_radius * Lens {}.cells_per_unit() / (F32(smaller_size(one, rock)) / 2 / pi).sqrt()
+  Lens.near(contact, max(max(fitting, legible), 2))
+}
+
+// Closes in further if the two letters would touch.
+pub fn parting(lens: Lens, pins: [Vec2; 2]) -> Lens {
+  crowding = 2.2 * letter_radius / (lens.spot_of(pins[0]) - lens.spot_of(pins[1])).length()
+  if crowding <= 1 { lens } else { Lens.near(pins[0].mix(pins[1], 0.5), lens.zoom * crowding) }
 }
 
 // A place for a grain's letter that's well inside it, and otherwise near the contact.

@@ -43,7 +43,7 @@ pub fn Quiz.ask(edit self, rock: Rock) {
   picked = picking.pick(rock, @asked, edit @rng) else return
   lens = picking.lens_for(picked, rock)
   pins = [picking.pin_for(picked.a, rock, lens), picking.pin_for(picked.b, rock, lens)]
-  @round = Round { question: picked, lens, pins }
+  @round = Round { question: picked, lens: picking.parting(lens, pins), pins }
   @asked.push(picked)
 }
 
