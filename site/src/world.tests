@@ -89,6 +89,13 @@ test "the quiz doesn't repeat a pair while there are others" {
   }
 }
 
+test "the quiz asks about grains that were grown near the ring" {
+  var world = World(mix.parts_of(:granite), 2)
+  world.advance(4.0, :hold, jet: Jet { place: vec2(116, 357), is_hot: false })
+  world.handle(:ask)
+  expect world.quiz.round is not none
+}
+
 test "the lens closes in on an open question, and draws back when that's done" {
   var world = granite()
   world.advance(40.0, :slow)
