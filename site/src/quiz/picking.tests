@@ -1,4 +1,5 @@
 import random
+import ../furnace { Jet }
 import ../growth/mix
 import ../rules/heat { Heat }
 import ../rules/ingredients { Amounts }
@@ -26,6 +27,42 @@ test "questions are new, fair between A and B, and pinned on their own grains in
 
   expect Set.of(asked.map(ids)).size == 30
   expect 8 < asked.count(one => one.answer() is :a) < 22
+}
+
+// Every pair that README.md says may be asked about, found the slow way.
+fn fit_pairs(rock: Rock) -> Set<(Int, Int)> {
+  var pairs = Set<(Int, Int)>()
+  for cell in 0..slide.cell_count {
+    older = rock.owner(cell) else continue
+    for side in Side.all {
+      other = slide.neighbor(cell, side) else continue
+      younger = rock.owner(other) else continue
+      birth = rock.grains[older].birth
+      if birth.tick < rock.grains[younger].birth.tick
+          and [cell, other].any(one => (slide.middle_of_cell(one) - slide.center).length() <= 187)
+          and [older, younger].all(id => rock.grains[id].size > 15)
+          and rock.owners_at(birth.tick)[birth.seed] == older {
+        pairs.add((older, younger))
+      }
+    }
+  }
+
+  pairs
+}
+
+test "wherever grains are grown, every fit pair is asked about before any is repeated" {
+  set_time_limit(4m)
+  seed = each(0..4)
+  place = slide.center + shading.direction(F32(seed) * 2) * F32(each(0, 150, 185))
+  var world = World(mix.parts_of(:granite), seed), rng = random.new(seed), asked = List<Question>()
+  world.advance(4.0, :hold, jet: Jet { place, is_hot: false })
+  wanted = fit_pairs(world.magma.rock)
+  expect not wanted.is_empty()
+  for _ in 0..wanted.size {
+    asked.push(pick(world.magma.rock, asked, edit rng) else panic("a fit pair was missed"))
+  }
+
+  expect Set.of(asked.map(ids)) == wanted
 }
 
 const row: Cell = 198 * 384 + 170
