@@ -11,6 +11,11 @@ import ../rules/slide { Cell, Side }
 const speck = 15
 const ample = 220
 
+// In cells from the middle of the slide. The ring would hide a contact that's beyond the first, and
+// may cut off the grains of one that's beyond the second.
+const visible: F32 = slide.radius - 5
+const central: F32 = slide.radius * 0.8
+
 // Steps of this size visit every cell once, in a scattered order.
 const stride = 91_129
 
@@ -23,7 +28,7 @@ pub fn pick(rock: Rock, asked: [Question], edit rng: Rng) -> Question? {
     invariant every each in found { is_fair(each, rock) }
 
     cell = (first + turn * stride) % slide.cell_count
-    if (slide.middle_of_cell(cell) - slide.center).length() > slide.radius * 0.8 { continue }
+    if from_middle(cell) > visible { continue }
 
     // Each contact is met from both of its sides, so the answer is as often A as B.
     for side in Side.all {
@@ -39,6 +44,8 @@ pub fn pick(rock: Rock, asked: [Question], edit rng: Rng) -> Question? {
 
   found.max_by(one => merit(one, rock, asked))
 }
+
+fn from_middle(cell: Cell) -> F32 { (slide.middle_of_cell(cell) - slide.center).length() }
 
 // A replay leaves out what has melted, so without its seed the older grain might appear second.
 fn is_worth_asking(one: Question, rock: Rock) -> Bool {
@@ -63,10 +70,11 @@ pub proof fn replay_agrees(one: Question, rock: Rock, tick: Int) {
   claim if tick <= older.birth.tick { rock.owners_at(tick).all(shown => shown != younger.id) }
 }
 
-// The best question is a new one, about large grains of two different minerals.
-fn merit(one: Question, rock: Rock, asked: [Question]) -> (Bool, Bool, Int) {
+// The best question is a new one, in full view, about large grains of two different minerals.
+fn merit(one: Question, rock: Rock, asked: [Question]) -> (Bool, Bool, Bool, Int) {
   (
     not asked.any(earlier => ids(earlier) == ids(one)),
+    from_middle(one.a.cell) <= central,
     one.a.birth.mineral != one.b.birth.mineral,
     min(smaller_size(one, rock), ample),
   )

@@ -1,5 +1,6 @@
 import math { pi }
-import ../furnace { Pace }
+import shading { direction }
+import ../furnace { Jet, Pace }
 import ../growth/mix { Preset }
 import ../picture/eyepiece { field_radius }
 import ../world { World }
@@ -37,4 +38,19 @@ test "whatever the grains' sizes, the letters are apart, in view, and leave thei
   }
 
   expect asked >= 5
+}
+
+test "the letters are as legible on grains that the ring cuts off" {
+  set_time_limit(4m)
+  seed = each(0..4)
+  var world = World(mix.parts_of(:granite), seed)
+  world.advance(5.0, :hold, jet: Jet {
+    place: slide.center + direction(F32(seed)) * 190,
+    is_hot: false,
+  })
+
+  for _ in 0..20 {
+    world.handle(:ask)
+    expect_legible(world.quiz.round else panic("a question was asked"), world.magma.rock)
+  }
 }
