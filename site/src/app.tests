@@ -514,6 +514,21 @@ test "a fresh melt has nothing to ask about" {
   expect tab.is_visible("No large grains touch yet. Let them grow some more.")
 }
 
+test "a student whose slide has frozen with nothing to ask about is told to pour another" {
+  set_time_limit(2m)
+  tab = open_unlit()
+  for label in ["Alumina", "Iron, magnesia"] { tab.type(label, "0") }
+  for label in ["Soda, lime", "Potash"] { tab.type(label, "40") }
+  tab.click("Pour this mix")
+  wait(500ms)
+  tab.click("Quench")
+  wait(4s)
+  expect tab.has_text(css("figcaption"), "volcanic glass, with 0 grains. Try the quiz")
+  tab.click("Ask me")
+  wait(1s)
+  expect tab.has_text(css("body"), "pour a new melt")
+}
+
 test "the page fits a phone" {
   set_time_limit(2m)
   tab = open_unlit()
