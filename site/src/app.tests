@@ -511,7 +511,9 @@ test "a fresh melt has nothing to ask about" {
   tab.click("Diorite")
   tab.click("Ask me")
   wait(1s)
-  expect tab.is_visible("No large grains touch yet. Let them grow some more.")
+  expect tab.is_visible(
+    "There's no pair to ask about yet. Grow more large grains, or pour a new melt."
+  )
 }
 
 test "a student whose slide has frozen with nothing to ask about is told to pour another" {

@@ -64,7 +64,7 @@ fn take_orders(edit world: World) {
   for request in examiner.take_requests() {
     world.handle(request)
     if request is :ask and world.quiz.round is none {
-      toasts.show("No large grains touch yet. Let them grow some more.")
+      toasts.show("There's no pair to ask about yet. Grow more large grains, or pour a new melt.")
     }
 
     @standing = world.quiz
