@@ -96,6 +96,18 @@ test "there's no question whose replay would show the wrong grain first" {
   expect pick(rock, [], edit rng) is none
 }
 
+test "there's no question whose replay would keep the older grain too small to see" {
+  var rock = two_rows(), rng = random.new(1)
+  for step in 1..20 { expect rock.melt(row + step, Heat(800)) }
+  rock.advance_clock()
+  for step in 1..20 { expect rock.grow(0, row + step, Heat(700)) }
+
+  // The record has the younger grain full grown, beside one cell of the older.
+  shown = rock.owners_at(rock.tick - 1)
+  expect (shown.count(id => id == 0), shown.count(id => id == 1)) == (1, 20)
+  expect pick(rock, [], edit rng) is none
+}
+
 test "the younger grain may have lost its seed, but neither may be a speck" {
   var rock = two_rows(), rng = random.new(1)
   for step in 0..4 { expect rock.melt(row + 384 + step, Heat(800)) }
