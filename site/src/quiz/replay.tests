@@ -1,3 +1,4 @@
+import random
 import shading { vec2 }
 import ../furnace { Jet }
 import ../growth/mix
@@ -25,6 +26,34 @@ test "a replay shows neither grain, then the answer, and ends with the rock as i
 
   expect appeared.size == 2 and appeared[0] == asked.candidate(asked.answer()).id
   expect made.owners_at(replay.last) == made.owners
+}
+
+test "however the slide was heated, a replay never has the younger grain visible before the older" {
+  set_time_limit(4m)
+  seed = each(0..4)
+  var world = World(mix.parts_of(mix.Preset.all[seed]), seed), rng = random.new(seed), asked = 0
+  for _ in 0..30 {
+    place = slide.center + vec2(F32(rng.below(60)), F32(rng.below(60)))
+    world.advance(F64(2 + rng.below(5)), :hold, jet: Jet { place, is_hot: rng.chance(0.35) })
+    for _ in 0..3 {
+      world.handle(:ask)
+      pair = world.quiz.round?.question else continue
+      asked += 1
+      made = world.magma.rock
+      older = pair.candidate(pair.answer())
+      younger = if pair.answer() is :a { pair.b } else { pair.a }
+
+      // A grain of one cell isn't drawn, one of three barely is, and one of sixteen is plain.
+      ticks = picking.cells_of(younger, made).map(cell => made.set_at[cell]).sorted()
+      for size in [3, 16] {
+        expect made.owners_at(ticks[size - 1]).count(shown => shown == older.id) >= size
+      }
+    }
+
+    world.handle(:close)
+  }
+
+  expect asked > 30
 }
 
 test "the record gives back the slide as it was, apart from what has melted since" {
