@@ -23,6 +23,7 @@ pub fn pick(rock: Rock, asked: [Question], edit rng: Rng) -> Question? {
   claim if result is some(picked) { is_fair(picked, rock) }
 
   var found = List<Question>()
+  beginnings = beginnings_of(rock)
   first = rng.below(slide.cell_count)
   for turn in 0..slide.cell_count {
     invariant every each in found { is_fair(each, rock) }
@@ -36,7 +37,9 @@ pub fn pick(rock: Rock, asked: [Question], edit rng: Rng) -> Question? {
         continue
       }
 
-      if question.ask(rock, cell, side) is some(one) and is_worth_asking(one, rock) {
+      if question.ask(rock, cell, side) is some(one)
+          and is_worth_asking(one, rock)
+          and older_leads(one, beginnings) {
         found.push(one)
       }
     }
@@ -53,6 +56,32 @@ fn is_worth_asking(one: Question, rock: Rock) -> Bool {
   smaller_size(one, rock) > speck
     and rock.owners[older.birth.seed] == older.id
     and rock.set_at[older.birth.seed] == older.birth.tick
+}
+
+// For each grain, the ticks at which its cells set, in order, until it was more than a speck.
+fn beginnings_of(rock: Rock) -> List<List<Int>> {
+  var beginnings = List.filled(rock.grains.size, List<Int>())
+  for cell in 0..slide.cell_count {
+    if rock.owner(cell) is some(id) { beginnings[id].push(rock.set_at[cell]) }
+  }
+
+  for edit ticks in beginnings {
+    ticks.sort()
+    ticks.truncate(speck + 1)
+  }
+
+  beginnings
+}
+
+// A seed is too small to draw. If the older grain stalled, or melted back, the replay would seem to
+// show the younger one first.
+fn older_leads(one: Question, beginnings: [List<Int>]) -> Bool {
+  (older, younger) = ids(one)
+  for index in 0..=speck {
+    if beginnings[older][index] > beginnings[younger][index] { return false }
+  }
+
+  true
 }
 
 pub spec fn is_fair(one: Question, rock: Rock) -> Bool {
@@ -80,6 +109,7 @@ fn merit(one: Question, rock: Rock, asked: [Question]) -> (Bool, Bool, Bool, Int
   )
 }
 
+// The history is in order of time, so the older grain comes first.
 fn ids(one: Question) -> (Int, Int) { (min(one.a.id, one.b.id), max(one.a.id, one.b.id)) }
 
 fn smaller_size(one: Question, rock: Rock) -> Int {

@@ -47,7 +47,19 @@ fn fit_pairs(rock: Rock) -> Set<(Int, Int)> {
     }
   }
 
+  pairs.retain(((older, younger)) => never_trails(older, younger, rock))
   pairs
+}
+
+fn never_trails(older: Int, younger: Int, rock: Rock) -> Bool {
+  for tick in rock.grains[younger].birth.tick..=rock.tick {
+    shown = rock.owners_at(tick)
+    size = shown.count(id => id == older)
+    if size >= 16 { break }
+    if size < shown.count(id => id == younger) { return false }
+  }
+
+  true
 }
 
 test "wherever grains are grown, every fit pair is asked about before any is repeated" {
