@@ -80,16 +80,16 @@ test "wherever grains are grown, every fit pair is asked about before any is rep
 const row: Cell = 198 * 384 + 170
 
 // Two rows of quartz, of which the upper one is older. It has just its seed when the lower begins.
-fn two_rows() -> Rock {
+fn two_rows(left: Cell = row) -> Rock {
   var rock = Rock(Amounts { silica: 1000 })
-  for start in [row, row + 384] {
+  for start in [left, left + 384] {
     rock.advance_clock()
     expect rock.start(:quartz, start, Heat(700))
   }
 
   rock.advance_clock()
   for step in 1..20 {
-    expect rock.grow(0, row + step, Heat(700)) and rock.grow(1, row + 384 + step, Heat(700))
+    expect rock.grow(0, left + step, Heat(700)) and rock.grow(1, left + 384 + step, Heat(700))
   }
 
   rock
@@ -118,6 +118,12 @@ test "there's no question whose replay would keep the older grain too small to s
   shown = rock.owners_at(rock.tick - 1)
   expect (shown.count(id => id == 0), shown.count(id => id == 1)) == (1, 20)
   expect pick(rock, [], edit rng) is none
+}
+
+test "there's no question whose older grain began out of sight, behind the ring" {
+  var rng = random.new(1)
+  expect pick(two_rows(left: 198 * 384 + 6), [], edit rng) is not none
+  expect pick(two_rows(left: 198 * 384), [], edit rng) is none
 }
 
 test "the younger grain may have lost its seed, but neither may be a speck" {
