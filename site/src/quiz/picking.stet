@@ -11,8 +11,8 @@ import ../rules/slide { Cell, Side }
 const speck = 15
 const ample = 220
 
-// In cells from the middle of the slide. The ring would hide a contact that's beyond the first, and
-// may cut off the grains of one that's beyond the second.
+// In cells from the middle of the slide. The ring would hide what's beyond the first, and may cut
+// off two grains that touch beyond the second.
 const visible: F32 = slide.radius - 5
 const central: F32 = slide.radius * 0.8
 
@@ -73,9 +73,10 @@ fn beginnings_of(rock: Rock) -> List<List<Int>> {
   beginnings
 }
 
-// A seed is too small to draw. If the older grain stalled, or melted back, the replay would seem to
-// show the younger one first.
+// The replay would seem to show the younger grain first if the older one began behind the ring, or
+// if it stalled or melted back, since a seed is too small to draw.
 fn older_leads(one: Question, beginnings: [List<Int>]) -> Bool {
+  if from_middle(one.candidate(one.answer()).birth.seed) > visible { return false }
   (older, younger) = ids(one)
   for index in 0..=speck {
     if beginnings[older][index] > beginnings[younger][index] { return false }

@@ -39,7 +39,8 @@ fn fit_pairs(rock: Rock) -> Set<(Int, Int)> {
       younger = rock.owner(other) else continue
       birth = rock.grains[older].birth
       if birth.tick < rock.grains[younger].birth.tick
-          and [cell, other].any(one => (slide.middle_of_cell(one) - slide.center).length() <= 187)
+          and (is_in_sight(cell) or is_in_sight(other))
+          and is_in_sight(birth.seed)
           and [older, younger].all(id => rock.grains[id].size > 15)
           and rock.owners_at(birth.tick)[birth.seed] == older {
         pairs.add((older, younger))
@@ -50,6 +51,8 @@ fn fit_pairs(rock: Rock) -> Set<(Int, Int)> {
   pairs.retain(((older, younger)) => never_trails(older, younger, rock))
   pairs
 }
+
+fn is_in_sight(cell: Cell) -> Bool { (slide.middle_of_cell(cell) - slide.center).length() <= 187 }
 
 fn never_trails(older: Int, younger: Int, rock: Rock) -> Bool {
   for tick in rock.grains[younger].birth.tick..=rock.tick {
