@@ -264,6 +264,17 @@ fn open_unlit() -> BrowserTab {
   tab
 }
 
+test "a finger on the slide doesn't spin the filters while another rests on the ring" {
+  set_time_limit(2m)
+  tab = open_unlit()
+  tab.resize(800, 480)
+  tab.type("Angle", "1")
+  tab.finger_down(canvas, 392.0, 200.0, finger: 1)
+  tab.finger_down(canvas, 200.0, 250.0, finger: 2)
+  wait(500ms)
+  expect tab.value("Angle") == "1"
+}
+
 test "a new mix is poured only when asked, and starts as all melt" {
   set_time_limit(2m)
   tab = open_unlit()
