@@ -275,6 +275,37 @@ test "a finger on the slide doesn't spin the filters while another rests on the 
   expect tab.value("Angle") == "1"
 }
 
+fn average_degrees(tab: BrowserTab) -> Int {
+  tab.texts(css(".degrees"))[0].cut(' ').0.replace(",", "").to_int() else panic("it's a number")
+}
+
+// The second finger moves toward the middle, which by itself turns nothing.
+test "a finger keeps its hold on the ring or the slide, wherever another comes and goes" {
+  set_time_limit(4m)
+  (holds_ring, other_on_ring) = (each(true, false), each(true, false))
+  tab = open_unlit()
+  tab.resize(800, 480)
+  tab.click("Hold")
+  tab.type("Angle", "1")
+  tab.finger_down(canvas, if holds_ring { 392.0 } else { 300.0 }, 200.0, finger: 1)
+  tab.finger_down(canvas, 200.0, if other_on_ring { 8.0 } else { 100.0 }, finger: 2)
+  tab.finger_move(canvas, 200.0, 150.0, finger: 2)
+  wait(500ms)
+  tab.finger_up(finger: 2)
+  wait(500ms)
+  before = average_degrees(tab)
+  wait(1s)
+  expect (average_degrees(tab) < before - 1) == not holds_ring
+
+  tab.finger_move(canvas, 300.0, 300.0, finger: 1)
+  tab.finger_up(finger: 1)
+  wait(500ms)
+  expect tab.value("Angle") == if holds_ring { "46" } else { "1" }
+  released = average_degrees(tab)
+  wait(1s)
+  expect average_degrees(tab) == released
+}
+
 test "a new mix is poured only when asked, and starts as all melt" {
   set_time_limit(2m)
   tab = open_unlit()
