@@ -14,11 +14,14 @@ pub live canvas = if @has_gpu == true { @element_on_page } else { none }
 
 // Where the pointer is in the eyepiece, if it's over the slide.
 pub var spot: Vec2? = none
-pub var is_pressed = false
 pub var last_pressed = Vec2.zero()
 
-// Where the ring is being held, while it's dragged round.
-var grip: Vec2? = none
+// The slide and the ring can each be held by one pointer, which keeps its hold until it's lifted.
+data Grip { pointer: Int, at: Vec2 }
+
+var on_slide: Int? = none
+var on_ring: Grip? = none
+pub live is_pressed = @on_slide is not none
 
 // A browser may take its GPU away, as after a long sleep, and then have none for a while.
 task find_gpu {
@@ -37,12 +40,14 @@ fn spot_of(event: PointerEvent) -> Vec2 {
   vec2(F32(event.x / max(event.width, 1.0)), F32(event.y / max(event.height, 1.0))) * 2 - 1
 }
 
+fn can_aim(event: PointerEvent) -> Bool { @on_slide is none or @on_slide == event.id }
+
 fn move(event: PointerEvent) {
   to = spot_of(event)
-  if @grip is some(from) {
-    polarizer.turn_by_hand(F64(from.cross(to).atan2(from.dot(to))) / tau * 360.0)
-    @grip = to
-  } else {
+  if @on_ring is some(grip) and grip.pointer == event.id {
+    polarizer.turn_by_hand(F64(grip.at.cross(to).atan2(grip.at.dot(to))) / tau * 360.0)
+    @on_ring = Grip { ..grip, at: to }
+  } else if can_aim(event) {
     @spot = if to.length() < field_radius { to } else { none }
     if @is_pressed and @spot is not none { @last_pressed = to }
   }
@@ -50,18 +55,18 @@ fn move(event: PointerEvent) {
 
 fn press(event: PointerEvent) {
   if event.button != 0 { return }
-  move(event)
-  if @spot is none {
-    @grip = spot_of(event)
-  } else {
-    @is_pressed = true
-    @last_pressed = spot_of(event)
+  at = spot_of(event)
+  if at.length() < field_radius {
+    if @on_slide is none { @on_slide = event.id }
+    move(event)
+  } else if @on_ring is none {
+    @on_ring = Grip { pointer: event.id, at }
   }
 }
 
-fn release() {
-  @is_pressed = false
-  @grip = none
+fn release(event: PointerEvent) {
+  if @on_slide == event.id { @on_slide = none }
+  if @on_ring?.pointer == event.id { @on_ring = none }
 }
 
 pub view Microscope(caption: Str, children: view()) {
@@ -74,9 +79,9 @@ pub view Microscope(caption: Str, children: view()) {
         on.mount={@element_on_page = element}
         on.pointerdown={press(event)}
         on.pointermove={move(event)}
-        on.pointerup={release()}
-        on.pointercancel={release()}
-        on.pointerleave={@spot = none}
+        on.pointerup={release(event)}
+        on.pointercancel={release(event)}
+        on.pointerleave={if can_aim(event) { @spot = none }}
       ></canvas>
       children()
       if @has_gpu == false { <p class="no-gpu">"This page needs WebGPU."</p> }
