@@ -598,6 +598,20 @@ test "on a phone, neither letter covers the other, even on a quench's small grai
   }
 }
 
+fn is_focus_showing(tab: BrowserTab) -> Bool {
+  not tab.bounding_box(css(":focus")).overlaps(tab.bounding_box(css(".microscope")))
+}
+
+test "in a narrow window, Shift+Tab from the quiz doesn't hide the focus behind the microscope" {
+  set_time_limit(2m)
+  tab = open_unlit()
+  tab.resize(360, 740)
+  wait(500ms)
+  tab.focus("Ask me")
+  for _ in 0..7 { tab.press("shift+tab") }
+  expect tab.is_focused("Field guide") and is_focus_showing(tab)
+}
+
 test "a browser with no GPU is told so" {
   set_time_limit(2m)
   expect open_tab("/").is_visible("This page needs WebGPU.")
