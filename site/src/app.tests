@@ -612,6 +612,23 @@ test "in a narrow window, Shift+Tab from the quiz doesn't hide the focus behind 
   expect tab.is_focused("Field guide") and is_focus_showing(tab)
 }
 
+test "every control shows when the keyboard reaches it, in either direction and any layout" {
+  set_time_limit(4m)
+  tab = open_unlit()
+  (width, height) = each((320, 640), (640, 360), (800, 480))
+  tab.resize(width, height)
+  wait(500ms)
+  tab.focus("Granite")
+  for (key, last) in [("tab", "Ask me"), ("shift+tab", "Granite")] {
+    for _ in 1..tab.count(css(".panel button, .panel input")) {
+      tab.press(key)
+      expect is_focus_showing(tab) and tab.bounding_box(css(":focus")).y < F64(height)
+    }
+
+    expect tab.is_focused(last)
+  }
+}
+
 test "a browser with no GPU is told so" {
   set_time_limit(2m)
   expect open_tab("/").is_visible("This page needs WebGPU.")
