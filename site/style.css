@@ -24,10 +24,13 @@ body { margin: 0; background: var(--room); }
 main { display: flex; flex-direction: column; gap: 0 1.5rem; padding: 0 1rem; background: var(--room); }
 main > header { grid-area: title; padding-top: 1rem; }
 .microscope { grid-area: microscope; position: sticky; top: 0; z-index: 1; --size: min(100%, 50dvh); }
+/* This is the microscope's height with a caption of three lines, so the focus stays below it. */
+html { scroll-padding-top: calc(min(100vw - 2rem, 50dvh) + 5rem); }
 .making { grid-area: making; }
 .reading { grid-area: reading; }
 
 @media (min-width: 700px) {
+  html { scroll-padding-top: 0; }
   main {
     display: grid;
     grid-template: "microscope title" auto "microscope making" auto "microscope reading" 1fr / minmax(0, 1fr) 19rem;
