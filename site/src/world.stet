@@ -4,6 +4,7 @@ import ./furnace { Jet, Pace }
 import ./growth/magma { Magma, tick_seconds }
 import ./growth/mix
 import ./picture/eyepiece { Lens }
+import ./quiz/picking
 import ./quiz/quiz { Quiz }
 import ./quiz/replay { Replay }
 import ./rules/ingredients { Amounts }
@@ -23,7 +24,7 @@ pub type World {
   unspent: F64 = 0.0,
 }
   // An open question is about this rock as it is now, and its replay will agree with its answer.
-  claim if @quiz.round is some(round) { round.is_fair(@magma.rock) }
+  claim if @quiz.round is some(round) { picking.is_fair(round, @magma.rock) }
   // A replay would give the answer away, so there's one only for a question that's been answered.
   claim if @replay is not none { @quiz.round is some(round) and round.choice is not none }
 

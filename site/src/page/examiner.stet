@@ -1,6 +1,7 @@
 // The quiz's panel, and the letters that it pins on the slide.
 import ../picture/eyepiece { Lens }
-import ../quiz/quiz { Quiz, Round }
+import ../quiz/framing { Round }
+import ../quiz/quiz { Quiz }
 import ../rules/question { Letter, Question }
 import ../world { Request }
 import ./caption
@@ -75,8 +76,7 @@ fn remark(round: Round) -> Text {
 }
 
 fn lesson(asked: Question) -> Text {
-  (first, second) = if asked.answer() is :a { (asked.a, asked.b) } else { (asked.b, asked.a) }
-  (early, late) = (first.birth.mineral, second.birth.mineral)
+  (early, late) = (asked.older().birth.mineral, asked.younger().birth.mineral)
   if early == late {
     return "They're the same mineral, so their shapes were the only clue."
   }

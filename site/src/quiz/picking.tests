@@ -1,4 +1,5 @@
 import random
+import shading
 import ../furnace { Jet }
 import ../growth/mix
 import ../rules/heat { Heat }
@@ -13,12 +14,12 @@ test "questions are new, fair between A and B, and pinned on their own grains in
   world.advance(90.0, :slow)
   rock = world.magma.rock
   for _ in 0..30 {
-    one = pick(rock, asked, edit rng) else panic("a granite has touching grains")
-    expect one.a.birth.mineral != one.b.birth.mineral and smaller_size(one, rock) >= 220
-    lens = lens_for(one, rock)
+    round = pick(rock, asked, edit rng) else panic("a granite has touching grains")
+    (one, lens) = (round.question, round.lens)
+    expect one.a.birth.mineral != one.b.birth.mineral and one.smaller_size(rock) >= 220
     expect (lens.focus - slide.center).length() + slide.radius / lens.zoom < slide.radius + 0.01
-    for candidate in [one.a, one.b] {
-      pin = pin_for(candidate, rock, lens)
+    for index, candidate in [one.a, one.b] {
+      pin = round.pins[index]
       expect rock.owner(slide.cell_at(pin)) == candidate.id and lens.spot_of(pin).length() < 0.8
     }
 
@@ -74,7 +75,9 @@ test "wherever grains are grown, every fit pair is asked about before any is rep
   wanted = fit_pairs(world.magma.rock)
   expect not wanted.is_empty()
   for _ in 0..wanted.size {
-    asked.push(pick(world.magma.rock, asked, edit rng) else panic("a fit pair was missed"))
+    asked.push(
+      pick(world.magma.rock, asked, edit rng)?.question else panic("a fit pair was missed")
+    )
   }
 
   expect Set.of(asked.map(ids)) == wanted

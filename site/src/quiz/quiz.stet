@@ -1,21 +1,9 @@
 // The quiz on one slide: the question that's open, and the score so far.
 import random { Rng }
-import shading { Vec2 }
-import ../picture/eyepiece { Lens }
 import ../rules/question { Letter, Question }
 import ../rules/rock { Rock }
-import ../rules/slide
+import ./framing { Round }
 import ./picking
-
-// `pins` has the places for the letters A and B, and `choice` is the student's answer.
-pub data Round { question: Question, lens: Lens, pins: [Vec2; 2], choice: Letter? = none }
-
-// Each letter also has to be pinned on its own grain.
-pub spec fn Round.is_fair(self, rock: Rock) -> Bool {
-  picking.is_fair(@question, rock) and every letter: Letter {
-    rock.owners[slide.cell_at(@pins[Int(letter)])] == @question.candidate(letter).id
-  }
-}
 
 pub type Quiz {
   pub readonly round: Round? = none,
@@ -38,13 +26,11 @@ pub fn Quiz.new(seed: Int) -> Quiz {
 pub fn Quiz.ask(edit self, rock: Rock) {
   claim @right == old @right and @answered == old @answered
   claim identical(@round, old @round)
-    or (@round is some(round) and round.choice is none and round.is_fair(rock))
+    or (@round is some(round) and round.choice is none and picking.is_fair(round, rock))
 
   picked = picking.pick(rock, @asked, edit @rng) else return
-  lens = picking.lens_for(picked, rock)
-  pins = [picking.pin_for(picked.a, rock, lens), picking.pin_for(picked.b, rock, lens)]
-  @round = Round { question: picked, lens: picking.parting(lens, pins), pins }
-  @asked.push(picked)
+  @asked.push(picked.question)
+  @round = picked
 }
 
 // Only the first answer to a question counts.

@@ -3,6 +3,7 @@ import shading { direction }
 import ../furnace { Jet, Pace }
 import ../growth/mix { Preset }
 import ../picture/eyepiece { field_radius }
+import ../rules/slide
 import ../world { World }
 
 // A letter is at most 8% of the eyepiece across, and the eyepiece runs from -1 to 1.

@@ -1,7 +1,7 @@
 // After an answer, the slide is wound back, and the two grains grow again from the rock's records.
 import ../rules/question { Question }
 import ../rules/rock { Rock }
-import ./picking
+import ./framing
 
 // The two grains take this long to grow, and then the rest of the rock catches up.
 const growing_seconds = 7.0
@@ -21,8 +21,8 @@ pub fn Replay.new(asked: Question, rock: Rock) -> Replay {
 
   claim every tick in rock.set_at { tick <= result.last }
 
-  cells = picking.cells_of(asked.a, rock) + picking.cells_of(asked.b, rock)
-  began = asked.candidate(asked.answer()).birth.tick
+  cells = framing.cells_of(asked.a, rock) + framing.cells_of(asked.b, rock)
+  began = asked.older().birth.tick
   grown = cells.map(cell => rock.set_at[cell]).max() else began
 
   // It opens a little early, so that the first grain is seen to appear.

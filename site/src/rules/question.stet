@@ -64,3 +64,13 @@ pub fn Question.answer(self) -> Letter {
 
   if @a.birth.tick < @b.birth.tick { :a } else { :b }
 }
+
+pub fn Question.older(self) -> Candidate { @candidate(@answer()) }
+
+pub fn Question.younger(self) -> Candidate {
+  if @answer() is :a { @b } else { @a }
+}
+
+pub fn Question.smaller_size(self, rock: Rock) -> Int {
+  min(rock.grains[@a.id].size, rock.grains[@b.id].size)
+}
