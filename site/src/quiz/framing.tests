@@ -1,0 +1,60 @@
+import shading { vec2 }
+import ../furnace { Jet }
+import ../growth/mix { Preset }
+import ../picture/eyepiece { field_radius }
+import ../world { World }
+
+fn cooled_at(place: Vec2, seconds: F64, preset: Preset, seed: Int) -> World {
+  var world = World(mix.parts_of(preset), seed)
+  world.advance(seconds, :hold, jet: Jet { place, is_hot: false })
+  world
+}
+
+// Asks until a pair comes up again.
+fn every_round(take world: World) -> List<Round> {
+  var rounds = List<Round>()
+  loop {
+    world.handle(:ask)
+    round = world.quiz.round else return rounds
+    if rounds.any(earlier => {
+      earlier.question.older().id == round.question.older().id
+        and earlier.question.younger().id == round.question.younger().id
+    }) {
+      return rounds
+    }
+
+    rounds.push(round)
+  }
+}
+
+fn is_in_picture(cell: Cell, lens: Lens) -> Bool {
+  lens.spot_of(slide.middle_of_cell(cell)).length() < field_radius
+}
+
+// The tick at which the first of a grain's cells sets inside the ring.
+fn entrance(grain: Candidate, lens: Lens, rock: Rock) -> Int {
+  cells_of(grain, rock)
+      .filter(cell => is_in_picture(cell, lens))
+      .map(cell => rock.set_at[cell])
+      .min()
+    else panic("the grain is in the picture")
+}
+
+fn expect_older_enters_first(round: Round, rock: Rock) {
+  (older, younger) = (round.question.older(), round.question.younger())
+  expect is_in_picture(older.birth.seed, round.lens)
+  expect entrance(older, round.lens, rock) < entrance(younger, round.lens, rock)
+}
+
+test "a long grain beside a small one is never asked about with its beginning out of the picture" {
+  set_time_limit(4m)
+  (preset, seed, place, seconds, least_pairs) = each(
+    (Preset.granite, 5, vec2(33, 132), 15.0, 100),
+    (Preset.gabbro, 8, vec2(324, 85), 15.0, 105),
+    (Preset.diorite, 0, vec2(192, 192), 6.0, 75),
+  )
+  world = cooled_at(place, seconds, preset, seed)
+  rounds = every_round(world)
+  expect rounds.size >= least_pairs
+  for round in rounds { expect_older_enters_first(round, world.magma.rock) }
+}
