@@ -1,7 +1,7 @@
 // How a question is shown: where the lens looks, and where the two letters go.
 import math { pi, tau }
 import shading { Vec2 }
-import ../picture/eyepiece { Lens }
+import ../picture/eyepiece { Lens, field_radius }
 import ../rules/question { Candidate, Letter, Question }
 import ../rules/rock { Rock }
 import ../rules/slide { Cell }
@@ -9,11 +9,12 @@ import ../rules/slide { Cell }
 // `pins` has the places for the letters A and B, and `choice` is the student's answer.
 pub data Round { question: Question, lens: Lens, pins: [Vec2; 2], choice: Letter? = none }
 
-// Each letter is pinned on its own grain.
+// The place where the older grain began is inside the ring, and each letter is on its own grain.
 pub spec fn Round.is_framed(self, rock: Rock) -> Bool {
-  every letter: Letter {
-    rock.owners[slide.cell_at(@pins[Int(letter)])] == @question.candidate(letter).id
-  }
+  @lens.spot_of(slide.middle_of_cell(@question.older().birth.seed)).length() < field_radius
+    and every letter: Letter {
+      rock.owners[slide.cell_at(@pins[Int(letter)])] == @question.candidate(letter).id
+    }
 }
 
 pub fn frame(one: Question, rock: Rock) -> Round {

@@ -58,3 +58,13 @@ test "a long grain beside a small one is never asked about with its beginning ou
   expect rounds.size >= least_pairs
   for round in rounds { expect_older_enters_first(round, world.magma.rock) }
 }
+
+test "wherever a mix is cooled, each pair's older grain begins in the picture, and enters it first" {
+  set_time_limit(4m)
+  (preset, distance) = (each(Preset.all), each(0, 120, 185))
+  place = slide.center + shading.direction(F32(Int(preset) + distance)) * F32(distance)
+  world = cooled_at(place, 9.0, preset, distance)
+  rounds = every_round(world)
+  expect not rounds.is_empty()
+  for round in rounds { expect_older_enters_first(round, world.magma.rock) }
+}

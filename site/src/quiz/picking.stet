@@ -88,12 +88,12 @@ pub spec fn is_fair(round: Round, rock: Rock) -> Bool {
 }
 
 // A student never sees a replay that contradicts the answer. From the tick at which the older grain
-// began, it shows, and the other doesn't show until later.
+// began, it shows at its seed, which is in the picture, and the other doesn't show until later.
 pub proof fn replay_agrees(round: Round, rock: Rock, tick: Int) {
   require is_fair(round, rock)
 
   (older, younger) = (round.question.older(), round.question.younger())
-  claim if tick >= older.birth.tick { rock.owners_at(tick).any(shown => shown == older.id) }
+  claim if tick >= older.birth.tick { rock.owners_at(tick)[older.birth.seed] == older.id }
   claim if tick <= older.birth.tick { rock.owners_at(tick).all(shown => shown != younger.id) }
 }
 
