@@ -17,13 +17,46 @@ pub spec fn Round.is_framed(self, rock: Rock) -> Bool {
     }
 }
 
-pub fn frame(one: Question, rock: Rock) -> Round {
-  proved require one.is_about(rock)
-  claim result.question == one and result.choice is none and result.is_framed(rock)
+// This is none if the replay wouldn't show the older grain first. A wider lens would leave the
+// letters no room, and one that turned toward the older grain would hint at the answer.
+pub fn frame(one: Question, rock: Rock, cells: [List<Cell>]) -> Round? {
+  proved require one.is_about(rock) and are_cells_by_grain(cells, rock)
+  claim if result is some(round) {
+    round.question == one and round.choice is none and round.is_framed(rock)
+  }
 
-  lens = lens_for(one, rock)
-  pins = [pin_for(one.a, rock, lens), pin_for(one.b, rock, lens)]
-  Round { question: one, lens: parting(lens, pins), pins }
+  // Placing the letters is slow, so the lens is also tried before that.
+  lens = lens_for(one, rock, cells)
+  if not shows_older_first(one, lens) { return none }
+  pins = [pin_for(one.a, cells[one.a.id], rock, lens), pin_for(one.b, cells[one.b.id], rock, lens)]
+  parted = parting(lens, pins)
+  if not shows_older_first(one, parted) { return none }
+  Round { question: one, lens: parted, pins }
+}
+
+// The ring shades the slide for about this far, as a distance in the eyepiece.
+const shadow: F32 = 0.02
+
+fn shows_older_first(one: Question, lens: Lens) -> Bool {
+  lens.spot_of(slide.middle_of_cell(one.older().birth.seed)).length() < field_radius - shadow
+}
+
+// Many contacts may be tried for one question, so the slide is sorted into its grains just once.
+pub fn cells_by_grain(rock: Rock) -> List<List<Cell>> {
+  claim are_cells_by_grain(result, rock)
+
+  var cells = List.filled(rock.grains.size, List<Cell>())
+  for cell in 0..slide.cell_count {
+    if rock.owner(cell) is some(id) { cells[id].push(cell) }
+  }
+
+  cells
+}
+
+spec fn are_cells_by_grain(cells: [List<Cell>], rock: Rock) -> Bool {
+  cells.size == rock.grains.size and every id, own in cells {
+    every cell in own { rock.owners[cell] == id }
+  }
 }
 
 pub fn cells_of(candidate: Candidate, rock: Rock) -> List<Cell> {
@@ -41,10 +74,10 @@ pub fn cells_of(candidate: Candidate, rock: Rock) -> List<Cell> {
 const letter_radius: F32 = 0.08
 
 // Closes in on where the two grains touch, far enough that a letter hides at most half of either.
-fn lens_for(one: Question, rock: Rock) -> Lens {
+fn lens_for(one: Question, rock: Rock, cells: [List<Cell>]) -> Lens {
   contact = slide.middle_of_cell(one.a.cell)
   var farthest: F32 = 1
-  for cell in cells_of(one.a, rock) + cells_of(one.b, rock) {
+  for cell in cells[one.a.id] + cells[one.b.id] {
     farthest = max(farthest, (slide.middle_of_cell(cell) - contact).length())
   }
 
@@ -60,15 +93,14 @@ fn parting(lens: Lens, pins: [Vec2; 2]) -> Lens {
 }
 
 // A place for a grain's letter that's well inside it, and otherwise near the contact.
-fn pin_for(candidate: Candidate, rock: Rock, lens: Lens) -> Vec2 {
-  claim if rock.owners[candidate.cell] == candidate.id {
+fn pin_for(candidate: Candidate, cells: [Cell], rock: Rock, lens: Lens) -> Vec2 {
+  claim if rock.owners[candidate.cell] == candidate.id
+      and cells.all(cell => rock.owners[cell] == candidate.id) {
     rock.owners[slide.cell_at(result)] == candidate.id
   }
 
   contact = slide.middle_of_cell(candidate.cell)
-  in_view = cells_of(candidate, rock)
-    .map(slide.middle_of_cell)
-    .filter(place => lens.spot_of(place).length() < 0.8)
+  in_view = cells.map(slide.middle_of_cell).filter(place => lens.spot_of(place).length() < 0.8)
   in_view.max_by(place => F32(clearance(place, rock)) - (place - contact).length() * 0.05)
     else contact
 }

@@ -21,7 +21,8 @@ pub fn pick(rock: Rock, asked: [Question], edit rng: Rng) -> Round? {
   claim if result is some(round) { is_fair(round, rock) and round.choice is none }
 
   var found = List<Question>()
-  beginnings = beginnings_of(rock)
+  cells = framing.cells_by_grain(rock)
+  beginnings = cells.map(own => beginning_of(own, rock))
   first = rng.below(slide.cell_count)
   for turn in 0..slide.cell_count {
     invariant every each in found { each.is_about(rock) and is_worth_asking(each, rock) }
@@ -43,7 +44,12 @@ pub fn pick(rock: Rock, asked: [Question], edit rng: Rng) -> Round? {
     }
   }
 
-  framing.frame(try found.max_by(one => merit(one, rock, asked)), rock)
+  // The picture depends on the contact, so a pair that's cropped at one may be asked at another.
+  for one in found.sorted_by(each => rank(each, rock, asked)) {
+    if framing.frame(one, rock, cells) is some(round) { return round }
+  }
+
+  none
 }
 
 fn from_middle(cell: Cell) -> F32 { (slide.middle_of_cell(cell) - slide.center).length() }
@@ -56,19 +62,11 @@ fn is_worth_asking(one: Question, rock: Rock) -> Bool {
     and rock.set_at[older.birth.seed] == older.birth.tick
 }
 
-// For each grain, the ticks at which its cells set, in order, until it was more than a speck.
-fn beginnings_of(rock: Rock) -> List<List<Int>> {
-  var beginnings = List.filled(rock.grains.size, List<Int>())
-  for cell in 0..slide.cell_count {
-    if rock.owner(cell) is some(id) { beginnings[id].push(rock.set_at[cell]) }
-  }
-
-  for edit ticks in beginnings {
-    ticks.sort()
-    ticks.truncate(speck + 1)
-  }
-
-  beginnings
+// The ticks at which a grain's cells set, in order, until it was more than a speck.
+fn beginning_of(cells: [Cell], rock: Rock) -> List<Int> {
+  var ticks = cells.map(cell => rock.set_at[cell]).sorted()
+  ticks.truncate(speck + 1)
+  ticks
 }
 
 // The replay would seem to show the younger grain first if the older one began behind the ring, or
@@ -97,13 +95,13 @@ pub proof fn replay_agrees(round: Round, rock: Rock, tick: Int) {
   claim if tick <= older.birth.tick { rock.owners_at(tick).all(shown => shown != younger.id) }
 }
 
-// The best question is a new one, in full view, about large grains of two different minerals.
-fn merit(one: Question, rock: Rock, asked: [Question]) -> (Bool, Bool, Bool, Int) {
+// The lowest is the best: a new question, in full view, about large grains of different minerals.
+fn rank(one: Question, rock: Rock, asked: [Question]) -> (Bool, Bool, Bool, Int) {
   (
-    not asked.any(earlier => ids(earlier) == ids(one)),
-    from_middle(one.a.cell) <= central,
-    one.a.birth.mineral != one.b.birth.mineral,
-    min(one.smaller_size(rock), ample),
+    asked.any(earlier => ids(earlier) == ids(one)),
+    from_middle(one.a.cell) > central,
+    one.a.birth.mineral == one.b.birth.mineral,
+    -min(one.smaller_size(rock), ample),
   )
 }
 

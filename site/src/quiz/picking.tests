@@ -30,9 +30,11 @@ test "questions are new, fair between A and B, and pinned on their own grains in
   expect 8 < asked.count(one => one.answer() is :a) < 22
 }
 
-// Every pair that README.md says may be asked about, found the slow way.
+// Every pair that README.md says may be asked about, found the slow way. framing.tests checks the
+// picture, so this takes the framing's word for that.
 fn fit_pairs(rock: Rock) -> Set<(Int, Int)> {
   var pairs = Set<(Int, Int)>()
+  cells = framing.cells_by_grain(rock)
   for cell in 0..slide.cell_count {
     older = rock.owner(cell) else continue
     for side in Side.all {
@@ -40,10 +42,11 @@ fn fit_pairs(rock: Rock) -> Set<(Int, Int)> {
       younger = rock.owner(other) else continue
       birth = rock.grains[older].birth
       if birth.tick < rock.grains[younger].birth.tick
-          and (is_in_sight(cell) or is_in_sight(other))
+          and not pairs.has((older, younger))
           and is_in_sight(birth.seed)
           and [older, younger].all(id => rock.grains[id].size > 15)
-          and rock.owners_at(birth.tick)[birth.seed] == older {
+          and rock.owners_at(birth.tick)[birth.seed] == older
+          and (can_frame(cell, other, rock, cells) or can_frame(other, cell, rock, cells)) {
         pairs.add((older, younger))
       }
     }
@@ -51,6 +54,14 @@ fn fit_pairs(rock: Rock) -> Set<(Int, Int)> {
 
   pairs.retain(((older, younger)) => never_trails(older, younger, rock))
   pairs
+}
+
+fn can_frame(cell: Cell, other: Cell, rock: Rock, cells: [List<Cell>]) -> Bool {
+  is_in_sight(cell) and Side.all.any(side => {
+    question.ask(rock, cell, side) is some(one)
+      and one.b.cell == other
+      and framing.frame(one, rock, cells) is not none
+  })
 }
 
 fn is_in_sight(cell: Cell) -> Bool { (slide.middle_of_cell(cell) - slide.center).length() <= 187 }
@@ -70,8 +81,20 @@ test "wherever grains are grown, every fit pair is asked about before any is rep
   set_time_limit(4m)
   seed = each(0..4)
   place = slide.center + shading.direction(F32(seed) * 2) * F32(each(0, 150, 185))
-  var world = World(mix.parts_of(:granite), seed), rng = random.new(seed), asked = List<Question>()
+  var world = World(mix.parts_of(:granite), seed)
   world.advance(4.0, :hold, jet: Jet { place, is_hot: false })
+  expect_every_fit_pair(world, seed)
+}
+
+test "a pair that's cropped at one contact is still asked about at another" {
+  set_time_limit(4m)
+  var world = World(mix.parts_of(:gabbro), 8)
+  world.advance(15.0, :hold, jet: Jet { place: shading.vec2(324, 85), is_hot: false })
+  expect_every_fit_pair(world, 8)
+}
+
+fn expect_every_fit_pair(world: World, seed: Int) {
+  var rng = random.new(seed), asked = List<Question>()
   wanted = fit_pairs(world.magma.rock)
   expect not wanted.is_empty()
   for _ in 0..wanted.size {
