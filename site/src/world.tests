@@ -109,6 +109,22 @@ test "the lens closes in on an open question, and draws back when that's done" {
   expect world.lens.zoom < 1.01 and (world.lens.focus - slide.center).length() < 0.01
 }
 
+test "a replay opens on the older grain's beginning, even if the lens hadn't got there yet" {
+  var world = granite()
+  world.advance(40.0, :slow)
+  world.handle(:ask)
+  world.move_lens(Lens {}, 3.0)
+  world.handle(:ask)
+  world.move_lens(Lens {}, 0.1)
+  world.handle(:choose(:a))
+  expect world.flashback() is not none and world.shows_beginning()
+}
+
+fn World.shows_beginning(self) -> Bool {
+  older = @quiz.round?.question.older() else panic("a question was asked")
+  @lens.spot_of(slide.middle_of_cell(older.birth.seed)).length() < eyepiece.field_radius
+}
+
 type Step = press(Request) | wait
 
 // `replay_age` is in seconds, and a replay lasts for nine.
