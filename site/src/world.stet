@@ -27,6 +27,8 @@ pub type World {
   claim if @quiz.round is some(round) { picking.is_fair(round, @magma.rock) }
   // A replay would give the answer away, so there's one only for a question that's been answered.
   claim if @replay is not none { @quiz.round is some(round) and round.choice is not none }
+  // A replay is seen through its question's lens throughout, so the older grain begins in view.
+  claim if @replay is not none { @quiz.round is some(round) and identical(@lens, round.lens) }
 
 pub fn World.new(parts: Amounts, seed: Int) -> World {
   claim result.quiz.round is none and result.quiz.answered == 0

@@ -178,6 +178,9 @@ test "the quiz's buttons, pressed in any order, agree with a plain model" {
       :press(request) => world.handle(request)
     }
 
+    // The student is quick, and has the magnifier on.
+    world.move_lens(Lens.magnifying(vec2(0.6, -0.6)), 0.05)
+    expect world.flashback() is none or world.shows_beginning()
     expect (world.quiz.round is not none, world.quiz.round?.choice) == (model.is_open, model.choice)
     expect (world.quiz.right, world.quiz.answered) == (model.right, model.answered)
     expect (world.flashback() is not none) == (model.choice is not none and model.replay_age < 9)
