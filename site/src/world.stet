@@ -79,10 +79,10 @@ pub fn World.handle(edit self, request: Request) {
     :replay => {}
   }
 
-  @replay = if @quiz.round is some(round) and round.choice is not none {
-    Replay(round.question, @magma.rock)
-  } else {
-    none
+  @replay = none
+  if @quiz.round is some(round) and round.choice is not none {
+    @replay = Replay(round.question, @magma.rock)
+    @lens = round.lens
   }
 }
 
@@ -93,10 +93,12 @@ pub fn World.flashback(self) -> Int? {
   (try @replay).tick()
 }
 
-// The lens glides toward an open question, or else toward what the student wants to see.
+// The lens glides toward an open question, or else toward what the student wants to see. A replay
+// can't wait for that, so it has put the lens in place already.
 pub fn World.move_lens(edit self, wanted: Lens, seconds: F64) {
   claim identical(self, World { ..old self, lens: @lens })
 
+  if @replay is not none { return }
   goal = @quiz.round?.lens else wanted
   @lens = @lens.toward(goal, 1 - exp(-5 * F32(seconds)))
 }
