@@ -1,0 +1,40 @@
+import ../growth/mix
+import ../quiz/framing { Round }
+import ../rules/question { Candidate }
+import ../world { World }
+
+// Whether the shader would give any of a grain to a point that's inside the ring, and not under a
+// letter of this radius.
+fn Scene.shows(self, grain: Candidate, round: Round, letter_radius: F32, magma: Magma) -> Bool {
+  framing.cells_of(grain, magma.rock).any(cell => {
+    @owners.items()[cell] == grain.id and List.filled_by(9, at => at).any(at => {
+      place = slide.middle_of_cell(cell) + vec2(F32(at % 3 - 1), F32(at / 3 - 1)) / 2
+      spot = round.lens.spot_of(place)
+      spot.length() < field_radius
+        and round.pins.all(pin => (round.lens.spot_of(pin) - spot).length() > letter_radius)
+        and outlines.find(place, @owners.items(), @grains.items()).owner == grain.id
+    })
+  })
+}
+
+// This looks at each tick at which the younger grain gains a cell, until the older one shows.
+fn expect_older_drawn_first(round: Round, letter_radius: F32, magma: Magma) {
+  (older, younger) = (round.question.older(), round.question.younger())
+  ticks = framing.cells_of(younger, magma.rock).map(cell => magma.rock.set_at[cell]).sorted()
+  for tick in Set.of(ticks) {
+    scene = Scene.recalled(magma, tick)
+    if scene.shows(older, round, letter_radius, magma) { return }
+    expect not scene.shows(younger, round, letter_radius, magma)
+  }
+}
+
+// On a phone, a letter is 8% of the eyepiece across, and has a dark rim of two pixels.
+const phone_letter: F32 = 0.095
+
+test "on a phone, a letter doesn't hide the older grain while the younger one grows" {
+  var world = World(mix.parts_of(:granite), 3)
+  world.advance(8.0, :quench)
+  world.handle(:ask)
+  round = world.quiz.round else panic("a question was asked")
+  expect_older_drawn_first(round, phone_letter, world.magma)
+}
