@@ -1,4 +1,5 @@
-import ../growth/mix
+import ../furnace { Pace }
+import ../growth/mix { Preset }
 import ../quiz/framing { Round }
 import ../rules/question { Candidate }
 import ../world { World }
@@ -37,4 +38,20 @@ test "on a phone, a letter doesn't hide the older grain while the younger one gr
   world.handle(:ask)
   round = world.quiz.round else panic("a question was asked")
   expect_older_drawn_first(round, phone_letter, world.magma)
+}
+
+test "with letters of any size, a replay never shows the younger grain while it hides the older" {
+  set_time_limit(4m)
+  (preset, pace) =
+    (each(Preset.granite, Preset.diorite, Preset.gabbro), each(Pace.hold, Pace.quench))
+  seed = each(0..2)
+  var world = World(mix.parts_of(preset), seed)
+  world.advance(7.0, pace, jet: Jet { place: vec2(192, F32(192 + 150 * seed)), is_hot: false })
+  for _ in 0..40 {
+    world.handle(:ask)
+    round = world.quiz.round else panic("a question was asked")
+    for radius in [0, phone_letter / 2, phone_letter] {
+      expect_older_drawn_first(round, radius, world.magma)
+    }
+  }
 }
