@@ -19,14 +19,16 @@ fn Scene.shows(self, grain: Candidate, round: Round, letter_radius: F32, magma: 
 }
 
 // This looks at each tick at which the younger grain gains a cell, until the older one shows.
-fn expect_older_drawn_first(round: Round, letter_radius: F32, magma: Magma) {
+fn is_older_drawn_first(round: Round, letter_radius: F32, magma: Magma) -> Bool {
   (older, younger) = (round.question.older(), round.question.younger())
   ticks = framing.cells_of(younger, magma.rock).map(cell => magma.rock.set_at[cell]).sorted()
   for tick in Set.of(ticks) {
     scene = Scene.recalled(magma, tick)
-    if scene.shows(older, round, letter_radius, magma) { return }
-    expect not scene.shows(younger, round, letter_radius, magma)
+    if scene.shows(older, round, letter_radius, magma) { break }
+    if scene.shows(younger, round, letter_radius, magma) { return false }
   }
+
+  true
 }
 
 // On a phone, a letter is 8% of the eyepiece across, and has a dark rim of two pixels.
@@ -37,7 +39,7 @@ test "on a phone, a letter doesn't hide the older grain while the younger one gr
   world.advance(8.0, :quench)
   world.handle(:ask)
   round = world.quiz.round else panic("a question was asked")
-  expect_older_drawn_first(round, phone_letter, world.magma)
+  expect is_older_drawn_first(round, phone_letter, world.magma)
 }
 
 test "with letters of any size, a replay never shows the younger grain while it hides the older" {
@@ -51,7 +53,7 @@ test "with letters of any size, a replay never shows the younger grain while it 
     world.handle(:ask)
     round = world.quiz.round else panic("a question was asked")
     for radius in [0, phone_letter / 2, phone_letter] {
-      expect_older_drawn_first(round, radius, world.magma)
+      expect is_older_drawn_first(round, radius, world.magma)
     }
   }
 }

@@ -27,18 +27,36 @@ pub fn frame(one: Question, rock: Rock, cells: [List<Cell>]) -> Round? {
 
   // Placing the letters is slow, so the lens is also tried before that.
   lens = lens_for(one, rock, cells)
-  if not shows_older_first(one, lens) { return none }
+  if not shows_older_first(one, rock, cells, lens, []) { return none }
   pins = [pin_for(one.a, cells[one.a.id], rock, lens), pin_for(one.b, cells[one.b.id], rock, lens)]
   parted = parting(lens, pins)
-  if not shows_older_first(one, parted) { return none }
+  if not shows_older_first(one, rock, cells, parted, pins) { return none }
   Round { question: one, lens: parted, pins }
 }
 
-// The ring shades the slide for about this far, as a distance in the eyepiece.
+// A grain can first be drawn when it has two cells. By the time that the younger one has, three of
+// the older one's have to be clear of the ring and the letters.
+fn shows_older_first(
+  one: Question,
+  rock: Rock,
+  cells: [List<Cell>],
+  lens: Lens,
+  pins: [Vec2],
+) -> Bool {
+  if not is_in_view(one.older().birth.seed, lens, []) { return false }
+  drawn_at = cells[one.younger().id].map(cell => rock.set_at[cell]).sorted()[1]
+  cells[one.older().id].count(
+    cell => rock.set_at[cell] <= drawn_at and is_in_view(cell, lens, pins)
+  ) >= 3
+}
+
+// The ring and the letters each have a dark edge about this wide, as a distance in the eyepiece.
 const shadow: F32 = 0.02
 
-fn shows_older_first(one: Question, lens: Lens) -> Bool {
-  lens.spot_of(slide.middle_of_cell(one.older().birth.seed)).length() < field_radius - shadow
+fn is_in_view(cell: Cell, lens: Lens, pins: [Vec2]) -> Bool {
+  spot = lens.spot_of(slide.middle_of_cell(cell))
+  spot.length() < field_radius - shadow
+    and pins.all(pin => (lens.spot_of(pin) - spot).length() > letter_radius + shadow)
 }
 
 // Many contacts may be tried for one question, so the slide is sorted into its grains just once.
