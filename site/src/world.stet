@@ -60,15 +60,24 @@ pub fn World.advance(edit self, seconds: F64, pace: Pace, jet: Jet? = none) {
 pub fn World.handle(edit self, request: Request) {
   claim identical(@magma, old @magma)
 
-  // Only a question's first choice counts, and it scores if it's the older grain in the rock.
-  claim if request is :choose(letter) and old @quiz.round is some(open) and open.choice is none {
+  // Only the first answer about a pair counts, and it scores if it's the older grain in the rock.
+  claim if request is :choose(letter)
+      and old @quiz.round is some(open)
+      and open.choice is none
+      and not (old @quiz.marks).has(open.question.pair()) {
     chosen = @magma.rock.owners[open.question.candidate(letter).cell]
     oldest = min(@magma.rock.owners[open.question.a.cell], @magma.rock.owners[open.question.b.cell])
     @quiz.answered == old @quiz.answered + 1
       and @quiz.right == old @quiz.right + Int(chosen == oldest)
+      and @quiz.marks.get(open.question.pair()) == (chosen == oldest)
   } else {
-    @quiz.answered == old @quiz.answered and @quiz.right == old @quiz.right
+    @quiz.answered == old @quiz.answered
+      and @quiz.right == old @quiz.right
+      and identical(@quiz.marks, old @quiz.marks)
   }
+
+  // A pair's mark is never changed or forgotten, so the pair can't count again.
+  claim every pair, was_right in old @quiz.marks { @quiz.marks.get(pair) == was_right }
 
   claim if request is :close { @quiz.round is none }
 

@@ -6,8 +6,15 @@ import ../rules/question { Candidate, Letter, Question }
 import ../rules/rock { Rock }
 import ../rules/slide { Cell }
 
-// `pins` has the places for the letters A and B, and `choice` is the student's answer.
-pub data Round { question: Question, lens: Lens, pins: [Vec2; 2], choice: Letter? = none }
+// `pins` has the places for the letters A and B, and `choice` is the student's answer. It's
+// practice if the pair had been answered before this round opened.
+pub data Round {
+  question: Question,
+  lens: Lens,
+  pins: [Vec2; 2],
+  is_practice: Bool = false,
+  choice: Letter? = none,
+}
 
 // The place where the older grain began is inside the ring, and each letter is on its own grain.
 pub spec fn Round.is_framed(self, rock: Rock) -> Bool {

@@ -16,12 +16,7 @@ fn every_round(take world: World) -> List<Round> {
   loop {
     world.handle(:ask)
     round = world.quiz.round else return rounds
-    if rounds.any(earlier => {
-      earlier.question.older().id == round.question.older().id
-        and earlier.question.younger().id == round.question.younger().id
-    }) {
-      return rounds
-    }
+    if rounds.any(earlier => earlier.question.pair() == round.question.pair()) { return rounds }
 
     rounds.push(round)
   }

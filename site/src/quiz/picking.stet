@@ -73,7 +73,7 @@ fn beginning_of(cells: [Cell], rock: Rock) -> List<Int> {
 // if it stalled or melted back, since a seed is too small to draw.
 fn older_leads(one: Question, beginnings: [List<Int>]) -> Bool {
   if from_middle(one.older().birth.seed) > visible { return false }
-  (older, younger) = ids(one)
+  (older, younger) = (one.older().id, one.younger().id)
   for index in 0..=speck {
     if beginnings[older][index] > beginnings[younger][index] { return false }
   }
@@ -98,12 +98,9 @@ pub proof fn replay_agrees(round: Round, rock: Rock, tick: Int) {
 // The lowest is the best: a new question, in full view, about large grains of different minerals.
 fn rank(one: Question, rock: Rock, asked: [Question]) -> (Bool, Bool, Bool, Int) {
   (
-    asked.any(earlier => ids(earlier) == ids(one)),
+    asked.any(earlier => earlier.pair() == one.pair()),
     from_middle(one.a.cell) > central,
     one.a.birth.mineral == one.b.birth.mineral,
     -min(one.smaller_size(rock), ample),
   )
 }
-
-// The history is in order of time, so the older grain comes first.
-fn ids(one: Question) -> (Int, Int) { (min(one.a.id, one.b.id), max(one.a.id, one.b.id)) }

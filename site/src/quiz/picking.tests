@@ -26,7 +26,7 @@ test "questions are new, fair between A and B, and pinned on their own grains in
     asked.push(one)
   }
 
-  expect Set.of(asked.map(ids)).size == 30
+  expect Set.of(asked.map(one => one.pair())).size == 30
   expect 8 < asked.count(one => one.answer() is :a) < 22
 }
 
@@ -103,7 +103,7 @@ fn expect_every_fit_pair(world: World, seed: Int) {
     )
   }
 
-  expect Set.of(asked.map(ids)) == wanted
+  expect Set.of(asked.map(one => one.pair())) == wanted
 }
 
 const row: Cell = 198 * 384 + 170

@@ -1,5 +1,5 @@
 import math { pi }
-import shading { direction }
+import shading { direction, vec2 }
 import ../furnace { Jet, Pace }
 import ../growth/mix { Preset }
 import ../picture/eyepiece { field_radius }
@@ -54,4 +54,58 @@ test "the letters are as legible on grains that the ring cuts off" {
     world.handle(:ask)
     expect_legible(world.quiz.round else panic("a question was asked"), world.magma.rock)
   }
+}
+
+// With the seed 0 this has one pair, and with 3 it has three.
+fn pegmatite(seed: Int) -> World {
+  var world = World(mix.parts_of(:pegmatite), seed)
+  world.advance(6.0, :hold, jet: Jet { place: vec2(192, 192), is_hot: false })
+  world
+}
+
+fn ask(edit world: World) -> Round {
+  world.handle(:ask)
+  world.quiz.round else panic("a question was asked")
+}
+
+fn answer(edit world: World, rightly: Bool) {
+  first = world.quiz.round?.question.answer() else panic("a question is open")
+  world.handle(:choose(if (first is :a) == rightly { :a } else { :b }))
+}
+
+fn score(world: World) -> (Int, Int) { (world.quiz.right, world.quiz.answered) }
+
+test "ten right answers about one pair score 1 of 1, and a new melt starts afresh" {
+  var world = pegmatite(0), letters = Set<Letter>()
+  for number in 1..=10 {
+    round = ask(edit world)
+    letters.add(round.question.answer())
+    answer(edit world, rightly: true)
+    expect round.is_practice == (number > 1) and world.quiz.round?.is_practice == round.is_practice
+    expect score(world) == (1, 1)
+  }
+
+  expect letters.size == 2
+  world = pegmatite(0)
+  expect score(world) == (0, 0) and not ask(edit world).is_practice
+}
+
+test "a wrong first answer stands, and practice has its verdict and its replay" {
+  var world = pegmatite(0)
+  _ = ask(edit world)
+  answer(edit world, rightly: false)
+  round = ask(edit world)
+  expect world.flashback() is none
+  answer(edit world, rightly: true)
+  expect score(world) == (0, 1)
+  expect world.quiz.round?.choice == round.question.answer() and world.flashback() is not none
+}
+
+test "a pair that was left unanswered hasn't counted yet" {
+  var world = pegmatite(0)
+  _ = ask(edit world)
+  world.handle(:close)
+  expect not ask(edit world).is_practice
+  answer(edit world, rightly: true)
+  expect score(world) == (1, 1)
 }

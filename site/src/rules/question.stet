@@ -10,6 +10,10 @@ pub table Letter | label: Str {
 // One of the two grains. `cell` is where it touches the other.
 pub data Candidate { id: Size, cell: Cell, birth: Birth }
 
+// Two grains, whichever letters they have and wherever they touch. A grain keeps its place in the
+// history for good, and the earlier place comes first.
+pub type Pair = (Int, Int)
+
 // Only `ask` can make one, so no question is made up, and none is a tie.
 pub type Question { pub readonly a: Candidate, pub readonly b: Candidate }
   claim @a.birth.tick != @b.birth.tick
@@ -69,6 +73,15 @@ pub fn Question.older(self) -> Candidate { @candidate(@answer()) }
 
 pub fn Question.younger(self) -> Candidate {
   if @answer() is :a { @b } else { @a }
+}
+
+pub fn Question.pair(self) -> Pair { (min(@a.id, @b.id), max(@a.id, @b.id)) }
+
+// No pair can be scored twice under two names, and no two pairs share one.
+pub proof fn pairs_are_their_grains(one: Question, other: Question) {
+  claim (one.pair() == other.pair())
+    == ((one.a.id == other.a.id and one.b.id == other.b.id)
+      or (one.a.id == other.b.id and one.b.id == other.a.id))
 }
 
 pub fn Question.smaller_size(self, rock: Rock) -> Int {
