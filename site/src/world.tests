@@ -1,6 +1,7 @@
 import random
 import shading { Vec2, vec2 }
 import ./growth/mix
+import ./rules/question { Pair }
 import ./rules/slide
 
 fn granite() -> World { World(mix.parts_of(:granite), 1) }
@@ -132,12 +133,13 @@ data Model {
   is_open: Bool = false,
   choice: Letter? = none,
   replay_age: Int = 0,
+  counted: Set<Pair> = Set(),
   right: Int = 0,
   answered: Int = 0,
   seconds_cooled: Int = 0,
 }
 
-fn Model.follow(edit self, step: Step, older: Letter?) {
+fn Model.follow(edit self, step: Step, older: Letter?, pair: Pair?) {
   @replay_age = if step is :wait { @replay_age + 4 } else { 0 }
   match step {
     :wait => if not @is_open { @seconds_cooled += 4 }
@@ -147,8 +149,11 @@ fn Model.follow(edit self, step: Step, older: Letter?) {
     }
     :press(:choose(letter)) => if @is_open and @choice is none {
       @choice = letter
-      @answered += 1
-      if letter == older { @right += 1 }
+      if pair is some(grains) and not @counted.has(grains) {
+        @counted.add(grains)
+        @answered += 1
+        if letter == older { @right += 1 }
+      }
     }
     :press(:replay) => {}
   }
@@ -172,7 +177,7 @@ test "the quiz's buttons, pressed in any order, agree with a plain model" {
   first_tick = world.magma.rock.tick
   for _ in 0..250 {
     step = steps[rng.below(steps.size)]
-    model.follow(step, world.older_grain())
+    model.follow(step, world.older_grain(), world.quiz.round?.question.pair())
     match step {
       :wait => world.advance(4.0, :hold)
       :press(request) => world.handle(request)

@@ -1,6 +1,6 @@
 // Chooses a question that's worth asking.
 import random { Rng }
-import ../rules/question { Question }
+import ../rules/question { Pair, Question }
 import ../rules/rock { Rock }
 import ../rules/slide { Cell, Side }
 import ./framing { Round }
@@ -17,7 +17,8 @@ const central: F32 = slide.radius * 0.8
 // Steps of this size visit every cell once, in a scattered order.
 const stride = 91_129
 
-pub fn pick(rock: Rock, asked: [Question], edit rng: Rng) -> Round? {
+// `asked` has every showing, in order, and `marks` has the pairs that have counted.
+pub fn pick(rock: Rock, asked: [Question], marks: Map<Pair, Bool>, edit rng: Rng) -> Round? {
   claim if result is some(round) { is_fair(round, rock) and round.choice is none }
 
   var found = List<Question>()
@@ -45,7 +46,7 @@ pub fn pick(rock: Rock, asked: [Question], edit rng: Rng) -> Round? {
   }
 
   // The picture depends on the contact, so a pair that's cropped at one may be asked at another.
-  for one in found.sorted_by(each => rank(each, rock, asked)) {
+  for one in found.sorted_by(each => (turn_of(each.pair(), asked, marks), rank(each, rock))) {
     if framing.frame(one, rock, cells) is some(round) { return round }
   }
 
@@ -95,10 +96,16 @@ pub proof fn replay_agrees(round: Round, rock: Rock, tick: Int) {
   claim if tick <= older.birth.tick { rock.owners_at(tick).all(shown => shown != younger.id) }
 }
 
-// The lowest is the best: a new question, in full view, about large grains of different minerals.
-fn rank(one: Question, rock: Rock, asked: [Question]) -> (Bool, Bool, Bool, Int) {
+// The lowest comes first: a new pair, then an unanswered one, then practice, each by its latest
+// showing. The pair that was shown last waits for all the others.
+fn turn_of(pair: Pair, asked: [Question], marks: Map<Pair, Bool>) -> (Bool, Bool, Int) {
+  latest = asked.find_last_where(earlier => earlier.pair() == pair) else return (false, false, -1)
+  (latest == asked.size - 1, marks.has(pair), latest)
+}
+
+// The lowest is the best: a question in full view, about large grains of two different minerals.
+fn rank(one: Question, rock: Rock) -> (Bool, Bool, Int) {
   (
-    asked.any(earlier => earlier.pair() == one.pair()),
     from_middle(one.a.cell) > central,
     one.a.birth.mineral == one.b.birth.mineral,
     -min(one.smaller_size(rock), ample),

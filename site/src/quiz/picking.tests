@@ -9,12 +9,12 @@ import ../world { World }
 test "questions are new, fair between A and B, and pinned on their own grains in view" {
   set_time_limit(120s)
   var world = World(mix.parts_of(:granite), 1), rng = random.new(1), asked = List<Question>()
-  expect pick(world.magma.rock, asked, edit rng) is none
+  expect pick(world.magma.rock, asked, Map(), edit rng) is none
 
   world.advance(90.0, :slow)
   rock = world.magma.rock
   for _ in 0..30 {
-    round = pick(rock, asked, edit rng) else panic("a granite has touching grains")
+    round = pick(rock, asked, Map(), edit rng) else panic("a granite has touching grains")
     (one, lens) = (round.question, round.lens)
     expect one.a.birth.mineral != one.b.birth.mineral and one.smaller_size(rock) >= 220
     expect (lens.focus - slide.center).length() + slide.radius / lens.zoom < slide.radius + 0.01
@@ -99,11 +99,65 @@ fn expect_every_fit_pair(world: World, seed: Int) {
   expect not wanted.is_empty()
   for _ in 0..wanted.size {
     asked.push(
-      pick(world.magma.rock, asked, edit rng)?.question else panic("a fit pair was missed")
+      pick(world.magma.rock, asked, Map(), edit rng)?.question else panic("a fit pair was missed")
     )
   }
 
   expect Set.of(asked.map(one => one.pair())) == wanted
+}
+
+// README.md's rules for the order and the score, the plain way. A pair is (older, younger).
+data Student { showings: List<(Int, Int)> = [], first_answers: Map<(Int, Int), Bool> = Map() }
+
+fn Student.may_come_next(self, fit: Set<(Int, Int)>) -> List<(Int, Int)> {
+  var allowed = List<(Int, Int)>()
+  for pair in fit {
+    if fit.size == 1 or @showings.last() != pair { allowed.push(pair) }
+  }
+
+  never_shown = allowed.filter(pair => not @showings.has(pair))
+  if not never_shown.is_empty() { return never_shown }
+  unanswered = allowed.filter(pair => not @first_answers.has(pair))
+  group = if unanswered.is_empty() { allowed } else { unanswered }
+  longest_ago = group.max_by(pair => @showings.reversed().find(pair) else panic("it was shown"))
+  if longest_ago is some(pair) { [pair] } else { [] }
+}
+
+test "the order and the score follow a plain model, while pairs grow and melt between questions" {
+  set_time_limit(4m)
+  seed = each(0, 2, 3, 5)
+  var world = World(mix.parts_of(:pegmatite), seed), rng = random.new(seed), student = Student {}
+  var practiced = 0
+  world.advance(5.0, :hold, jet: Jet { place: slide.center, is_hot: false })
+  for is_hot in [false, false, true, false] {
+    world.handle(:close)
+    world.advance(1.0, :hold, jet: Jet { place: slide.center, is_hot })
+    fit = fit_pairs(world.magma.rock)
+    for _ in 0..30 {
+      if rng.chance(0.3) { world.handle(:close) }
+      world.handle(:ask)
+      expect (world.quiz.round is none) == fit.is_empty()
+      round = world.quiz.round else continue
+      (a, b) = (round.question.a.id, round.question.b.id)
+      pair: (Int, Int) = if a < b { (a, b) } else { (b, a) }
+      expect student.may_come_next(fit).has(pair)
+      expect round.is_practice == student.first_answers.has(pair)
+      student.showings.push(pair)
+      practiced += Int(round.is_practice)
+
+      // The student skips the question, answers it, or tries to answer it twice.
+      for _ in 0..rng.below(4) - 1 {
+        letter = question.Letter.all[rng.below(2)]
+        world.handle(:choose(letter))
+        _ = student.first_answers.get_or_insert(pair, (letter is :a) == (a < b))
+      }
+
+      expect world.quiz.answered == student.first_answers.size
+      expect world.quiz.right == student.first_answers.count((_, was_right) => was_right)
+    }
+  }
+
+  expect practiced > 0 and world.quiz.answered > 1
 }
 
 const row: Cell = 198 * 384 + 170
@@ -126,15 +180,15 @@ fn two_rows(left: Cell = row) -> Rock {
 
 test "there's no question whose replay would show the wrong grain first" {
   var rock = two_rows(), rng = random.new(1)
-  expect pick(rock, [], edit rng) is not none
+  expect pick(rock, [], Map(), edit rng) is not none
 
   // All that's left of the older grain is now younger than the other's seed.
   expect rock.melt(row, Heat(800))
-  expect pick(rock, [], edit rng) is none
+  expect pick(rock, [], Map(), edit rng) is none
 
   // Growing back doesn't restore the record.
   expect rock.grow(0, row, Heat(700))
-  expect pick(rock, [], edit rng) is none
+  expect pick(rock, [], Map(), edit rng) is none
 }
 
 test "there's no question whose replay would keep the older grain too small to see" {
@@ -146,21 +200,21 @@ test "there's no question whose replay would keep the older grain too small to s
   // The record has the younger grain full grown, beside one cell of the older.
   shown = rock.owners_at(rock.tick - 1)
   expect (shown.count(id => id == 0), shown.count(id => id == 1)) == (1, 20)
-  expect pick(rock, [], edit rng) is none
+  expect pick(rock, [], Map(), edit rng) is none
 }
 
 test "there's no question whose older grain began out of sight, behind the ring" {
   var rng = random.new(1)
-  expect pick(two_rows(left: 198 * 384 + 6), [], edit rng) is not none
-  expect pick(two_rows(left: 198 * 384), [], edit rng) is none
+  expect pick(two_rows(left: 198 * 384 + 6), [], Map(), edit rng) is not none
+  expect pick(two_rows(left: 198 * 384), [], Map(), edit rng) is none
 }
 
 test "the younger grain may have lost its seed, but neither may be a speck" {
   var rock = two_rows(), rng = random.new(1)
   for step in 0..4 { expect rock.melt(row + 384 + step, Heat(800)) }
-  expect pick(rock, [], edit rng) is not none
+  expect pick(rock, [], Map(), edit rng) is not none
   expect rock.melt(row + 384 + 4, Heat(800))
-  expect pick(rock, [], edit rng) is none
+  expect pick(rock, [], Map(), edit rng) is none
 }
 
 test "the search for a question visits every cell" {

@@ -35,7 +35,7 @@ pub fn Quiz.ask(edit self, rock: Rock) {
   claim identical(@round, old @round)
     or (@round is some(round) and round.choice is none and picking.is_fair(round, rock))
 
-  picked = picking.pick(rock, @asked, edit @rng) else return
+  picked = picking.pick(rock, @asked, @marks, edit @rng) else return
   @asked.push(picked.question)
   @round = Round { ..picked, is_practice: @marks.has(picked.question.pair()) }
 }

@@ -109,3 +109,29 @@ test "a pair that was left unanswered hasn't counted yet" {
   answer(edit world, rightly: true)
   expect score(world) == (1, 1)
 }
+
+test "three pairs come round in the order that they were first asked, and score 3 of 3" {
+  var world = pegmatite(3), pairs = List<Pair>()
+  for _ in 0..9 {
+    pairs.push(ask(edit world).question.pair())
+    answer(edit world, rightly: true)
+  }
+
+  expect Set.of(pairs).size == 3 and pairs[3..6] == pairs[..3] and pairs[6..] == pairs[..3]
+  expect score(world) == (3, 3)
+}
+
+test "a skipped pair comes before practice, but never twice running" {
+  var world = pegmatite(3)
+  x = ask(edit world).question.pair()
+  answer(edit world, rightly: true)
+  y = ask(edit world).question.pair()
+  _ = ask(edit world)
+  answer(edit world, rightly: true)
+  for wanted in [(y, false), (x, true), (y, false)] {
+    round = ask(edit world)
+    expect (round.question.pair(), round.is_practice) == wanted
+  }
+
+  expect score(world) == (2, 2)
+}
