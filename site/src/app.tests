@@ -387,6 +387,59 @@ test "the quiz marks each answer by the times that it then shows, and keeps the 
   expect tab.count(css(".score")) == 0 and tab.count(css(".pin")) == 0
 }
 
+fn grow_pegmatite(tab: BrowserTab) {
+  tab.click("Pegmatite")
+  tab.click("Hold")
+  wait(500ms)
+  middle = tab.bounding_box(canvas).width / 2.0
+  tab.point_at(canvas, middle, middle)
+  tab.pointer_down()
+  wait(6s)
+  tab.pointer_up()
+}
+
+test "a pair that's been answered is marked as practice, and doesn't count, until a new melt" {
+  set_time_limit(4m)
+  practice = "Practice: you've answered this pair already."
+  tab = open_unlit()
+
+  grow_pegmatite(tab)
+  for button in ["Ask me", "Done", "Ask me"] {
+    tab.click(button)
+    wait(500ms)
+    expect not tab.is_visible(practice) and tab.count(css(".score")) == 0
+  }
+
+  // The page doesn't name a pair, but each one's two births tell it from the others here.
+  var marks = Map<List<Text>, Bool>(), practice_verdicts = Set<Bool>()
+  for _ in 0..12 {
+    opened_as_practice = tab.is_visible(practice)
+    tab.click("Grain A")
+    wait(500ms)
+    pair = tab.texts(css(".candidate small")).sorted()
+    is_right = tab.texts(css(".first b")) == ["A"]
+    expect opened_as_practice == marks.has(pair) and tab.is_visible(practice) == marks.has(pair)
+    if marks.has(pair) { practice_verdicts.add(is_right) } else { marks[pair] = is_right }
+
+    expect tab.has_text(
+      css(".quiz p"),
+      if is_right { "Right, A began first." } else { "No, B began first." },
+    )
+    expect tab.has_text(css("figcaption"), "Replaying the record: ")
+    expect tab.texts(css(".score")) == ["{marks.count((_, mark) => mark)} of {marks.size}"]
+    tab.click("Next pair")
+    wait(500ms)
+  }
+
+  expect practice_verdicts.size == 2
+
+  grow_pegmatite(tab)
+  tab.click("Ask me")
+  wait(500ms)
+  expect tab.count(css(".pin")) == 2 and tab.count(css(".score")) == 0
+  expect not tab.is_visible(practice)
+}
+
 // A letter hides the slide under it, so this points just beyond each of its four sides, and gives
 // the caption that comes up most.
 fn caption_at_pin(tab: BrowserTab, letter: Str) -> Text {

@@ -37,7 +37,12 @@ pub view Examiner(standing: Quiz) {
     </div>
     if standing.round is some(round) {
       <Choices round={round}/>
-      <p role="status" class="muted">{remark(round)}</p>
+      <p role="status" class="muted">
+        if round.is_practice {
+          <strong class="practice">"Practice: you've answered this pair already."</strong>
+        }
+        <span>{remark(round)}</span>
+      </p>
     } else {
       <p class="muted">"Read the order of two touching grains from their shapes."</p>
     }
