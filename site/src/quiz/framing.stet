@@ -51,10 +51,15 @@ fn shows_older_first(
   pins: [Vec2],
 ) -> Bool {
   if not is_in_view(one.older().birth.seed, lens, []) { return false }
-  drawn_at = cells[one.younger().id].map(cell => rock.set_at[cell]).sorted()[1]
+  drawn_at = ticks_of(cells[one.younger().id], rock)[1]
   cells[one.older().id].count(
     cell => rock.set_at[cell] <= drawn_at and is_in_view(cell, lens, pins)
   ) >= 3
+}
+
+// The ticks at which these cells set, in order.
+pub fn ticks_of(cells: [Cell], rock: Rock) -> List<Int> {
+  cells.map(cell => rock.set_at[cell]).sorted()
 }
 
 // The ring and the letters each have a dark edge about this wide, as a distance in the eyepiece.
@@ -130,11 +135,13 @@ fn pin_for(candidate: Candidate, cells: [Cell], rock: Rock, lens: Lens) -> Vec2 
     else contact
 }
 
+const headings: List<Vec2> = List.filled_by(8, eighth => shading.direction(F32(eighth) * tau / 8))
+
 fn clearance(place: Vec2, rock: Rock) -> Int {
   owner = rock.owner(slide.cell_at(place))
   for distance in 1..8 {
-    for heading in 0..8 {
-      probe = place + shading.direction(F32(heading) * tau / 8) * F32(distance)
+    for heading in headings {
+      probe = place + heading * F32(distance)
       if rock.owner(slide.cell_at(probe)) != owner { return distance }
     }
   }

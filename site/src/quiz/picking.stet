@@ -21,12 +21,30 @@ const stride = 91_129
 pub fn pick(rock: Rock, asked: [Question], marks: Map<Pair, Bool>, edit rng: Rng) -> Round? {
   claim if result is some(round) { is_fair(round, rock) and round.choice is none }
 
-  var found = List<Question>()
   cells = framing.cells_by_grain(rock)
-  beginnings = cells.map(own => beginning_of(own, rock))
+  groups = contacts_of(rock, edit rng)
+    .sorted_by(group => (turn_of(group[0].pair(), asked, marks), rank(group[0], rock)))
+  for group in groups {
+    if not older_leads(group[0], rock, cells) { continue }
+
+    // The picture depends on the contact, so a pair that's cropped at one may be asked at another.
+    for one in group {
+      if framing.frame(one, rock, cells) is some(round) { return round }
+    }
+  }
+
+  none
+}
+
+// The questions that are worth asking, in a random order. Those in a group are about one pair and
+// rank the same, which leaves far fewer to sort.
+fn contacts_of(rock: Rock, edit rng: Rng) -> List<List<Question>> {
+  claim every group in result { are_worth_asking(group, rock) }
+
+  var found = Map<(Pair, Bool), List<Question>>()
   first = rng.below(slide.cell_count)
   for turn in 0..slide.cell_count {
-    invariant every each in found { each.is_about(rock) and is_worth_asking(each, rock) }
+    invariant every _, group in found { are_worth_asking(group, rock) }
 
     cell = (first + turn * stride) % slide.cell_count
     if from_middle(cell) > visible { continue }
@@ -37,21 +55,20 @@ pub fn pick(rock: Rock, asked: [Question], marks: Map<Pair, Bool>, edit rng: Rng
         continue
       }
 
-      if question.ask(rock, cell, side) is some(one)
-          and is_worth_asking(one, rock)
-          and older_leads(one, beginnings) {
-        found.push(one)
+      if question.ask(rock, cell, side) is some(one) and is_worth_asking(one, rock) {
+        found.get_or_insert((one.pair(), is_near_ring(one)), []).push(one)
       }
     }
   }
 
-  // The picture depends on the contact, so a pair that's cropped at one may be asked at another.
-  for one in found.sorted_by(each => (turn_of(each.pair(), asked, marks), rank(each, rock))) {
-    if framing.frame(one, rock, cells) is some(round) { return round }
-  }
-
-  none
+  found.values()
 }
+
+spec fn are_worth_asking(group: [Question], rock: Rock) -> Bool {
+  every one in group { one.is_about(rock) and is_worth_asking(one, rock) }
+}
+
+fn is_near_ring(one: Question) -> Bool { from_middle(one.a.cell) > central }
 
 fn from_middle(cell: Cell) -> F32 { (slide.middle_of_cell(cell) - slide.center).length() }
 
@@ -63,20 +80,14 @@ fn is_worth_asking(one: Question, rock: Rock) -> Bool {
     and rock.set_at[older.birth.seed] == older.birth.tick
 }
 
-// The ticks at which a grain's cells set, in order, until it was more than a speck.
-fn beginning_of(cells: [Cell], rock: Rock) -> List<Int> {
-  var ticks = cells.map(cell => rock.set_at[cell]).sorted()
-  ticks.truncate(speck + 1)
-  ticks
-}
-
 // The replay would seem to show the younger grain first if the older one began behind the ring, or
 // if it stalled or melted back, since a seed is too small to draw.
-fn older_leads(one: Question, beginnings: [List<Int>]) -> Bool {
+fn older_leads(one: Question, rock: Rock, cells: [List<Cell>]) -> Bool {
   if from_middle(one.older().birth.seed) > visible { return false }
-  (older, younger) = (one.older().id, one.younger().id)
+  older = framing.ticks_of(cells[one.older().id], rock)
+  younger = framing.ticks_of(cells[one.younger().id], rock)
   for index in 0..=speck {
-    if beginnings[older][index] > beginnings[younger][index] { return false }
+    if older[index] > younger[index] { return false }
   }
 
   true
@@ -106,7 +117,7 @@ fn turn_of(pair: Pair, asked: [Question], marks: Map<Pair, Bool>) -> (Bool, Bool
 // The lowest is the best: a question in full view, about large grains of two different minerals.
 fn rank(one: Question, rock: Rock) -> (Bool, Bool, Int) {
   (
-    from_middle(one.a.cell) > central,
+    is_near_ring(one),
     one.a.birth.mineral == one.b.birth.mineral,
     -min(one.smaller_size(rock), ample),
   )
