@@ -1,3 +1,4 @@
+import random
 import ../furnace { Pace }
 import ../growth/mix { Preset }
 import ../quiz/framing { Round }
@@ -56,4 +57,27 @@ test "with letters of any size, a replay never shows the younger grain while it 
       expect is_older_drawn_first(round, radius, world.magma)
     }
   }
+}
+
+// On the slide of seed 13, a grain comes to begin as a thread along the side of an earlier one.
+test "however the slide was heated, a replay never draws the younger grain without the older" {
+  set_time_limit(4m)
+  seed = each(11..=14)
+  var world = World(mix.parts_of(Preset.all[seed % 4]), seed), rng = random.new(seed), asked = 0
+  for _ in 0..16 {
+    place = vec2(F32(rng.below(120) + 30 + seed * 5), F32(rng.below(120) + 20))
+    seconds = F64(1 + rng.below(6))
+    pace: Pace = if rng.chance(0.15) { :fast } else { :hold }
+    world.advance(seconds, pace, jet: Jet { place, is_hot: rng.chance(0.35) })
+    for _ in 0..8 {
+      world.handle(:ask)
+      round = world.quiz.round else continue
+      asked += 1
+      for radius in [0, phone_letter] { expect is_older_drawn_first(round, radius, world.magma) }
+    }
+
+    world.handle(:close)
+  }
+
+  expect asked > 50
 }
