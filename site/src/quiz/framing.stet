@@ -4,7 +4,7 @@ import shading { Vec2 }
 import ../picture/eyepiece { Lens, field_radius }
 import ../rules/question { Candidate, Letter, Question }
 import ../rules/rock { Rock }
-import ../rules/slide { Cell }
+import ../rules/slide { Cell, Side }
 
 // `pins` has the places for the letters A and B, and `choice` is the student's answer. It's
 // practice if the pair had been answered before this round opened.
@@ -42,7 +42,7 @@ pub fn frame(one: Question, rock: Rock, cells: [List<Cell>]) -> Round? {
 }
 
 // A grain can first be drawn when it has two cells. By the time that the younger one has, three of
-// the older one's have to be clear of the ring and the letters.
+// the older one's have to be clear of the ring, the letters and any earlier grain.
 fn shows_older_first(
   one: Question,
   rock: Rock,
@@ -52,9 +52,23 @@ fn shows_older_first(
 ) -> Bool {
   if not is_in_view(one.older().birth.seed, lens, []) { return false }
   drawn_at = ticks_of(cells[one.younger().id], rock)[1]
-  cells[one.older().id].count(
-    cell => rock.set_at[cell] <= drawn_at and is_in_view(cell, lens, pins)
-  ) >= 3
+  showing = cells[one.older().id].count(cell => {
+    rock.set_at[cell] <= drawn_at
+      and is_in_view(cell, lens, pins)
+      and not is_crowded(cell, drawn_at, rock)
+  })
+
+  showing >= 3
+}
+
+// Where two grains meet, the earlier one may be drawn over the other's outermost cells.
+fn is_crowded(cell: Cell, tick: Int, rock: Rock) -> Bool {
+  Side.all.any(side => {
+    slide.neighbor(cell, side) is some(other)
+      and rock.owner(other) is some(id)
+      and id < rock.owners[cell]
+      and rock.set_at[other] <= tick
+  })
 }
 
 // The ticks at which these cells set, in order.
