@@ -24,7 +24,7 @@ pub type World {
   unspent: F64 = 0.0,
 }
   // An open question is about this rock as it is now, and its replay will agree with its answer.
-  claim if @quiz.round is some(round) { picking.is_fair(round, @magma.rock) }
+  claim if @quiz.round is some(round) { picking.is_sound(round, @magma.rock) }
   // A replay would give the answer away, so there's one only for a question that's been answered.
   claim if @replay is not none { @quiz.round is some(round) and round.choice is not none }
   // A replay is seen through its question's lens throughout, so the older grain begins in view.
@@ -82,7 +82,7 @@ pub fn World.handle(edit self, request: Request) {
   claim if request is :close { @quiz.round is none }
 
   match request {
-    :ask => @quiz.ask(@magma.rock)
+    :ask => @quiz.ask(@magma.rock, @magma.crystals)
     :choose(letter) => @quiz.choose(letter)
     :close => @quiz.close()
     :replay => {}

@@ -35,12 +35,20 @@ fn is_older_drawn_first(round: Round, letter_radius: F32, magma: Magma) -> Bool 
 // On a phone, a letter is 8% of the eyepiece across, and has a dark rim of two pixels.
 const phone_letter: F32 = 0.095
 
+// This names a contact, since the quiz's order might not come to it.
+fn is_left_out_or_drawn_rightly(cell: slide.Cell, side: slide.Side, magma: Magma) -> Bool {
+  one = question.ask(magma.rock, cell, side) else panic("two grains touch there")
+  round = framing.frame(one, magma.rock, framing.cells_by_grain(magma.rock)) else return true
+  is_older_drawn_first(round, phone_letter, magma)
+}
+
 test "on a phone, a letter doesn't hide the older grain while the younger one grows" {
   var world = World(mix.parts_of(:granite), 3)
   world.advance(8.0, :quench)
   world.handle(:ask)
   round = world.quiz.round else panic("a question was asked")
   expect is_older_drawn_first(round, phone_letter, world.magma)
+  expect is_left_out_or_drawn_rightly(92_068, :above, world.magma)
 }
 
 test "with letters of any size, a replay never shows the younger grain while it hides the older" {
@@ -59,16 +67,26 @@ test "with letters of any size, a replay never shows the younger grain while it 
   }
 }
 
-// On the slide of seed 13, a grain comes to begin as a thread along the side of an earlier one.
+fn heat_at_random(edit world: World, seed: Int, edit rng: random.Rng) {
+  place = vec2(F32(rng.below(120) + 30 + seed * 5), F32(rng.below(120) + 20))
+  seconds = F64(1 + rng.below(6))
+  pace: Pace = if rng.chance(0.15) { :fast } else { :hold }
+  world.advance(seconds, pace, jet: Jet { place, is_hot: rng.chance(0.35) })
+}
+
+test "a grain that began as a thread along an earlier one isn't drawn after the younger" {
+  set_time_limit(2m)
+  var world = World(mix.parts_of(:pegmatite), 13), rng = random.new(13)
+  while world.magma.rock.tick < 940 { heat_at_random(edit world, 13, edit rng) }
+  expect is_left_out_or_drawn_rightly(32_364, :left, world.magma)
+}
+
 test "however the slide was heated, a replay never draws the younger grain without the older" {
   set_time_limit(4m)
   seed = each(11..=14)
   var world = World(mix.parts_of(Preset.all[seed % 4]), seed), rng = random.new(seed), asked = 0
   for _ in 0..16 {
-    place = vec2(F32(rng.below(120) + 30 + seed * 5), F32(rng.below(120) + 20))
-    seconds = F64(1 + rng.below(6))
-    pace: Pace = if rng.chance(0.15) { :fast } else { :hold }
-    world.advance(seconds, pace, jet: Jet { place, is_hot: rng.chance(0.35) })
+    heat_at_random(edit world, seed, edit rng)
     for _ in 0..8 {
       world.handle(:ask)
       round = world.quiz.round else continue

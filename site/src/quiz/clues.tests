@@ -7,6 +7,7 @@ import ../growth/mix { Preset }
 import ../helpers { grain_begun_at, slowly_cooled }
 import ../world { World }
 import ./framing
+import ./picking
 
 fn large(contact: Size, on_faces: Size) -> Reading { Reading { outline: 400, contact, on_faces } }
 
@@ -37,10 +38,7 @@ test "nine shared edges give no clue, and ten can" {
 }
 
 fn shapes_in(made: Magma) -> List<Shape> {
-  cells = framing.cells_by_grain(made.rock)
-  made.crystals.map(
-    crystal => Shape(crystal.id, cells[crystal.id], made.rock.owners, crystal.facets.faces)
-  )
+  picking.shapes_of(framing.cells_by_grain(made.rock), made.rock, made.crystals)
 }
 
 test "a granite has a face, an inclusion and a contact with no clue" {

@@ -5,16 +5,22 @@ import ../picture/eyepiece { Lens, field_radius }
 import ../rules/question { Candidate, Letter, Question }
 import ../rules/rock { Rock }
 import ../rules/slide { Cell, Side }
+import ./clues { Clue }
 
 // `pins` has the places for the letters A and B, and `choice` is the student's answer. It's
-// practice if the pair had been answered before this round opened.
+// practice if the pair had been answered before this round opened, and `clue` is what the shapes
+// said then.
 pub data Round {
   question: Question,
   lens: Lens,
   pins: [Vec2; 2],
+  clue: Clue? = none,
   is_practice: Bool = false,
   choice: Letter? = none,
 }
+
+// Any other question is a guess.
+pub fn Round.is_fair(self) -> Bool { @clue?.grain == @question.answer() }
 
 // The place where the older grain began is inside the ring, and each letter is on its own grain.
 pub spec fn Round.is_framed(self, rock: Rock) -> Bool {

@@ -1,8 +1,10 @@
 // Chooses a question that's worth asking.
 import random { Rng }
+import ../growth/crystal { Crystal }
 import ../rules/question { Pair, Question }
 import ../rules/rock { Rock }
 import ../rules/slide { Cell, Side }
+import ./clues { Clue, Kind, Shape }
 import ./framing { Round }
 
 // In cells, a grain that's too small to see, and one that's as large as anyone needs.
@@ -18,22 +20,50 @@ const central: F32 = slide.radius * 0.8
 const stride = 91_129
 
 // `asked` has every showing, in order, and `marks` has the pairs that have counted.
-pub fn pick(rock: Rock, asked: [Question], marks: Map<Pair, Bool>, edit rng: Rng) -> Round? {
-  claim if result is some(round) { is_fair(round, rock) and round.choice is none }
+pub fn pick(
+  rock: Rock,
+  crystals: [Crystal],
+  asked: [Round],
+  marks: Map<Pair, Bool>,
+  edit rng: Rng,
+) -> Round? {
+  claim if result is some(round) { is_sound(round, rock) and round.choice is none }
 
   cells = framing.cells_by_grain(rock)
+  shapes = shapes_of(cells, rock, crystals)
+  due: Kind = if asked.last()?.clue?.kind is some(:face) { :inclusion } else { :face }
   groups = contacts_of(rock, edit rng)
-    .sorted_by(group => (turn_of(group[0].pair(), asked, marks), rank(group[0], rock)))
-  for group in groups {
+
+  // Reading a clue is too slow to do at each comparison.
+  places = groups.map(
+    group => (
+      turn_of(group[0].pair(), asked, marks),
+      Int(merit_of(group[0], shapes, due)),
+      rank(group[0], rock),
+    )
+  )
+  for index in List.filled_by(groups.size, index => index).sorted_by(index => places[index]) {
+    group = groups[index]
     if not older_leads(group[0], rock, cells) { continue }
 
     // The picture depends on the contact, so a pair that's cropped at one may be asked at another.
     for one in group {
-      if framing.frame(one, rock, cells) is some(round) { return round }
+      if framing.frame(one, rock, cells) is some(round) {
+        return Round { ..round, clue: clue_of(one, shapes) }
+      }
     }
   }
 
   none
+}
+
+// Each grain's shape, in the order of the rock's history.
+pub fn shapes_of(cells: [List<Cell>], rock: Rock, crystals: [Crystal]) -> List<Shape> {
+  List.filled_by(cells.size, id => Shape(id, cells[id], rock.owners, crystals[id].facets.faces))
+}
+
+fn clue_of(one: Question, shapes: [Shape]) -> Clue? {
+  clues.between(shapes[one.a.id], shapes[one.b.id])
 }
 
 // The questions that are worth asking, in a random order. Those in a group are about one pair and
@@ -93,14 +123,14 @@ fn older_leads(one: Question, rock: Rock, cells: [List<Cell>]) -> Bool {
   true
 }
 
-pub spec fn is_fair(round: Round, rock: Rock) -> Bool {
+pub spec fn is_sound(round: Round, rock: Rock) -> Bool {
   round.question.is_about(rock) and is_worth_asking(round.question, rock) and round.is_framed(rock)
 }
 
 // A student never sees a replay that contradicts the answer. From the tick at which the older grain
 // began, it shows at its seed, which is in the picture, and the other doesn't show until later.
 pub proof fn replay_agrees(round: Round, rock: Rock, tick: Int) {
-  require is_fair(round, rock)
+  require is_sound(round, rock)
 
   (older, younger) = (round.question.older(), round.question.younger())
   claim if tick >= older.birth.tick { rock.owners_at(tick)[older.birth.seed] == older.id }
@@ -109,9 +139,18 @@ pub proof fn replay_agrees(round: Round, rock: Rock, tick: Int) {
 
 // The lowest comes first: a new pair, then an unanswered one, then practice, each by its latest
 // showing. The pair that was shown last waits for all the others.
-fn turn_of(pair: Pair, asked: [Question], marks: Map<Pair, Bool>) -> (Bool, Bool, Int) {
-  latest = asked.find_last_where(earlier => earlier.pair() == pair) else return (false, false, -1)
+fn turn_of(pair: Pair, asked: [Round], marks: Map<Pair, Bool>) -> (Bool, Bool, Int) {
+  latest =
+    asked.find_last_where(earlier => earlier.question.pair() == pair) else return (false, false, -1)
   (latest == asked.size - 1, marks.has(pair), latest)
+}
+
+// A fair question comes before a guess, and first of all if it has the kind of clue that's due.
+type Merit = due | fair | guess
+
+fn merit_of(one: Question, shapes: [Shape], due: Kind) -> Merit {
+  clue = clue_of(one, shapes) else return :guess
+  if clue.grain != one.answer() { :guess } else if clue.kind == due { :due } else { :fair }
 }
 
 // The lowest is the best: a question in full view, about large grains of two different minerals.

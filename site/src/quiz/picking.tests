@@ -1,6 +1,8 @@
 import random
 import shading
 import ../furnace { Jet }
+import ../growth/facets { Facets }
+import ../growth/magma { Magma }
 import ../growth/mix
 import ../rules/heat { Heat }
 import ../rules/ingredients { Amounts }
@@ -8,26 +10,33 @@ import ../world { World }
 
 test "questions are new, fair between A and B, and pinned on their own grains in view" {
   set_time_limit(120s)
-  var world = World(mix.parts_of(:granite), 1), rng = random.new(1), asked = List<Question>()
-  expect pick(world.magma.rock, asked, Map(), edit rng) is none
+  var world = World(mix.parts_of(:granite), 1), rng = random.new(1), asked = List<Round>()
+  expect pick(world.magma.rock, world.magma.crystals, asked, Map(), edit rng) is none
 
   world.advance(90.0, :slow)
   rock = world.magma.rock
   for _ in 0..30 {
-    round = pick(rock, asked, Map(), edit rng) else panic("a granite has touching grains")
+    round = pick(rock, world.magma.crystals, asked, Map(), edit rng)
+      else panic("a granite has touching grains")
     (one, lens) = (round.question, round.lens)
-    expect one.a.birth.mineral != one.b.birth.mineral and one.smaller_size(rock) >= 220
+    expect one.a.birth.mineral != one.b.birth.mineral
+    expect round.clue?.kind is some(:inclusion) or one.smaller_size(rock) >= 220
     expect (lens.focus - slide.center).length() + slide.radius / lens.zoom < slide.radius + 0.01
     for index, candidate in [one.a, one.b] {
       pin = round.pins[index]
       expect rock.owner(slide.cell_at(pin)) == candidate.id and lens.spot_of(pin).length() < 0.8
     }
 
-    asked.push(one)
+    asked.push(round)
   }
 
-  expect Set.of(asked.map(one => one.pair())).size == 30
-  expect 8 < asked.count(one => one.answer() is :a) < 22
+  expect Set.of(asked.map(round => round.question.pair())).size == 30
+
+  // This slide has only ten fair inclusions, of which the largest in full view come first.
+  inclusions = asked.filter(round => round.clue?.kind is some(:inclusion))
+  ranks = inclusions.map(round => rank(round.question, rock))
+  expect ranks.size == 10 and ranks == ranks.sorted()
+  expect 8 < asked.count(round => round.question.answer() is :a) < 22
 }
 
 // Every pair that README.md says may be asked about, found the slow way. framing.tests checks the
@@ -94,28 +103,49 @@ test "a pair that's cropped at one contact is still asked about at another" {
 }
 
 fn expect_every_fit_pair(world: World, seed: Int) {
-  var rng = random.new(seed), asked = List<Question>()
+  var rng = random.new(seed), asked = List<Round>()
   wanted = fit_pairs(world.magma.rock)
   expect not wanted.is_empty()
   for _ in 0..wanted.size {
     asked.push(
-      pick(world.magma.rock, asked, Map(), edit rng)?.question else panic("a fit pair was missed")
+      pick(world.magma.rock, world.magma.crystals, asked, Map(), edit rng)
+        else panic("a fit pair was missed")
     )
   }
 
-  expect Set.of(asked.map(one => one.pair())) == wanted
+  expect Set.of(asked.map(round => round.question.pair())) == wanted
 }
 
 // README.md's rules for the order and the score, the plain way. A pair is (older, younger).
-data Student { showings: List<(Int, Int)> = [], first_answers: Map<(Int, Int), Bool> = Map() }
+data Student {
+  showings: List<(Int, Int)> = [],
+  saw_face: Bool = false,
+  first_answers: Map<(Int, Int), Bool> = Map(),
+}
 
-fn Student.may_come_next(self, fit: Set<(Int, Int)>) -> List<(Int, Int)> {
+// Each fit pair's clue, with the older grain as A. clues.tests checks the clues themselves.
+fn fit_clues(made: Magma) -> Map<(Int, Int), Clue?> {
+  shapes = shapes_of(framing.cells_by_grain(made.rock), made.rock, made.crystals)
+  var found = Map<(Int, Int), Clue?>()
+  for pair in fit_pairs(made.rock) { found[pair] = clues.between(shapes[pair.0], shapes[pair.1]) }
+  found
+}
+
+fn Student.may_come_next(self, fit: Map<(Int, Int), Clue?>) -> List<(Int, Int)> {
   var allowed = List<(Int, Int)>()
-  for pair in fit {
+  for pair, _ in fit {
     if fit.size == 1 or @showings.last() != pair { allowed.push(pair) }
   }
 
   never_shown = allowed.filter(pair => not @showings.has(pair))
+  faces = never_shown.filter(pair => fit.get(pair) is some(some(Clue { kind: :face, grain: :a })))
+  inclusions =
+    never_shown.filter(pair => fit.get(pair) is some(some(Clue { kind: :inclusion, grain: :a })))
+  if not faces.is_empty() and not inclusions.is_empty() {
+    return if @saw_face { inclusions } else { faces }
+  }
+
+  if faces.size + inclusions.size > 0 { return faces + inclusions }
   if not never_shown.is_empty() { return never_shown }
   unanswered = allowed.filter(pair => not @first_answers.has(pair))
   group = if unanswered.is_empty() { allowed } else { unanswered }
@@ -125,15 +155,22 @@ fn Student.may_come_next(self, fit: Set<(Int, Int)>) -> List<(Int, Int)> {
 
 test "the order and the score follow a plain model, while pairs grow and melt between questions" {
   set_time_limit(4m)
-  seed = each(0, 2, 3, 5)
-  var world = World(mix.parts_of(:pegmatite), seed), rng = random.new(seed), student = Student {}
+  (preset, seed) = each(
+    (mix.Preset.pegmatite, 0),
+    (mix.Preset.pegmatite, 2),
+    (mix.Preset.pegmatite, 3),
+    (mix.Preset.pegmatite, 5),
+    (mix.Preset.granite, 1),
+    (mix.Preset.diorite, 2),
+  )
+  var world = World(mix.parts_of(preset), seed), rng = random.new(seed), student = Student {}
   var practiced = 0
   world.advance(5.0, :hold, jet: Jet { place: slide.center, is_hot: false })
   for is_hot in [false, false, true, false] {
     world.handle(:close)
     world.advance(1.0, :hold, jet: Jet { place: slide.center, is_hot })
-    fit = fit_pairs(world.magma.rock)
-    for _ in 0..30 {
+    fit = fit_clues(world.magma)
+    for _ in 0..max(30, fit.size) {
       if rng.chance(0.3) { world.handle(:close) }
       world.handle(:ask)
       expect (world.quiz.round is none) == fit.is_empty()
@@ -142,7 +179,10 @@ test "the order and the score follow a plain model, while pairs grow and melt be
       pair: (Int, Int) = if a < b { (a, b) } else { (b, a) }
       expect student.may_come_next(fit).has(pair)
       expect round.is_practice == student.first_answers.has(pair)
+      clue = fit.get(pair) else panic("the pair is fit")
+      expect round.clue?.kind == clue?.kind and round.is_fair() == (clue?.grain is some(:a))
       student.showings.push(pair)
+      student.saw_face = clue?.kind is some(:face)
       practiced += Int(round.is_practice)
 
       // The student skips the question, answers it, or tries to answer it twice.
@@ -178,21 +218,31 @@ fn two_rows(left: Cell = row) -> Rock {
   rock
 }
 
+fn has_question(made: Rock) -> Bool {
+  var rng = random.new(1), crystals = List<Crystal>()
+  for id, grain in made.grains {
+    facets = Facets(:quartz, slide.middle_of_cell(grain.birth.seed), edit rng)
+    crystals.push(Crystal(id, facets, made))
+  }
+
+  pick(made, crystals, [], Map(), edit rng) is not none
+}
+
 test "there's no question whose replay would show the wrong grain first" {
-  var rock = two_rows(), rng = random.new(1)
-  expect pick(rock, [], Map(), edit rng) is not none
+  var rock = two_rows()
+  expect has_question(rock)
 
   // All that's left of the older grain is now younger than the other's seed.
   expect rock.melt(row, Heat(800))
-  expect pick(rock, [], Map(), edit rng) is none
+  expect not has_question(rock)
 
   // Growing back doesn't restore the record.
   expect rock.grow(0, row, Heat(700))
-  expect pick(rock, [], Map(), edit rng) is none
+  expect not has_question(rock)
 }
 
 test "there's no question whose replay would keep the older grain too small to see" {
-  var rock = two_rows(), rng = random.new(1)
+  var rock = two_rows()
   for step in 1..20 { expect rock.melt(row + step, Heat(800)) }
   rock.advance_clock()
   for step in 1..20 { expect rock.grow(0, row + step, Heat(700)) }
@@ -200,21 +250,20 @@ test "there's no question whose replay would keep the older grain too small to s
   // The record has the younger grain full grown, beside one cell of the older.
   shown = rock.owners_at(rock.tick - 1)
   expect (shown.count(id => id == 0), shown.count(id => id == 1)) == (1, 20)
-  expect pick(rock, [], Map(), edit rng) is none
+  expect not has_question(rock)
 }
 
 test "there's no question whose older grain began out of sight, behind the ring" {
-  var rng = random.new(1)
-  expect pick(two_rows(left: 198 * 384 + 6), [], Map(), edit rng) is not none
-  expect pick(two_rows(left: 198 * 384), [], Map(), edit rng) is none
+  expect has_question(two_rows(left: 198 * 384 + 6))
+  expect not has_question(two_rows(left: 198 * 384))
 }
 
 test "the younger grain may have lost its seed, but neither may be a speck" {
-  var rock = two_rows(), rng = random.new(1)
+  var rock = two_rows()
   for step in 0..4 { expect rock.melt(row + 384 + step, Heat(800)) }
-  expect pick(rock, [], Map(), edit rng) is not none
+  expect has_question(rock)
   expect rock.melt(row + 384 + 4, Heat(800))
-  expect pick(rock, [], Map(), edit rng) is none
+  expect not has_question(rock)
 }
 
 test "the search for a question visits every cell" {

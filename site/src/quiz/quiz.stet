@@ -1,6 +1,7 @@
 // The quiz on one slide: the question that's open, and the score so far.
 import random { Rng }
-import ../rules/question { Letter, Pair, Question }
+import ../growth/crystal { Crystal }
+import ../rules/question { Letter, Pair }
 import ../rules/rock { Rock }
 import ./framing { Round }
 import ./picking
@@ -11,7 +12,7 @@ pub type Quiz {
   pub readonly right: Size = 0,
   pub readonly answered: Size = 0,
   pub readonly marks: Map<Pair, Bool> = Map(),
-  asked: List<Question> = [],
+  asked: List<Round> = [],
   rng: Rng,
 }
   // The score counts each pair once.
@@ -30,13 +31,13 @@ pub fn Quiz.new(seed: Int) -> Quiz {
 }
 
 // This does nothing if no two grains are worth asking about yet.
-pub fn Quiz.ask(edit self, rock: Rock) {
+pub fn Quiz.ask(edit self, rock: Rock, crystals: [Crystal]) {
   claim @right == old @right and @answered == old @answered and identical(@marks, old @marks)
   claim identical(@round, old @round)
-    or (@round is some(round) and round.choice is none and picking.is_fair(round, rock))
+    or (@round is some(round) and round.choice is none and picking.is_sound(round, rock))
 
-  picked = picking.pick(rock, @asked, @marks, edit @rng) else return
-  @asked.push(picked.question)
+  picked = picking.pick(rock, crystals, @asked, @marks, edit @rng) else return
+  @asked.push(picked)
   @round = Round { ..picked, is_practice: @marks.has(picked.question.pair()) }
 }
 

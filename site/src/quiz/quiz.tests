@@ -2,6 +2,7 @@ import math { pi }
 import shading { direction, vec2 }
 import ../furnace { Jet, Pace }
 import ../growth/mix { Preset }
+import ../helpers
 import ../picture/eyepiece { field_radius }
 import ../rules/slide
 import ../world { World }
@@ -134,4 +135,18 @@ test "a skipped pair comes before practice, but never twice running" {
   }
 
   expect score(world) == (2, 2)
+}
+
+test "a granite's first 20 questions are fair, and begin with faces and inclusions in turn" {
+  set_time_limit(2m)
+  var world = helpers.slowly_cooled(:granite), kinds = List<Text>()
+  for _ in 0..20 {
+    round = ask(edit world)
+    expect round.is_fair()
+    kinds.push(round.clue?.kind.name else "none")
+    answer(edit world, rightly: true)
+  }
+
+  expect kinds[..6] == ["face", "inclusion", "face", "inclusion", "face", "inclusion"]
+  expect score(world) == (20, 20)
 }
