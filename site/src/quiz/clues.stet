@@ -23,12 +23,13 @@ pub type Shape { id: Int, outline: List<Edge> }
 
 // `facets` has a direction out of each of its crystal's four pairs of faces.
 pub fn Shape.new(id: Int, cells: [Cell], owners: [i32], facets: [Vec2; 4]) -> Shape {
-  // A cell in the midst of others is never the farthest in any direction, so only these matter.
-  rim = cells.filter(cell => Side.all.any(side => owner_beyond(cell, side, owners) != id))
-  faces = facets.map(facet => Faces.around(rim, facet))
+  // An interior cell is never the farthest in any direction, so only the rim matters.
+  rim = cells.filter(cell => not slide.is_interior(cell, owners))
+  middles = rim.map(slide.middle_of_cell)
+  faces = facets.map(facet => Faces.around(middles, facet))
   var outline = List<Edge>()
-  for cell in rim {
-    is_on_face = faces.any(pair => pair.depth_of(cell) < face_depth)
+  for index, cell in rim {
+    is_on_face = faces.any(pair => pair.depth_of(middles[index]) < face_depth)
     for side in Side.all {
       beyond = owner_beyond(cell, side, owners)
       if beyond != id { outline.push(Edge { beyond, is_on_face }) }
@@ -46,11 +47,11 @@ fn owner_beyond(cell: Cell, side: Side, owners: [i32]) -> i32 {
 // Two parallel lines, which cross the direction `outward` at these distances along it.
 data Faces { outward: Vec2, low: F32, high: F32 }
 
-fn Faces.around(cells: [Cell], facet: Vec2) -> Faces {
+fn Faces.around(places: [Vec2], facet: Vec2) -> Faces {
   outward = facet.normalize_or_zero()
   var low = F32(slide.width * 2), high = F32(-slide.width * 2)
-  for cell in cells {
-    along = outward.dot(slide.middle_of_cell(cell))
+  for place in places {
+    along = outward.dot(place)
     low = min(low, along)
     high = max(high, along)
   }
@@ -58,8 +59,8 @@ fn Faces.around(cells: [Cell], facet: Vec2) -> Faces {
   Faces { outward, low, high }
 }
 
-fn Faces.depth_of(self, cell: Cell) -> F32 {
-  along = @outward.dot(slide.middle_of_cell(cell))
+fn Faces.depth_of(self, place: Vec2) -> F32 {
+  along = @outward.dot(place)
   min(along - @low, @high - along)
 }
 

@@ -72,12 +72,14 @@ fn contacts_of(rock: Rock, edit rng: Rng) -> List<List<Question>> {
   claim every group in result { are_worth_asking(group, rock) }
 
   var found = Map<(Pair, Bool), List<Question>>()
-  first = rng.below(slide.cell_count)
-  for turn in 0..slide.cell_count {
+  var next: Cell = rng.below(slide.cell_count)
+  for _ in 0..slide.cell_count {
     invariant every _, group in found { are_worth_asking(group, rock) }
 
-    cell = (first + turn * stride) % slide.cell_count
-    if from_middle(cell) > visible { continue }
+    // Multiplying would give numbers that are slow in JavaScript.
+    cell = next
+    next = (cell + stride) % slide.cell_count
+    if slide.is_interior(cell, rock.owners) or from_middle(cell) > visible { continue }
 
     // Each contact is met from both of its sides, so the answer is as often A as B.
     for side in Side.all {

@@ -97,6 +97,24 @@ pub fn neighbor(cell: Cell, side: Side) -> Cell? {
   }
 }
 
+// Whether a cell has the same owner as all four of its neighbors. Most do, and this is far quicker
+// than trying each side.
+pub fn is_interior(cell: Cell, owners: [i32]) -> Bool {
+  claim if owners.size == cell_count {
+    result == every side: Side {
+      neighbor(cell, side) is some(other) and owners[other] == owners[cell]
+    }
+  }
+
+  owner = owners[cell]
+  width <= cell < cell_count - width
+    and 0 < cell % width < width - 1
+    and owners[cell - 1] == owner
+    and owners[cell + 1] == owner
+    and owners[cell - width] == owner
+    and owners[cell + width] == owner
+}
+
 // No cell that touches another is missed, so a crystal can grow every way.
 pub proof fn neighbors_are_all_found(cell: Cell, other: Cell) {
   claim if share_a_side(cell, other) { Side.all.any(side => neighbor(cell, side) == other) }
