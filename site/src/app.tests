@@ -398,7 +398,9 @@ fn grow_pegmatite(tab: BrowserTab) {
   tab.pointer_up()
 }
 
-test "a pair that's been answered is marked as practice, and doesn't count, until a new melt" {
+const guess_line = "The shapes can't settle this one, so it doesn't count."
+
+test "a guess and a pair that's been answered each say so, and don't count, until a new melt" {
   set_time_limit(4m)
   practice = "Practice: you've answered this pair already."
   tab = open_unlit()
@@ -411,27 +413,35 @@ test "a pair that's been answered is marked as practice, and doesn't count, unti
   }
 
   // The page doesn't name a pair, but each one's two births tell it from the others here.
-  var marks = Map<List<Text>, Bool>(), practice_verdicts = Set<Bool>()
+  var marks = Map<List<Text>, Bool?>(), practice_verdicts = Set<Bool>()
   for _ in 0..12 {
-    opened_as_practice = tab.is_visible(practice)
+    (opened_as_practice, is_guess) = (tab.is_visible(practice), tab.is_visible(guess_line))
     tab.click("Grain A")
     wait(500ms)
     pair = tab.texts(css(".candidate small")).sorted()
     is_right = tab.texts(css(".first b")) == ["A"]
     expect opened_as_practice == marks.has(pair) and tab.is_visible(practice) == marks.has(pair)
-    if marks.has(pair) { practice_verdicts.add(is_right) } else { marks[pair] = is_right }
+    expect tab.is_visible(guess_line) == is_guess and not (is_guess and opened_as_practice)
+    if marks.has(pair) {
+      practice_verdicts.add(is_right)
+    } else {
+      marks[pair] = if is_guess { none } else { is_right }
+    }
 
     expect tab.has_text(
       css(".quiz p"),
       if is_right { "Right, A began first." } else { "No, B began first." },
     )
     expect tab.has_text(css("figcaption"), "Replaying the record: ")
-    expect tab.texts(css(".score")) == ["{marks.count((_, mark) => mark)} of {marks.size}"]
+    counted = marks.values().filter_map(mark => mark)
+    expect tab.texts(css(".score")).first()
+      == if counted.is_empty() { none } else { "{counted.count(mark => mark)} of {counted.size}" }
     tab.click("Next pair")
     wait(500ms)
   }
 
   expect practice_verdicts.size == 2
+  expect 0 < marks.count((_, mark) => mark is none) < marks.size
 
   grow_pegmatite(tab)
   tab.click("Ask me")

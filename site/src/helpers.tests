@@ -1,12 +1,23 @@
 // Slides that several modules' tests look at.
+import ./furnace { Jet }
 import ./growth/mix { Preset }
 import ./rules/rock { Rock }
+import ./rules/slide
 import ./world { World }
 
 // A ready-made mix with the seed 1, once it's solid.
 pub fn slowly_cooled(preset: Preset) -> World {
   var world = World(mix.parts_of(preset), 1)
   world.advance(140.0, :slow)
+  world
+}
+
+pub const cold_jet = Jet { place: slide.center, is_hot: false }
+
+// A ready-made mix on Hold, with the cold jet at its middle.
+pub fn chilled(preset: Preset, seed: Int, seconds: F64) -> World {
+  var world = World(mix.parts_of(preset), seed)
+  world.advance(seconds, :hold, jet: cold_jet)
   world
 }
 

@@ -5,7 +5,7 @@ import ./growth/magma { Magma, tick_seconds }
 import ./growth/mix
 import ./picture/eyepiece { Lens }
 import ./quiz/picking
-import ./quiz/quiz { Quiz }
+import ./quiz/quiz { Mark, Quiz }
 import ./quiz/replay { Replay }
 import ./rules/ingredients { Amounts }
 import ./rules/question { Letter }
@@ -31,7 +31,7 @@ pub type World {
   claim if @replay is not none { @quiz.round is some(round) and identical(@lens, round.lens) }
 
 pub fn World.new(parts: Amounts, seed: Int) -> World {
-  claim result.quiz.round is none and result.quiz.answered == 0
+  claim result.quiz.round is none and result.quiz.counted == 0
   claim every parcel in 0..slide.parcel_count {
     if slide.is_poured[parcel] { result.magma.rock.pools[parcel] == mix.pool_of(parts) }
   }
@@ -60,24 +60,29 @@ pub fn World.advance(edit self, seconds: F64, pace: Pace, jet: Jet? = none) {
 pub fn World.handle(edit self, request: Request) {
   claim identical(@magma, old @magma)
 
-  // Only the first answer about a pair counts, and it scores if it's the older grain in the rock.
+  // Only the first answer about a pair counts, and only if the clue points to the older grain in
+  // the rock. It scores if it's that grain.
   claim if request is :choose(letter)
       and old @quiz.round is some(open)
       and open.choice is none
       and not (old @quiz.marks).has(open.question.pair()) {
     chosen = @magma.rock.owners[open.question.candidate(letter).cell]
     oldest = min(@magma.rock.owners[open.question.a.cell], @magma.rock.owners[open.question.b.cell])
-    @quiz.answered == old @quiz.answered + 1
-      and @quiz.right == old @quiz.right + Int(chosen == oldest)
-      and @quiz.marks.get(open.question.pair()) == (chosen == oldest)
+    counts = open.clue is some(clue)
+      and @magma.rock.owners[open.question.candidate(clue.grain).cell] == oldest
+    mark: Mark = if not counts { :guessed } else if chosen == oldest { :right } else { :wrong }
+    @quiz.counted == old @quiz.counted + Int(counts)
+      and @quiz.right == old @quiz.right + Int(counts and chosen == oldest)
+      and @quiz.marks.get(open.question.pair()) == mark
+      and @quiz.marks.size == old @quiz.marks.size + 1
   } else {
-    @quiz.answered == old @quiz.answered
+    @quiz.counted == old @quiz.counted
       and @quiz.right == old @quiz.right
       and identical(@quiz.marks, old @quiz.marks)
   }
 
-  // A pair's mark is never changed or forgotten, so the pair can't count again.
-  claim every pair, was_right in old @quiz.marks { @quiz.marks.get(pair) == was_right }
+  // A pair's mark is never changed or forgotten, so the pair can't count later.
+  claim every pair, mark in old @quiz.marks { @quiz.marks.get(pair) == mark }
 
   claim if request is :close { @quiz.round is none }
 

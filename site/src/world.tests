@@ -49,7 +49,7 @@ test "the magma waits while a question is open, and only the first answer counts
   world.handle(:choose(answer))
   world.handle(:choose(answer))
   expect world.flashback() is not none
-  expect (world.quiz.right, world.quiz.answered) == (1, 1)
+  expect (world.quiz.right, world.quiz.counted) == (1, 1)
 
   world.handle(:close)
   expect world.flashback() is none
@@ -74,7 +74,7 @@ test "after minutes of heating and cooling at random, the quiz still asks about 
     world.handle(:close)
   }
 
-  expect world.quiz.answered > 30
+  expect world.quiz.counted > 30
 }
 
 test "the quiz doesn't repeat a pair while there are others" {
@@ -133,13 +133,13 @@ data Model {
   is_open: Bool = false,
   choice: Letter? = none,
   replay_age: Int = 0,
-  counted: Set<Pair> = Set(),
+  answered: Set<Pair> = Set(),
   right: Int = 0,
-  answered: Int = 0,
+  counted: Int = 0,
   seconds_cooled: Int = 0,
 }
 
-fn Model.follow(edit self, step: Step, older: Letter?, pair: Pair?) {
+fn Model.follow(edit self, step: Step, older: Letter?, pair: Pair?, pointed_to: Letter?) {
   @replay_age = if step is :wait { @replay_age + 4 } else { 0 }
   match step {
     :wait => if not @is_open { @seconds_cooled += 4 }
@@ -149,10 +149,10 @@ fn Model.follow(edit self, step: Step, older: Letter?, pair: Pair?) {
     }
     :press(:choose(letter)) => if @is_open and @choice is none {
       @choice = letter
-      if pair is some(grains) and not @counted.has(grains) {
-        @counted.add(grains)
-        @answered += 1
-        if letter == older { @right += 1 }
+      if pair is some(grains) and not @answered.has(grains) {
+        @answered.add(grains)
+        if pointed_to == older { @counted += 1 }
+        if pointed_to == older and letter == older { @right += 1 }
       }
     }
     :press(:replay) => {}
@@ -177,7 +177,8 @@ test "the quiz's buttons, pressed in any order, agree with a plain model" {
   first_tick = world.magma.rock.tick
   for _ in 0..250 {
     step = steps[rng.below(steps.size)]
-    model.follow(step, world.older_grain(), world.quiz.round?.question.pair())
+    open = world.quiz.round
+    model.follow(step, world.older_grain(), open?.question.pair(), open?.clue?.grain)
     match step {
       :wait => world.advance(4.0, :hold)
       :press(request) => world.handle(request)
@@ -187,10 +188,10 @@ test "the quiz's buttons, pressed in any order, agree with a plain model" {
     world.move_lens(Lens.magnifying(vec2(0.6, -0.6)), 0.05)
     expect world.flashback() is none or world.shows_beginning()
     expect (world.quiz.round is not none, world.quiz.round?.choice) == (model.is_open, model.choice)
-    expect (world.quiz.right, world.quiz.answered) == (model.right, model.answered)
+    expect (world.quiz.right, world.quiz.counted) == (model.right, model.counted)
     expect (world.flashback() is not none) == (model.choice is not none and model.replay_age < 9)
     expect (world.magma.rock.tick - first_tick - 20 * model.seconds_cooled).abs() <= 1
   }
 
-  expect 0 < model.right < model.answered and model.seconds_cooled > 0
+  expect 0 < model.right < model.counted and model.seconds_cooled > 0
 }

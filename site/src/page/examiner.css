@@ -3,7 +3,7 @@
 .buttons { display: grid; grid-template-columns: repeat(3, 1fr); gap: 0.5rem; }
 .buttons button { padding-inline: 0.3rem; }
 [role="status"] { min-height: 2.4rem; color: #e8e2d8; }
-.practice { display: block; color: var(--brass); font-weight: 500; }
+.practice, .guess { display: block; color: var(--brass); font-weight: 500; }
 
 .candidate { justify-content: start; gap: 0.5rem; padding-inline: 0.5rem; opacity: 1; }
 .candidate.first { box-shadow: inset 0 0 0 2px #7cc576; }

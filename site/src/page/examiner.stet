@@ -16,8 +16,8 @@ pub view Examiner(standing: Quiz) {
   <section class="quiz" tabindex="-1">
     <h2>
       "Which began first?"
-      if standing.answered > 0 {
-        <small class="score">"{standing.right} of {standing.answered}"</small>
+      if standing.counted > 0 {
+        <small class="score">"{standing.right} of {standing.counted}"</small>
       }
     </h2>
     // These come first and keep their places, so that a second click can't land on anything else.
@@ -40,6 +40,8 @@ pub view Examiner(standing: Quiz) {
       <p role="status" class="muted">
         if round.is_practice {
           <strong class="practice">"Practice: you've answered this pair already."</strong>
+        } else if not round.is_fair() {
+          <strong class="guess">"The shapes can't settle this one, so it doesn't count."</strong>
         }
         <span>{remark(round)}</span>
       </p>

@@ -20,7 +20,14 @@ pub data Round {
 }
 
 // Any other question is a guess.
-pub fn Round.is_fair(self) -> Bool { @clue?.grain == @question.answer() }
+pub fn Round.is_fair(self) -> Bool {
+  claim result
+    == (@clue is some(clue)
+      and @question.candidate(clue.grain).birth.tick
+        < @question.candidate(clue.grain.other()).birth.tick)
+
+  @clue?.grain == @question.answer()
+}
 
 // The place where the older grain began is inside the ring, and each letter is on its own grain.
 pub spec fn Round.is_framed(self, rock: Rock) -> Bool {

@@ -6,6 +6,7 @@ import ../rules/rock { Rock }
 import ../rules/slide { Cell, Side }
 import ./clues { Clue, Kind, Shape }
 import ./framing { Round }
+import ./quiz { Mark }
 
 // In cells, a grain that's too small to see, and one that's as large as anyone needs.
 const speck = 15
@@ -19,12 +20,12 @@ const central: F32 = slide.radius * 0.8
 // Steps of this size visit every cell once, in a scattered order.
 const stride = 91_129
 
-// `asked` has every showing, in order, and `marks` has the pairs that have counted.
+// `asked` has every showing, in order, and `marks` has the pairs that have been answered.
 pub fn pick(
   rock: Rock,
   crystals: [Crystal],
   asked: [Round],
-  marks: Map<Pair, Bool>,
+  marks: Map<Pair, Mark>,
   edit rng: Rng,
 ) -> Round? {
   claim if result is some(round) { is_sound(round, rock) and round.choice is none }
@@ -141,7 +142,7 @@ pub proof fn replay_agrees(round: Round, rock: Rock, tick: Int) {
 
 // The lowest comes first: a new pair, then an unanswered one, then practice, each by its latest
 // showing. The pair that was shown last waits for all the others.
-fn turn_of(pair: Pair, asked: [Round], marks: Map<Pair, Bool>) -> (Bool, Bool, Int) {
+fn turn_of(pair: Pair, asked: [Round], marks: Map<Pair, Mark>) -> (Bool, Bool, Int) {
   latest =
     asked.find_last_where(earlier => earlier.question.pair() == pair) else return (false, false, -1)
   (latest == asked.size - 1, marks.has(pair), latest)

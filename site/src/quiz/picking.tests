@@ -116,11 +116,12 @@ fn expect_every_fit_pair(world: World, seed: Int) {
   expect Set.of(asked.map(round => round.question.pair())) == wanted
 }
 
-// README.md's rules for the order and the score, the plain way. A pair is (older, younger).
+// README.md's rules for the order and the score, the plain way. A pair is (older, younger), and
+// its first answer is none if that was a guess.
 data Student {
   showings: List<(Int, Int)> = [],
   saw_face: Bool = false,
-  first_answers: Map<(Int, Int), Bool> = Map(),
+  first_answers: Map<(Int, Int), Bool?> = Map(),
 }
 
 // Each fit pair's clue, with the older grain as A. clues.tests checks the clues themselves.
@@ -189,15 +190,18 @@ test "the order and the score follow a plain model, while pairs grow and melt be
       for _ in 0..rng.below(4) - 1 {
         letter = question.Letter.all[rng.below(2)]
         world.handle(:choose(letter))
-        _ = student.first_answers.get_or_insert(pair, (letter is :a) == (a < b))
+        is_right: Bool? = if clue?.grain is some(:a) { (letter is :a) == (a < b) } else { none }
+        _ = student.first_answers.get_or_insert(pair, is_right)
       }
 
-      expect world.quiz.answered == student.first_answers.size
-      expect world.quiz.right == student.first_answers.count((_, was_right) => was_right)
+      expect world.quiz.counted == student.first_answers.count((_, mark) => mark is not none)
+      expect world.quiz.right == student.first_answers.count((_, mark) => mark == true)
     }
   }
 
-  expect practiced > 0 and world.quiz.answered > 1
+  expect practiced > 0 and student.first_answers.size > 1
+  expect preset is :pegmatite
+    or 0 < world.quiz.right < world.quiz.counted < student.first_answers.size
 }
 
 const row: Cell = 198 * 384 + 170

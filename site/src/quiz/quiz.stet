@@ -6,33 +6,37 @@ import ../rules/rock { Rock }
 import ./framing { Round }
 import ./picking
 
-// `marks` has each pair that has counted, and whether the first answer about it was right.
+// How the first answer about a pair went. A guess doesn't count, whether it was right or wrong.
+pub type Mark = right | wrong | guessed
+
+// `marks` has each pair that has been answered.
 pub type Quiz {
   pub readonly round: Round? = none,
   pub readonly right: Size = 0,
-  pub readonly answered: Size = 0,
-  pub readonly marks: Map<Pair, Bool> = Map(),
+  pub readonly counted: Size = 0,
+  pub readonly marks: Map<Pair, Mark> = Map(),
   asked: List<Round> = [],
   rng: Rng,
 }
   // The score counts each pair once.
-  claim @answered == @marks.size and @right == @marks.values().count(was_right => was_right)
+  claim @counted == @marks.values().count(mark => mark is not :guessed)
+  claim @right == @marks.values().count(mark => mark is :right)
   claim if @round is some(open) and open.choice is none {
     open.is_practice == @marks.has(open.question.pair())
   }
   // No question is counted twice, or before it's answered.
-  claim @right <= @answered
-  claim @answered + Int(@round is some(Round { choice: none, .. })) <= @asked.size
+  claim @right <= @counted
+  claim @counted + Int(@round is some(Round { choice: none, .. })) <= @asked.size
 
 pub fn Quiz.new(seed: Int) -> Quiz {
-  claim result.round is none and result.answered == 0
+  claim result.round is none and result.counted == 0 and result.marks.is_empty()
 
   Quiz { rng: random.new(seed) }
 }
 
 // This does nothing if no two grains are worth asking about yet.
 pub fn Quiz.ask(edit self, rock: Rock, crystals: [Crystal]) {
-  claim @right == old @right and @answered == old @answered and identical(@marks, old @marks)
+  claim @right == old @right and @counted == old @counted and identical(@marks, old @marks)
   claim identical(@round, old @round)
     or (@round is some(round) and round.choice is none and picking.is_sound(round, rock))
 
@@ -41,7 +45,7 @@ pub fn Quiz.ask(edit self, rock: Rock, crystals: [Crystal]) {
   @round = Round { ..picked, is_practice: @marks.has(picked.question.pair()) }
 }
 
-// Only the first answer about a pair counts.
+// Only the first answer about a pair counts, and only if the question is fair.
 pub fn Quiz.choose(edit self, letter: Letter) {
   claim if old @round is some(open) and open.choice is none {
     identical(@round, some(Round { ..open, choice: letter }))
@@ -54,22 +58,29 @@ pub fn Quiz.choose(edit self, letter: Letter) {
       open.question.candidate(letter).birth.tick <= open.question.candidate(other).birth.tick
     }
 
-    @answered == old @answered + 1
-      and @right == old @right + Int(scores)
-      and @marks.get(open.question.pair()) == scores
+    mark: Mark = if not open.is_fair() { :guessed } else if scores { :right } else { :wrong }
+    @counted == old @counted + Int(open.is_fair())
+      and @right == old @right + Int(open.is_fair() and scores)
+      and @marks.get(open.question.pair()) == mark
+      and @marks.size == old @marks.size + 1
   } else {
-    @answered == old @answered and @right == old @right and identical(@marks, old @marks)
+    @counted == old @counted and @right == old @right and identical(@marks, old @marks)
   }
 
-  claim every pair, was_right in old @marks { @marks.get(pair) == was_right }
+  claim every pair, mark in old @marks { @marks.get(pair) == mark }
 
   current = @round else return
   if current.choice is not none { return }
   @round = Round { ..current, choice: letter }
   if current.is_practice { return }
+  if not current.is_fair() {
+    @marks[current.question.pair()] = :guessed
+    return
+  }
+
   is_right = letter == current.question.answer()
-  @marks[current.question.pair()] = is_right
-  @answered += 1
+  @marks[current.question.pair()] = if is_right { :right } else { :wrong }
+  @counted += 1
   if is_right { @right += 1 }
 }
 

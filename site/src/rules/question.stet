@@ -7,6 +7,10 @@ pub table Letter | label: Str {
   b              | "B"
 }
 
+pub fn Letter.other(self) -> Letter {
+  if self is :a { :b } else { :a }
+}
+
 // One of the two grains. `cell` is where it touches the other.
 pub data Candidate { id: Size, cell: Cell, birth: Birth }
 
