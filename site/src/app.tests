@@ -220,6 +220,12 @@ fn colors_from_pin(tab: BrowserTab, letter: Str) -> List<TestColor> {
   List.filled_by(100, step => tab.color_at(canvas, min(x + F64(step), 399.0), y))
 }
 
+// A question's lens is centered on a place where its grains touch, unless that's near the ring.
+fn is_contact_marked(tab: BrowserTab) -> Bool {
+  colors_around(tab, 200, 200, 2)
+    .any(color => difference(color, TestColor { r: 255, g: 61, b: 240 }) < 10)
+}
+
 test "a question's letters are inside their outlines, the rest is dim, and an answer is replayed" {
   set_time_limit(8m)
   tab = open_lab()
@@ -236,15 +242,26 @@ test "a question's letters are inside their outlines, the rest is dim, and an an
     expect outline is some(color) and difference(color, own) < 10
   }
 
+  expect not is_contact_marked(tab)
+  tab.click("Hint")
+  develop(tab)
+  expect is_contact_marked(tab)
+
   // An answer winds the slide back to melt, and then it sets again.
   solid = whole_slide(tab)
   tab.click("Grain B")
   develop(tab)
+  expect not is_contact_marked(tab)
   expect tab.has_text(css("figcaption"), "Replaying the record: ")
   expect whole_slide(tab).count(color => color.r > color.g + 25 and color.b < 40) > 24
   wait(9s)
   develop(tab)
-  expect count_changes(solid, whole_slide(tab)) == 0
+  expect count_changes(solid, whole_slide(tab)) == 0 and is_contact_marked(tab)
+
+  tab.click("Next pair")
+  wait(2s)
+  develop(tab)
+  expect not is_contact_marked(tab)
 }
 
 test "the picture comes back after the GPU is lost" {
@@ -416,6 +433,7 @@ test "a guess and a pair that's been answered each say so, and don't count, unti
   var marks = Map<List<Text>, Bool?>(), practice_verdicts = Set<Bool>()
   for _ in 0..12 {
     (opened_as_practice, is_guess) = (tab.is_visible(practice), tab.is_visible(guess_line))
+    expect opened_as_practice or tab.is_visible("Hint") != is_guess
     tab.click("Grain A")
     wait(500ms)
     pair = tab.texts(css(".candidate small")).sorted()
@@ -553,7 +571,7 @@ test "pressing one of the quiz's buttons never puts another in its place" {
   tab = open_unlit()
   tab.resize(each(320, 800, 1280), 1400)
   wait(1s)
-  for pressed in ["Ask", "Ask", "Done", "Ask", "A", "Replay", "Ask", "B", "Done"] {
+  for pressed in ["Ask", "Hint", "Ask", "Done", "Ask", "Hint", "A", "Replay", "Ask", "B", "Done"] {
     place = quiz_buttons(tab).get(pressed) else panic("the button is showing")
     panel = tab.bounding_box(css(".quiz"))
     tab.point_at(css(".quiz"), place.x - panel.x + 20.0, place.y - panel.y + 10.0)
@@ -564,6 +582,62 @@ test "pressing one of the quiz's buttons never puts another in its place" {
   }
 
   expect tab.has_text(css(".score"), " of 2")
+}
+
+// Where the quiz's five buttons are, with Hint or Replay as the third.
+fn button_places(tab: BrowserTab) -> List<BoundingBox> { tab.bounding_boxes(css(".quiz button")) }
+
+test "a hint names its kind of clue, lasts for one question, and moves no button" {
+  set_time_limit(8m)
+  hints = [
+    "One has its own flat face along the marked line.",
+    "One is mostly enclosed by the other.",
+  ]
+  tab = open_unlit()
+  tab.resize(each(320, 1280), 720)
+  solidify(tab)
+  tab.press_in("Ask me", "enter")
+  wait(500ms)
+  tab.scroll_by(css(".quiz"), 0.0, 2000.0)
+  wait(500ms)
+  places = button_places(tab)
+  for number in 0..4 {
+    expect not hints.any(hint => tab.is_visible(hint)) and button_places(tab) == places
+    tab.press_in("Hint", "enter")
+    wait(500ms)
+    expect tab.texts(css(".quiz p")) == [hints[number % 2]] and tab.is_focused("Hint")
+    expect button_places(tab) == places
+
+    tab.press_in(css(".candidate", text: "AOutlined in yellow"), "enter")
+    wait(500ms)
+    expect tab.has_text(
+      css(".quiz p"),
+      ["'s own flat faces.", " is mostly enclosed by "][number % 2],
+    )
+    expect not tab.is_visible("Hint") and button_places(tab) == places
+    expect tab.has_text(css(".score"), " of {number + 1}")
+    tab.press_in("Next pair", "enter")
+    wait(500ms)
+  }
+}
+
+test "on a phone, a guess's longer verdict moves no button either" {
+  set_time_limit(4m)
+  tab = open_unlit()
+  tab.resize(320, 640)
+  var heights = Set<Int>(), misled = 0
+  for _ in 0..3 {
+    grow_pegmatite(tab)
+    tab.click("Ask me")
+    for turn in 0..10 {
+      wait(500ms)
+      heights.add(tab.bounding_box(css("main")).height.to_int_clamped())
+      misled += Int(tab.is_visible(guess_line) and tab.has_text(css(".quiz p"), "mislead"))
+      tab.click(if turn % 2 == 0 { "Grain A" } else { "Next pair" })
+    }
+  }
+
+  expect heights.size == 1 and misled > 0
 }
 
 test "the field guide has the recipes, and its account adds up" {

@@ -12,7 +12,7 @@ import ./rules/question { Letter }
 import ./rules/slide
 
 // What a student can ask of the quiz.
-pub type Request = ask | choose(Letter) | replay | close
+pub type Request = ask | hint | choose(Letter) | replay | close
 
 // Times are in seconds. `unspent` is what has passed since the magma's last tick.
 pub type World {
@@ -88,6 +88,7 @@ pub fn World.handle(edit self, request: Request) {
 
   match request {
     :ask => @quiz.ask(@magma.rock, @magma.crystals)
+    :hint => @quiz.hint()
     :choose(letter) => @quiz.choose(letter)
     :close => @quiz.close()
     :replay => {}
@@ -105,6 +106,12 @@ pub fn World.flashback(self) -> Int? {
   claim if result is not none { @quiz.round is some(round) and round.choice is not none }
 
   (try @replay).tick()
+}
+
+// Whether the picture marks where the open question's two grains touch.
+pub fn World.marks_contact(self) -> Bool {
+  round = @quiz.round else return false
+  if round.choice is none { round.is_hinted } else { @flashback() is none }
 }
 
 // The lens glides toward an open question, or else toward what the student wants to see. A replay

@@ -132,6 +132,7 @@ type Step = press(Request) | wait
 data Model {
   is_open: Bool = false,
   choice: Letter? = none,
+  is_hinted: Bool = false,
   replay_age: Int = 0,
   answered: Set<Pair> = Set(),
   right: Int = 0,
@@ -146,7 +147,9 @@ fn Model.follow(edit self, step: Step, older: Letter?, pair: Pair?, pointed_to: 
     :press(:ask) | :press(:close) => {
       @is_open = step is :press(:ask)
       @choice = none
+      @is_hinted = false
     }
+    :press(:hint) => if @is_open and @choice is none and pointed_to == older { @is_hinted = true }
     :press(:choose(letter)) => if @is_open and @choice is none {
       @choice = letter
       if pair is some(grains) and not @answered.has(grains) {
@@ -170,7 +173,7 @@ test "the quiz's buttons, pressed in any order, agree with a plain model" {
   set_time_limit(4m)
   steps: List<Step> = [
     :wait, :wait, :press(:ask), :press(:choose(:a)), :press(:choose(:b)), :press(:replay),
-    :press(:close),
+    :press(:close), :press(:hint),
   ]
   var world = granite(), model = Model {}, rng = random.new(1)
   world.advance(45.0, :slow)
@@ -190,6 +193,8 @@ test "the quiz's buttons, pressed in any order, agree with a plain model" {
     expect (world.quiz.round is not none, world.quiz.round?.choice) == (model.is_open, model.choice)
     expect (world.quiz.right, world.quiz.counted) == (model.right, model.counted)
     expect (world.flashback() is not none) == (model.choice is not none and model.replay_age < 9)
+    expect world.marks_contact()
+      == if model.choice is none { model.is_hinted } else { model.replay_age >= 9 }
     expect (world.magma.rock.tick - first_tick - 20 * model.seconds_cooled).abs() <= 1
   }
 

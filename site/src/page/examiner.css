@@ -1,8 +1,9 @@
 /* Room is kept for a question, so that one doesn't open below the bottom of the window. */
-.quiz { align-content: start; min-height: 13.5rem; outline: none; }
+.quiz { align-content: start; min-height: 15.5rem; outline: none; }
 .buttons { display: grid; grid-template-columns: repeat(3, 1fr); gap: 0.5rem; }
 .buttons button { padding-inline: 0.3rem; }
-[role="status"] { min-height: 2.4rem; color: #e8e2d8; }
+/* The longest verdict takes five lines. If the page's end moved, a phone's buttons would too. */
+[role="status"] { min-height: 5.9rem; color: #e8e2d8; }
 .practice, .guess { display: block; color: var(--brass); font-weight: 500; }
 
 .candidate { justify-content: start; gap: 0.5rem; padding-inline: 0.5rem; opacity: 1; }

@@ -1,5 +1,6 @@
 // The quiz's panel, and the letters that it pins on the slide.
 import ../picture/eyepiece { Lens }
+import ../quiz/clues { Clue }
 import ../quiz/framing { Round }
 import ../quiz/quiz { Quiz }
 import ../rules/question { Letter, Question }
@@ -30,6 +31,9 @@ pub view Examiner(standing: Quiz) {
       </button>
       if standing.round is not none {
         <button on.click={@requests.push(:close)}>"Done"</button>
+      }
+      if standing.round is some(round) and round.offers_hint() {
+        <button on.click={@requests.push(:hint)}>"Hint"</button>
       }
       if standing.round is some(Round { choice: some(_), .. }) {
         <button on.click={@requests.push(:replay)}>"Replay"</button>
@@ -76,18 +80,36 @@ view Choices(round: Round) {
 }
 
 fn remark(round: Round) -> Text {
-  choice = round.choice else return "Look for the grain that had room to grow its own flat faces."
+  choice = round.choice else return advice(round)
   first = round.question.answer()
   verdict = if choice == first { "Right" } else { "No" }
-  "{verdict}, {first.label} began first. {lesson(round.question)}"
+  said = "{verdict}, {first.label} began first. {what_shapes_show(round)}"
+  if lesson(round.question) is some(more) { "{said} {more}" } else { said }
 }
 
-fn lesson(asked: Question) -> Text {
-  (early, late) = (asked.older().birth.mineral, asked.younger().birth.mineral)
-  if early == late {
-    return "They're the same mineral, so their shapes were the only clue."
+fn advice(round: Round) -> Text {
+  match round.clue?.kind {
+    some(:face) if round.is_hinted => "One has its own flat face along the marked line."
+    some(:inclusion) if round.is_hinted => "One is mostly enclosed by the other."
+    else => "Look for the grain that had room to grow its own flat faces."
+  }
+}
+
+fn what_shapes_show(round: Round) -> Text {
+  Clue { kind, grain } = round.clue else return "The shapes give no clear clue."
+  if not round.is_fair() {
+    return "The shapes mislead here: they point to {grain.label}."
   }
 
+  match kind {
+    :face => "The marked line follows {grain.label}'s own flat faces."
+    :inclusion => "{grain.label} is mostly enclosed by {grain.other().label}."
+  }
+}
+
+fn lesson(asked: Question) -> Text? {
+  (early, late) = (asked.older().birth.mineral, asked.younger().birth.mineral)
+  if early == late { return none }
   if early.hottest < late.hottest {
     return "That's unusual, since {late.name} can start in a hotter melt."
   }

@@ -1,9 +1,12 @@
+import ../growth/magma { Magma }
+import ../helpers { chilled, grain_begun_at, slowly_cooled }
 import ../rules/heat { Heat }
 import ../rules/ingredients { Amounts }
 import ../rules/minerals { Mineral }
 import ../rules/rock { Rock }
+import ../world { World }
 
-fn lesson_for(first: Mineral, second: Mineral) -> Text {
+fn lesson_for(first: Mineral, second: Mineral) -> Text? {
   (cell, warmth) = (198 * 384 + 198, Heat(700))
   var pair = Rock(Amounts { silica: 80, alumina: 10, potash: 10 })
   expect pair.start(first, cell, warmth)
@@ -16,5 +19,65 @@ test "the lesson says whether the order was the usual one" {
   expect lesson_for(:microcline, :quartz) == "Microcline can start in a hotter melt than quartz."
   expect lesson_for(:quartz, :microcline)
     == "That's unusual, since microcline can start in a hotter melt."
-  expect lesson_for(:quartz, :quartz).starts_with("They're the same mineral")
+  expect lesson_for(:quartz, :quartz) is none
+}
+
+// Skips questions until this pair comes up, with the older grain under this letter.
+fn quiz_on(older: Int, younger: Int, letter: Letter, made: Magma) -> Quiz {
+  for seed in 0..10 {
+    var asking = Quiz(seed)
+    while asking.round?.question.pair() != (older, younger) { asking.ask(made.rock, made.crystals) }
+    if asking.round?.question.answer() == letter { return asking }
+  }
+
+  panic("each letter is as likely")
+}
+
+fn remark_on(asking: Quiz) -> Text { remark(asking.round else panic("a question is open")) }
+
+test "a granite's face and its inclusion are each explained after the verdict" {
+  set_time_limit(4m)
+  made = slowly_cooled(:granite).magma
+  var face =
+    quiz_on(grain_begun_at(72, 134, made.rock), grain_begun_at(109, 127, made.rock), :b, made)
+  face.choose(:a)
+  expect (face.right, face.counted) == (0, 1)
+  expect remark_on(face)
+    == "No, B began first. The marked line follows B's own flat faces. Plagioclase can start in a hotter melt than microcline."
+
+  var inclusion =
+    quiz_on(grain_begun_at(286, 213, made.rock), grain_begun_at(268, 207, made.rock), :b, made)
+  inclusion.choose(:b)
+  expect (inclusion.right, inclusion.counted) == (1, 1)
+  expect remark_on(inclusion)
+    == "Right, B began first. B is mostly enclosed by A. Hornblende can start in a hotter melt than plagioclase."
+}
+
+test "a misleading clue is owned up to" {
+  (older, younger) = each((Letter.a, "B"), (Letter.b, "A"))
+  made = chilled(:pegmatite, 0, 6.0).magma
+  var first = Quiz(0)
+  first.ask(made.rock, made.crystals)
+  (plagioclase, microcline) = first.round?.question.pair() else panic("there's one pair")
+  var guess = quiz_on(plagioclase, microcline, older, made)
+  guess.choose(older)
+  expect remark_on(guess)
+    == "Right, {older.label} began first. The shapes mislead here: they point to {younger}. Plagioclase can start in a hotter melt than microcline."
+}
+
+test "with no clue the verdict says so, and speaks of temperatures only for two minerals" {
+  var world = chilled(:pegmatite, 3, 6.0)
+  for _ in 0..2 { world.handle(:ask) }
+  world.handle(:choose(:a))
+  expect remark_on(world.quiz).ends_with(
+    " began first. The shapes give no clear clue. Microcline can start in a hotter melt than muscovite."
+  )
+
+  world = World(Amounts { silica: 1 }, 1)
+  world.advance(8.0, :slow)
+  world.handle(:ask)
+  round = world.quiz.round else panic("two grains of quartz touch")
+  first = round.question.answer()
+  expect remark(Round { ..round, clue: none, choice: first })
+    == "Right, {first.label} began first. The shapes give no clear clue."
 }

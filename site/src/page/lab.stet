@@ -114,7 +114,7 @@ fn draw(world: World) {
     light: polarizer.light,
     lens: world.lens,
     time: F32(world.time),
-    spotlight: Spotlight(world.quiz.round?.question),
+    spotlight: Spotlight(world.quiz.round?.question, world.marks_contact()),
   }
 
   shown = if world.flashback() is some(tick) {

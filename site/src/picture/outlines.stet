@@ -1,6 +1,6 @@
 // Finds the grain under a pixel. Cells are several pixels wide, so this rounds off their corners,
 // and trims each grain to its facets, which makes those perfectly straight.
-import shading { Vec2, fract }
+import shading { Vec2, fract, vec2 }
 import ../rules/rock { no_grain }
 import ../rules/slide
 import ./grains { Grain }
@@ -41,9 +41,36 @@ pub fn find(place: Vec2, owners: [i32], grains: [Grain]) -> Found {
   Found { owner: no_grain, edge }
 }
 
+// How many cells a place is from the middle of the nearest edge that two grains share, up to 2.
+pub fn distance_to_contact(place: Vec2, a: i32, b: i32, owners: [i32]) -> F32 {
+  nearby = owners_around(place, owners)
+  corner = vec2(F32(first_around(place.x)), F32(first_around(place.y)))
+  var distance: F32 = 2
+  for line in 0..span {
+    for step in 1..span {
+      edge = vec2(F32(step), F32(line) + 0.5)
+      if are_both(nearby[line * span + step - 1], nearby[line * span + step], a, b) {
+        distance = min(distance, (corner + edge - place).length())
+      }
+
+      if are_both(nearby[(step - 1) * span + line], nearby[step * span + line], a, b) {
+        distance = min(distance, (corner + vec2(edge.y, edge.x) - place).length())
+      }
+    }
+  }
+
+  distance
+}
+
+fn are_both(one: i32, other: i32, a: i32, b: i32) -> Bool {
+  (one == a and other == b) or (one == b and other == a)
+}
+
+// The first of the five columns or rows that a pixel looks at.
+fn first_around(position: F32) -> Int { position.to_int_clamped(2, slide.width - 3) - 2 }
+
 fn owners_around(place: Vec2, owners: [i32]) -> [i32; span * span] {
-  left = place.x.to_int_clamped(2, slide.width - 3) - 2
-  top = place.y.to_int_clamped(2, slide.width - 3) - 2
+  (left, top) = (first_around(place.x), first_around(place.y))
   var nearby = [i32(no_grain); span * span]
   for index in 0..span * span {
     nearby[index] =

@@ -103,7 +103,8 @@ fn Scene.color_at(self, place: Vec2, pixel: F32, viewing: Viewing) -> Rgb {
 
   // A boundary scatters light, so it shows as a fine dark line.
   lined = soften(color) * mix(0.16, 1, smoothstep(0, 0.06 + pixel * 0.9, found.edge))
-  viewing.spotlight.shine_on(lined, found, pixel)
+  lit = viewing.spotlight.shine_on(lined, found, pixel)
+  viewing.spotlight.mark_contact(lit, place, found, pixel, @owners.items())
 }
 
 // Eases the brightest colors in under white, so that their markings aren't clipped away.

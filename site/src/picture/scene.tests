@@ -1,6 +1,7 @@
 import random
 import ../furnace { Pace }
 import ../growth/mix { Preset }
+import ../helpers
 import ../quiz/framing { Round }
 import ../rules/question { Candidate }
 import ../world { World }
@@ -98,4 +99,51 @@ test "however the slide was heated, a replay never draws the younger grain witho
   }
 
   expect asked > 50
+}
+
+// The middle of each cell edge that a question's grains share.
+fn contact_of(round: Round, magma: Magma) -> List<Vec2> {
+  framing.cells_of(round.question.a, magma.rock).flat_map(cell => {
+    slide.Side.all
+      .filter_map(side => slide.neighbor(cell, side))
+      .filter(other => magma.rock.owners[other] == round.question.b.id)
+      .map(other => slide.middle_of_cell(cell).mix(slide.middle_of_cell(other), 0.5))
+  })
+}
+
+test "the mark runs all along a pair's contact, and nowhere else, on a large screen or a small" {
+  set_time_limit(4m)
+  var world = helpers.chilled(each(Preset.granite, Preset.gabbro), 1, 9.0)
+  scene = Scene(world.magma)
+  pixels_across: F32 = each(330, 1400)
+  for _ in 0..12 {
+    world.handle(:ask)
+    round = world.quiz.round else panic("a question was asked")
+    plain = Viewing {
+      light: Light { filters: :plain, angle: 0, microns: 30 },
+      lens: round.lens,
+      time: 0,
+      spotlight: Spotlight(round.question, false),
+    }
+
+    marked = Viewing { ..plain, spotlight: Spotlight(round.question, true) }
+    pixel = round.lens.cells_per_unit() * 2 / pixels_across
+    contact = contact_of(round, world.magma)
+    for edge in contact {
+      expect List
+        .filled_by(21 * 21, at => edge + vec2(F32(at % 21 - 10), F32(at / 21 - 10)) / 8)
+        .any(place => {
+          color = scene.color_at(place, pixel, marked)
+          color.r > 0.8 and color.b > 0.7 and color.g < 0.2
+        })
+    }
+
+    for grain in [round.question.a, round.question.b] {
+      for cell in framing.cells_of(grain, world.magma.rock) {
+        corner = slide.middle_of_cell(cell) + 0.45
+        if contact.any(edge => (edge - corner).length() < 1.7) { continue }
+        expect scene.color_at(corner, pixel, marked) == scene.color_at(corner, pixel, plain)
+      }
+    }
+  }
 }

@@ -16,6 +16,7 @@ pub data Round {
   pins: [Vec2; 2],
   clue: Clue? = none,
   is_practice: Bool = false,
+  is_hinted: Bool = false,
   choice: Letter? = none,
 }
 
@@ -28,6 +29,8 @@ pub fn Round.is_fair(self) -> Bool {
 
   @clue?.grain == @question.answer()
 }
+
+pub fn Round.offers_hint(self) -> Bool { @is_fair() and @choice is none }
 
 // The place where the older grain began is inside the ring, and each letter is on its own grain.
 pub spec fn Round.is_framed(self, rock: Rock) -> Bool {
@@ -42,7 +45,7 @@ pub spec fn Round.is_framed(self, rock: Rock) -> Bool {
 pub fn frame(one: Question, rock: Rock, cells: [List<Cell>]) -> Round? {
   proved require one.is_about(rock) and are_cells_by_grain(cells, rock)
   claim if result is some(round) {
-    round.question == one and round.choice is none and round.is_framed(rock)
+    round.question == one and round.choice is none and not round.is_hinted and round.is_framed(rock)
   }
 
   // Placing the letters is slow, so the lens is also tried before that.

@@ -28,7 +28,7 @@ pub fn pick(
   marks: Map<Pair, Mark>,
   edit rng: Rng,
 ) -> Round? {
-  claim if result is some(round) { is_sound(round, rock) and round.choice is none }
+  claim if result is some(round) { is_sound(round, rock) and round.choice is none and not round.is_hinted }
 
   cells = framing.cells_by_grain(rock)
   shapes = shapes_of(cells, rock, crystals)

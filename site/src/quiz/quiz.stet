@@ -24,6 +24,8 @@ pub type Quiz {
   claim if @round is some(open) and open.choice is none {
     open.is_practice == @marks.has(open.question.pair())
   }
+  // A hint never points the wrong way.
+  claim if @round is some(open) and open.is_hinted { open.is_fair() }
   // No question is counted twice, or before it's answered.
   claim @right <= @counted
   claim @counted + Int(@round is some(Round { choice: none, .. })) <= @asked.size
@@ -38,7 +40,10 @@ pub fn Quiz.new(seed: Int) -> Quiz {
 pub fn Quiz.ask(edit self, rock: Rock, crystals: [Crystal]) {
   claim @right == old @right and @counted == old @counted and identical(@marks, old @marks)
   claim identical(@round, old @round)
-    or (@round is some(round) and round.choice is none and picking.is_sound(round, rock))
+    or (@round is some(round)
+      and round.choice is none
+      and not round.is_hinted
+      and picking.is_sound(round, rock))
 
   picked = picking.pick(rock, crystals, @asked, @marks, edit @rng) else return
   @asked.push(picked)
@@ -82,6 +87,16 @@ pub fn Quiz.choose(edit self, letter: Letter) {
   @marks[current.question.pair()] = if is_right { :right } else { :wrong }
   @counted += 1
   if is_right { @right += 1 }
+}
+
+pub fn Quiz.hint(edit self) {
+  claim if old @round is some(open) and open.is_fair() and open.choice is none {
+    identical(self, Quiz { ..old self, round: Round { ..open, is_hinted: true } })
+  } else {
+    identical(self, old self)
+  }
+
+  if edit @round is some(open) and open.offers_hint() { open.is_hinted = true }
 }
 
 pub fn Quiz.close(edit self) {

@@ -135,13 +135,16 @@ test "a skipped pair comes before practice, but never twice running" {
   expect score(world) == (2, 2)
 }
 
-test "a granite's first 20 questions are fair, and begin with faces and inclusions in turn" {
+test "a granite's first 20 questions are fair, with faces and inclusions in turn, and free hints" {
   set_time_limit(2m)
   var world = slowly_cooled(:granite), kinds = List<Text>()
   for _ in 0..20 {
     round = ask(edit world)
     expect round.is_fair()
     kinds.push(round.clue?.kind.name else "none")
+    expect round.offers_hint() and not round.is_hinted and not world.marks_contact()
+    world.handle(:hint)
+    expect world.quiz.round?.is_hinted == true and world.marks_contact()
     answer(edit world, rightly: true)
   }
 
@@ -163,7 +166,9 @@ test "a misleading face makes a guess, which has its replay but no score, and th
     is clues.Reading { contact: 45, on_faces: 7, .. }
   expect 39 <= shapes[younger.id].against(shapes[older.id]).on_faces <= 41
   expect round.clue == clues.Clue { kind: :face, grain: round.question.answer().other() }
-  expect not round.is_fair() and not round.is_practice
+  expect not round.is_fair() and not round.is_practice and not round.offers_hint()
+  world.handle(:hint)
+  expect not world.marks_contact()
 
   answer(edit world, rightly: each(true, false))
   expect world.flashback() is not none and score(world) == (0, 0)
@@ -194,7 +199,7 @@ test "a guess that grows a clue scores if it was skipped, but never if it was an
   again = ask(edit world)
   answer(edit world, rightly: true)
   expect again.question.pair() == guess.question.pair() and guess.clue is none and again.is_fair()
-  expect again.is_practice == was_answered
+  expect again.is_practice == was_answered and again.offers_hint()
   expect score(world) == if was_answered { (0, 0) } else { (1, 1) }
 }
 
