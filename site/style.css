@@ -53,6 +53,7 @@ p { margin: 0; }
 
 .panel { display: flex; flex-direction: column; gap: 0.9rem; padding: 0.9rem 0; }
 .panel section { display: grid; gap: 0.5rem; padding-top: 0.7rem; border-top: 1px solid #2a2729; }
+.references { grid-template-columns: 1fr 1fr; }
 .reading section:first-child { border: 0; }
 .panel .muted, header .muted { font-size: 0.8rem; }
 .segmented { display: flex; width: 100%; }
@@ -82,6 +83,7 @@ canvas.on-ring { cursor: grab; }
 .no-gpu { position: absolute; inset: 0; display: grid; place-items: center; pointer-events: none; }
 figcaption { min-height: 2.6rem; margin: 0; color: #d9d2c7; font-size: 0.9rem; line-height: 1.3; text-align: center; }
 
+.order { width: min(36rem, 100vw - 1rem); max-width: none; }
 .guide { width: min(58rem, 100vw - 1rem); max-width: none; }
 .guide h2 { align-items: center; margin: 0.8rem 0 0.4rem; }
 .guide h2:first-child { margin-top: 0; }

@@ -3,6 +3,7 @@ import widgets/toasts
 import widgets/tooltips
 import ./page/cooling { Cooling }
 import ./page/examiner { Examiner, Pins }
+import ./page/growth_order { GrowthOrder }
 import ./page/guide { Guide }
 import ./page/lab
 import ./page/microscope { Microscope }
@@ -24,7 +25,12 @@ view Page() {
     <div class="panel making">
       <Mixer/>
       <Cooling/>
-      if lab.latest is some(census) { <Guide counted={census}/> }
+      if lab.latest is some(census) {
+        <section class="references">
+          <GrowthOrder bars={lab.bars}/>
+          <Guide counted={census}/>
+        </section>
+      }
     </div>
     <div class="panel reading">
       if lab.latest is some(census) { <Progress census={census}/> }

@@ -673,6 +673,37 @@ test "the field guide has the recipes, and its account adds up" {
   expect tab.count(css("dialog")) == 0
 }
 
+test "the order of growth draws each mineral's times to its scale, on a phone and by keyboard too" {
+  set_time_limit(4m)
+  tab = open_unlit()
+  tab.resize(each(320, 1280), 720)
+  solidify(tab)
+  tab.press_in("Order of growth", "enter")
+  names = tab.texts(css(".bars span"))
+  expect names == ["Hornblende", "Biotite", "Plagioclase", "Microcline", "Muscovite", "Quartz"]
+  expect tab.texts(css(".scale span")) == ["0", "10", "20", "30", "40", "50"]
+  labels = tab.bounding_boxes(css(".scale span")).map(box => box.x + box.width / 2.0)
+  bars = tab.bounding_boxes(css(".bars i"))
+  for index, words in tab.texts(css(".bars small")) {
+    [from, "to", to, "s"] = words.words().list() else panic("a bar has both times")
+    for (time, x) in [(from, bars[index].x), (to, bars[index].x + bars[index].width)] {
+      seconds = time.to_float() else panic("it's a number")
+      expect (labels[0] + (labels[5] - labels[0]) * seconds / 50.0 - x).abs() < 1.0
+    }
+  }
+
+  expect not tab.overflows_horizontally(css("dialog"))
+  expect tab.bounding_box(css("dialog")).x >= 0.0
+  tab.press("escape")
+  expect tab.count(css("dialog")) == 0 and tab.is_focused("Order of growth")
+
+  tab.click("Hold")
+  tab.click("Granite")
+  wait(500ms)
+  tab.click("Order of growth")
+  expect tab.is_visible("There are no grains on the slide.") and tab.count(css(".bars")) == 0
+}
+
 test "a quench lasts only until the next melt is poured" {
   set_time_limit(2m)
   tab = open_unlit()

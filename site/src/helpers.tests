@@ -24,3 +24,12 @@ pub fn chilled(preset: Preset, seed: Int, seconds: F64) -> World {
 pub fn grain_begun_at(x: Int, y: Int, made: Rock) -> Int {
   made.grains.find_where(grain => grain.birth.seed == y * 384 + x) else panic("a grain began there")
 }
+
+// Holds the torch on the first cell of quartz, until there's none.
+pub fn melt_all_quartz(edit world: World) {
+  loop {
+    made = world.magma.rock
+    cell = made.owners.find_where(id => id >= 0 and made.grains[id].birth.mineral is :quartz) else return
+    world.advance(1.0, :hold, jet: Jet { place: slide.middle_of_cell(cell), is_hot: true })
+  }
+}

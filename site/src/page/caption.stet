@@ -21,6 +21,8 @@ pub fn of_cell(magma: Magma, cell: Cell) -> Text {
 }
 
 // Two decimals are enough to tell any two ticks apart.
-pub fn time_of(tick: Int) -> Text { "{(F64(tick) * tick_seconds).to_fixed(2)} s" }
+pub fn seconds_of(tick: Int) -> Text { (F64(tick) * tick_seconds).to_fixed(2) }
+
+pub fn time_of(tick: Int) -> Text { "{seconds_of(tick)} s" }
 
 expect time_of(247) == "12.35 s"

@@ -48,7 +48,7 @@ fn account_for(ingredient: Ingredient, counted: Census) -> Account {
 pub view Guide(counted: Census) {
   var is_open = false
 
-  <section><button on.click={@is_open = true}>"Field guide"</button></section>
+  <button on.click={@is_open = true}>"Field guide"</button>
   if @is_open {
     <dialog.Dialog class="guide" aria-label="The minerals" on.close={@is_open = false}>
       <h2>"The minerals" <button class="small" on.click={@is_open = false}>"Close"</button></h2>

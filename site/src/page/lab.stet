@@ -9,6 +9,7 @@ import ../picture/scene { Scene, Viewing }
 import ../picture/spotlight { Spotlight }
 import ../quiz/quiz { Quiz }
 import ../rules/slide
+import ../timeline { Bar }
 import ../world { World }
 import ./caption
 import ./cooling
@@ -27,6 +28,7 @@ const census_interval = 200.0
 pub var standing = Quiz(0)
 pub var lens = Lens {}
 pub var latest: Census? = none
+pub var bars: List<Bar> = []
 pub var words = ""
 
 // The world is a local, since a var's lists would be copied at every frame. It keeps nothing on the
@@ -75,6 +77,7 @@ fn report(world: World) {
   counted = Census(world.magma)
   @words = describe(world, counted)
   @latest = counted
+  @bars = timeline.bars_of(world.magma.rock)
 }
 
 fn describe(world: World, counted: Census) -> Text {
