@@ -27,7 +27,7 @@ view Page() {
       <Cooling/>
       if lab.latest is some(census) {
         <section class="references">
-          <GrowthOrder bars={lab.bars}/>
+          <GrowthOrder bars={lab.bars} tallies={lab.tallies}/>
           <Guide counted={census}/>
         </section>
       }

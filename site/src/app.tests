@@ -704,6 +704,37 @@ test "the order of growth draws each mineral's times to its scale, on a phone an
   expect tab.is_visible("There are no grains on the slide.") and tab.count(css(".bars")) == 0
 }
 
+// The times of the bars, and the lines of evidence.
+fn read_order(tab: BrowserTab) -> (List<Text>, List<Text>) {
+  wait(500ms)
+  tab.click("Order of growth")
+  expect tab.is_visible("Your evidence")
+  read = (tab.texts(css(".bars small")), tab.texts(css(".evidence li")))
+  tab.click("Close")
+  read
+}
+
+test "the evidence gains a line only with an answer, and the quiz leaves the chart alone" {
+  set_time_limit(4m)
+  tab = open_unlit()
+  solidify(tab)
+  (times, lines) = read_order(tab)
+  expect times.size == 6 and lines.is_empty()
+  tab.click("Ask me")
+  expect read_order(tab) == (times, lines)
+
+  // This is read while the replay has the slide wound back.
+  tab.click("Grain A")
+  (replayed, answered) = read_order(tab)
+  first = tab.texts(css(".first span"))[0]
+  second = tab.texts(css(".candidate span")).filter(name => name != first)[0]
+  expect replayed == times and answered == ["{first} before {second.lower_ascii()}: 1, after: 0"]
+
+  tab.click("Hold")
+  tab.click("Pour this mix")
+  expect read_order(tab) is ([], [])
+}
+
 test "a quench lasts only until the next melt is poured" {
   set_time_limit(2m)
   tab = open_unlit()

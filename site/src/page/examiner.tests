@@ -1,5 +1,6 @@
 import ../growth/magma { Magma }
 import ../helpers { chilled, grain_begun_at, slowly_cooled }
+import ../quiz/evidence
 import ../rules/heat { Heat }
 import ../rules/ingredients { Amounts }
 import ../rules/minerals { Mineral }
@@ -44,6 +45,23 @@ test "a granite's face and its inclusion are each explained after the verdict" {
   expect (face.right, face.counted) == (0, 1)
   expect remark_on(face)
     == "No, B began first. The marked line follows B's own flat faces. Plagioclase can start in a hotter melt than microcline."
+
+  // The pair counts as evidence by its true order, and just once.
+  line = "Plagioclase before microcline: 1, after: 0"
+  expect evidence.tallies_of(face.marks, made.rock).map(tally => tally.words()) == [line]
+
+  // It would be practice only after all the others, so those are melted away.
+  pair = face.round?.question.pair() else panic("a question is open")
+  var bare = copy made.rock
+  hot = Heat(1300)
+  for cell, id in made.rock.owners {
+    if id != pair.0 and id != pair.1 { _ = bare.melt(cell, hot) }
+  }
+
+  face.ask(bare, made.crystals)
+  face.choose(:b)
+  expect face.round?.is_practice == true and face.round?.question.pair() == pair
+  expect evidence.tallies_of(face.marks, bare).map(tally => tally.words()) == [line]
 
   var inclusion =
     quiz_on(grain_begun_at(286, 213, made.rock), grain_begun_at(268, 207, made.rock), :b, made)

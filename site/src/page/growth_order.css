@@ -1,5 +1,6 @@
 h2 { align-items: center; margin-bottom: 0.4rem; }
-ol { margin: 0; padding: 0; list-style: none; }
+h3 { margin: 1rem 0 0.3rem; font-size: 1.1rem; font-weight: 500; }
+ol, ul { margin: 0; padding: 0; list-style: none; }
 
 /* The margins leave room for the first and last labels, which are centered on the scale's ends. */
 .bars, .scale { margin: 0 0.8rem; font-variant-numeric: tabular-nums; }

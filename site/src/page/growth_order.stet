@@ -1,10 +1,11 @@
-// A dialog with a chart of when each mineral grew.
+// A dialog with a chart of when each mineral grew, and what the quiz has shown of their order.
 import widgets/dialog
 import ../growth/magma { ticks_per_second }
+import ../quiz/evidence { Tally }
 import ../timeline { Bar, Scale }
 import ./caption
 
-pub view GrowthOrder(bars: List<Bar>) {
+pub view GrowthOrder(bars: List<Bar>, tallies: List<Tally>) {
   var is_open = false
 
   <button on.click={@is_open = true}>"Order of growth"</button>
@@ -15,6 +16,14 @@ pub view GrowthOrder(bars: List<Bar>) {
         <button class="small" on.click={@is_open = false}>"Close"</button>
       </h2>
       if bars.is_empty() { <p>"There are no grains on the slide."</p> } else { <Chart bars={bars}/> }
+      <h3>"Your evidence"</h3>
+      if tallies.is_empty() {
+        <p class="muted">"None yet. It comes from scored questions about two different minerals."</p>
+      } else {
+        <ul class="evidence">
+          for tally in tallies key (tally.upper, tally.lower) { <li>{tally.words()}</li> }
+        </ul>
+      }
     </dialog.Dialog>
   }
 }

@@ -7,6 +7,7 @@ import ../growth/mix
 import ../picture/eyepiece { Lens }
 import ../picture/scene { Scene, Viewing }
 import ../picture/spotlight { Spotlight }
+import ../quiz/evidence { Tally }
 import ../quiz/quiz { Quiz }
 import ../rules/slide
 import ../timeline { Bar }
@@ -29,6 +30,7 @@ pub var standing = Quiz(0)
 pub var lens = Lens {}
 pub var latest: Census? = none
 pub var bars: List<Bar> = []
+pub var tallies: List<Tally> = []
 pub var words = ""
 
 // The world is a local, since a var's lists would be copied at every frame. It keeps nothing on the
@@ -78,6 +80,7 @@ fn report(world: World) {
   @words = describe(world, counted)
   @latest = counted
   @bars = timeline.bars_of(world.magma.rock)
+  @tallies = evidence.tallies_of(world.quiz.marks, world.magma.rock)
 }
 
 fn describe(world: World, counted: Census) -> Text {

@@ -7,6 +7,7 @@ import ../picture/eyepiece { field_radius }
 import ../rules/slide
 import ../world { World }
 import ./clues
+import ./evidence
 
 // A letter is at most 8% of the eyepiece across, and the eyepiece runs from -1 to 1.
 const letter_radius: F32 = 0.08
@@ -172,6 +173,7 @@ test "a misleading face makes a guess, which has its replay but no score, and th
 
   answer(edit world, rightly: each(true, false))
   expect world.flashback() is not none and score(world) == (0, 0)
+  expect evidence.tallies_of(world.quiz.marks, world.magma.rock).is_empty()
   expect ask(edit world).is_practice
 }
 
