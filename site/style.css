@@ -87,4 +87,5 @@ figcaption { min-height: 2.6rem; margin: 0; color: #d9d2c7; font-size: 0.9rem; l
 .guide { width: min(58rem, 100vw - 1rem); max-width: none; }
 .guide h2 { align-items: center; margin: 0.8rem 0 0.4rem; }
 .guide h2:first-child { margin-top: 0; }
+.clues { display: grid; grid-template-columns: repeat(auto-fit, minmax(14rem, 1fr)); gap: 0.5rem 1.5rem; }
 .guide td, .guide th { height: auto; padding-block: 0.3rem; }

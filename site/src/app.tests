@@ -640,7 +640,7 @@ test "on a phone, a guess's longer verdict moves no button either" {
   expect heights.size == 1 and misled > 0
 }
 
-test "the field guide has the recipes, and its account adds up" {
+test "the field guide has the recipes and the clues, and its account adds up" {
   set_time_limit(2m)
   tab = open_unlit()
   wait(1s)
@@ -655,6 +655,9 @@ test "the field guide has the recipes, and its account adds up" {
     "Muscovite | 4 Si + 4 Al + 1 K + 3 H₂O | 780 to 560 °C | 10% Al",
     "Quartz | 12 Si | 710 to 540 °C | 45% Si",
   ]
+
+  expect tab.texts(css(".clues strong")).map(title => Text(title.trim()))
+    == ["A face.", "An inclusion.", "Why shapes can mislead."]
 
   units = tab.texts(css(".accounts td")).filter_map(text => text.replace(",", "").to_int())
   expect units.size == 18 and units[2] * 14 == units[5] * 63

@@ -1,4 +1,4 @@
-// A dialog with each mineral's rules, and an account of every unit that was poured.
+// A dialog with each mineral's rules, the clues to their order, and an account of every unit that was poured.
 import fields
 import extra/data_table { column }
 import widgets/dialog
@@ -53,11 +53,35 @@ pub view Guide(counted: Census) {
     <dialog.Dialog class="guide" aria-label="The minerals" on.close={@is_open = false}>
       <h2>"The minerals" <button class="small" on.click={@is_open = false}>"Close"</button></h2>
       <Entries/>
+      <Clues/>
       <h2>"Where every unit is"</h2>
       <Accounts counted={counted}/>
       <p class="muted">"Even a solid rock keeps a little melt, as a film between its grains."</p>
     </dialog.Dialog>
   }
+}
+
+view Clues() {
+  <h2>"Clues to which began first"</h2>
+  <div class="clues">
+    <p>
+      <strong>"A face. "</strong>
+      "A crystal with room grows flat faces, and a later one has to fit against them. So if the "
+      "line where two grains meet follows the faces of just one, that one probably began first."
+    </p>
+    <p>
+      <strong>"An inclusion. "</strong>
+      "A crystal can only grow around something that's already there. So a grain that's mostly "
+      "enclosed by another probably began first."
+    </p>
+    <p>
+      <strong>"Why shapes can mislead. "</strong>
+      "They show which grain reached a place first, and not which began first. An early grain that "
+      "grows slowly, or from far off, can wrap around a later one. Two that grow at once may leave "
+      "no clue, and melting wears faces away. The quiz scores you only where the shapes point to "
+      "the grain that really began first."
+    </p>
+  </div>
 }
 
 view Entries() {
