@@ -29,7 +29,8 @@ pub fn grain_begun_at(x: Int, y: Int, made: Rock) -> Int {
 pub fn melt_all_quartz(edit world: World) {
   loop {
     made = world.magma.rock
-    cell = made.owners.find_where(id => id >= 0 and made.grains[id].birth.mineral is :quartz) else return
+    cell =
+      made.owners.find_where(id => id >= 0 and made.grains[id].birth.mineral is :quartz) else return
     world.advance(1.0, :hold, jet: Jet { place: slide.middle_of_cell(cell), is_hot: true })
   }
 }

@@ -28,6 +28,16 @@ pub fn bars_of(made: Rock) -> List<Bar> {
 
   var bars: List<Bar?> = List.filled(Mineral.all.size, none)
   for cell, id in made.owners {
+    invariant bars.size == Mineral.all.size
+    invariant every index, found in bars {
+      if found is some(bar) { Int(bar.mineral) == index and bar.is_tight(made) }
+    }
+
+    invariant every seen, owner in made.owners[..cell] {
+      owner == no_grain
+        or (bars[Int(made.grains[owner].birth.mineral)] is some(bar) and bar.spans(seen, made))
+    }
+
     if id == no_grain { continue }
     birth = made.grains[id].birth
     if edit bars[Int(birth.mineral)] is some(bar) {
@@ -42,7 +52,12 @@ pub fn bars_of(made: Rock) -> List<Bar> {
     }
   }
 
-  bars.filter_map(bar => bar).sorted_by(bar => (bar.from, Int(bar.mineral)))
+  present = bars.filter_map(bar => bar)
+  prove every later in 0..present.size {
+    every earlier in 0..later { Int(present[earlier].mineral) < Int(present[later].mineral) }
+  }
+
+  present.sorted_by(bar => (bar.from, Int(bar.mineral)))
 }
 
 spec fn Bar.has(self, cell: Int, made: Rock) -> Bool {

@@ -25,13 +25,22 @@ pub type World {
 }
   // An open question is about this rock as it is now, and its replay will agree with its answer.
   claim if @quiz.round is some(round) { picking.is_sound(round, @magma.rock) }
+  // Its clue is the one that the slide shows.
+  claim if @quiz.round is some(round) {
+    round.clue == picking.clue_on_slide(round.question, @magma.rock, @magma.crystals)
+  }
+  // Each answered pair is two of this rock's grains, the older first, as the evidence takes it.
+  claim every pair, _ in @quiz.marks {
+    0 <= pair.0 < pair.1 < @magma.rock.grains.size
+      and @magma.rock.grains[pair.0].birth.tick < @magma.rock.grains[pair.1].birth.tick
+  }
   // A replay would give the answer away, so there's one only for a question that's been answered.
   claim if @replay is not none { @quiz.round is some(round) and round.choice is not none }
   // A replay is seen through its question's lens throughout, so the older grain begins in view.
   claim if @replay is not none { @quiz.round is some(round) and identical(@lens, round.lens) }
 
 pub fn World.new(parts: Amounts, seed: Int) -> World {
-  claim result.quiz.round is none and result.quiz.counted == 0
+  claim result.quiz.round is none and result.quiz.counted == 0 and result.quiz.marks.is_empty()
   claim every parcel in 0..slide.parcel_count {
     if slide.is_poured[parcel] { result.magma.rock.pools[parcel] == mix.pool_of(parts) }
   }
@@ -110,6 +119,9 @@ pub fn World.flashback(self) -> Int? {
 
 // Whether the picture marks where the open question's two grains touch.
 pub fn World.marks_contact(self) -> Bool {
+  claim if result { @flashback() is none }
+  claim if result and @quiz.round is some(round) and round.choice is none { round.is_fair() }
+
   round = @quiz.round else return false
   if round.choice is none { round.is_hinted } else { @flashback() is none }
 }

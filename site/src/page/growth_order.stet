@@ -15,10 +15,16 @@ pub view GrowthOrder(bars: List<Bar>, tallies: List<Tally>) {
         <span id="order-title">"Order of growth"</span>
         <button class="small" on.click={@is_open = false}>"Close"</button>
       </h2>
-      if bars.is_empty() { <p>"There are no grains on the slide."</p> } else { <Chart bars={bars}/> }
+      if bars.is_empty() {
+        <p>"There are no grains on the slide."</p>
+      } else {
+        <Chart bars={bars}/>
+      }
       <h3>"Your evidence"</h3>
       if tallies.is_empty() {
-        <p class="muted">"None yet. It comes from scored questions about two different minerals."</p>
+        <p class="muted">
+          "None yet. It comes from scored questions about two different minerals."
+        </p>
       } else {
         <ul class="evidence">
           for tally in tallies key (tally.upper, tally.lower) { <li>{tally.words()}</li> }
@@ -46,7 +52,9 @@ view Chart(bars: List<Bar>) {
   </ol>
   <div class="scale" aria-hidden="true">
     for seconds in @scale.labels() {
-      <span style.left="{@scale.percent_across(seconds * ticks_per_second)}%">{seconds.with_commas()}</span>
+      <span style.left="{@scale.percent_across(seconds * ticks_per_second)}%">
+        {seconds.with_commas()}
+      </span>
     }
   </div>
   <p class="muted unit">"Seconds since the melt was poured"</p>

@@ -1,4 +1,5 @@
-// A dialog with each mineral's rules, the clues to their order, and an account of every unit that was poured.
+// A dialog with each mineral's rules, the clues to their order, and an account of every unit that
+// was poured.
 import fields
 import extra/data_table { column }
 import widgets/dialog

@@ -27,7 +27,14 @@ pub fn Spotlight.shine_on(self, color: Rgb, found: Found, pixel: F32) -> Rgb {
 
 // The mark follows the drawn boundary, which can be a cell from the true one. It's the same on both
 // sides, so that it favors neither grain.
-pub fn Spotlight.mark_contact(self, color: Rgb, place: Vec2, found: Found, pixel: F32, owners: [i32]) -> Rgb {
+pub fn Spotlight.mark_contact(
+  self,
+  color: Rgb,
+  place: Vec2,
+  found: Found,
+  pixel: F32,
+  owners: [i32],
+) -> Rgb {
   if not @marks_contact { return color }
   if found.owner != @a and found.owner != @b and found.owner != no_grain { return color }
   along = smoothstep(1.6, 1.3, outlines.distance_to_contact(place, @a, @b, owners))

@@ -84,7 +84,24 @@ fn Reading.has_face(self, other: Reading) -> Bool {
 
 pub fn between(a: Shape, b: Shape) -> Clue? { judge(a.against(b), b.against(a)) }
 
+// Swapping the letters never changes which grain a clue points to.
+pub proof fn letters_dont_matter(a: Reading, b: Reading) {
+  require a.contact == b.contact
+  claim judge(b, a) == judge(a, b).map(clue => Clue { ..clue, grain: clue.grain.other() })
+}
+
 fn judge(a: Reading, b: Reading) -> Clue? {
+  // These are README.md's lines, for a clue that points to A. The lemma above gives B the same.
+  spec encloses_a = 5 * a.contact >= 3 * a.outline
+  spec encloses_b = 5 * b.contact >= 3 * b.outline
+  claim (result == Clue { kind: :inclusion, grain: :a })
+    == (a.contact >= 10 and encloses_a and not encloses_b)
+  claim (result == Clue { kind: :face, grain: :a })
+    == (a.contact >= 10
+      and encloses_a == encloses_b
+      and 3 * a.on_faces >= 2 * a.contact
+      and 3 * a.on_faces >= 3 * b.on_faces + a.contact)
+
   if a.contact < least_contact { return none }
   if a.is_enclosed() != b.is_enclosed() {
     return Clue { kind: :inclusion, grain: if a.is_enclosed() { :a } else { :b } }

@@ -27,6 +27,13 @@ pub fn tallies_of(marks: Map<Pair, Mark>, made: Rock) -> List<Tally> {
     }
   }
 
+  // The lines go in the range chart's order, and none is repeated.
+  claim every index in 1..result.size {
+    (above, below) = (result[index - 1], result[index])
+    Int(above.upper) < Int(below.upper)
+      or (above.upper == below.upper and Int(above.lower) < Int(below.lower))
+  }
+
   var tallies = List<Tally>()
   for upper in Mineral.all {
     for lower in Mineral.all {

@@ -28,7 +28,10 @@ pub fn pick(
   marks: Map<Pair, Mark>,
   edit rng: Rng,
 ) -> Round? {
-  claim if result is some(round) { is_sound(round, rock) and round.choice is none and not round.is_hinted }
+  claim if result is some(round) { round.clue == clue_on_slide(round.question, rock, crystals) }
+  claim if result is some(round) {
+    is_sound(round, rock) and round.choice is none and not round.is_hinted
+  }
 
   cells = framing.cells_by_grain(rock)
   shapes = shapes_of(cells, rock, crystals)
@@ -61,6 +64,11 @@ pub fn pick(
 // Each grain's shape, in the order of the rock's history.
 pub fn shapes_of(cells: [List<Cell>], rock: Rock, crystals: [Crystal]) -> List<Shape> {
   List.filled_by(cells.size, id => Shape(id, cells[id], rock.owners, crystals[id].facets.faces))
+}
+
+// What the two grains' shapes say as they are now.
+pub spec fn clue_on_slide(one: Question, rock: Rock, crystals: [Crystal]) -> Clue? {
+  clue_of(one, shapes_of(framing.cells_by_grain(rock), rock, crystals))
 }
 
 fn clue_of(one: Question, shapes: [Shape]) -> Clue? {
