@@ -104,6 +104,9 @@ fn is_in_view(cell: Cell, lens: Lens, pins: [Vec2]) -> Bool {
 // Many contacts may be tried for one question, so the slide is sorted into its grains just once.
 pub fn cells_by_grain(rock: Rock) -> List<List<Cell>> {
   claim are_cells_by_grain(result, rock)
+  claim every id, own in result {
+    own == range_list(0, slide.cell_count).filter(cell => rock.owners[cell] == id)
+  }
 
   var cells = List.filled(rock.grains.size, List<Cell>())
   for cell in 0..slide.cell_count {

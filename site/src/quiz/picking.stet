@@ -71,6 +71,17 @@ pub spec fn clue_on_slide(one: Question, rock: Rock, crystals: [Crystal]) -> Clu
   clue_of(one, shapes_of(framing.cells_by_grain(rock), rock, crystals))
 }
 
+// Whatever their records say, two slides with the same cells and facets have the same shapes.
+pub proof fn shapes_ignore_the_record(one: Rock, other: Rock, crystals: [Crystal]) {
+  require one.owners == other.owners and one.grains.size == other.grains.size == crystals.size
+  claim if framing.cells_by_grain(one) returns cells
+      and framing.cells_by_grain(other) returns other_cells
+      and shapes_of(cells, one, crystals) returns shapes
+      and shapes_of(other_cells, other, crystals) returns other_shapes {
+    shapes == other_shapes
+  }
+}
+
 fn clue_of(one: Question, shapes: [Shape]) -> Clue? {
   clues.between(shapes[one.a.id], shapes[one.b.id])
 }
