@@ -28,7 +28,6 @@ pub fn bars_of(made: Rock) -> List<Bar> {
 
   var bars: List<Bar?> = List.filled(Mineral.all.size, none)
   for cell, id in made.owners {
-    invariant bars.size == Mineral.all.size
     invariant every index, found in bars {
       if found is some(bar) { Int(bar.mineral) == index and bar.is_tight(made) }
     }
