@@ -1,4 +1,3 @@
-import arrays
 import random
 import shading { vec2 }
 import ../furnace { Jet }
@@ -46,7 +45,8 @@ test "a granite has a face, an inclusion and a contact with no clue" {
   made = slowly_cooled(:granite).magma
   shapes = shapes_in(made)
   seeds = [(72, 134), (109, 127), (286, 213), (268, 207), (130, 178), (145, 164)]
-  [a, b, c, d, e, f] = arrays.map(seeds, ((x, y)) => shapes[grain_begun_at(x, y, made.rock)])
+  [a, b, c, d, e, f] =
+    seeds.map(((x, y)) => shapes[grain_begun_at(x, y, made.rock)]) else panic("there are six")
 
   expect a.against(b) is Reading { contact: 38, on_faces: 38, .. }
   expect b.against(a) is Reading { contact: 38, on_faces: 4, .. }
@@ -76,7 +76,8 @@ test "an outline includes the melt and the slide's edge, and a clue ignores whic
     }
   }
 
-  [a, b] = arrays.map([block, layer], id => Shape(id, cells[id], owners, octagon))
+  a = Shape(block, cells[block], owners, octagon)
+  b = Shape(layer, cells[layer], owners, octagon)
   expect a.against(b) == Reading { outline: 36, contact: 14, on_faces: 14 }
 
   // Three cells are near its left or its upper left face, and two are near its top.
