@@ -416,6 +416,7 @@ fn grow_pegmatite(tab: BrowserTab) {
 }
 
 const guess_line = "The shapes can't settle this one, so it doesn't count."
+const prompt = "Look for a grain's own flat faces, or for one grain inside the other."
 
 test "a guess and a pair that's been answered each say so, and don't count, until a new melt" {
   set_time_limit(4m)
@@ -434,6 +435,7 @@ test "a guess and a pair that's been answered each say so, and don't count, unti
   for _ in 0..12 {
     (opened_as_practice, is_guess) = (tab.is_visible(practice), tab.is_visible(guess_line))
     expect opened_as_practice or tab.is_visible("Hint") != is_guess
+    expect tab.texts(css(".quiz p span")) == [if is_guess { "" } else { prompt }]
     tab.click("Grain A")
     wait(500ms)
     pair = tab.texts(css(".candidate small")).sorted()

@@ -44,7 +44,7 @@ pub view Examiner(standing: Quiz) {
       <p role="status" class="muted">
         if round.is_practice {
           <strong class="practice">"Practice: you've answered this pair already."</strong>
-        } else if not round.is_fair() {
+        } else if is_called_a_guess(round) {
           <strong class="guess">"The shapes can't settle this one, so it doesn't count."</strong>
         }
         <span>{remark(round)}</span>
@@ -79,6 +79,8 @@ view Choices(round: Round) {
   }
 }
 
+fn is_called_a_guess(round: Round) -> Bool { not round.is_practice and not round.is_fair() }
+
 fn remark(round: Round) -> Text {
   choice = round.choice else return advice(round)
   first = round.question.answer()
@@ -88,10 +90,11 @@ fn remark(round: Round) -> Text {
 }
 
 fn advice(round: Round) -> Text {
+  if is_called_a_guess(round) { return "" }
   match round.clue?.kind {
     some(:face) if round.is_hinted => "One has its own flat face along the marked line."
     some(:inclusion) if round.is_hinted => "One is mostly enclosed by the other."
-    else => "Look for the grain that had room to grow its own flat faces."
+    else => "Look for a grain's own flat faces, or for one grain inside the other."
   }
 }
 
@@ -102,7 +105,7 @@ fn what_shapes_show(round: Round) -> Text {
   }
 
   match kind {
-    :face => "The marked line follows {grain.label}'s own flat faces."
+    :face => "They meet along {grain.label}'s own flat faces."
     :inclusion => "{grain.label} is mostly enclosed by {grain.other().label}."
   }
 }

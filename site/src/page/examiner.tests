@@ -36,6 +36,30 @@ fn quiz_on(older: Int, younger: Int, letter: Letter, made: Magma) -> Quiz {
 
 fn remark_on(asking: Quiz) -> Text { remark(asking.round else panic("a question is open")) }
 
+const prompt = "Look for a grain's own flat faces, or for one grain inside the other."
+
+test "a face and an inclusion open with the same prompt" {
+  set_time_limit(4m)
+  var world = slowly_cooled(:granite)
+  for kind in [clues.Kind.face, :inclusion] {
+    world.handle(:ask)
+    expect world.quiz.round?.clue?.kind == kind and remark_on(world.quiz) == prompt
+  }
+}
+
+test "a guess has no prompt, until it comes back as practice" {
+  var world = chilled(:pegmatite, 0, 6.0)
+  world.handle(:ask)
+  guess = world.quiz.round else panic("there's one pair")
+  expect is_called_a_guess(guess) and remark(guess) == ""
+
+  world.handle(:choose(:a))
+  world.handle(:ask)
+  again = world.quiz.round else panic("it comes back")
+  expect again.question.pair() == guess.question.pair() and again.is_practice
+  expect not is_called_a_guess(again) and remark(again) == prompt
+}
+
 test "a granite's face and its inclusion are each explained after the verdict" {
   set_time_limit(4m)
   made = slowly_cooled(:granite).magma
@@ -44,7 +68,7 @@ test "a granite's face and its inclusion are each explained after the verdict" {
   face.choose(:a)
   expect (face.right, face.counted) == (0, 1)
   expect remark_on(face)
-    == "No, B began first. The marked line follows B's own flat faces. Plagioclase can start in a hotter melt than microcline."
+    == "No, B began first. They meet along B's own flat faces. Plagioclase can start in a hotter melt than microcline."
 
   // The pair counts as evidence by its true order, and just once.
   line = "Plagioclase before microcline: 1, after: 0"
