@@ -35,6 +35,32 @@ test "the hot jet melts a hole in cold rock, and the cold one doesn't warm it" {
   expect untouched is not none and world.magma.rock.owner(slide.cell_at(far_off)) == untouched
 }
 
+// This covers every birth, and each cell's owner and time.
+fn World.fingerprint(self) -> Int {
+  var numbers = List<Int>(), mixed = 0
+  for grain in @magma.rock.grains {
+    numbers.extend([Int(grain.birth.mineral), grain.birth.seed, grain.birth.tick])
+  }
+
+  for cell, owner in @magma.rock.owners {
+    numbers.extend([Int(owner) + 1, @magma.rock.set_at[cell]])
+  }
+
+  for number in numbers { mixed = (mixed * 31 + number) % 1_000_000_007 }
+  mixed
+}
+
+// These were taken before a student could plant seeds.
+test "a slide that's left to chance grows cell for cell as it always has" {
+  set_time_limit(2m)
+  (preset, expected) = each((mix.Preset.granite, 543972359), (mix.Preset.gabbro, 339232815))
+  var world = World(mix.parts_of(preset), 1)
+  world.advance(10.0, :slow, jet: Jet { place: vec2(120, 250), is_hot: false })
+  world.advance(5.0, :hold, jet: Jet { place: vec2(120, 250), is_hot: true })
+  world.advance(30.0, :fast)
+  expect world.fingerprint() == expected
+}
+
 test "the magma waits while a question is open, and only the first answer counts" {
   var world = granite()
   world.advance(40.0, :slow)
