@@ -2,13 +2,15 @@
 import random { Rng }
 import ../rules/heat { Heat }
 import ../rules/ingredients { Amounts }
+import ../rules/minerals { Mineral }
 import ../rules/rock { Rock }
-import ../rules/slide
+import ../rules/slide { Cell }
 import ./crystal { Crystal }
 import ./diffusion
 import ./facets { Facets }
 import ./melting
 import ./mix
+import ./planting { Outcome, Seed }
 import ./seeding
 
 pub const ticks_per_second = 20
@@ -87,9 +89,21 @@ fn Magma.sow(edit self) {
 
     (mineral, cell) = seeding.propose(@rock, @heat, parcel, seconds, edit @rng) else continue
     spec before = @rock
-    if not @rock.start(mineral, cell, @heat) { continue }
+    if not @start(mineral, cell) { continue }
     proof rock.parts_add_up(old @rock, before, @rock, @heat)
-    facets = Facets(mineral, slide.middle_of_cell(cell), edit @rng)
-    @crystals.push(Crystal(@crystals.size, facets, @rock))
   }
+}
+
+// The new grain is dated to the latest tick, so this belongs at the end of one.
+pub fn Magma.plant(edit self, seed: Seed) -> Outcome {
+  if @start(seed.mineral, seed.cell) { return :planted(@rock.grains[@rock.grains.size - 1].birth) }
+  :refused(seed.mineral, planting.obstacle_to(seed, @heat.at(seed.cell), @rock))
+}
+
+// Starts a grain and its crystal, if the rock allows it.
+fn Magma.start(edit self, mineral: Mineral, cell: Cell) -> Bool {
+  if not @rock.start(mineral, cell, @heat) { return false }
+  facets = Facets(mineral, slide.middle_of_cell(cell), edit @rng)
+  @crystals.push(Crystal(@crystals.size, facets, @rock))
+  true
 }

@@ -1,0 +1,58 @@
+import math { tau }
+import ../rules/heat { Heat }
+import ../rules/ingredients { Amounts }
+import ./magma { Magma }
+import ./mix { Preset }
+
+const middle: Cell = 192 * 384 + 192
+
+fn melt_at(degrees: Int, preset: Preset) -> Magma {
+  var melt = Magma(mix.parts_of(preset), 1)
+  melt.heat = Heat(F32(degrees))
+  melt
+}
+
+fn obstacle(mineral: Mineral, degrees: Int, preset: Preset) -> Obstacle? {
+  var melt = melt_at(degrees, preset)
+  match melt.plant(Seed { mineral, cell: middle }) {
+    :planted(_) => none
+    :refused(_, found) => found
+  }
+}
+
+test "a seed is planted from one end of its mineral's range to the other, and no further" {
+  expect obstacle(:hornblende, 1021, :granite) == :too_hot(1021)
+  expect obstacle(:hornblende, 1020, :granite) is none
+  expect obstacle(:hornblende, 720, :granite) is none
+  expect obstacle(:hornblende, 719, :granite) == :too_cold(719)
+}
+
+test "a seed needs its whole recipe, and a large enough share of its key ingredient" {
+  expect obstacle(:hornblende, 1000, :gabbro) == :too_little(:water)
+  expect obstacle(:olivine, 1000, :granite) == :too_little(:iron)
+  expect obstacle(:microcline, 800, :diorite) == :too_little(:potash)
+  expect obstacle(:olivine, 1181, :granite) == :too_hot(1181)
+}
+
+test "a planted seed is recorded and paid for, and a second can't have its cell" {
+  var melt = melt_at(700, :granite)
+  pool = melt.rock.melt_at(middle)
+  birth = Birth { mineral: :quartz, seed: middle, tick: 0, degrees: 700, melt: pool }
+  expect melt.plant(Seed { mineral: :quartz, cell: middle }) == :planted(birth)
+  expect melt.rock.melt_at(middle) == Amounts { ..pool, silica: pool.silica - 12 }
+  expect melt.plant(Seed { mineral: :biotite, cell: middle }) == :refused(:biotite, :grain)
+  expect melt.rock.grains.map(grain => grain.birth) == [birth] and melt.crystals.size == 1
+}
+
+test "planted crystals have their own mineral's facets, and are turned every way" {
+  var melt = melt_at(800, :granite), quarters = Set<Int>()
+  for index in 0..30 {
+    expect melt.plant(Seed { mineral: :hornblende, cell: 192 * 384 + index * 12 }) is :planted(_)
+    facets = melt.crystals[index].facets
+    quarters.add((facets.angle / tau * 4).to_int_clamped())
+    (end, side) = (facets.faces[0], facets.faces[1])
+    expect (end.cross(side).atan2(end.dot(side)) / tau * 360 - 62).abs() < 0.01
+  }
+
+  expect quarters.size == 4
+}
