@@ -3,6 +3,7 @@ import shading { exp }
 import ./furnace { Jet, Pace }
 import ./growth/magma { Magma, tick_seconds }
 import ./growth/mix
+import ./growth/planting { Outcome, Seed }
 import ./picture/eyepiece { Lens }
 import ./quiz/picking
 import ./quiz/quiz { Mark, Quiz }
@@ -14,7 +15,11 @@ import ./rules/slide
 // What a student can ask of the quiz.
 pub type Request = ask | hint | choose(Letter) | replay | close
 
-// Times are in seconds. `unspent` is what has passed since the magma's last tick.
+// What came of a press is shown until this long after it.
+const outcome_seconds = 3.0
+
+// Times are in seconds. `unspent` is what has passed since the magma's last tick. `seeds` are
+// waiting for its next, and `outcome` is what came of the latest press.
 pub type World {
   pub readonly magma: Magma,
   pub readonly quiz: Quiz,
@@ -22,6 +27,9 @@ pub type World {
   pub readonly lens: Lens = Lens {},
   pub readonly time: F64 = 0.0,
   unspent: F64 = 0.0,
+  pub readonly seeds: List<Seed> = [],
+  pub readonly outcome: Outcome? = none,
+  pressed_at: F64 = 0.0,
 }
   // An open question is about this rock as it is now, and its replay will agree with its answer.
   claim if @quiz.round is some(round) { picking.is_sound(round, @magma.rock) }
@@ -57,13 +65,33 @@ pub fn World.advance(edit self, seconds: F64, pace: Pace, jet: Jet? = none) {
   if edit @replay is some(playing) { playing.advance(seconds) }
 
   // The magma waits while a question is open, so that its two grains stay as they were.
-  if @quiz.round is not none { return }
-  @unspent += seconds
-  while @unspent >= tick_seconds {
-    @unspent -= tick_seconds
-    furnace.apply(edit @magma.heat, pace, jet, F32(tick_seconds))
-    @magma.tick()
+  if @quiz.round is not none {
+    if @seeds.last() is some(seed) { @outcome = :refused(seed.mineral, :quiz) }
+    @seeds.clear()
+  } else {
+    @unspent += seconds
+    while @unspent >= tick_seconds {
+      @unspent -= tick_seconds
+      furnace.apply(edit @magma.heat, pace, jet, F32(tick_seconds))
+      @magma.tick()
+      @plant_seeds()
+    }
   }
+
+  if @time >= @pressed_at + outcome_seconds { @outcome = none }
+}
+
+// A press on the slide, which has a seed if that's the tool. The seed waits for the next tick,
+// since the last one is already on record.
+pub fn World.press(edit self, seed: Seed?) {
+  @outcome = none
+  @pressed_at = @time
+  if seed is some(wanted) { @seeds.push(wanted) }
+}
+
+fn World.plant_seeds(edit self) {
+  for seed in @seeds { @outcome = @magma.plant(seed) }
+  @seeds.clear()
 }
 
 pub fn World.handle(edit self, request: Request) {
@@ -103,6 +131,7 @@ pub fn World.handle(edit self, request: Request) {
     :replay => {}
   }
 
+  if request is :ask and @quiz.round is not none { @outcome = none }
   @replay = none
   if @quiz.round is some(round) and round.choice is not none {
     @replay = Replay(round.question, @magma.rock)

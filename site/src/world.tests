@@ -1,8 +1,13 @@
 import random
 import shading { Vec2, vec2 }
+import ./census { Census }
 import ./growth/mix
+import ./page/caption
+import ./rules/minerals { Mineral }
 import ./rules/question { Pair }
-import ./rules/slide
+import ./rules/slide { Cell }
+import ./timeline
+import ./rules/rock
 
 fn granite() -> World { World(mix.parts_of(:granite), 1) }
 
@@ -225,4 +230,140 @@ test "the quiz's buttons, pressed in any order, agree with a plain model" {
   }
 
   expect 0 < model.right < model.counted and model.seconds_cooled > 0
+}
+
+fn cell_at(x: Int, y: Int) -> Cell { y * 384 + x }
+
+const middle = cell_at(192, 192)
+
+fn World.words(self) -> Text? { caption.of_outcome(try @outcome) }
+
+// Presses with a seed, and goes on for this long.
+fn World.sow(edit self, mineral: Mineral, cell: Cell, seconds: F64, pace: Pace) {
+  @press(Seed { mineral, cell })
+  @advance(seconds, pace)
+}
+
+fn World.grain_at(self, cell: Cell) -> rock.Grain {
+  @magma.rock.grains[@magma.rock.owner(cell) else panic("a grain has the cell")]
+}
+
+test "hornblende that's planted in a granite is on record, and grows like any other" {
+  set_time_limit(2m)
+  var world = granite()
+  world.advance(2.0, :slow)
+  world.sow(:hornblende, middle, 0.25, :slow)
+  expect world.words() == "Planted hornblende at 1,015 °C."
+  world.advance(2.625, :slow)
+  expect world.words() == "Planted hornblende at 1,015 °C."
+  world.advance(0.125, :slow)
+  expect world.words() is none
+  expect caption.of_cell(world.magma, middle) == "Hornblende, which began after 2.00 s, at 1,015 °C"
+
+  world.advance(135.0, :slow)
+  expect world.grain_at(middle).birth.seed == middle and world.grain_at(middle).size > 300
+  expect Census(world.magma).rock_name() == "granite"
+}
+
+test "the torch melts a planted grain" {
+  var world = granite()
+  world.advance(2.0, :slow)
+  world.sow(:hornblende, middle, 10.0, :slow)
+  expect world.grain_at(middle).birth.seed == middle
+  world.advance(8.0, :hold, jet: Jet { place: slide.middle_of_cell(middle), is_hot: true })
+  expect caption.of_cell(world.magma, middle).starts_with("Melt at ")
+}
+
+test "two olivines that are planted side by side meet, and the quiz knows which began first" {
+  set_time_limit(2m)
+  (left, right) = (cell_at(186, 192), cell_at(200, 192))
+  var world = World(mix.parts_of(:gabbro), 1)
+  world.advance(2.0, :slow)
+  world.sow(:olivine, left, 3.0, :hold)
+  world.sow(:olivine, right, 20.0, :hold)
+  for cell in [left, right] {
+    expect world.grain_at(cell).birth.seed == cell and world.grain_at(cell).size > 200
+  }
+
+  pair: Pair = (Int(world.magma.rock.owners[left]), Int(world.magma.rock.owners[right]))
+  for _ in 0..100 {
+    if world.quiz.round?.question.pair() != pair { world.handle(:ask) }
+  }
+
+  asked = world.quiz.round?.question else panic("a question was asked")
+  expect asked.pair() == pair and asked.older().birth.seed == left
+}
+
+test "microcline that's planted early starts its bar in the order of growth" {
+  set_time_limit(2m)
+  var world = granite()
+  world.advance(44.0, :slow)
+  world.sow(:microcline, middle, 1.0, :slow)
+  expect world.words() == "Planted microcline at 805 °C."
+  world.advance(95.0, :slow)
+  bar = timeline.bars_of(world.magma.rock).first_where(one => one.mineral is :microcline)
+
+  // The tick at 44.00 s was already on record, so the seed went in with the next.
+  expect bar is some(found) and caption.time_of(found.from) == "44.05 s"
+}
+
+test "a seed neither cools nor heats, and two presses within a tick plant one each" {
+  cells = [cell_at(132, 192), cell_at(252, 192)]
+  var world = World(mix.parts_of(:gabbro), 1)
+  world.advance(2.0, :slow)
+  for cell in cells { world.press(Seed { mineral: :olivine, cell }) }
+  world.advance(2.0, :hold)
+  expect world.words() == "Planted olivine at 1,175 °C."
+  expect world.magma.heat.degrees.all(degrees => degrees.round() == 1175)
+  for cell in cells {
+    expect world.magma.rock.grains.count(grain => grain.birth.seed == cell) == 1
+  }
+}
+
+test "the caption is about the latest press, even when an earlier one in its tick planted" {
+  var world = granite()
+  world.advance(2.0, :slow)
+  world.press(Seed { mineral: :hornblende, cell: middle })
+  world.sow(:hornblende, middle, 0.1, :slow)
+  expect world.outcome == :refused(:hornblende, :grain)
+  world.press(none)
+  expect world.outcome is none
+}
+
+test "a refused seed isn't tried again, and the slide grows as if it had never been pressed" {
+  var world = granite(), untouched = granite()
+  for mineral in Mineral.all {
+    world.sow(mineral, middle, 0.1, :slow)
+    expect world.outcome is some(:refused(_, :too_hot(_) | :too_cold(_) | :too_little(_)))
+    untouched.advance(0.1, :slow)
+  }
+
+  world.advance(30.0, :fast)
+  untouched.advance(30.0, :fast)
+  expect world.fingerprint() == untouched.fingerprint()
+}
+
+test "a question ends the caption, and nothing is planted while it's open or afterward" {
+  var world = granite()
+  world.advance(44.0, :slow)
+  world.sow(:microcline, middle, 0.1, :hold)
+  expect world.outcome is some(:planted(_))
+  world.handle(:ask)
+  expect world.outcome is none
+
+  (before, free) = (world.fingerprint(), cell_at(100, 100))
+  world.sow(:microcline, free, 0.01, :hold)
+  expect world.outcome == :refused(:microcline, :quiz) and world.fingerprint() == before
+  world.handle(:close)
+  world.advance(0.1, :hold)
+  expect world.magma.rock.owner(free) is none
+  world.sow(:microcline, free, 0.1, :hold)
+  expect world.outcome is some(:planted(_))
+}
+
+test "asking when there's no pair leaves the caption" {
+  var world = granite()
+  world.sow(:quartz, middle, 0.1, :hold)
+  world.handle(:ask)
+  expect world.outcome == :refused(:quartz, :too_hot(1025))
 }

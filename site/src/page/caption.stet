@@ -1,7 +1,9 @@
-// The words under the microscope, which say what's under the pointer, or else what to try.
+// The words under the microscope, which say what came of a seed, what's under the pointer, or else
+// what to try.
 import ../census { Census }
 import ../growth/magma { Magma, tick_seconds }
-import ../rules/minerals
+import ../growth/planting { Obstacle, Outcome }
+import ../rules/minerals { Mineral }
 import ../rules/slide { Cell }
 
 pub fn of_slide(census: Census, hint: Str) -> Text {
@@ -18,6 +20,26 @@ pub fn of_cell(magma: Magma, cell: Cell) -> Text {
 
   degrees = magma.heat.at(cell)
   if degrees < minerals.glass_degrees { "Glass" } else { "Melt at {degrees.with_commas()} °C" }
+}
+
+pub fn of_outcome(outcome: Outcome) -> Text {
+  match outcome {
+    :planted(birth) => "Planted {birth.mineral.name} at {birth.degrees.with_commas()} °C."
+    :refused(mineral, obstacle) => "Nothing planted: {reason(mineral, obstacle)}."
+  }
+}
+
+// These are in the past tense, since the slide moves on while they're being read.
+fn reason(mineral: Mineral, obstacle: Obstacle) -> Text {
+  range =
+    "{mineral.name}, which starts from {mineral.hottest.with_commas()} to {mineral.coldest} °C"
+  match obstacle {
+    :quiz => "the slide was waiting for the quiz"
+    :grain => "there was already a grain there"
+    :too_hot(degrees) => "{degrees.with_commas()} °C was too hot for {range}"
+    :too_cold(degrees) => "{degrees.with_commas()} °C was too cold for {range}"
+    :too_little(ingredient) => "the melt there had too little {ingredient.name} for {mineral.name}"
+  }
 }
 
 // Two decimals are enough to tell any two ticks apart.

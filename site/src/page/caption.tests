@@ -25,6 +25,19 @@ test "melt is called glass only once it's too cold for quartz" {
   expect of_cell(cooling, slide.cell_at(slide.center)) == "Glass"
 }
 
+test "a refused seed's caption gives the reason" {
+  expect of_outcome(:refused(:quartz, :quiz))
+    == "Nothing planted: the slide was waiting for the quiz."
+  expect of_outcome(:refused(:quartz, :grain))
+    == "Nothing planted: there was already a grain there."
+  expect of_outcome(:refused(:augite, :too_hot(1185)))
+    == "Nothing planted: 1,185 °C was too hot for augite, which starts from 1,100 to 800 °C."
+  expect of_outcome(:refused(:olivine, :too_cold(949)))
+    == "Nothing planted: 949 °C was too cold for olivine, which starts from 1,180 to 950 °C."
+  expect of_outcome(:refused(:biotite, :too_little(:water)))
+    == "Nothing planted: the melt there had too little water for biotite."
+}
+
 test "two births a tick apart never show the same time" (tick: u32) {
   expect time_of(tick) != time_of(Int(tick) + 1)
 }
