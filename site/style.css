@@ -59,6 +59,8 @@ p { margin: 0; }
 .segmented { display: flex; width: 100%; }
 .segmented button { flex: auto; padding-inline: 0.3rem; font-size: 0.8rem; }
 .segmented [aria-pressed="true"] { color: #1b1408; background: var(--brass); }
+.minerals .segmented { flex-wrap: wrap; }
+.minerals .segmented button { flex-basis: 21%; min-width: max-content; padding-inline: 0.2rem; }
 
 .panel label { font-size: 0.8rem; font-weight: 400; }
 .slider { display: grid; grid-template-columns: 6.6rem 1fr 3rem; align-items: center; gap: 0.3rem; font-size: 0.8rem; }

@@ -31,8 +31,7 @@ pub fn of_outcome(outcome: Outcome) -> Text {
 
 // These are in the past tense, since the slide moves on while they're being read.
 fn reason(mineral: Mineral, obstacle: Obstacle) -> Text {
-  range =
-    "{mineral.name}, which starts from {mineral.hottest.with_commas()} to {mineral.coldest} °C"
+  range = "{mineral.name} ({mineral.hottest.with_commas()} to {mineral.coldest} °C)"
   match obstacle {
     :quiz => "the slide was waiting for the quiz"
     :grain => "there was already a grain there"

@@ -4,6 +4,7 @@ import widgets/toasts
 import ../census { Census }
 import ../furnace { Jet }
 import ../growth/mix
+import ../growth/planting { Outcome, Seed }
 import ../picture/eyepiece { Lens }
 import ../picture/scene { Scene, Viewing }
 import ../picture/spotlight { Spotlight }
@@ -31,7 +32,10 @@ pub var lens = Lens {}
 pub var latest: Census? = none
 pub var bars: List<Bar> = []
 pub var tallies: List<Tally> = []
-pub var words = ""
+var outcome: Outcome? = none
+var description = ""
+
+pub live words = if @outcome is some(outcome) { caption.of_outcome(outcome) } else { @description }
 
 // The world is a local, since a var's lists would be copied at every frame. It keeps nothing on the
 // GPU, so the rock outlasts the loss of one.
@@ -49,6 +53,7 @@ pub fn run() {
     world.advance(seconds, cooling.pace, jet: jet_on(world))
     world.move_lens(chosen_lens(), seconds)
     @lens = world.lens
+    @outcome = world.outcome
     polarizer.drift(seconds)
     draw(world)
     if now >= next_census {
@@ -59,12 +64,20 @@ pub fn run() {
 }
 
 fn take_orders(edit world: World) {
+  // These come first, since they were aimed at the slide as it was last drawn.
+  for press in microscope.take_presses() {
+    cell = slide.cell_at(world.lens.place_at(press.spot))
+    world.press(press.mineral.map(mineral => Seed { mineral, cell }))
+  }
+
   if mixer.take_order() is some(parts) {
     world = World(parts, Random.below(1_000_000))
     cooling.end_quench()
     @standing = world.quiz
   }
 
+  // A question would stop the slide, so the quiz waits a tick for any seed that came before it.
+  if not world.seeds.is_empty() { return }
   for request in examiner.take_requests() {
     world.handle(request)
     if request is :ask and world.quiz.round is none {
@@ -77,7 +90,7 @@ fn take_orders(edit world: World) {
 
 fn report(world: World) {
   counted = Census(world.magma)
-  @words = describe(world, counted)
+  @description = describe(world, counted)
   @latest = counted
   @bars = timeline.bars_of(world.magma.rock)
   @tallies = evidence.tallies_of(world.quiz.marks, world.magma.rock)
@@ -109,7 +122,7 @@ fn jet_on(world: World) -> Jet? {
   match cooling.tool {
     :cool => Jet { place, is_hot: false }
     :heat => Jet { place, is_hot: true }
-    :magnify => none
+    :magnify | :seed => none
   }
 }
 

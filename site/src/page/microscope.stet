@@ -4,6 +4,8 @@ import gpu
 import math { tau }
 import shading { Vec2, vec2 }
 import ../picture/eyepiece { field_radius }
+import ../rules/minerals { Mineral }
+import ./cooling
 import ./polarizer
 
 var element_on_page: HTMLCanvasElement? = none
@@ -22,6 +24,16 @@ data Grip { pointer: Int, at: Vec2 }
 var on_slide: Int? = none
 var on_ring: Grip? = none
 pub live is_pressed = @on_slide is not none
+
+// A press on the slide, and what it's to plant. These are kept for the next frame, since a tap may
+// be over by then.
+pub data Press { spot: Vec2, mineral: Mineral? }
+
+var presses: List<Press> = []
+
+pub fn take_presses() -> List<Press> {
+  if @presses.is_empty() { [] } else { replace(edit @presses, []) }
+}
 
 // A browser may take its GPU away, as after a long sleep, and then have none for a while.
 task find_gpu {
@@ -57,6 +69,7 @@ fn press(event: PointerEvent) {
   if event.button != 0 { return }
   at = spot_of(event)
   if at.length() < field_radius {
+    @presses.push(Press { spot: at, mineral: cooling.to_plant })
     if @on_slide is none { @on_slide = event.id }
     move(event)
   } else if @on_ring is none {
