@@ -42,6 +42,10 @@ pub type World {
     0 <= pair.0 < pair.1 < @magma.rock.grains.size
       and @magma.rock.grains[pair.0].birth.tick < @magma.rock.grains[pair.1].birth.tick
   }
+  // A student is never told of a planting that isn't on record.
+  claim if @outcome is some(:planted(birth)) {
+    any grain in @magma.rock.grains { grain.birth == birth }
+  }
   // A replay would give the answer away, so there's one only for a question that's been answered.
   claim if @replay is not none { @quiz.round is some(round) and round.choice is not none }
   // A replay is seen through its question's lens throughout, so the older grain begins in view.
@@ -60,6 +64,13 @@ pub fn World.advance(edit self, seconds: F64, pace: Pace, jet: Jet? = none) {
   claim identical(@quiz, old @quiz)
   claim if @quiz.round is not none { identical(@magma, old @magma) }
   claim @magma.rock.keeps_record(old @magma.rock, old @magma.rock.tick + 1)
+
+  // No seed outlasts a tick or a question, to be planted again or later.
+  claim if @quiz.round is not none or @magma.rock.tick > old @magma.rock.tick {
+    @seeds.is_empty()
+  } else {
+    @seeds == old @seeds
+  }
 
   @time += seconds
   if edit @replay is some(playing) { playing.advance(seconds) }
@@ -84,12 +95,30 @@ pub fn World.advance(edit self, seconds: F64, pace: Pace, jet: Jet? = none) {
 // A press on the slide, which has a seed if that's the tool. The seed waits for the next tick,
 // since the last one is already on record.
 pub fn World.press(edit self, seed: Seed?) {
+  claim identical(@magma, old @magma) and identical(@quiz, old @quiz) and @outcome is none
+  claim if seed is some(wanted) { @seeds == old @seeds + [wanted] } else { @seeds == old @seeds }
+
   @outcome = none
   @pressed_at = @time
   if seed is some(wanted) { @seeds.push(wanted) }
 }
 
 fn World.plant_seeds(edit self) {
+  proved require @quiz.round is none
+  claim identical(self, World { ..old self, magma: @magma, outcome: @outcome, seeds: [] })
+  claim @magma.rock.carries_on(old @magma.rock, @magma.heat)
+
+  // Each seed gives one grain at most, and if none does the magma is left just as it was.
+  claim @magma.rock.grains.size <= old @magma.rock.grains.size + old @seeds.size
+  claim if @magma.rock.grains.size == old @magma.rock.grains.size { identical(@magma, old @magma) }
+
+  // The outcome is the last seed's, and is true of the slide.
+  claim if (old @seeds).last() is some(seed) {
+    @outcome is some(outcome) and outcome.is_true_of(seed, @magma.heat.at(seed.cell), @magma.rock)
+  } else {
+    @outcome == old @outcome
+  }
+
   for seed in @seeds { @outcome = @magma.plant(seed) }
   @seeds.clear()
 }

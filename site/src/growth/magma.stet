@@ -3,7 +3,7 @@ import random { Rng }
 import ../rules/heat { Heat }
 import ../rules/ingredients { Amounts }
 import ../rules/minerals { Mineral }
-import ../rules/rock { Rock }
+import ../rules/rock { Birth, Grain, Rock, no_grain }
 import ../rules/slide { Cell }
 import ./crystal { Crystal }
 import ./diffusion
@@ -96,6 +96,24 @@ fn Magma.sow(edit self) {
 
 // The new grain is dated to the latest tick, so this belongs at the end of one.
 pub fn Magma.plant(edit self, seed: Seed) -> Outcome {
+  spec degrees = old @heat.at(seed.cell)
+  spec melt = old @rock.melt_at(seed.cell)
+  claim identical(@heat, old @heat) and @rock.carries_on(old @rock, @heat)
+  claim (result is :planted(_))
+    == (old @rock.owners[seed.cell] == no_grain and seed.mineral.can_start(degrees, melt))
+
+  // What the student is told is what happened: just this grain began, or else nothing changed, not
+  // even the luck of later seeds.
+  claim if result is :planted(birth) {
+    birth == Birth { mineral: seed.mineral, seed: seed.cell, tick: @rock.tick, degrees, melt }
+      and @rock.grains == old @rock.grains + [Grain { birth, size: 1 }]
+      and @rock.owners[seed.cell] == old @rock.grains.size
+  }
+
+  claim if result is :refused(mineral, obstacle) {
+    identical(self, old self) and mineral == seed.mineral and obstacle.stops(seed, degrees, @rock)
+  }
+
   if @start(seed.mineral, seed.cell) { return :planted(@rock.grains[@rock.grains.size - 1].birth) }
   :refused(seed.mineral, planting.obstacle_to(seed, @heat.at(seed.cell), @rock))
 }

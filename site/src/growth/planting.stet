@@ -16,8 +16,36 @@ pub type Obstacle =
 
 pub type Outcome = planted(Birth) | refused(Mineral, Obstacle)
 
+pub spec fn Outcome.is_true_of(self, seed: Seed, degrees: Int, made: Rock) -> Bool {
+  match self {
+    :planted(birth) => (birth.mineral, birth.seed, birth.degrees)
+        == (seed.mineral, seed.cell, degrees)
+      and made.owner(seed.cell) is some(id)
+      and made.grains[id].birth == birth
+    :refused(mineral, obstacle) => mineral == seed.mineral and obstacle.stops(seed, degrees, made)
+  }
+}
+
+// Whether it's true that this stands in a seed's way. A rock knows nothing of the quiz.
+pub spec fn Obstacle.stops(self, seed: Seed, degrees: Int, made: Rock) -> Bool {
+  (mineral, melt) = (seed.mineral, made.melt_at(seed.cell))
+  match self {
+    :quiz => false
+    :grain => made.owners[seed.cell] != no_grain
+    :too_hot(said) => said == degrees and degrees > mineral.hottest
+    :too_cold(said) => said == degrees and degrees < mineral.coldest
+    :too_little(ingredient) => melt.of(ingredient) < recipe(mineral).of(ingredient)
+      or (ingredient == mineral.key
+        and melt.of(ingredient) * 100 < melt.total() * mineral.least_percent)
+  }
+}
+
 // Why the rock has refused a seed, whose cell is at this temperature.
 pub fn obstacle_to(seed: Seed, degrees: Int, made: Rock) -> Obstacle {
+  proved require made.owners[seed.cell] != no_grain
+    or not seed.mineral.can_start(degrees, made.melt_at(seed.cell))
+  claim result.stops(seed, degrees, made)
+
   Seed { mineral, cell } = seed
   melt = made.melt_at(cell)
   if made.owner(cell) is not none { return :grain }
