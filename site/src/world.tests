@@ -367,3 +367,37 @@ test "asking when there's no pair leaves the caption" {
   world.handle(:ask)
   expect world.outcome == :refused(:quartz, :too_hot(1025))
 }
+
+test "among crowded seeds and the torch, each outcome matches the slide, and the quiz goes on" {
+  set_time_limit(4m)
+  var world = granite(), rng = random.new(1), planted = 0
+  for turn in 1..=600 {
+    seed = Seed {
+      mineral: Mineral.all[rng.below(8)],
+      cell: cell_at(150 + rng.below(80), 150 + rng.below(80)),
+    }
+
+    (known, place) = (world.magma.rock.grains.size, slide.middle_of_cell(seed.cell))
+    world.press(seed)
+    world.advance(
+      0.0625,
+      :slow,
+      jet: if turn % 20 == 0 { Jet { place, is_hot: true } } else { none },
+    )
+    births = world.magma.rock.grains[known..].map(grain => grain.birth)
+    there = births.filter(birth => birth.seed == seed.cell)
+    match world.outcome else panic("a tick has passed") {
+      :planted(birth) => {
+        expect there == [birth] and birth.mineral == seed.mineral
+        planted += 1
+      }
+      :refused(_, obstacle) => expect there.is_empty() or obstacle is :grain
+    }
+
+    if turn % 50 == 0 {
+      for request in [Request.ask, :choose(:a), :close] { world.handle(request) }
+    }
+  }
+
+  expect 10 < planted < 600 and world.quiz.marks.size > 5
+}
