@@ -1,16 +1,18 @@
 // Slides that several modules' tests look at.
-import ./furnace { Jet }
+import ./furnace { Jet, Pace }
 import ./growth/mix { Preset }
 import ./rules/rock { Rock }
 import ./rules/slide
 import ./world { World }
 
-// A ready-made mix with the seed 1, once it's solid.
-pub fn slowly_cooled(preset: Preset) -> World {
-  var world = World(mix.parts_of(preset), 1)
-  world.advance(140.0, :slow)
+pub fn cooled(preset: Preset, seed: Int, pace: Pace, seconds: F64) -> World {
+  var world = World(mix.parts_of(preset), seed)
+  world.advance(seconds, pace)
   world
 }
+
+// A ready-made mix with the seed 1, once it's solid.
+pub fn slowly_cooled(preset: Preset) -> World { cooled(preset, 1, :slow, 140.0) }
 
 pub const cold_jet = Jet { place: slide.center, is_hot: false }
 

@@ -2,9 +2,15 @@ import random
 import ../furnace { Pace }
 import ../growth/mix { Preset }
 import ../helpers
+import ../page/caption
 import ../quiz/framing { Round }
 import ../rules/question { Candidate }
 import ../world { World }
+
+// The grain that the shader gives a place to.
+fn Scene.drawn_at(self, place: Vec2) -> i32 {
+  outlines.find(place, @owners.items(), @grains.items()).owner
+}
 
 // Whether the shader would give any of a grain to a point that's inside the ring, and not under a
 // letter of this radius.
@@ -15,7 +21,7 @@ fn Scene.shows(self, grain: Candidate, round: Round, letter_radius: F32, magma: 
       spot = round.lens.spot_of(place)
       spot.length() < field_radius
         and round.pins.all(pin => (round.lens.spot_of(pin) - spot).length() > letter_radius)
-        and outlines.find(place, @owners.items(), @grains.items()).owner == grain.id
+        and @drawn_at(place) == grain.id
     })
   })
 }
@@ -145,5 +151,47 @@ test "the mark runs all along a pair's contact, and nowhere else, on a large scr
         expect scene.color_at(corner, pixel, marked) == scene.color_at(corner, pixel, plain)
       }
     }
+  }
+}
+
+// The owners of the cells within two of this one each way.
+fn Scene.owners_near(self, cell: slide.Cell) -> List<i32> {
+  List.filled_by(25, at => {
+    place = slide.middle_of_cell(cell) + vec2(F32(at % 5 - 2), F32(at / 5 - 2))
+    @owners.items()[slide.cell_at(place)]
+  })
+}
+
+// The cells that are drawn as glass at their middles, though they have only grains near them.
+fn Scene.false_glass(self) -> List<Int> {
+  List.filled_by(slide.cell_count, cell => cell).filter(cell => {
+    @owners.items()[cell] != no_grain
+      and @drawn_at(slide.middle_of_cell(cell)) == no_grain
+      and not @owners_near(cell).has(no_grain)
+  })
+}
+
+test "a rock has no patches of glass where there are only grains, even in a replay" {
+  set_time_limit(4m)
+  (preset, seed, pace, seconds) = each(
+    (Preset.diorite, 1, Pace.slow, 140.0),
+    (Preset.granite, 1, Pace.slow, 140.0),
+    (Preset.diorite, 34, Pace.fast, 35.0),
+    (Preset.pegmatite, 1, Pace.fast, 35.0),
+  )
+  magma = helpers.cooled(preset, seed, pace, seconds).magma
+  expect Scene(magma).false_glass().size == 0
+  ticks = magma.rock.set_at.sorted()
+  expect Scene.recalled(magma, ticks[slide.cell_count * 99 / 100]).false_glass().size == 0
+}
+
+test "a grain is drawn all over the cells where a slow diorite's caption names a plagioclase" {
+  set_time_limit(2m)
+  magma = helpers.slowly_cooled(:diorite).magma
+  expect caption.of_cell(magma, 48 * 384 + 133)
+    == "Plagioclase, which began after 49.65 s, at 777 °C"
+  scene = Scene(magma)
+  for at in 0..40 * 10 {
+    expect scene.drawn_at(vec2(131, 48) + vec2(F32(at % 40), F32(at / 40)) / 10) != no_grain
   }
 }
