@@ -2,7 +2,7 @@
 // and trims each grain to its facets, which makes those perfectly straight.
 import shading { Vec2, fract, vec2 }
 import ../rules/rock { no_grain }
-import ../rules/slide
+import ../rules/slide { Cell }
 import ./grains { Grain }
 
 // `edge` is roughly how many cells away the nearest boundary is, up to `far`.
@@ -18,6 +18,9 @@ const span = 5
 const least_share: F32 = 0.22
 
 pub fn find(place: Vec2, owners: [i32], grains: [Grain]) -> Found {
+  // Whatever is drawn has a cell nearby, so solid rock is never drawn as glass or melt.
+  claim if owners.size == slide.cell_count { is_close_to(place, result.owner, owners) }
+
   nearby = owners_around(place, owners)
   (across, down) = (weights(place.x), weights(place.y))
   var owner = i32(no_grain), edge = far
@@ -39,6 +42,16 @@ pub fn find(place: Vec2, owners: [i32], grains: [Grain]) -> Found {
   }
 
   Found { owner: no_grain, edge }
+}
+
+// Whether this grain, or the melt, has a cell within two of a place's each way.
+spec fn is_close_to(place: Vec2, owner: i32, owners: [i32]) -> Bool {
+  here = slide.cell_at(place)
+  any cell: Cell {
+    owners[cell] == owner
+      and (cell % slide.width - here % slide.width).abs() <= 2
+      and (cell / slide.width - here / slide.width).abs() <= 2
+  }
 }
 
 // How many cells a place is from the middle of the nearest edge that two grains share, up to 2.
