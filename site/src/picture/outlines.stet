@@ -13,35 +13,41 @@ const far: F32 = 1.4
 // A pixel looks at a square of this many cells each way.
 const span = 5
 
-// A grain shows where it has this share of the cells nearby. It's under a quarter, so that there's
-// no hole where four grains meet.
+// A grain shows inside its facets, where it has this share of the cells nearby.
 const least_share: F32 = 0.22
+
+// It also fills a gap, unless younger grains and the melt have this much of the share that older
+// grains have left. One cell is enough for that, at its middle.
+const least_later: F32 = 0.12
 
 pub fn find(place: Vec2, owners: [i32], grains: [Grain]) -> Found {
   // Whatever is drawn has a cell nearby, so solid rock is never drawn as glass or melt.
   claim if owners.size == slide.cell_count { is_close_to(place, result.owner, owners) }
 
   nearby = owners_around(place, owners)
+  last = last_of(nearby)
   (across, down) = (weights(place.x), weights(place.y))
   var owner = i32(no_grain), edge = far
 
   // Where two grains could show, the older one does, so they're tried from the oldest.
-  for _ in 0..4 {
-    owner = next_after(owner, nearby)
+  for _ in 0..span * span {
+    owner = next_after(owner, nearby) else break
+    if owner == last { break }
     grain = grains.get(owner) else break
-    var share: F32 = 0
+    var own: F32 = 0, later: F32 = 0
     for index in 0..span * span {
-      if nearby[index] == owner { share += across[index % span] * down[index / span] }
+      weight = across[index % span] * down[index / span]
+      if nearby[index] == owner { own += weight }
+      if nearby[index] > owner or nearby[index] == no_grain { later += weight }
     }
 
-    depth = min((share - least_share) * 2.6, grain.facets.depth_at(place, grain.reach))
+    shaped = min(depth_of(own, least_share), grain.facets.depth_at(place, grain.reach))
+    depth = max(shaped, -depth_of(later / (own + later), least_later))
     if depth > 0 { return Found { owner, edge: min(edge, depth) } }
-
-    // A share can't fall below nothing, so the distance is stretched as it nears that.
-    edge = min(edge, -depth / min(share / least_share + 0.01, 1).sqrt())
+    edge = min(edge, -depth)
   }
 
-  Found { owner: no_grain, edge }
+  Found { owner: last, edge }
 }
 
 // Whether this grain, or the melt, has a cell within two of a place's each way.
@@ -52,6 +58,23 @@ spec fn is_close_to(place: Vec2, owner: i32, owners: [i32]) -> Bool {
       and (cell % slide.width - here % slide.width).abs() <= 2
       and (cell / slide.width - here / slide.width).abs() <= 2
   }
+}
+
+// What fills any gap that the others leave: the melt if there's some, or else the youngest grain.
+fn last_of(nearby: [i32; span * span]) -> i32 {
+  var last = nearby[0]
+  for other in nearby {
+    if other == no_grain { return no_grain }
+    last = max(last, other)
+  }
+
+  last
+}
+
+// Roughly how many cells a place is inside the line where a share falls to `least`. A share can't
+// fall below nothing, so the distance outside is stretched as it nears that.
+fn depth_of(share: F32, least: F32) -> F32 {
+  (share - least) * 2.6 / min(share / least + 0.01, 1).sqrt()
 }
 
 // How many cells a place is from the middle of the nearest edge that two grains share, up to 2.
@@ -80,14 +103,20 @@ fn are_both(one: i32, other: i32, a: i32, b: i32) -> Bool {
 }
 
 // The first of the five columns or rows that a pixel looks at.
-fn first_around(position: F32) -> Int { position.to_int_clamped(2, slide.width - 3) - 2 }
+fn first_around(position: F32) -> Int { position.to_int_clamped(0, slide.width - 1) - 2 }
 
+// Beyond the edge of the slide, its outermost cells are repeated.
 fn owners_around(place: Vec2, owners: [i32]) -> [i32; span * span] {
+  claim if owners.size == slide.cell_count {
+    every owner in result { is_close_to(place, owner, owners) }
+  }
+
   (left, top) = (first_around(place.x), first_around(place.y))
   var nearby = [i32(no_grain); span * span]
   for index in 0..span * span {
-    nearby[index] =
-      owners.get((top + index / span) * slide.width + left + index % span) else no_grain
+    column = (left + index % span).clamp(0, slide.width - 1)
+    row = (top + index / span).clamp(0, slide.width - 1)
+    nearby[index] = owners.get(row * slide.width + column) else no_grain
   }
 
   nearby
@@ -106,12 +135,12 @@ fn weights(position: F32) -> [F32; span] {
   shares
 }
 
-// If there's no later owner, this gives a number that no grain has.
-fn next_after(owner: i32, nearby: [i32; span * span]) -> i32 {
+// The oldest grain that's younger than this one, if there is one.
+fn next_after(owner: i32, nearby: [i32; span * span]) -> i32? {
   var next = i32.max_value()
   for other in nearby {
     if other > owner { next = min(next, other) }
   }
 
-  next
+  if next == i32.max_value() { none } else { next }
 }
