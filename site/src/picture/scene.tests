@@ -4,7 +4,7 @@ import ../growth/mix { Preset }
 import ../helpers
 import ../page/caption
 import ../quiz/framing { Round }
-import ../rules/question { Candidate }
+import ../rules/question { Candidate, Letter }
 import ../world { World }
 
 // The grain that the shader gives a place to.
@@ -193,5 +193,26 @@ test "a grain is drawn all over the cells where a slow diorite's caption names a
   scene = Scene(magma)
   for at in 0..40 * 10 {
     expect scene.drawn_at(vec2(131, 48) + vec2(F32(at % 40), F32(at / 40)) / 10) != no_grain
+  }
+}
+
+fn expect_letters_on_their_grains(round: Round, scene: Scene) {
+  for letter in Letter.all {
+    expect scene.drawn_at(round.pins[Int(letter)]) == round.question.candidate(letter).id
+  }
+}
+
+test "each letter is on its own grain as that's drawn, where an older grain covers its cells" {
+  set_time_limit(4m)
+  (preset, seed, pace, seconds) = each(
+    (Preset.gabbro, 42, Pace.quench, 5.0),
+    (Preset.diorite, 34, Pace.fast, 35.0),
+    (Preset.pegmatite, 1, Pace.fast, 35.0),
+  )
+  var world = helpers.cooled(preset, seed, pace, seconds)
+  scene = Scene(world.magma)
+  for _ in 0..50 {
+    world.handle(:ask)
+    expect_letters_on_their_grains(world.quiz.round else panic("a question was asked"), scene)
   }
 }
