@@ -1,6 +1,7 @@
 // Slides that several modules' tests look at.
 import ./furnace { Jet, Pace }
 import ./growth/mix { Preset }
+import ./quiz/framing { Round }
 import ./rules/rock { Rock }
 import ./rules/slide
 import ./world { World }
@@ -21,6 +22,18 @@ pub fn chilled(preset: Preset, seed: Int, seconds: F64) -> World {
   var world = World(mix.parts_of(preset), seed)
   world.advance(seconds, :hold, jet: cold_jet)
   world
+}
+
+// Asks until a pair comes up again.
+pub fn every_round(take world: World) -> List<Round> {
+  var rounds = List<Round>()
+  loop {
+    world.handle(:ask)
+    round = world.quiz.round else return rounds
+    if rounds.any(earlier => earlier.question.pair() == round.question.pair()) { return rounds }
+
+    rounds.push(round)
+  }
 }
 
 pub fn grain_begun_at(x: Int, y: Int, made: Rock) -> Int {

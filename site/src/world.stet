@@ -32,7 +32,7 @@ pub type World {
   pressed_at: F64 = 0.0,
 }
   // An open question is about this rock as it is now, and its replay will agree with its answer.
-  claim if @quiz.round is some(round) { picking.is_sound(round, @magma.rock) }
+  claim if @quiz.round is some(round) { picking.is_sound(round, @magma.rock, @magma.crystals) }
   // Its clue is the one that the slide shows.
   claim if @quiz.round is some(round) {
     round.clue == picking.clue_on_slide(round.question, @magma.rock, @magma.crystals)

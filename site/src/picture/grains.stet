@@ -3,7 +3,7 @@ import shading { Rgb, Vec2, cos, direction, mix, noise, random, smoothstep, srgb
 import ../growth/crystal { Crystal }
 import ../growth/facets { Facets }
 import ../rules/minerals { Mineral }
-import ../rules/rock { Birth }
+import ../rules/rock { Birth, Rock }
 import ./markings
 import ./optics { Light }
 
@@ -50,6 +50,11 @@ pub fn Grain.new(birth: Birth, crystal: Crystal) -> Grain {
     along: srgb(typical.along),
     across: srgb(typical.across),
   }
+}
+
+// Each grain's look, in the order of the rock's history.
+pub fn looks_of(rock: Rock, crystals: [Crystal]) -> List<Grain> {
+  List.filled_by(crystals.size, id => Grain(rock.grains[id].birth, crystals[id]))
 }
 
 const lamp: F32 = 1.25

@@ -8,7 +8,7 @@ import ../growth/magma { Magma }
 import ../rules/rock { no_grain }
 import ../rules/slide
 import ./eyepiece { Lens, field_radius }
-import ./grains { Grain }
+import ./grains { Grain, looks_of }
 import ./melt { Melt }
 import ./optics { Light }
 import ./outlines
@@ -30,7 +30,7 @@ pub data Viewing { light: Light, lens: Lens, time: F32, spotlight: Spotlight }
 pub fn Scene.new(magma: Magma) -> Scene {
   Scene {
     owners: gpu.Buffer.of(magma.rock.owners),
-    grains: gpu.Buffer.of(looks_of(magma)),
+    grains: gpu.Buffer.of(looks_of(magma.rock, magma.crystals)),
     melts: melt.grid_of(magma),
     glints: sparks.glints(magma.rock, magma.rock.tick),
   }
@@ -39,7 +39,7 @@ pub fn Scene.new(magma: Magma) -> Scene {
 // The slide as it was at an earlier tick. The melt's past isn't recorded, so it has an even glow.
 pub fn Scene.recalled(magma: Magma, tick: Int) -> Scene {
   owners = magma.rock.owners_at(tick)
-  var looks = looks_of(magma)
+  var looks = looks_of(magma.rock, magma.crystals)
   for edit look in looks { look.reach = 0 }
   for cell, owner in owners {
     if owner == no_grain { continue }
@@ -53,10 +53,6 @@ pub fn Scene.recalled(magma: Magma, tick: Int) -> Scene {
     melts: melt.even_grid(950),
     glints: sparks.glints(magma.rock, tick),
   }
-}
-
-fn looks_of(magma: Magma) -> List<Grain> {
-  List.filled_by(magma.crystals.size, id => Grain(magma.rock.grains[id].birth, magma.crystals[id]))
 }
 
 pub fn Scene.draw(self, canvas: HTMLCanvasElement, viewing: Viewing, jet: Jet?) {

@@ -45,7 +45,8 @@ const phone_letter: F32 = 0.095
 // This names a contact, since the quiz's order might not come to it.
 fn is_left_out_or_drawn_rightly(cell: slide.Cell, side: slide.Side, magma: Magma) -> Bool {
   one = question.ask(magma.rock, cell, side) else panic("two grains touch there")
-  round = framing.frame(one, magma.rock, framing.cells_by_grain(magma.rock)) else return true
+  looks = looks_of(magma.rock, magma.crystals)
+  round = framing.frame(one, magma.rock, framing.cells_by_grain(magma.rock), looks) else return true
   is_older_drawn_first(round, phone_letter, magma)
 }
 
@@ -196,9 +197,17 @@ test "a grain is drawn all over the cells where a slow diorite's caption names a
   }
 }
 
+// The eyepiece is 180 pixels across on a small phone that's on its side, and 328 on an upright one.
+// The pixel at a letter's middle can be half of one away each way.
 fn expect_letters_on_their_grains(round: Round, scene: Scene) {
-  for letter in Letter.all {
-    expect scene.drawn_at(round.pins[Int(letter)]) == round.question.candidate(letter).id
+  for pixels_across in [F32(180), 328, 1400] {
+    half_pixel = round.lens.cells_per_unit() / pixels_across
+    for letter in Letter.all {
+      for at in 0..9 {
+        place = round.pins[Int(letter)] + vec2(F32(at % 3 - 1), F32(at / 3 - 1)) * half_pixel
+        expect scene.drawn_at(place) == round.question.candidate(letter).id
+      }
+    }
   }
 }
 
@@ -215,4 +224,15 @@ test "each letter is on its own grain as that's drawn, where an older grain cove
     world.handle(:ask)
     expect_letters_on_their_grains(world.quiz.round else panic("a question was asked"), scene)
   }
+}
+
+// A quench has the smallest grains, and the jets leave threads and half-melted ones.
+test "however a slide was cooled, every question is drawn as it should be, in any window" {
+  set_time_limit(4m)
+  (preset, seed) = (each(Preset.all), each(0..4))
+  var world = World(mix.parts_of(preset), seed), rng = random.new(seed)
+  for _ in 0..seed / 3 * 4 { heat_at_random(edit world, seed, edit rng) }
+  world.advance(5.0, :quench)
+  scene = Scene(world.magma)
+  for round in helpers.every_round(world) { expect_letters_on_their_grains(round, scene) }
 }

@@ -2,6 +2,8 @@
 import math { pi, tau }
 import shading { Vec2 }
 import ../picture/eyepiece { Lens, field_radius }
+import ../picture/grains { Grain }
+import ../picture/outlines
 import ../rules/question { Candidate, Letter, Question }
 import ../rules/rock { Rock }
 import ../rules/slide { Cell, Side }
@@ -32,20 +34,26 @@ pub fn Round.is_fair(self) -> Bool {
 
 pub fn Round.offers_hint(self) -> Bool { @is_fair() and @choice is none }
 
-// The place where the older grain began is inside the ring, and each letter is on its own grain.
-pub spec fn Round.is_framed(self, rock: Rock) -> Bool {
+// The place where the older grain began is inside the ring, and each letter is on its own grain,
+// both in the rock and in the picture.
+pub spec fn Round.is_framed(self, rock: Rock, looks: [Grain]) -> Bool {
   @lens.spot_of(slide.middle_of_cell(@question.older().birth.seed)).length() < field_radius
     and every letter: Letter {
       rock.owners[slide.cell_at(@pins[Int(letter)])] == @question.candidate(letter).id
+        and outlines.find(@pins[Int(letter)], rock.owners, looks).owner
+          == @question.candidate(letter).id
     }
 }
 
 // This is none if the replay wouldn't show the older grain first. A wider lens would leave the
 // letters no room, and one that turned toward the older grain would hint at the answer.
-pub fn frame(one: Question, rock: Rock, cells: [List<Cell>]) -> Round? {
+pub fn frame(one: Question, rock: Rock, cells: [List<Cell>], looks: [Grain]) -> Round? {
   proved require one.is_about(rock) and are_cells_by_grain(cells, rock)
   claim if result is some(round) {
-    round.question == one and round.choice is none and not round.is_hinted and round.is_framed(rock)
+    round.question == one
+      and round.choice is none
+      and not round.is_hinted
+      and round.is_framed(rock, looks)
   }
 
   // Placing the letters is slow, so the lens is also tried before that.

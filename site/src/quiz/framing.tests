@@ -1,6 +1,7 @@
 import shading { vec2 }
 import ../furnace { Jet }
 import ../growth/mix { Preset }
+import ../helpers { every_round }
 import ../picture/eyepiece { field_radius }
 import ../world { World }
 
@@ -8,18 +9,6 @@ fn cooled_at(place: Vec2, seconds: F64, preset: Preset, seed: Int) -> World {
   var world = World(mix.parts_of(preset), seed)
   world.advance(seconds, :hold, jet: Jet { place, is_hot: false })
   world
-}
-
-// Asks until a pair comes up again.
-fn every_round(take world: World) -> List<Round> {
-  var rounds = List<Round>()
-  loop {
-    world.handle(:ask)
-    round = world.quiz.round else return rounds
-    if rounds.any(earlier => earlier.question.pair() == round.question.pair()) { return rounds }
-
-    rounds.push(round)
-  }
 }
 
 fn is_in_picture(cell: Cell, lens: Lens) -> Bool {

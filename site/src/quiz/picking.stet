@@ -1,6 +1,7 @@
 // Chooses a question that's worth asking.
 import random { Rng }
 import ../growth/crystal { Crystal }
+import ../picture/grains { looks_of }
 import ../rules/question { Pair, Question }
 import ../rules/rock { Rock }
 import ../rules/slide { Cell, Side }
@@ -30,11 +31,12 @@ pub fn pick(
 ) -> Round? {
   claim if result is some(round) { round.clue == clue_on_slide(round.question, rock, crystals) }
   claim if result is some(round) {
-    is_sound(round, rock) and round.choice is none and not round.is_hinted
+    is_sound(round, rock, crystals) and round.choice is none and not round.is_hinted
   }
 
   cells = framing.cells_by_grain(rock)
   shapes = shapes_of(cells, rock, crystals)
+  looks = looks_of(rock, crystals)
   due: Kind = if asked.last()?.clue?.kind is some(:face) { :inclusion } else { :face }
   groups = contacts_of(rock, edit rng)
 
@@ -52,7 +54,7 @@ pub fn pick(
 
     // The picture depends on the contact, so a pair that's cropped at one may be asked at another.
     for one in group {
-      if framing.frame(one, rock, cells) is some(round) {
+      if framing.frame(one, rock, cells, looks) is some(round) {
         return Round { ..round, clue: clue_of(one, shapes) }
       }
     }
@@ -145,14 +147,16 @@ fn older_leads(one: Question, rock: Rock, cells: [List<Cell>]) -> Bool {
   true
 }
 
-pub spec fn is_sound(round: Round, rock: Rock) -> Bool {
-  round.question.is_about(rock) and is_worth_asking(round.question, rock) and round.is_framed(rock)
+pub spec fn is_sound(round: Round, rock: Rock, crystals: [Crystal]) -> Bool {
+  round.question.is_about(rock)
+    and is_worth_asking(round.question, rock)
+    and round.is_framed(rock, looks_of(rock, crystals))
 }
 
 // A student never sees a replay that contradicts the answer. From the tick at which the older grain
 // began, it shows at its seed, which is in the picture, and the other doesn't show until later.
-pub proof fn replay_agrees(round: Round, rock: Rock, tick: Int) {
-  require is_sound(round, rock)
+pub proof fn replay_agrees(round: Round, rock: Rock, crystals: [Crystal], tick: Int) {
+  require is_sound(round, rock, crystals)
 
   (older, younger) = (round.question.older(), round.question.younger())
   claim if tick >= older.birth.tick { rock.owners_at(tick)[older.birth.seed] == older.id }

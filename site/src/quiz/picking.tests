@@ -4,6 +4,7 @@ import ../furnace { Jet }
 import ../growth/facets { Facets }
 import ../growth/magma { Magma }
 import ../growth/mix
+import ../picture/grains { Grain }
 import ../rules/heat { Heat }
 import ../rules/ingredients { Amounts }
 import ../world { World }
@@ -41,7 +42,9 @@ test "questions are new, fair between A and B, and pinned on their own grains in
 
 // Every pair that README.md says may be asked about, found the slow way. framing.tests checks the
 // picture, so this takes the framing's word for that.
-fn fit_pairs(rock: Rock) -> Set<(Int, Int)> {
+fn fit_pairs(made: Magma) -> Set<(Int, Int)> {
+  rock = made.rock
+  looks = looks_of(rock, made.crystals)
   var pairs = Set<(Int, Int)>()
   cells = framing.cells_by_grain(rock)
   for cell in 0..slide.cell_count {
@@ -55,7 +58,8 @@ fn fit_pairs(rock: Rock) -> Set<(Int, Int)> {
           and is_in_sight(birth.seed)
           and [older, younger].all(id => rock.grains[id].size > 15)
           and rock.owners_at(birth.tick)[birth.seed] == older
-          and (can_frame(cell, other, rock, cells) or can_frame(other, cell, rock, cells)) {
+          and (can_frame(cell, other, rock, cells, looks)
+            or can_frame(other, cell, rock, cells, looks)) {
         pairs.add((older, younger))
       }
     }
@@ -65,11 +69,11 @@ fn fit_pairs(rock: Rock) -> Set<(Int, Int)> {
   pairs
 }
 
-fn can_frame(cell: Cell, other: Cell, rock: Rock, cells: [List<Cell>]) -> Bool {
+fn can_frame(cell: Cell, other: Cell, rock: Rock, cells: [List<Cell>], looks: [Grain]) -> Bool {
   is_in_sight(cell) and Side.all.any(side => {
     question.ask(rock, cell, side) is some(one)
       and one.b.cell == other
-      and framing.frame(one, rock, cells) is not none
+      and framing.frame(one, rock, cells, looks) is not none
   })
 }
 
@@ -104,7 +108,7 @@ test "a pair that's cropped at one contact is still asked about at another" {
 
 fn expect_every_fit_pair(world: World, seed: Int) {
   var rng = random.new(seed), asked = List<Round>()
-  wanted = fit_pairs(world.magma.rock)
+  wanted = fit_pairs(world.magma)
   expect not wanted.is_empty()
   for _ in 0..wanted.size {
     asked.push(
@@ -128,7 +132,7 @@ data Student {
 fn fit_clues(made: Magma) -> Map<(Int, Int), Clue?> {
   shapes = shapes_of(framing.cells_by_grain(made.rock), made.rock, made.crystals)
   var found = Map<(Int, Int), Clue?>()
-  for pair in fit_pairs(made.rock) { found[pair] = clues.between(shapes[pair.0], shapes[pair.1]) }
+  for pair in fit_pairs(made) { found[pair] = clues.between(shapes[pair.0], shapes[pair.1]) }
   found
 }
 

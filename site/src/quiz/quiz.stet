@@ -43,7 +43,7 @@ pub fn Quiz.ask(edit self, rock: Rock, crystals: [Crystal]) {
     or (@round is some(round)
       and round.choice is none
       and not round.is_hinted
-      and picking.is_sound(round, rock)
+      and picking.is_sound(round, rock, crystals)
       and round.clue == picking.clue_on_slide(round.question, rock, crystals))
 
   picked = picking.pick(rock, crystals, @asked, @marks, edit @rng) else return
