@@ -59,7 +59,10 @@ pub fn frame(one: Question, rock: Rock, cells: [List<Cell>], looks: [Grain]) -> 
   // Placing the letters is slow, so the lens is also tried before that.
   lens = lens_for(one, rock, cells)
   if not shows_older_first(one, rock, cells, lens, []) { return none }
-  pins = [pin_for(one.a, cells[one.a.id], rock, lens), pin_for(one.b, cells[one.b.id], rock, lens)]
+  pins = [
+    try pin_for(one.a, cells[one.a.id], rock, looks, lens),
+    try pin_for(one.b, cells[one.b.id], rock, looks, lens),
+  ]
   parted = parting(lens, pins)
   if not shows_older_first(one, rock, cells, parted, pins) { return none }
   Round { question: one, lens: parted, pins }
@@ -163,17 +166,33 @@ fn parting(lens: Lens, pins: [Vec2; 2]) -> Lens {
   if crowding <= 1 { lens } else { Lens.near(pins[0].mix(pins[1], 0.5), lens.zoom * crowding) }
 }
 
-// A place for a grain's letter that's well inside it, and otherwise near the contact.
-fn pin_for(candidate: Candidate, cells: [Cell], rock: Rock, lens: Lens) -> Vec2 {
-  claim if rock.owners[candidate.cell] == candidate.id
-      and cells.all(cell => rock.owners[cell] == candidate.id) {
-    rock.owners[slide.cell_at(result)] == candidate.id
+// A letter's middle is this far inside its drawn grain, as a distance in the eyepiece. That's about
+// a pixel on a small phone.
+const letter_margin: F32 = 0.008
+
+// A place for a grain's letter that's well inside it, and otherwise near the contact. A thin grain
+// may have none, since an older one is drawn over its outermost cells.
+fn pin_for(candidate: Candidate, cells: [Cell], rock: Rock, looks: [Grain], lens: Lens) -> Vec2? {
+  claim if result is some(pin) and cells.all(cell => rock.owners[cell] == candidate.id) {
+    rock.owners[slide.cell_at(pin)] == candidate.id
+      and outlines.find(pin, rock.owners, looks).owner == candidate.id
   }
 
   contact = slide.middle_of_cell(candidate.cell)
-  in_view = cells.map(slide.middle_of_cell).filter(place => lens.spot_of(place).length() < 0.8)
-  in_view.max_by(place => F32(clearance(place, rock)) - (place - contact).length() * 0.05)
-    else contact
+  var best: Vec2? = none, best_score: F32 = 0
+  for cell in cells {
+    place = slide.middle_of_cell(cell)
+    if lens.spot_of(place).length() >= 0.8 { continue }
+    score = F32(clearance(place, rock)) - (place - contact).length() * 0.05
+    if best is not none and score <= best_score { continue }
+    found = outlines.find(place, rock.owners, looks)
+    if found.owner == candidate.id and found.edge > letter_margin * lens.cells_per_unit() {
+      best = place
+      best_score = score
+    }
+  }
+
+  best
 }
 
 const headings: List<Vec2> = List.filled_by(8, eighth => shading.direction(F32(eighth) * tau / 8))

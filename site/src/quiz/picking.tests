@@ -210,8 +210,9 @@ test "the order and the score follow a plain model, while pairs grow and melt be
 
 const row: Cell = 198 * 384 + 170
 
-// Two rows of quartz, of which the upper one is older. It has just its seed when the lower begins.
-fn two_rows(left: Cell = row) -> Rock {
+// Two strips of quartz, of 20 cells each. The upper one is older, and has just its seed when the
+// lower begins. That one is two cells thick, or the older would be drawn over it.
+fn two_strips(left: Cell = row) -> Rock {
   var rock = Rock(Amounts { silica: 1000 })
   for start in [left, left + 384] {
     rock.advance_clock()
@@ -220,7 +221,8 @@ fn two_rows(left: Cell = row) -> Rock {
 
   rock.advance_clock()
   for step in 1..20 {
-    expect rock.grow(0, left + step, Heat(700)) and rock.grow(1, left + 384 + step, Heat(700))
+    expect rock.grow(0, left + step, Heat(700))
+    expect rock.grow(1, left + 384 * (1 + step / 10) + step % 10, Heat(700))
   }
 
   rock
@@ -228,16 +230,22 @@ fn two_rows(left: Cell = row) -> Rock {
 
 fn has_question(made: Rock) -> Bool {
   var rng = random.new(1), crystals = List<Crystal>()
-  for id, grain in made.grains {
+  for grain in made.grains {
     facets = Facets(:quartz, slide.middle_of_cell(grain.birth.seed), edit rng)
-    crystals.push(Crystal(id, facets, made))
+
+    // A grain is drawn only as far as its crystal has reached, so each is grown alone in a melt.
+    var alone = Rock(Amounts { silica: 2000 })
+    expect alone.start(:quartz, grain.birth.seed, Heat(700))
+    var crystal = Crystal(0, facets, alone)
+    crystal.grow(edit alone, Heat(700), 20.0)
+    crystals.push(crystal)
   }
 
   pick(made, crystals, [], Map(), edit rng) is not none
 }
 
 test "there's no question whose replay would show the wrong grain first" {
-  var rock = two_rows()
+  var rock = two_strips()
   expect has_question(rock)
 
   // All that's left of the older grain is now younger than the other's seed.
@@ -250,7 +258,7 @@ test "there's no question whose replay would show the wrong grain first" {
 }
 
 test "there's no question whose replay would keep the older grain too small to see" {
-  var rock = two_rows()
+  var rock = two_strips()
   for step in 1..20 { expect rock.melt(row + step, Heat(800)) }
   rock.advance_clock()
   for step in 1..20 { expect rock.grow(0, row + step, Heat(700)) }
@@ -262,12 +270,12 @@ test "there's no question whose replay would keep the older grain too small to s
 }
 
 test "there's no question whose older grain began out of sight, behind the ring" {
-  expect has_question(two_rows(left: 198 * 384 + 6))
-  expect not has_question(two_rows(left: 198 * 384))
+  expect has_question(two_strips(left: 198 * 384 + 6))
+  expect not has_question(two_strips(left: 198 * 384))
 }
 
 test "the younger grain may have lost its seed, but neither may be a speck" {
-  var rock = two_rows()
+  var rock = two_strips()
   for step in 0..4 { expect rock.melt(row + 384 + step, Heat(800)) }
   expect has_question(rock)
   expect rock.melt(row + 384 + 4, Heat(800))
