@@ -40,8 +40,7 @@ pub spec fn Round.is_framed(self, rock: Rock, looks: [Grain]) -> Bool {
   @lens.spot_of(slide.middle_of_cell(@question.older().birth.seed)).length() < field_radius
     and every letter: Letter {
       rock.owners[slide.cell_at(@pins[Int(letter)])] == @question.candidate(letter).id
-        and outlines.find(@pins[Int(letter)], rock.owners, looks).owner
-          == @question.candidate(letter).id
+        and is_drawn_at(@pins[Int(letter)], @question.candidate(letter), rock, looks)
     }
 }
 
@@ -175,24 +174,29 @@ const letter_margin: F32 = 0.008
 fn pin_for(candidate: Candidate, cells: [Cell], rock: Rock, looks: [Grain], lens: Lens) -> Vec2? {
   claim if result is some(pin) and cells.all(cell => rock.owners[cell] == candidate.id) {
     rock.owners[slide.cell_at(pin)] == candidate.id
-      and outlines.find(pin, rock.owners, looks).owner == candidate.id
+      and is_drawn_at(pin, candidate, rock, looks)
   }
 
   contact = slide.middle_of_cell(candidate.cell)
+  margin = letter_margin * lens.cells_per_unit()
   var best: Vec2? = none, best_score: F32 = 0
   for cell in cells {
     place = slide.middle_of_cell(cell)
     if lens.spot_of(place).length() >= 0.8 { continue }
     score = F32(clearance(place, rock)) - (place - contact).length() * 0.05
     if best is not none and score <= best_score { continue }
-    found = outlines.find(place, rock.owners, looks)
-    if found.owner == candidate.id and found.edge > letter_margin * lens.cells_per_unit() {
+    if is_drawn_at(place, candidate, rock, looks) and headings.all(heading => is_drawn_at(place + heading * margin, candidate, rock, looks)) {
       best = place
       best_score = score
     }
   }
 
   best
+}
+
+// This asks the shader's own function, since a drawn boundary can be a cell from the true one.
+fn is_drawn_at(place: Vec2, grain: Candidate, rock: Rock, looks: [Grain]) -> Bool {
+  outlines.find(place, rock.owners, looks).owner == grain.id
 }
 
 const headings: List<Vec2> = List.filled_by(8, eighth => shading.direction(F32(eighth) * tau / 8))
