@@ -226,6 +226,47 @@ test "each letter is on its own grain as that's drawn, where an older grain cove
   }
 }
 
+// Whether the two grains are drawn side by side, with nothing between them, somewhere inside the
+// ring that no letter covers. This scans the rows and columns of a fine grid around their contact.
+fn are_seen_to_meet(round: Round, scene: Scene, magma: Magma) -> Bool {
+  (a, b) = (round.question.a.id, round.question.b.id)
+  focus = slide.middle_of_cell(round.question.a.cell)
+  for edge in contact_of(round, magma).sorted_by(edge => (edge - focus).length()) {
+    for (along, across) in [(vec2(1, 0), vec2(0, 1)), (vec2(0, 1), vec2(1, 0))] {
+      for line in -9..=9 {
+        var before = i32(no_grain)
+        for step in -100..=100 {
+          place = edge + across * F32(line) / 8 + along * F32(step) / 50
+          (owner, spot) = (scene.drawn_at(place), round.lens.spot_of(place))
+          if ((before == a and owner == b) or (before == b and owner == a))
+              and spot.length() < field_radius
+              and round.pins.all(pin => (round.lens.spot_of(pin) - spot).length() > phone_letter) {
+            return true
+          }
+
+          before = owner
+        }
+      }
+    }
+  }
+
+  false
+}
+
+test "a quenched granite's questions are about grains that are drawn meeting, with glass around" {
+  set_time_limit(2m)
+  world = helpers.cooled(:granite, 1, :quench, 5.0)
+  (scene, rounds) = (Scene(world.magma), helpers.every_round(world))
+  expect rounds.size >= 20
+  for round in rounds { expect are_seen_to_meet(round, scene, world.magma) }
+
+  // These two touch in the rock, but their facets leave a strip of glass between them.
+  hornblende = helpers.grain_begun_at(240, 80, world.magma.rock)
+  biotite = helpers.grain_begun_at(232, 71, world.magma.rock)
+  expect not rounds.any(round => round.question.pair() == (hornblende, biotite))
+  expect scene.drawn_at(vec2(236.7, 75.9)) == no_grain
+}
+
 // A quench has the smallest grains, and the jets leave threads and half-melted ones.
 test "however a slide was cooled, every question is drawn as it should be, in any window" {
   set_time_limit(4m)
