@@ -275,5 +275,8 @@ test "however a slide was cooled, every question is drawn as it should be, in an
   for _ in 0..seed / 3 * 4 { heat_at_random(edit world, seed, edit rng) }
   world.advance(5.0, :quench)
   scene = Scene(world.magma)
-  for round in helpers.every_round(world) { expect_letters_on_their_grains(round, scene) }
+  for round in helpers.every_round(world) {
+    expect_letters_on_their_grains(round, scene)
+    expect are_seen_to_meet(round, scene, world.magma)
+  }
 }

@@ -35,9 +35,10 @@ pub fn Round.is_fair(self) -> Bool {
 pub fn Round.offers_hint(self) -> Bool { @is_fair() and @choice is none }
 
 // The place where the older grain began is inside the ring, and each letter is on its own grain,
-// both in the rock and in the picture.
+// both in the rock and in the picture. The two are seen to meet.
 pub spec fn Round.is_framed(self, rock: Rock, looks: [Grain]) -> Bool {
   @lens.spot_of(slide.middle_of_cell(@question.older().birth.seed)).length() < field_radius
+    and (any place: Vec2 { is_meeting(place, @question, rock, looks) and is_in_view(place, @lens, @pins) })
     and every letter: Letter {
       rock.owners[slide.cell_at(@pins[Int(letter)])] == @question.candidate(letter).id
         and is_drawn_at(@pins[Int(letter)], @question.candidate(letter), rock, looks)
@@ -76,11 +77,11 @@ fn shows_older_first(
   lens: Lens,
   pins: [Vec2],
 ) -> Bool {
-  if not is_in_view(one.older().birth.seed, lens, []) { return false }
+  if not is_in_view(slide.middle_of_cell(one.older().birth.seed), lens, []) { return false }
   drawn_at = ticks_of(cells[one.younger().id], rock)[1]
   showing = cells[one.older().id].count(cell => {
     rock.set_at[cell] <= drawn_at
-      and is_in_view(cell, lens, pins)
+      and is_in_view(slide.middle_of_cell(cell), lens, pins)
       and not is_crowded(cell, drawn_at, rock)
   })
 
@@ -105,8 +106,8 @@ pub fn ticks_of(cells: [Cell], rock: Rock) -> List<Int> {
 // The ring and the letters each have a dark edge about this wide, as a distance in the eyepiece.
 const shadow: F32 = 0.02
 
-fn is_in_view(cell: Cell, lens: Lens, pins: [Vec2]) -> Bool {
-  spot = lens.spot_of(slide.middle_of_cell(cell))
+fn is_in_view(place: Vec2, lens: Lens, pins: [Vec2]) -> Bool {
+  spot = lens.spot_of(place)
   spot.length() < field_radius - shadow
     and pins.all(pin => (lens.spot_of(pin) - spot).length() > letter_radius + shadow)
 }
@@ -197,6 +198,14 @@ fn pin_for(candidate: Candidate, cells: [Cell], rock: Rock, looks: [Grain], lens
 // This asks the shader's own function, since a drawn boundary can be a cell from the true one.
 fn is_drawn_at(place: Vec2, grain: Candidate, rock: Rock, looks: [Grain]) -> Bool {
   outlines.find(place, rock.owners, looks).owner == grain.id
+}
+
+// A gap of this many cells would be lost in the dark line that's drawn at every boundary.
+const hair: F32 = 0.01
+
+// Whether B is drawn at a place, and A right beside it.
+fn is_meeting(place: Vec2, one: Question, rock: Rock, looks: [Grain]) -> Bool {
+  is_drawn_at(place, one.b, rock, looks) and headings.any(heading => is_drawn_at(place + heading * hair, one.a, rock, looks))
 }
 
 const headings: List<Vec2> = List.filled_by(8, eighth => shading.direction(F32(eighth) * tau / 8))
