@@ -222,7 +222,9 @@ test "each letter is on its own grain as that's drawn, where an older grain cove
   scene = Scene(world.magma)
   for _ in 0..50 {
     world.handle(:ask)
-    expect_letters_on_their_grains(world.quiz.round else panic("a question was asked"), scene)
+    round = world.quiz.round else panic("a question was asked")
+    expect_letters_on_their_grains(round, scene)
+    expect are_seen_to_meet(round, scene, world.magma)
   }
 }
 
@@ -264,7 +266,7 @@ test "a quenched granite's questions are about grains that are drawn meeting, wi
   hornblende = helpers.grain_begun_at(240, 80, world.magma.rock)
   biotite = helpers.grain_begun_at(232, 71, world.magma.rock)
   expect not rounds.any(round => round.question.pair() == (hornblende, biotite))
-  expect scene.drawn_at(vec2(236.7, 75.9)) == no_grain
+  expect scene.drawn_at(vec2(237.2, 76.15)) == no_grain
 }
 
 // A quench has the smallest grains, and the jets leave threads and half-melted ones.

@@ -1,13 +1,13 @@
 // How a question is shown: where the lens looks, and where the two letters go.
-import math { pi, tau }
+import math { pi }
 import shading { Vec2 }
 import ../picture/eyepiece { Lens, field_radius }
 import ../picture/grains { Grain }
-import ../picture/outlines
 import ../rules/question { Candidate, Letter, Question }
 import ../rules/rock { Rock }
 import ../rules/slide { Cell, Side }
 import ./clues { Clue }
+import ./sight { headings, is_drawn_around, is_drawn_at, is_meeting }
 
 // `pins` has the places for the letters A and B, and `choice` is the student's answer. It's
 // practice if the pair had been answered before this round opened, and `clue` is what the shapes
@@ -38,15 +38,18 @@ pub fn Round.offers_hint(self) -> Bool { @is_fair() and @choice is none }
 // both in the rock and in the picture. The two are seen to meet.
 pub spec fn Round.is_framed(self, rock: Rock, looks: [Grain]) -> Bool {
   @lens.spot_of(slide.middle_of_cell(@question.older().birth.seed)).length() < field_radius
-    and (any place: Vec2 { is_meeting(place, @question, rock, looks) and is_in_view(place, @lens, @pins) })
+    and (any place: Vec2 {
+      is_meeting(place, @question, rock, looks) and is_in_view(place, @lens, @pins)
+    })
     and every letter: Letter {
       rock.owners[slide.cell_at(@pins[Int(letter)])] == @question.candidate(letter).id
         and is_drawn_at(@pins[Int(letter)], @question.candidate(letter), rock, looks)
     }
 }
 
-// This is none if the replay wouldn't show the older grain first. A wider lens would leave the
-// letters no room, and one that turned toward the older grain would hint at the answer.
+// This is none if the two wouldn't be seen to meet, if a letter has no place, or if the replay
+// wouldn't show the older grain first. A wider lens would leave the letters no room, and one that
+// turned toward the older grain would hint at the answer.
 pub fn frame(one: Question, rock: Rock, cells: [List<Cell>], looks: [Grain]) -> Round? {
   proved require one.is_about(rock) and are_cells_by_grain(cells, rock)
   claim if result is some(round) {
@@ -56,15 +59,17 @@ pub fn frame(one: Question, rock: Rock, cells: [List<Cell>], looks: [Grain]) -> 
       and round.is_framed(rock, looks)
   }
 
-  // Placing the letters is slow, so the lens is also tried before that.
+  // Placing the letters is slow, so the rest is tried before that.
   lens = lens_for(one, rock, cells)
   if not shows_older_first(one, rock, cells, lens, []) { return none }
+  meeting = try sight.meeting_of(one, rock, looks)
   pins = [
-    try pin_for(one.a, cells[one.a.id], rock, looks, lens),
-    try pin_for(one.b, cells[one.b.id], rock, looks, lens),
+    try pin_for(one.a, cells[one.a.id], rock, looks, lens, meeting),
+    try pin_for(one.b, cells[one.b.id], rock, looks, lens, meeting),
   ]
   parted = parting(lens, pins)
   if not shows_older_first(one, rock, cells, parted, pins) { return none }
+  if not is_in_view(meeting, parted, pins) { return none }
   Round { question: one, lens: parted, pins }
 }
 
@@ -170,45 +175,41 @@ fn parting(lens: Lens, pins: [Vec2; 2]) -> Lens {
 // a pixel on a small phone.
 const letter_margin: F32 = 0.008
 
-// A place for a grain's letter that's well inside it, and otherwise near the contact. A thin grain
-// may have none, since an older one is drawn over its outermost cells.
-fn pin_for(candidate: Candidate, cells: [Cell], rock: Rock, looks: [Grain], lens: Lens) -> Vec2? {
+// A place for a grain's letter that leaves the meeting showing, is well inside the grain, and is
+// otherwise near the contact. A thin grain may have none, if an older one is drawn over its cells.
+fn pin_for(
+  candidate: Candidate,
+  cells: [Cell],
+  rock: Rock,
+  looks: [Grain],
+  lens: Lens,
+  meeting: Vec2,
+) -> Vec2? {
   claim if result is some(pin) and cells.all(cell => rock.owners[cell] == candidate.id) {
-    rock.owners[slide.cell_at(pin)] == candidate.id
-      and is_drawn_at(pin, candidate, rock, looks)
+    rock.owners[slide.cell_at(pin)] == candidate.id and is_drawn_at(pin, candidate, rock, looks)
   }
 
   contact = slide.middle_of_cell(candidate.cell)
   margin = letter_margin * lens.cells_per_unit()
-  var best: Vec2? = none, best_score: F32 = 0
+  var best: Vec2? = none, best_merit: (Bool, F32) = (false, 0)
   for cell in cells {
     place = slide.middle_of_cell(cell)
     if lens.spot_of(place).length() >= 0.8 { continue }
-    score = F32(clearance(place, rock)) - (place - contact).length() * 0.05
-    if best is not none and score <= best_score { continue }
-    if is_drawn_at(place, candidate, rock, looks) and headings.all(heading => is_drawn_at(place + heading * margin, candidate, rock, looks)) {
+    merit = (
+      is_in_view(meeting, lens, [place]),
+      F32(clearance(place, rock)) - (place - contact).length() * 0.05,
+    )
+
+    // Asking the picture is slow, so that's left for a place that would be the best yet.
+    if (best is none or merit > best_merit)
+        and is_drawn_around(place, margin, candidate, rock, looks) {
       best = place
-      best_score = score
+      best_merit = merit
     }
   }
 
   best
 }
-
-// This asks the shader's own function, since a drawn boundary can be a cell from the true one.
-fn is_drawn_at(place: Vec2, grain: Candidate, rock: Rock, looks: [Grain]) -> Bool {
-  outlines.find(place, rock.owners, looks).owner == grain.id
-}
-
-// A gap of this many cells would be lost in the dark line that's drawn at every boundary.
-const hair: F32 = 0.01
-
-// Whether B is drawn at a place, and A right beside it.
-fn is_meeting(place: Vec2, one: Question, rock: Rock, looks: [Grain]) -> Bool {
-  is_drawn_at(place, one.b, rock, looks) and headings.any(heading => is_drawn_at(place + heading * hair, one.a, rock, looks))
-}
-
-const headings: List<Vec2> = List.filled_by(8, eighth => shading.direction(F32(eighth) * tau / 8))
 
 fn clearance(place: Vec2, rock: Rock) -> Int {
   owner = rock.owner(slide.cell_at(place))

@@ -4,6 +4,7 @@ import ../furnace { Jet }
 import ../growth/facets { Facets }
 import ../growth/magma { Magma }
 import ../growth/mix
+import ../helpers
 import ../picture/grains { Grain }
 import ../rules/heat { Heat }
 import ../rules/ingredients { Amounts }
@@ -118,6 +119,30 @@ fn expect_every_fit_pair(world: World, seed: Int) {
   }
 
   expect Set.of(asked.map(round => round.question.pair())) == wanted
+}
+
+// The counts were taken before a pair had to be drawn meeting, with a place for each letter.
+test "a ready-made mix on Slow or Fast loses under one pair in twenty to the picture" {
+  set_time_limit(4m)
+  (preset, is_slow) = (each(mix.Preset.all), each(true, false))
+  before = if is_slow { [901, 328, 792, 595] } else { [1350, 368, 1270, 1040] }
+  world = if is_slow {
+    helpers.slowly_cooled(preset)
+  } else {
+    helpers.cooled(preset, 1, :fast, 35.0)
+  }
+
+  rock = world.magma.rock
+  (cells, looks) = (framing.cells_by_grain(rock), looks_of(rock, world.magma.crystals))
+  var rng = random.new(1), pairs = Set<Pair>()
+  for group in contacts_of(rock, edit rng) {
+    if older_leads(group[0], rock, cells)
+        and group.any(one => framing.frame(one, rock, cells, looks) is not none) {
+      pairs.add(group[0].pair())
+    }
+  }
+
+  expect pairs.size * 20 > before[Int(preset)] * 19
 }
 
 // README.md's rules for the order and the score, the plain way. A pair is (older, younger), and
