@@ -2,6 +2,8 @@ import random
 import shading { vec2 }
 import ../furnace { Jet }
 import ../growth/mix
+import ../helpers
+import ../rules/question { Pair }
 import ../rules/rock { no_grain }
 import ../rules/slide
 import ../world { World }
@@ -88,4 +90,79 @@ test "a replay only runs forward, and gives the two grains seven of its nine sec
 
   expect ticks[..9].filter_map(tick => tick) == [100, 120, 140, 160, 180, 200, 220, 240, 640]
   expect ticks[9] is none
+}
+
+const frames_a_second = 60
+
+// The tick that's showing in each frame.
+fn frames_of(asked: Question, made: Rock) -> List<Int> {
+  var replay = Replay(asked, made), frames = List<Int>()
+  while replay.tick() is some(tick) {
+    frames.push(tick)
+    replay.advance(1.0 / F64(frames_a_second))
+  }
+
+  frames
+}
+
+fn frames_between_beginnings(asked: Question, frames: [Int]) -> Int {
+  frames.count(tick => asked.older().birth.tick <= tick < asked.younger().birth.tick)
+}
+
+// A granite's hornblende from 13.30 s, and the plagioclase from 28.65 s that touches it.
+fn hornblende_and_plagioclase(made: Rock) -> Question {
+  pair = (helpers.grain_begun_at(286, 213, made), helpers.grain_begun_at(268, 207, made))
+  for cell in 0..slide.cell_count {
+    if question.ask(made, cell, :right) is some(one) and one.pair() == pair {
+      expect (one.older().birth.tick, one.younger().birth.tick) == (266, 573)
+      return one
+    }
+  }
+
+  panic("the two touch")
+}
+
+test "a replay passes quickly over ten minutes on Hold, and takes its time over the order" {
+  set_time_limit(4m)
+  var world = helpers.cooled(:granite, 1, :slow, 35.0)
+  world.advance(600.0, :hold)
+  world.advance(105.0, :slow)
+  made = world.magma.rock
+  asked = hornblende_and_plagioclase(made)
+  frames = frames_of(asked, made)
+  expect frames_between_beginnings(asked, frames) >= frames_a_second / 2
+
+  // That's from 59.35 s to 643.95 s.
+  expect not made.set_at.any(tick => 1187 < tick < 12_879)
+  expect frames.count(tick => 1187 <= tick < 12_879) < frames_a_second / 2
+  expect 0 <= frames.size - 9 * frames_a_second <= 1
+}
+
+test "every replay on a granite has half a second between the beginnings, even after the torch" {
+  set_time_limit(4m)
+  is_torched = each(true, false)
+  var world = helpers.cooled(:granite, 1, :slow, if is_torched { 600.0 } else { 140.0 })
+  if is_torched {
+    world.advance(2.0, :slow, jet: Jet {
+      place: slide.middle_of_cell(192 * 384 + 192),
+      is_hot: true,
+    })
+
+    world.advance(140.0, :slow)
+  }
+
+  made = world.magma.rock
+  var questions = Map<Pair, Question>()
+  for cell in 0..slide.cell_count {
+    for side in [slide.Side.right, :below] {
+      if question.ask(made, cell, side) is some(one) and one.smaller_size(made) > 15 {
+        questions[one.pair()] = one
+      }
+    }
+  }
+
+  expect questions.has(hornblende_and_plagioclase(made).pair()) and questions.size > 900
+  for _, asked in questions {
+    expect frames_between_beginnings(asked, frames_of(asked, made)) >= frames_a_second / 2
+  }
 }
