@@ -3,6 +3,8 @@ import shading { vec2 }
 import ../furnace { Jet }
 import ../growth/mix
 import ../helpers
+import ../rules/heat { Heat }
+import ../rules/ingredients { Amounts }
 import ../rules/question { Pair }
 import ../rules/rock { no_grain }
 import ../rules/slide
@@ -165,4 +167,82 @@ test "every replay on a granite has half a second between the beginnings, even a
   for _, asked in questions {
     expect frames_between_beginnings(asked, frames_of(asked, made)) >= frames_a_second / 2
   }
+}
+
+// A cell sets this many ticks after the one before it, in one of three rows of quartz.
+data Setting { wait: Int where 0 <= it <= 3000, row: Int where 0 <= it < 3 }
+
+type Record = List<Setting> where it.size <= 30
+
+// The first two rows are the question's grains, and the second begins `lead` ticks after the first.
+// With `has_stray`, a fourth row grows in the middle of each wait, and melts in the end.
+fn rock_of(start: Int, lead: Int, record: [Setting], has_stray: Bool) -> Rock {
+  var made = Rock(Amounts { silica: 2000 }), stray = List<slide.Cell>()
+  var grown = [0; 4], ids = [0; 4]
+  for Setting { wait, row } in [Setting { wait: start, row: 0 }, Setting { wait: lead, row: 1 }]
+      + record {
+    for tick in 0..wait {
+      made.advance_clock()
+      if has_stray and tick == wait / 2 { stray.push(set_next(3, edit grown, edit ids, edit made)) }
+    }
+
+    _ = set_next(row, edit grown, edit ids, edit made)
+  }
+
+  for cell in stray { expect made.melt(cell, Heat(800)) }
+  made
+}
+
+fn set_next(row: Int, edit grown: [Int; 4], edit ids: [Int; 4], edit made: Rock) -> slide.Cell {
+  cell = corner + row * 384 + grown[row]
+  if grown[row] == 0 {
+    ids[row] = made.grains.size
+    expect made.start(:quartz, cell, Heat(700))
+  } else {
+    expect made.grow(ids[row], cell, Heat(700))
+  }
+
+  grown[row] += 1
+  cell
+}
+
+const corner = 192 * 384 + 192
+
+fn first_two_rows(made: Rock) -> Question {
+  question.ask(made, corner, :below) else panic("the two touch")
+}
+
+type Wait = Int where 1 <= it <= 3000
+
+test "whatever the record, a replay runs forward, and gives the older grain half a second alone" (
+  start: Wait,
+  lead: Wait,
+  record: Record,
+) {
+  made = rock_of(start, lead, record, false)
+  asked = first_two_rows(made)
+  frames = frames_of(asked, made)
+  expect frames.is_sorted() and 0 <= frames[0] < start and frames[frames.size - 1] <= made.tick
+  expect frames_between_beginnings(asked, frames) >= frames_a_second / 2
+  expect 0 <= frames.size - 9 * frames_a_second <= 1
+}
+
+// How many cells are showing in each frame.
+fn growth_of(made: Rock) -> List<Int> {
+  ticks = made.grains.flat_map(grain => {
+    List.filled_by(grain.size, step => made.set_at[grain.birth.seed + step])
+  })
+
+  frames_of(first_two_rows(made), made).map(frame => ticks.count(tick => tick <= frame))
+}
+
+test "a replay is the same as if no wait had passed a second, and nothing had grown and melted" (
+  start: Wait,
+  lead: Wait,
+  record: Record,
+  has_stray: Bool,
+) {
+  brief = record.map(setting => Setting { ..setting, wait: min(setting.wait, 20) })
+  expect growth_of(rock_of(start, lead, record, has_stray))
+    == growth_of(rock_of(min(start, 20), min(lead, 20), brief, false))
 }
