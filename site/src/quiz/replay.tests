@@ -18,7 +18,8 @@ test "a replay shows neither grain, then the answer, and ends with the rock as i
   asked = world.quiz.round?.question else panic("a question was asked")
   var replay = Replay(asked, made)
   var appeared = List<Int>()
-  expect not made.owners_at(replay.first).any(owner => owner == asked.a.id or owner == asked.b.id)
+  expect not made.owners_at(replay.ticks[0])
+    .any(owner => owner == asked.a.id or owner == asked.b.id)
   while replay.tick() is some(tick) {
     owners = made.owners_at(tick)
     for id in [asked.a.id, asked.b.id] {
@@ -29,7 +30,7 @@ test "a replay shows neither grain, then the answer, and ends with the rock as i
   }
 
   expect appeared.size == 2 and appeared[0] == asked.candidate(asked.answer()).id
-  expect made.owners_at(replay.last) == made.owners
+  expect made.owners_at(replay.ticks[899]) == made.owners
 }
 
 test "however the slide was heated, a replay never has the younger grain visible before the older" {
@@ -83,7 +84,8 @@ test "the record gives back the slide as it was, apart from what has melted sinc
 }
 
 test "a replay only runs forward, and gives the two grains seven of its nine seconds" {
-  var replay = Replay { first: 100, grown: 240, last: 1040 }
+  // This is a record with no waits, in which the two grains begin at 113 and 180.
+  var replay = Replay { ticks: schedule(113, 180, 240, 1036) }
   var ticks = List<Int?>()
   for _ in 0..=9 {
     ticks.push(replay.tick())

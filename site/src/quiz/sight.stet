@@ -15,7 +15,13 @@ pub fn is_drawn_at(place: Vec2, grain: Candidate, rock: Rock, looks: [Grain]) ->
 }
 
 // `margin` is in cells.
-pub fn is_drawn_around(place: Vec2, margin: F32, grain: Candidate, rock: Rock, looks: [Grain]) -> Bool {
+pub fn is_drawn_around(
+  place: Vec2,
+  margin: F32,
+  grain: Candidate,
+  rock: Rock,
+  looks: [Grain],
+) -> Bool {
   is_drawn_at(place, grain, rock, looks)
     and headings.all(heading => is_drawn_at(place + heading * margin, grain, rock, looks))
 }
