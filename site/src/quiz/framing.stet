@@ -175,8 +175,9 @@ fn parting(lens: Lens, pins: [Vec2; 2]) -> Lens {
 // a pixel on a small phone.
 const letter_margin: F32 = 0.008
 
-// A place for a grain's letter that leaves the meeting showing, is well inside the grain, and is
-// otherwise near the contact. A thin grain may have none, if an older one is drawn over its cells.
+// The best place for a grain's letter leaves the meeting showing, keeps off the ring, is well
+// inside the grain, and is near the contact, in that order. A thin grain may have no place at all,
+// if an older one is drawn over its cells.
 fn pin_for(
   candidate: Candidate,
   cells: [Cell],
@@ -191,12 +192,13 @@ fn pin_for(
 
   contact = slide.middle_of_cell(candidate.cell)
   margin = letter_margin * lens.cells_per_unit()
-  var best: Vec2? = none, best_merit: (Bool, F32) = (false, 0)
+  var best: Vec2? = none, best_merit: (Bool, F32, F32) = (false, 0, 0)
   for cell in cells {
     place = slide.middle_of_cell(cell)
-    if lens.spot_of(place).length() >= 0.8 { continue }
+    if not is_in_view(place, lens, []) { continue }
     merit = (
       is_in_view(meeting, lens, [place]),
+      -max(lens.spot_of(place).length(), 0.8),
       F32(clearance(place, rock)) - (place - contact).length() * 0.05,
     )
 

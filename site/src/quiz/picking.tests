@@ -1,6 +1,6 @@
 import random
 import shading
-import ../furnace { Jet }
+import ../furnace { Jet, Pace }
 import ../growth/facets { Facets }
 import ../growth/magma { Magma }
 import ../growth/mix
@@ -124,14 +124,19 @@ fn expect_every_fit_pair(world: World, seed: Int) {
 // The counts were taken before a pair had to be drawn meeting, with a place for each letter.
 test "a ready-made mix on Slow or Fast loses under one pair in twenty to the picture" {
   set_time_limit(4m)
-  (preset, is_slow) = (each(mix.Preset.all), each(true, false))
-  before = if is_slow { [901, 328, 792, 595] } else { [1350, 368, 1270, 1040] }
-  world = if is_slow {
-    helpers.slowly_cooled(preset)
-  } else {
-    helpers.cooled(preset, 1, :fast, 35.0)
-  }
-
+  (preset, seed, pace, before) = each(
+    (mix.Preset.granite, 1, Pace.slow, 901),
+    (mix.Preset.granite, 1, Pace.fast, 1350),
+    (mix.Preset.pegmatite, 1, Pace.slow, 328),
+    (mix.Preset.pegmatite, 1, Pace.fast, 368),
+    (mix.Preset.diorite, 1, Pace.slow, 792),
+    (mix.Preset.diorite, 1, Pace.fast, 1270),
+    (mix.Preset.gabbro, 1, Pace.slow, 595),
+    (mix.Preset.gabbro, 1, Pace.fast, 1040),
+    // This one has many grains that only just show inside the ring.
+    (mix.Preset.pegmatite, 66, Pace.slow, 322),
+  )
+  world = helpers.cooled(preset, seed, pace, if pace is :slow { 140.0 } else { 35.0 })
   rock = world.magma.rock
   (cells, looks) = (framing.cells_by_grain(rock), looks_of(rock, world.magma.crystals))
   var rng = random.new(1), pairs = Set<Pair>()
@@ -142,7 +147,7 @@ test "a ready-made mix on Slow or Fast loses under one pair in twenty to the pic
     }
   }
 
-  expect pairs.size * 20 > before[Int(preset)] * 19
+  expect pairs.size * 20 > before * 19
 }
 
 // README.md's rules for the order and the score, the plain way. A pair is (older, younger), and
