@@ -938,6 +938,33 @@ test "what came of a press stays for three seconds, or until the next press or p
   expect caption_of(tab) == seed_hint
 }
 
+test "a double click or two fingers say what was planted, for three seconds or until a pour" {
+  set_time_limit(2m)
+  nothing_more = "{planted_olivine} Nothing more was planted."
+  tab = open_unlit()
+  tab.resize(360, 740)
+  prepare_gabbro(tab)
+  tap_cell(tab, 139, 139)
+  wait(each(0ms, 250ms))
+  tap_cell(tab, 139, 139)
+  wait(2750ms)
+  expect caption_of(tab) == nothing_more
+  wait(250ms)
+  expect caption_of(tab) == seed_hint
+
+  tab.finger_down(canvas, pixel_of(tab, 252), pixel_of(tab, 192), finger: 1)
+  tap_cell(tab, 139, 139, finger: 2)
+  tab.finger_up(finger: 1)
+  wait(250ms)
+  expect caption_of(tab) == nothing_more
+  tab.click("Granite")
+  wait(250ms)
+  expect caption_of(tab) == seed_hint
+  tap_cell(tab, 139, 139)
+  wait(250ms)
+  expect caption_of(tab).starts_with("Nothing planted: ")
+}
+
 test "a seed just before a question is planted, and one during it is refused without a clue" {
   set_time_limit(4m)
   tab = open_unlit()

@@ -330,6 +330,32 @@ test "the caption is about the latest press, even when an earlier one in its tic
   expect world.outcome is none
 }
 
+const nothing_more = "Planted olivine at 1,175 °C. Nothing more was planted."
+
+fn World.count_begun_at(self, cell: Cell) -> Int {
+  @magma.rock.grains.count(grain => grain.birth.seed == cell)
+}
+
+test "a double click, or a second finger on a grain, doesn't say that nothing was planted" {
+  (gap, is_free_first) = (each(0.0, 0.15), each(true, false))
+  (taken, free) = (cell_at(139, 139), cell_at(252, 192))
+  var world = World(mix.parts_of(:gabbro), 1)
+  world.advance(2.0, :slow)
+  world.sow(:olivine, taken, gap, :hold)
+  world.sow(:olivine, taken, 2.0, :hold)
+  expect world.words() == nothing_more and world.count_begun_at(taken) == 1
+  world.sow(:olivine, taken, 0.1, :hold)
+  expect world.words() == "Nothing planted: there was already a grain there."
+
+  for cell in if is_free_first { [free, taken] } else { [taken, free] } {
+    world.press(Seed { mineral: :olivine, cell })
+  }
+
+  world.advance(0.1, :hold)
+  expect world.words() == if is_free_first { nothing_more } else { "Planted olivine at 1,175 °C." }
+  expect world.count_begun_at(free) == 1 and world.count_begun_at(taken) == 1
+}
+
 test "a refused seed isn't tried again, and the slide grows as if it had never been pressed" {
   var world = granite(), untouched = granite()
   for mineral in Mineral.all {
