@@ -2,6 +2,7 @@ import random
 import shading { Vec2, vec2 }
 import ./census { Census }
 import ./growth/mix
+import ./helpers
 import ./page/caption
 import ./rules/minerals { Mineral }
 import ./rules/question { Pair }
@@ -426,4 +427,58 @@ test "among crowded seeds and the torch, each outcome matches the slide, and the
   }
 
   expect 10 < planted < 600 and world.quiz.marks.size > 5
+}
+
+// What a student has done, in order. A question or another tool's press is a `pause`.
+type Deed = sowed(cell: Cell, time: F64) | pause
+
+fn birth_at(cell: Cell, made: rock.Rock) -> rock.Birth? {
+  made.grains.first_where(grain => grain.birth.seed == cell)?.birth
+}
+
+// README.md's rules for the caption, the plain way. It leaves out a refusal's reason.
+fn words_after(deeds: [Deed], now: F64, made: rock.Rock) -> Text? {
+  :sowed(cell, time) = try deeds.last() else return none
+  if now >= time + 3.0 { return none }
+  if birth_at(cell, made) is some(birth) { return caption.of_outcome(:planted(birth)) }
+  for deed in reverse deeds {
+    :sowed(earlier, then) = deed else break
+    if time - then <= 1.0 and birth_at(earlier, made) is some(birth) {
+      return "{caption.of_outcome(:planted(birth))} Nothing more was planted."
+    }
+  }
+
+  "Nothing planted"
+}
+
+test "however presses, pauses and questions fall, the caption agrees with a plain model" {
+  set_time_limit(4m)
+  var world = helpers.chilled(:gabbro, 761, 5.0), rng = random.new(each(1, 2)), deeds = List<Deed>()
+  var endings = Set<Text>()
+  for turn in 0..400 {
+    // These come in one frame or a few, and each seed has its own cell.
+    for press in 0..rng.below(4) {
+      cell = cell_at(110 + turn % 20 * 8 + press, 110 + turn / 20 * 8)
+      mineral: Mineral = if rng.chance(0.5) { :olivine } else { :quartz }
+      is_seed = rng.chance(0.85)
+      world.press(if is_seed { Seed { mineral, cell } } else { none })
+      deeds.push(if is_seed { :sowed(cell, world.time) } else { :pause })
+      world.advance(F64(rng.below(2)) / 64.0, :hold)
+    }
+
+    world.advance([0.0625, 0.0625, 0.5, 0.96875, 1.0, 2.96875][rng.below(6)], :hold)
+    words = world.words().map(all => Text(all.cut(':').0))
+    expect words == words_after(deeds, world.time, world.magma.rock)
+    endings.add((words else "").cut_last(' ').1 else "")
+
+    if rng.chance(0.1) {
+      world.handle(:ask)
+      expect world.quiz.round is not none
+      deeds.push(:pause)
+    }
+
+    if rng.chance(0.6) { world.handle(:close) }
+  }
+
+  expect endings == Set.of(["", "°C.", "planted.", "planted"])
 }
