@@ -321,14 +321,16 @@ test "a seed neither cools nor heats, and two presses within a tick plant one ea
   }
 }
 
-test "the caption is about the latest press, even when an earlier one in its tick planted" {
+test "a refusal recalls a planting in its own tick, unless another tool's press came between" {
   var world = granite()
   world.advance(2.0, :slow)
   world.press(Seed { mineral: :hornblende, cell: middle })
   world.sow(:hornblende, middle, 0.1, :slow)
-  expect world.outcome == :refused(:hornblende, :grain)
+  expect world.outcome == :nothing_more(world.grain_at(middle).birth)
   world.press(none)
   expect world.outcome is none
+  world.sow(:hornblende, middle, 0.1, :slow)
+  expect world.outcome == :refused(:hornblende, :grain)
 }
 
 const nothing_more = "Planted olivine at 1,175 °C. Nothing more was planted."
@@ -398,6 +400,7 @@ test "asking when there's no pair leaves the caption" {
 test "among crowded seeds and the torch, each outcome matches the slide, and the quiz goes on" {
   set_time_limit(4m)
   var world = granite(), rng = random.new(1), planted = 0
+  var latest: rock.Birth? = none
   for turn in 1..=600 {
     seed = Seed {
       mineral: Mineral.all[rng.below(8)],
@@ -417,8 +420,10 @@ test "among crowded seeds and the torch, each outcome matches the slide, and the
       :planted(birth) => {
         expect there == [birth] and birth.mineral == seed.mineral
         planted += 1
+        latest = birth
       }
       :refused(_, obstacle) => expect there.is_empty() or obstacle is :grain
+      :nothing_more(birth) => expect birth == latest and there.is_empty()
     }
 
     if turn % 50 == 0 {
@@ -430,20 +435,21 @@ test "among crowded seeds and the torch, each outcome matches the slide, and the
 }
 
 // What a student has done, in order. A question or another tool's press is a `pause`.
-type Deed = sowed(cell: Cell, time: F64) | pause
+type Deed = sowed(cell: Cell, tick: Int, time: F64) | pause
 
-fn birth_at(cell: Cell, made: rock.Rock) -> rock.Birth? {
-  made.grains.first_where(grain => grain.birth.seed == cell)?.birth
+// A seed goes in with the tick after its press. A grain may begin there by chance at any other.
+fn birth_at(cell: Cell, tick: Int, made: rock.Rock) -> rock.Birth? {
+  made.grains.first_where(grain => grain.birth.seed == cell and grain.birth.tick == tick + 1)?.birth
 }
 
 // README.md's rules for the caption, the plain way. It leaves out a refusal's reason.
 fn words_after(deeds: [Deed], now: F64, made: rock.Rock) -> Text? {
-  :sowed(cell, time) = try deeds.last() else return none
+  :sowed(cell, tick, time) = try deeds.last() else return none
   if now >= time + 3.0 { return none }
-  if birth_at(cell, made) is some(birth) { return caption.of_outcome(:planted(birth)) }
+  if birth_at(cell, tick, made) is some(birth) { return caption.of_outcome(:planted(birth)) }
   for deed in reverse deeds {
-    :sowed(earlier, then) = deed else break
-    if time - then <= 1.0 and birth_at(earlier, made) is some(birth) {
+    :sowed(earlier, earlier_tick, then) = deed else break
+    if time - then <= 1.0 and birth_at(earlier, earlier_tick, made) is some(birth) {
       return "{caption.of_outcome(:planted(birth))} Nothing more was planted."
     }
   }
@@ -462,7 +468,7 @@ test "however presses, pauses and questions fall, the caption agrees with a plai
       mineral: Mineral = if rng.chance(0.5) { :olivine } else { :quartz }
       is_seed = rng.chance(0.85)
       world.press(if is_seed { Seed { mineral, cell } } else { none })
-      deeds.push(if is_seed { :sowed(cell, world.time) } else { :pause })
+      deeds.push(if is_seed { :sowed(cell, world.magma.rock.tick, world.time) } else { :pause })
       world.advance(F64(rng.below(2)) / 64.0, :hold)
     }
 

@@ -14,7 +14,8 @@ pub type Obstacle =
   | too_cold(degrees: Int)
   | too_little(Ingredient)
 
-pub type Outcome = planted(Birth) | refused(Mineral, Obstacle)
+// `nothing_more` is a refusal that came just after this planting, as a double click's does.
+pub type Outcome = planted(Birth) | refused(Mineral, Obstacle) | nothing_more(Birth)
 
 pub spec fn Outcome.is_true_of(self, seed: Seed, degrees: Int, made: Rock) -> Bool {
   match self {
@@ -23,6 +24,7 @@ pub spec fn Outcome.is_true_of(self, seed: Seed, degrees: Int, made: Rock) -> Bo
       and made.owner(seed.cell) is some(id)
       and made.grains[id].birth == birth
     :refused(mineral, obstacle) => mineral == seed.mineral and obstacle.stops(seed, degrees, made)
+    :nothing_more(_) => any obstacle: Obstacle { obstacle.stops(seed, degrees, made) }
   }
 }
 

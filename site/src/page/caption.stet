@@ -4,6 +4,7 @@ import ../census { Census }
 import ../growth/magma { Magma, tick_seconds }
 import ../growth/planting { Obstacle, Outcome }
 import ../rules/minerals { Mineral }
+import ../rules/rock { Birth }
 import ../rules/slide { Cell }
 
 pub fn of_slide(census: Census, hint: Str) -> Text {
@@ -24,9 +25,14 @@ pub fn of_cell(magma: Magma, cell: Cell) -> Text {
 
 pub fn of_outcome(outcome: Outcome) -> Text {
   match outcome {
-    :planted(birth) => "Planted {birth.mineral.name} at {birth.degrees.with_commas()} °C."
+    :planted(birth) => planted(birth)
+    :nothing_more(birth) => "{planted(birth)} Nothing more was planted."
     :refused(mineral, obstacle) => "Nothing planted: {reason(mineral, obstacle)}."
   }
+}
+
+fn planted(birth: Birth) -> Text {
+  "Planted {birth.mineral.name} at {birth.degrees.with_commas()} °C."
 }
 
 // These are in the past tense, since the slide moves on while they're being read.

@@ -77,7 +77,7 @@ fn take_orders(edit world: World) {
   }
 
   // A question would stop the slide, so the quiz waits a tick for any seed that came before it.
-  if not world.seeds.is_empty() { return }
+  if world.has_seeds_waiting() { return }
   for request in examiner.take_requests() {
     world.handle(request)
     if request is :ask and world.quiz.round is none {
