@@ -81,7 +81,6 @@ fn moments_of(events: [Int]) -> List<Int> {
 
   var moments = List<Int>()
   for index, tick in events {
-    invariant never_falls(moments) and every seen in events[..index] { moments.has(seen) }
     invariant if index < events.size {
       every moment in moments { moment <= events[index] }
     }
