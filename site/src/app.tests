@@ -217,7 +217,34 @@ test "dragging the ring turns its arrow and the filters, which then stay put" {
 fn colors_from_pin(tab: BrowserTab, letter: Str) -> List<TestColor> {
   (pin, frame) = (tab.bounding_box("Grain {letter}"), tab.bounding_box(canvas))
   (x, y) = (pin.x + pin.width / 2.0 - frame.x, pin.y + pin.height / 2.0 - frame.y)
-  List.filled_by(100, step => tab.color_at(canvas, min(x + F64(step), 399.0), y))
+  List.filled_by(100, step => tab.color_at(canvas, min(x + F64(step), frame.width - 1.0), y))
+}
+
+fn expect_letters_inside_their_outlines(tab: BrowserTab) {
+  yellow = TestColor { r: 255, g: 211, b: 77 }
+  blue = TestColor { r: 95, g: 227, b: 255 }
+  for (letter, own) in [("A", yellow), ("B", blue)] {
+    outline = colors_from_pin(tab, letter)
+      .first_where(color => min(difference(color, yellow), difference(color, blue)) < 10)
+    expect outline is some(color) and difference(color, own) < 10
+  }
+}
+
+test "in a phone's window, upright or not, a quench's letters are inside their outlines" {
+  set_time_limit(8m)
+  tab = open_lab()
+  (width, height) = each((360, 740), (640, 360))
+  tab.resize(width, height)
+  tab.click("Gabbro")
+  wait(250ms)
+  tab.click("Quench")
+  wait(5s)
+  for button in ["Ask me", "Next pair", "Next pair"] {
+    tab.click(button)
+    wait(2s)
+    develop(tab)
+    expect_letters_inside_their_outlines(tab)
+  }
 }
 
 // A question's lens is centered on a place where its grains touch, unless that's near the ring.
@@ -234,14 +261,7 @@ test "a question's letters are inside their outlines, the rest is dim, and an an
   wait(2s)
   expect 28 < picture_with(tab, "One filter", 0).count(color => color.g < 130) < 48
 
-  yellow = TestColor { r: 255, g: 211, b: 77 }
-  blue = TestColor { r: 95, g: 227, b: 255 }
-  for (letter, own) in [("A", yellow), ("B", blue)] {
-    outline = colors_from_pin(tab, letter)
-      .first_where(color => min(difference(color, yellow), difference(color, blue)) < 10)
-    expect outline is some(color) and difference(color, own) < 10
-  }
-
+  expect_letters_inside_their_outlines(tab)
   expect not is_contact_marked(tab)
   tab.click("Hint")
   develop(tab)
