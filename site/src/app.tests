@@ -1081,3 +1081,52 @@ test "a browser with no GPU is told so" {
   set_time_limit(2m)
   expect open_tab("/").is_visible("This page needs WebGPU.")
 }
+
+test "a right click plants nothing" {
+  set_time_limit(2m)
+  tab = open_unlit()
+  prepare_gabbro(tab)
+  aim(tab, 192, 192)
+  tab.right_click(canvas)
+  wait(500ms)
+  expect caption_of(tab) == "Melt at 1,175 °C"
+}
+
+test "in a browser that asks for reduced motion, the filters don't turn until they're switched on" {
+  set_time_limit(2m)
+  tab = open_blank_tab()
+  tab.set_reduced_motion(true)
+  tab.set_frame_rate(4)
+  tab.visit("/")
+  wait(2s)
+  expect not tab.is_checked("Keep turning") and tab.is_visible("0°")
+  tab.click("Keep turning")
+  wait(2s)
+  expect tab.is_visible("20°")
+}
+
+test "each ready-made mix is poured at its own temperature" {
+  set_time_limit(2m)
+  tab = open_unlit()
+  tab.click("Hold")
+  for (mix, degrees) in [
+    ("Granite", 1025), ("Pegmatite", 905), ("Diorite", 1025), ("Gabbro", 1185),
+  ] {
+    tab.click(mix)
+    wait(500ms)
+    expect tab.texts(css(".degrees")) == ["{degrees.with_commas()} °C"]
+  }
+}
+
+test "a frame moves the slide on by a quarter of a second at most" {
+  set_time_limit(2m)
+  (frames_a_second, shown) = each((4, "985 °C"), (1, "1,135 °C"))
+  tab = open_tab("/")
+  tab.set_frame_rate(frames_a_second)
+  tab.click("Hold")
+  tab.click("Gabbro")
+  wait(2s)
+  tab.click("Fast")
+  wait(10s)
+  expect tab.texts(css(".degrees")) == [shown]
+}

@@ -359,6 +359,25 @@ test "a double click, or a second finger on a grain, doesn't say that nothing wa
   expect world.count_begun_at(free) == 1 and world.count_begun_at(taken) == 1
 }
 
+test "an Ask me that finds no pair doesn't come between two presses" {
+  var world = helpers.cooled(:gabbro, 1, :slow, 2.0)
+  world.sow(:olivine, cell_at(139, 139), 0.25, :hold)
+  world.handle(:ask)
+  expect world.quiz.round is none
+  world.advance(0.25, :hold)
+  world.sow(:olivine, cell_at(139, 139), 0.25, :hold)
+  expect world.words() == nothing_more
+}
+
+test "a planting is recalled for a second after its own press, and a refusal doesn't add to that" {
+  var world = helpers.cooled(:gabbro, 1, :slow, 2.0)
+  world.sow(:olivine, cell_at(139, 139), 0.75, :hold)
+  world.sow(:quartz, cell_at(139, 179), 0.75, :hold)
+  expect world.words() == nothing_more
+  world.sow(:quartz, cell_at(139, 219), 0.25, :hold)
+  expect world.words() == "Nothing planted: 1,175 °C was too hot for quartz (710 to 540 °C)."
+}
+
 test "a refused seed isn't tried again, and the slide grows as if it had never been pressed" {
   var world = granite(), untouched = granite()
   for mineral in Mineral.all {

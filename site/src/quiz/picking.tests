@@ -316,3 +316,22 @@ test "the search for a question visits every cell" {
   visited = List.filled_by(slide.cell_count, turn => turn * stride % slide.cell_count)
   expect Set.of(visited).size == slide.cell_count
 }
+
+fn column_and_row(cell: Cell) -> Text { "({cell % 384}, {cell / 384})" }
+
+test "a granite's first three questions are these, with the first one's letters here" {
+  set_time_limit(2m)
+  var world = helpers.slowly_cooled(:granite), rounds = List<Round>()
+  for _ in 0..3 {
+    world.handle(:ask)
+    rounds.push(world.quiz.round else panic("a question was asked"))
+  }
+
+  births = rounds.flat_map(round => [round.question.a.birth, round.question.b.birth])
+  expect births.map(birth => "{birth.mineral.name} at {column_and_row(birth.seed)}") == [
+    "plagioclase at (72, 134)", "microcline at (109, 127)", "biotite at (294, 303)",
+    "microcline at (300, 286)", "quartz at (181, 222)", "biotite at (172, 212)",
+  ]
+  expect rounds[0].pins.map(pin => column_and_row(slide.cell_at(pin)))
+    == ["(88, 130)", "(103, 125)"]
+}

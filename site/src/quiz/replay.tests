@@ -3,6 +3,7 @@ import shading { vec2 }
 import ../furnace { Jet }
 import ../growth/mix
 import ../helpers
+import ../page/caption
 import ../rules/heat { Heat }
 import ../rules/ingredients { Amounts }
 import ../rules/question { Pair }
@@ -94,6 +95,20 @@ test "a replay only runs forward, and gives the two grains seven of its nine sec
 
   expect ticks[..9].filter_map(tick => tick) == [100, 120, 140, 160, 180, 200, 220, 240, 640]
   expect ticks[9] is none
+}
+
+test "a granite's first replay shows these times, second by second, and then is over" {
+  set_time_limit(2m)
+  var world = helpers.slowly_cooled(:granite), times = List<Text>()
+  world.handle(:ask)
+  world.handle(:choose(:a))
+  for _ in 0..9 {
+    times.push(caption.seconds_of(world.flashback() else panic("the replay is playing")))
+    world.advance(1.0, :slow)
+  }
+
+  expect times == ["25.95", "33.10", "40.25", "47.40", "54.50", "61.60", "68.70", "75.85", "86.45"]
+  expect world.flashback() is none
 }
 
 const frames_a_second = 60
