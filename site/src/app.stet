@@ -20,22 +20,22 @@ view Page() {
       <p class="muted">"Early minerals take perfect shapes. Late ones fill the gaps."</p>
     </header>
     <Microscope caption={lab.words}>
-      if lab.standing.round is some(round) { <Pins round={round} lens={lab.lens}/> }
+      if lab.quiz.round is some(round) { <Pins round={round} lens={lab.lens}/> }
     </Microscope>
     <div class="panel making">
       <Mixer/>
       <Cooling/>
-      if lab.latest is some(census) {
+      if lab.census is some(census) {
         <section class="references">
           <GrowthOrder bars={lab.bars} tallies={lab.tallies}/>
-          <Guide counted={census}/>
+          <Guide census={census}/>
         </section>
       }
     </div>
     <div class="panel reading">
-      if lab.latest is some(census) { <Progress census={census}/> }
+      if lab.census is some(census) { <Progress census={census}/> }
       <Polarizer/>
-      <Examiner standing={lab.standing}/>
+      <Examiner quiz={lab.quiz}/>
     </div>
     <tooltips.Tooltips/>
     <toasts.ToastList/>

@@ -15,5 +15,5 @@
 .letter-b { background: #5fe3ff; }
 .letter-a, .letter-b { display: grid; place-items: center; width: 1.3rem; height: 1.3rem; border-radius: 50%; color: black; font-weight: 700; }
 
-/* The lens leaves room for a letter that's 8% of the eyepiece across (quiz/picking.stet). */
+/* The lens leaves room for a letter that's 8% of the eyepiece across (quiz/framing.stet). */
 .pin { position: absolute; width: min(1.8rem, 8%); height: min(1.8rem, 8%); min-height: 0; padding: 0; translate: -50% -50%; box-shadow: 0 0 0 2px #000a; }

@@ -13,33 +13,33 @@ pub fn take_requests() -> List<Request> {
   if @requests.is_empty() { [] } else { replace(edit @requests, []) }
 }
 
-pub view Examiner(standing: Quiz) {
+pub view Examiner(quiz: Quiz) {
   <section class="quiz" tabindex="-1">
     <h2>
       "Which began first?"
-      if standing.counted > 0 {
-        <small class="score">"{standing.right} of {standing.counted}"</small>
+      if quiz.counted > 0 {
+        <small class="score">"{quiz.right} of {quiz.counted}"</small>
       }
     </h2>
     // These come first and keep their places, so that a second click can't land on anything else.
     <div class="buttons">
       <button
-        class.primary={standing.round is not some(Round { choice: none, .. })}
+        class.primary={quiz.round is not some(Round { choice: none, .. })}
         on.click={@requests.push(:ask)}
       >
-        if standing.round is none { "Ask me" } else { "Next pair" }
+        if quiz.round is none { "Ask me" } else { "Next pair" }
       </button>
-      if standing.round is not none {
+      if quiz.round is not none {
         <button on.click={@requests.push(:close)}>"Done"</button>
       }
-      if standing.round is some(round) and round.offers_hint() {
+      if quiz.round is some(round) and round.offers_hint() {
         <button on.click={@requests.push(:hint)}>"Hint"</button>
       }
-      if standing.round is some(Round { choice: some(_), .. }) {
+      if quiz.round is some(Round { choice: some(_), .. }) {
         <button on.click={@requests.push(:replay)}>"Replay"</button>
       }
     </div>
-    if standing.round is some(round) {
+    if quiz.round is some(round) {
       <Choices round={round}/>
       <p role="status" class="muted">
         if round.is_practice {

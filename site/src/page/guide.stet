@@ -7,7 +7,7 @@ import ../census { Census }
 import ../rules/ingredients { Ingredient }
 import ../rules/minerals { Mineral, recipe }
 
-table clue(mineral: Mineral) -> Str {
+table appearance(mineral: Mineral) -> Str {
   :olivine     => "Vivid, pointed and cracked"
   :augite      => "Eight sides, with lines that cross squarely"
   :hornblende  => "Diamonds, green through one filter"
@@ -30,23 +30,23 @@ fn entry_for(mineral: Mineral) -> Entry {
       .join(" + "),
     range: "{mineral.hottest.with_commas()} to {mineral.coldest} °C",
     needs: "{mineral.least_percent}% {mineral.key.symbol}",
-    look: clue(mineral),
+    look: appearance(mineral),
   }
 }
 
 data Account { name: Text, melt: Text, crystals: Text, poured: Text }
 Account is fields.Fields
 
-fn account_for(ingredient: Ingredient, counted: Census) -> Account {
+fn account_for(ingredient: Ingredient, census: Census) -> Account {
   Account {
     name: "{ingredient.label} ({ingredient.symbol})",
-    melt: counted.in_melt.of(ingredient).with_commas(),
-    crystals: counted.in_crystals.of(ingredient).with_commas(),
-    poured: counted.poured.of(ingredient).with_commas(),
+    melt: census.in_melt.of(ingredient).with_commas(),
+    crystals: census.in_crystals.of(ingredient).with_commas(),
+    poured: census.poured.of(ingredient).with_commas(),
   }
 }
 
-pub view Guide(counted: Census) {
+pub view Guide(census: Census) {
   var is_open = false
 
   <button on.click={@is_open = true}>"Field guide"</button>
@@ -56,7 +56,7 @@ pub view Guide(counted: Census) {
       <Entries/>
       <Clues/>
       <h2>"Where every unit is"</h2>
-      <Accounts counted={counted}/>
+      <Accounts census={census}/>
       <p class="muted">"Even a solid rock keeps a little melt, as a film between its grains."</p>
     </dialog.Dialog>
   }
@@ -97,8 +97,8 @@ view Entries() {
   <data_table.Table table={@entries} label="Minerals" class="entries"/>
 }
 
-view Accounts(counted: Census) {
-  live rows = Ingredient.all.map(ingredient => account_for(ingredient, counted))
+view Accounts(census: Census) {
+  live rows = Ingredient.all.map(ingredient => account_for(ingredient, census))
   live accounts = data_table.table(@rows, account => account.name, [
     column("name", "Ingredient", sortable: false),
     column("melt", "In melt or glass", sortable: false, numeric: true),

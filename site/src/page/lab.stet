@@ -27,9 +27,9 @@ const head_start = 27.0
 const census_interval = 200.0
 
 // These are copies of the parts of the world that the views show.
-pub var standing = Quiz(0)
+pub var quiz = Quiz(0)
 pub var lens = Lens {}
-pub var latest: Census? = none
+pub var census: Census? = none
 pub var bars: List<Bar> = []
 pub var tallies: List<Tally> = []
 var outcome: Outcome? = none
@@ -73,7 +73,7 @@ fn take_orders(edit world: World) {
   if mixer.take_order() is some(parts) {
     world = World(parts, Random.below(1_000_000))
     cooling.end_quench()
-    @standing = world.quiz
+    @quiz = world.quiz
   }
 
   // A question would stop the slide, so the quiz waits a tick for any seed that came before it.
@@ -84,14 +84,14 @@ fn take_orders(edit world: World) {
       toasts.show("There's no pair to ask about yet. Grow more large grains, or pour a new melt.")
     }
 
-    @standing = world.quiz
+    @quiz = world.quiz
   }
 }
 
 fn report(world: World) {
   counted = Census(world.magma)
   @description = describe(world, counted)
-  @latest = counted
+  @census = counted
   @bars = timeline.bars_of(world.magma.rock)
   @tallies = evidence.tallies_of(world.quiz.marks, world.magma.rock)
 }

@@ -25,13 +25,13 @@ var on_slide: Int? = none
 var on_ring: Grip? = none
 pub live is_pressed = @on_slide is not none
 
-// A press on the slide, and what it's to plant. These are kept for the next frame, since a tap may
-// be over by then.
-pub data Press { spot: Vec2, mineral: Mineral? }
+// Where a pointer came down on the slide, and what it's to plant. These are kept for the next
+// frame, since a tap may be over by then.
+pub data PointerDown { spot: Vec2, mineral: Mineral? }
 
-var presses: List<Press> = []
+var presses: List<PointerDown> = []
 
-pub fn take_presses() -> List<Press> {
+pub fn take_presses() -> List<PointerDown> {
   if @presses.is_empty() { [] } else { replace(edit @presses, []) }
 }
 
@@ -69,7 +69,7 @@ fn press(event: PointerEvent) {
   if event.button != 0 { return }
   at = spot_of(event)
   if at.length() < field_radius {
-    @presses.push(Press { spot: at, mineral: cooling.to_plant })
+    @presses.push(PointerDown { spot: at, mineral: cooling.to_plant })
     if @on_slide is none { @on_slide = event.id }
     move(event)
   } else if @on_ring is none {

@@ -3,7 +3,7 @@
 import shading { Vec2, fract, vec2 }
 import ../rules/rock { no_grain }
 import ../rules/slide { Cell }
-import ./grains { Grain }
+import ./looks { Look }
 
 // `edge` is roughly how many cells away the nearest boundary is, up to `far`.
 pub data Found { owner: i32, edge: F32 }
@@ -20,7 +20,7 @@ const least_share: F32 = 0.22
 // grains have left. One cell is enough for that, at its middle.
 const least_later: F32 = 0.12
 
-pub fn find(place: Vec2, owners: [i32], grains: [Grain]) -> Found {
+pub fn find(place: Vec2, owners: [i32], looks: [Look]) -> Found {
   // Whatever is drawn has a cell nearby, so solid rock is never drawn as glass or melt.
   claim if owners.size == slide.cell_count { is_close_to(place, result.owner, owners) }
 
@@ -33,7 +33,7 @@ pub fn find(place: Vec2, owners: [i32], grains: [Grain]) -> Found {
   for _ in 0..span * span {
     owner = next_after(owner, nearby) else break
     if owner == last { break }
-    grain = grains.get(owner) else break
+    look = looks.get(owner) else break
     var own: F32 = 0, later: F32 = 0
     for index in 0..span * span {
       weight = across[index % span] * down[index / span]
@@ -41,7 +41,7 @@ pub fn find(place: Vec2, owners: [i32], grains: [Grain]) -> Found {
       if nearby[index] > owner or nearby[index] == no_grain { later += weight }
     }
 
-    shaped = min(depth_of(own, least_share), grain.facets.depth_at(place, grain.reach))
+    shaped = min(depth_of(own, least_share), look.facets.depth_at(place, look.reach))
     depth = max(shaped, -depth_of(later / (own + later), least_later))
     if depth > 0 { return Found { owner, edge: min(edge, depth) } }
     edge = min(edge, -depth)

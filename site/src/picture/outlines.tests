@@ -3,8 +3,8 @@ import shading { black }
 import ../growth/facets { Facets }
 import ../rules/minerals { Mineral }
 
-// A square of cells on a slide that's otherwise melt. Its grains are in the order that they began.
-data Patch { corner: Vec2, owners: List<i32>, grains: List<Grain> = [] }
+// A square of cells on a slide that's otherwise melt. Its grains are numbered from the oldest.
+data Patch { corner: Vec2, owners: List<i32>, looks: List<Look> = [] }
 
 const patch_width = 14
 
@@ -28,7 +28,7 @@ fn Patch.any_place(self, edit rng: Rng) -> Vec2 {
 
 fn Patch.owner_at(self, place: Vec2) -> i32 { @owners[slide.cell_at(place)] }
 
-fn Patch.drawn_at(self, place: Vec2) -> Found { find(place, @owners, @grains) }
+fn Patch.drawn_at(self, place: Vec2) -> Found { find(place, @owners, @looks) }
 
 // Adds a grain, which takes the free cells that are inside its facets.
 fn Patch.grow(edit self, seed: Vec2, reach: F32, edit rng: Rng) {
@@ -36,11 +36,11 @@ fn Patch.grow(edit self, seed: Vec2, reach: F32, edit rng: Rng) {
   facets = Facets(mineral, seed, edit rng)
   for middle in @middles() {
     if @owner_at(middle) == no_grain and facets.reach_to(middle) <= reach {
-      @owners[slide.cell_at(middle)] = i32(@grains.size)
+      @owners[slide.cell_at(middle)] = i32(@looks.size)
     }
   }
 
-  @grains.push(Grain {
+  @looks.push(Look {
     mineral,
     luck: 0,
     facets,
@@ -106,7 +106,7 @@ test "a face stays straight, whether there's melt or a crowd of later grains bey
   var patch = Patch(edit rng)
   patch.grow(patch.corner + 7.5, 2 + F32(rng.float()), edit rng)
   if is_crowded { patch.crowd(edit rng) }
-  first = patch.grains[0]
+  first = patch.looks[0]
   for _ in 0..300 {
     place = patch.any_place(edit rng)
     depth = first.facets.depth_at(place, first.reach)
@@ -120,7 +120,7 @@ test "even one cell of melt shows, unless it's inside a grain's facets" (seed: u
   patch = crowded(edit rng)
   for middle in patch.middles() {
     if patch.owner_at(middle) == no_grain
-        and patch.grains.all(grain => grain.facets.depth_at(middle, grain.reach) < 0) {
+        and patch.looks.all(look => look.facets.depth_at(middle, look.reach) < 0) {
       expect patch.drawn_at(middle).owner == no_grain
     }
   }

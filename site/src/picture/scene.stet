@@ -8,7 +8,7 @@ import ../growth/magma { Magma }
 import ../rules/rock { no_grain }
 import ../rules/slide
 import ./eyepiece { Lens, field_radius }
-import ./grains { Grain, looks_of }
+import ./looks { Look, looks_of }
 import ./melt { Melt }
 import ./optics { Light }
 import ./outlines
@@ -18,7 +18,7 @@ import ./spotlight { Spotlight }
 // The GPU's copy of the magma.
 pub type Scene {
   owners: gpu.Buffer<i32>,
-  grains: gpu.Buffer<Grain>,
+  looks: gpu.Buffer<Look>,
   melts: Grid<Melt>,
   glints: List<Spark>,
 }
@@ -30,7 +30,7 @@ pub data Viewing { light: Light, lens: Lens, time: F32, spotlight: Spotlight }
 pub fn Scene.new(magma: Magma) -> Scene {
   Scene {
     owners: gpu.Buffer.of(magma.rock.owners),
-    grains: gpu.Buffer.of(looks_of(magma.rock, magma.crystals)),
+    looks: gpu.Buffer.of(looks_of(magma.rock, magma.crystals)),
     melts: melt.grid_of(magma),
     glints: sparks.glints(magma.rock, magma.rock.tick),
   }
@@ -49,7 +49,7 @@ pub fn Scene.recalled(magma: Magma, tick: Int) -> Scene {
 
   Scene {
     owners: gpu.Buffer.of(owners),
-    grains: gpu.Buffer.of(looks),
+    looks: gpu.Buffer.of(looks),
     melts: melt.even_grid(950),
     glints: sparks.glints(magma.rock, tick),
   }
@@ -89,10 +89,10 @@ fn Scene.color_in_eyepiece(self, spot: Vec2, pixel: F32, viewing: Viewing) -> Rg
 
 // `pixel` is the width of one, in cells.
 fn Scene.color_at(self, place: Vec2, pixel: F32, viewing: Viewing) -> Rgb {
-  found = outlines.find(place, @owners.items(), @grains.items())
+  found = outlines.find(place, @owners.items(), @looks.items())
   liquid = @melts.sample(place / F32(slide.width), (a, b, t) => a + (b - a) * t)
-  color = if @grains.items().get(found.owner) is some(grain) {
-    grain.color_at(place, found.edge, viewing.light) + melt.glow(liquid.degrees) * 0.03
+  color = if @looks.items().get(found.owner) is some(look) {
+    look.color_at(place, found.edge, viewing.light) + melt.glow(liquid.degrees) * 0.03
   } else {
     liquid.color_at(place, viewing.light, viewing.time)
   }

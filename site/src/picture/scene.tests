@@ -9,7 +9,7 @@ import ../world { World }
 
 // The grain that the shader gives a place to.
 fn Scene.drawn_at(self, place: Vec2) -> i32 {
-  outlines.find(place, @owners.items(), @grains.items()).owner
+  outlines.find(place, @owners.items(), @looks.items()).owner
 }
 
 // Whether the shader would give any of a grain to a point that's inside the ring, and not under a

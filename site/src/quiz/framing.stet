@@ -2,7 +2,7 @@
 import math { pi }
 import shading { Vec2 }
 import ../picture/eyepiece { Lens, field_radius }
-import ../picture/grains { Grain }
+import ../picture/looks { Look }
 import ../rules/question { Candidate, Letter, Question }
 import ../rules/rock { Rock }
 import ../rules/slide { Cell, Side }
@@ -36,7 +36,7 @@ pub fn Round.offers_hint(self) -> Bool { @is_fair() and @choice is none }
 
 // The place where the older grain began is inside the ring, and each letter is on its own grain,
 // both in the rock and in the picture. The two are seen to meet.
-pub spec fn Round.is_framed(self, rock: Rock, looks: [Grain]) -> Bool {
+pub spec fn Round.is_framed(self, rock: Rock, looks: [Look]) -> Bool {
   @lens.spot_of(slide.middle_of_cell(@question.older().birth.seed)).length() < field_radius
     and (any place: Vec2 {
       is_meeting(place, @question, rock, looks) and is_in_view(place, @lens, @pins)
@@ -50,7 +50,7 @@ pub spec fn Round.is_framed(self, rock: Rock, looks: [Grain]) -> Bool {
 // This is none if the two wouldn't be seen to meet, if a letter has no place, or if the replay
 // wouldn't show the older grain first. A wider lens would leave the letters no room, and one that
 // turned toward the older grain would hint at the answer.
-pub fn frame(one: Question, rock: Rock, cells: [List<Cell>], looks: [Grain]) -> Round? {
+pub fn frame(one: Question, rock: Rock, cells: [List<Cell>], looks: [Look]) -> Round? {
   proved require one.is_about(rock) and are_cells_by_grain(cells, rock)
   claim if result is some(round) {
     round.question == one
@@ -182,7 +182,7 @@ fn pin_for(
   candidate: Candidate,
   cells: [Cell],
   rock: Rock,
-  looks: [Grain],
+  looks: [Look],
   lens: Lens,
   meeting: Vec2,
 ) -> Vec2? {

@@ -1,7 +1,7 @@
 // Chooses a question that's worth asking.
 import random { Rng }
 import ../growth/crystal { Crystal }
-import ../picture/grains { looks_of }
+import ../picture/looks { looks_of }
 import ../rules/question { Pair, Question }
 import ../rules/rock { Rock }
 import ../rules/slide { Cell, Side }

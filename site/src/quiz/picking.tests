@@ -5,7 +5,7 @@ import ../growth/facets { Facets }
 import ../growth/magma { Magma }
 import ../growth/mix
 import ../helpers
-import ../picture/grains { Grain }
+import ../picture/looks { Look }
 import ../rules/heat { Heat }
 import ../rules/ingredients { Amounts }
 import ../world { World }
@@ -70,7 +70,7 @@ fn fit_pairs(made: Magma) -> Set<(Int, Int)> {
   pairs
 }
 
-fn can_frame(cell: Cell, other: Cell, rock: Rock, cells: [List<Cell>], looks: [Grain]) -> Bool {
+fn can_frame(cell: Cell, other: Cell, rock: Rock, cells: [List<Cell>], looks: [Look]) -> Bool {
   is_in_sight(cell) and Side.all.any(side => {
     question.ask(rock, cell, side) is some(one)
       and one.b.cell == other

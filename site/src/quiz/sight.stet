@@ -2,7 +2,7 @@
 // so this asks the shader's own function.
 import math { tau }
 import shading { Vec2, direction, vec2 }
-import ../picture/grains { Grain }
+import ../picture/looks { Look }
 import ../picture/outlines
 import ../rules/question { Candidate, Question }
 import ../rules/rock { Rock }
@@ -10,7 +10,7 @@ import ../rules/slide
 
 pub const headings: List<Vec2> = List.filled_by(8, eighth => direction(F32(eighth) * tau / 8))
 
-pub fn is_drawn_at(place: Vec2, grain: Candidate, rock: Rock, looks: [Grain]) -> Bool {
+pub fn is_drawn_at(place: Vec2, grain: Candidate, rock: Rock, looks: [Look]) -> Bool {
   outlines.find(place, rock.owners, looks).owner == grain.id
 }
 
@@ -20,7 +20,7 @@ pub fn is_drawn_around(
   margin: F32,
   grain: Candidate,
   rock: Rock,
-  looks: [Grain],
+  looks: [Look],
 ) -> Bool {
   is_drawn_at(place, grain, rock, looks)
     and headings.all(heading => is_drawn_at(place + heading * margin, grain, rock, looks))
@@ -30,14 +30,14 @@ pub fn is_drawn_around(
 const hair: F32 = 0.01
 
 // Whether B is drawn at a place, and A right beside it.
-pub fn is_meeting(place: Vec2, one: Question, rock: Rock, looks: [Grain]) -> Bool {
+pub fn is_meeting(place: Vec2, one: Question, rock: Rock, looks: [Look]) -> Bool {
   is_drawn_at(place, one.b, rock, looks)
     and headings.any(heading => is_drawn_at(place + heading * hair, one.a, rock, looks))
 }
 
 // A place near the question's contact where the two are drawn meeting. They have to meet a quarter
 // of a cell farther along too, since a corner that just grazes a face doesn't look like a contact.
-pub fn meeting_of(one: Question, rock: Rock, looks: [Grain]) -> Vec2? {
+pub fn meeting_of(one: Question, rock: Rock, looks: [Look]) -> Vec2? {
   claim if result is some(place) { is_meeting(place, one, rock, looks) }
 
   (from, to) = (slide.middle_of_cell(one.a.cell), slide.middle_of_cell(one.b.cell))
@@ -53,7 +53,7 @@ pub fn meeting_of(one: Question, rock: Rock, looks: [Grain]) -> Vec2? {
 }
 
 // Where a line enters B within two cells of `middle`, if it comes straight from A.
-fn crossing(middle: Vec2, way: Vec2, one: Question, rock: Rock, looks: [Grain]) -> Vec2? {
+fn crossing(middle: Vec2, way: Vec2, one: Question, rock: Rock, looks: [Look]) -> Vec2? {
   line = List.filled_by(17, step => middle + way * F32(step - 8) / 4)
   var place = try line.first_where(point => is_drawn_at(point, one.b, rock, looks))
   for parts in [8, 16, 32, 64, 128] {

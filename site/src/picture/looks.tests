@@ -2,9 +2,9 @@ import math { pi }
 import shading { vec2 }
 
 // A grain whose length runs along x.
-fn lying_flat(mineral: Mineral) -> Grain {
+fn lying_flat(mineral: Mineral) -> Look {
   typical = properties(mineral)
-  Grain {
+  Look {
     mineral,
     luck: 0.5,
     facets: Facets { center: Vec2.zero(), angle: 0, faces: [vec2(1, 0); 4] },
@@ -16,9 +16,9 @@ fn lying_flat(mineral: Mineral) -> Grain {
   }
 }
 
-fn greens_across(grain: Grain, filters: optics.Filters, angle: F32) -> List<F32> {
+fn greens_across(look: Look, filters: optics.Filters, angle: F32) -> List<F32> {
   light = Light { filters, angle, microns: 30 }
-  List.filled_by(40, step => grain.color_at(vec2(1, F32(step) / 2), 2, light).g)
+  List.filled_by(40, step => look.color_at(vec2(1, F32(step) / 2), 2, light).g)
 }
 
 test "one set of plagioclase's twins goes dark while the other is bright" {

@@ -24,7 +24,7 @@ table properties(mineral: Mineral) -> Properties {
 }
 
 // What a shader knows of a grain.
-pub data Grain {
+pub data Look {
   mineral: Mineral,
   luck: F32,
   facets: Facets,
@@ -35,12 +35,12 @@ pub data Grain {
   across: Rgb,
 }
 
-pub fn Grain.new(birth: Birth, crystal: Crystal) -> Grain {
+pub fn Look.new(birth: Birth, crystal: Crystal) -> Look {
   typical = properties(birth.mineral)
 
   // The slice cuts each crystal at a different tilt, so grains of one mineral differ in color.
   tilt = mix(0.5, 1, random(birth.seed))
-  Grain {
+  Look {
     mineral: birth.mineral,
     luck: random(-birth.seed),
     facets: crystal.facets,
@@ -53,14 +53,14 @@ pub fn Grain.new(birth: Birth, crystal: Crystal) -> Grain {
 }
 
 // Each grain's look, in the order of the rock's history.
-pub fn looks_of(rock: Rock, crystals: [Crystal]) -> List<Grain> {
-  List.filled_by(crystals.size, id => Grain(rock.grains[id].birth, crystals[id]))
+pub fn looks_of(rock: Rock, crystals: [Crystal]) -> List<Look> {
+  List.filled_by(crystals.size, id => Look(rock.grains[id].birth, crystals[id]))
 }
 
 const lamp: F32 = 1.25
 
 // `edge` is how many cells the place is from the grain's boundary.
-pub fn Grain.color_at(self, place: Vec2, edge: F32, light: Light) -> Rgb {
+pub fn Look.color_at(self, place: Vec2, edge: F32, light: Light) -> Rgb {
   at = (place - @facets.center).rotate(direction(-@facets.angle))
   marking = markings.of(@mineral, at, @facets.reach_to(place), @luck)
   shade = marking.shade * mix(0.9, 1, noise(place * 2.3))
