@@ -6,20 +6,20 @@ import ./rules/rock { Rock }
 import ./rules/slide
 import ./world { World }
 
-pub fn cooled(preset: Preset, seed: Int, pace: Pace, seconds: F64) -> World {
-  var world = World(mix.parts_of(preset), seed)
+pub fn cooled(preset: Preset, random_seed: Int, pace: Pace, seconds: F64) -> World {
+  var world = World(mix.parts_of(preset), random_seed)
   world.advance(seconds, pace)
   world
 }
 
-// A ready-made mix with the seed 1, once it's solid.
+// A ready-made mix with the random seed 1, once it's solid.
 pub fn slowly_cooled(preset: Preset) -> World { cooled(preset, 1, :slow, 140.0) }
 
 pub const cold_jet = Jet { place: slide.center, is_hot: false }
 
 // A ready-made mix on Hold, with the cold jet at its middle.
-pub fn chilled(preset: Preset, seed: Int, seconds: F64) -> World {
-  var world = World(mix.parts_of(preset), seed)
+pub fn chilled(preset: Preset, random_seed: Int, seconds: F64) -> World {
+  var world = World(mix.parts_of(preset), random_seed)
   world.advance(seconds, :hold, jet: cold_jet)
   world
 }
@@ -37,7 +37,8 @@ pub fn every_round(take world: World) -> List<Round> {
 }
 
 pub fn grain_begun_at(x: Int, y: Int, made: Rock) -> Int {
-  made.grains.find_where(grain => grain.birth.seed == y * 384 + x) else panic("a grain began there")
+  made.grains.find_where(grain => grain.birth.first_cell == y * 384 + x)
+    else panic("a grain began there")
 }
 
 // Holds the torch on the first cell of quartz, until there's none.

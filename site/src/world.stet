@@ -65,13 +65,13 @@ pub type World {
   // A replay is seen through its question's lens throughout, so the older grain begins in view.
   claim if @replay is not none { @quiz.round is some(round) and identical(@lens, round.lens) }
 
-pub fn World.new(parts: Amounts, seed: Int) -> World {
+pub fn World.new(parts: Amounts, random_seed: Int) -> World {
   claim result.quiz.round is none and result.quiz.counted == 0 and result.quiz.marks.is_empty()
   claim every parcel in 0..slide.parcel_count {
     if slide.is_poured[parcel] { result.magma.rock.pools[parcel] == mix.pool_of(parts) }
   }
 
-  World { magma: Magma(parts, seed), quiz: Quiz(seed) }
+  World { magma: Magma(parts, random_seed), quiz: Quiz(random_seed) }
 }
 
 pub fn World.advance(edit self, seconds: F64, pace: Pace, jet: Jet? = none) {

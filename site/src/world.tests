@@ -25,7 +25,9 @@ test "the pointer crystallizes the place that it's held on, and nowhere far off"
   rock = world.magma.rock
   expect rock.owner(slide.cell_at(place)) is not none
   expect rock.grains.any(grain => grain.birth.mineral is :quartz)
-  expect rock.grains.all(grain => (slide.middle_of_cell(grain.birth.seed) - place).length() < 140)
+  expect rock.grains.all(
+    grain => (slide.middle_of_cell(grain.birth.first_cell) - place).length() < 140
+  )
 }
 
 test "the hot jet melts a hole in cold rock, and the cold one doesn't warm it" {
@@ -45,7 +47,7 @@ test "the hot jet melts a hole in cold rock, and the cold one doesn't warm it" {
 fn World.fingerprint(self) -> Int {
   var numbers = List<Int>(), mixed = 0
   for grain in @magma.rock.grains {
-    numbers.extend([Int(grain.birth.mineral), grain.birth.seed, grain.birth.tick])
+    numbers.extend([Int(grain.birth.mineral), grain.birth.first_cell, grain.birth.tick])
   }
 
   for cell, owner in @magma.rock.owners {
@@ -155,7 +157,7 @@ test "a replay opens on the older grain's beginning, even if the lens hadn't got
 
 fn World.shows_beginning(self) -> Bool {
   older = @quiz.round?.question.older() else panic("a question was asked")
-  @lens.spot_of(slide.middle_of_cell(older.birth.seed)).length() < eyepiece.field_radius
+  @lens.spot_of(slide.middle_of_cell(older.birth.first_cell)).length() < eyepiece.field_radius
 }
 
 type Step = press(Request) | wait
@@ -262,7 +264,7 @@ test "hornblende that's planted in a granite is on record, and grows like any ot
   expect caption.of_cell(world.magma, middle) == "Hornblende, which began after 2.00 s, at 1,015 °C"
 
   world.advance(135.0, :slow)
-  expect world.grain_at(middle).birth.seed == middle and world.grain_at(middle).size > 300
+  expect world.grain_at(middle).birth.first_cell == middle and world.grain_at(middle).size > 300
   expect Census(world.magma).rock_name() == "granite"
 }
 
@@ -270,7 +272,7 @@ test "the torch melts a planted grain" {
   var world = granite()
   world.advance(2.0, :slow)
   world.sow(:hornblende, middle, 10.0, :slow)
-  expect world.grain_at(middle).birth.seed == middle
+  expect world.grain_at(middle).birth.first_cell == middle
   world.advance(8.0, :hold, jet: Jet { place: slide.middle_of_cell(middle), is_hot: true })
   expect caption.of_cell(world.magma, middle).starts_with("Melt at ")
 }
@@ -283,7 +285,7 @@ test "two olivines that are planted side by side meet, and the quiz knows which 
   world.sow(:olivine, left, 3.0, :hold)
   world.sow(:olivine, right, 20.0, :hold)
   for cell in [left, right] {
-    expect world.grain_at(cell).birth.seed == cell and world.grain_at(cell).size > 200
+    expect world.grain_at(cell).birth.first_cell == cell and world.grain_at(cell).size > 200
   }
 
   pair: Pair = (Int(world.magma.rock.owners[left]), Int(world.magma.rock.owners[right]))
@@ -292,7 +294,7 @@ test "two olivines that are planted side by side meet, and the quiz knows which 
   }
 
   asked = world.quiz.round?.question else panic("a question was asked")
-  expect asked.pair() == pair and asked.older().birth.seed == left
+  expect asked.pair() == pair and asked.older().birth.first_cell == left
 }
 
 test "microcline that's planted early starts its bar in the order of growth" {
@@ -317,7 +319,7 @@ test "a seed neither cools nor heats, and two presses within a tick plant one ea
   expect world.words() == "Planted olivine at 1,175 °C."
   expect world.magma.heat.degrees.all(degrees => degrees.round() == 1175)
   for cell in cells {
-    expect world.magma.rock.grains.count(grain => grain.birth.seed == cell) == 1
+    expect world.magma.rock.grains.count(grain => grain.birth.first_cell == cell) == 1
   }
 }
 
@@ -336,7 +338,7 @@ test "a refusal recalls a planting in its own tick, unless another tool's press 
 const nothing_more = "Planted olivine at 1,175 °C. Nothing more was planted."
 
 fn World.count_begun_at(self, cell: Cell) -> Int {
-  @magma.rock.grains.count(grain => grain.birth.seed == cell)
+  @magma.rock.grains.count(grain => grain.birth.first_cell == cell)
 }
 
 test "a double click, or a second finger on a grain, doesn't say that nothing was planted" {
@@ -434,7 +436,7 @@ test "among crowded seeds and the torch, each outcome matches the slide, and the
       jet: if turn % 20 == 0 { Jet { place, is_hot: true } } else { none },
     )
     births = world.magma.rock.grains[known..].map(grain => grain.birth)
-    there = births.filter(birth => birth.seed == seed.cell)
+    there = births.filter(birth => birth.first_cell == seed.cell)
     match world.outcome else panic("a tick has passed") {
       :planted(birth) => {
         expect there == [birth] and birth.mineral == seed.mineral
@@ -458,7 +460,9 @@ type Deed = sowed(cell: Cell, tick: Int, time: F64) | pause
 
 // A seed goes in with the tick after its press. A grain may begin there by chance at any other.
 fn birth_at(cell: Cell, tick: Int, made: rock.Rock) -> rock.Birth? {
-  made.grains.first_where(grain => grain.birth.seed == cell and grain.birth.tick == tick + 1)?.birth
+  made.grains.first_where(
+    grain => grain.birth.first_cell == cell and grain.birth.tick == tick + 1
+  )?.birth
 }
 
 // README.md's rules for the caption, the plain way. It leaves out a refusal's reason.

@@ -54,7 +54,7 @@ pub type Crystal {
 
 pub fn Crystal.new(id: Size, facets: Facets, rock: Rock) -> Crystal {
   var crystal = Crystal { id, facets }
-  crystal.look_around(Opening { reach: 0, cell: rock.grains[id].birth.seed }, rock)
+  crystal.look_around(Opening { reach: 0, cell: rock.grains[id].birth.first_cell }, rock)
   crystal
 }
 

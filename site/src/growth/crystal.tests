@@ -10,8 +10,8 @@ const plenty = Amounts {
   water: 2000,
 }
 
-fn plant(edit rock: Rock, mineral: Mineral, place: Vec2, seed: Int = 1) -> Crystal {
-  var rng = random.new(seed)
+fn plant(edit rock: Rock, mineral: Mineral, place: Vec2, random_seed: Int = 1) -> Crystal {
+  var rng = random.new(random_seed)
   cell = slide.cell_at(place)
   expect rock.start(mineral, cell, Heat(F32(mineral.hottest)))
   Crystal(rock.grains.size - 1, Facets(mineral, slide.middle_of_cell(cell), edit rng), rock)
@@ -29,7 +29,7 @@ fn Crystal.grow_to(edit self, edit rock: Rock, reach: F32) {
 test "a crystal with room fills its outline, and nothing outside it" {
   mineral = each(Mineral.all)
   var rock = Rock(if mineral is :quartz { Amounts { silica: 9000 } } else { plenty })
-  var crystal = plant(edit rock, mineral, slide.center, seed: each(1, 2))
+  var crystal = plant(edit rock, mineral, slide.center, random_seed: each(1, 2))
   crystal.grow_to(edit rock, 12)
   for cell in 0..slide.cell_count {
     reach = crystal.facets.reach_to(slide.middle_of_cell(cell))

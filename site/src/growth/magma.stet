@@ -25,21 +25,21 @@ pub type Magma {
   pub heat: Heat,
   rng: Rng,
 }
-  // There's a crystal for each of the rock's grains, in the same order, and around its seed.
+  // There's a crystal for each of the rock's grains, in the same order, and around its first cell.
   claim @crystals.size == @rock.grains.size
   claim every id, crystal in @crystals {
     crystal.id == id
-      and identical(crystal.facets.center, slide.middle_of_cell(@rock.grains[id].birth.seed))
+      and identical(crystal.facets.center, slide.middle_of_cell(@rock.grains[id].birth.first_cell))
   }
 
-pub fn Magma.new(parts: Amounts, seed: Int) -> Magma {
+pub fn Magma.new(parts: Amounts, random_seed: Int) -> Magma {
   claim result.rock.grains.is_empty()
   claim every parcel in 0..slide.parcel_count {
     if slide.is_poured[parcel] { result.rock.pools[parcel] == mix.pool_of(parts) }
   }
 
   pool = mix.pool_of(parts)
-  Magma { rock: Rock(pool), heat: Heat(mix.pouring_degrees(pool)), rng: random.new(seed) }
+  Magma { rock: Rock(pool), heat: Heat(mix.pouring_degrees(pool)), rng: random.new(random_seed) }
 }
 
 pub fn Magma.tick(edit self) {
@@ -105,7 +105,7 @@ pub fn Magma.plant(edit self, seed: Seed) -> Outcome {
   // What the student is told is what happened: just this grain began, or else nothing changed, not
   // even the luck of later seeds.
   claim if result is :planted(birth) {
-    birth == Birth { mineral: seed.mineral, seed: seed.cell, tick: @rock.tick, degrees, melt }
+    birth == Birth { mineral: seed.mineral, first_cell: seed.cell, tick: @rock.tick, degrees, melt }
       and @rock.grains == old @rock.grains + [Grain { birth, size: 1 }]
       and @rock.owners[seed.cell] == old @rock.grains.size
   }

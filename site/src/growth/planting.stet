@@ -19,7 +19,7 @@ pub type Outcome = planted(Birth) | refused(Mineral, Obstacle) | nothing_more(Bi
 
 pub spec fn Outcome.is_true_of(self, seed: Seed, degrees: Int, made: Rock) -> Bool {
   match self {
-    :planted(birth) => (birth.mineral, birth.seed, birth.degrees)
+    :planted(birth) => (birth.mineral, birth.first_cell, birth.degrees)
         == (seed.mineral, seed.cell, degrees)
       and made.owner(seed.cell) is some(id)
       and made.grains[id].birth == birth

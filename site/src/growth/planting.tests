@@ -38,7 +38,7 @@ test "a seed needs its whole recipe, and a large enough share of its key ingredi
 test "a planted seed is recorded and paid for, and a second can't have its cell" {
   var melt = melt_at(700, :granite)
   pool = melt.rock.melt_at(middle)
-  birth = Birth { mineral: :quartz, seed: middle, tick: 0, degrees: 700, melt: pool }
+  birth = Birth { mineral: :quartz, first_cell: middle, tick: 0, degrees: 700, melt: pool }
   expect melt.plant(Seed { mineral: :quartz, cell: middle }) == :planted(birth)
   expect melt.rock.melt_at(middle) == Amounts { ..pool, silica: pool.silica - 12 }
   expect melt.plant(Seed { mineral: :biotite, cell: middle }) == :refused(:biotite, :grain)

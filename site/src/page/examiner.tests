@@ -25,8 +25,8 @@ test "the lesson says whether the order was the usual one" {
 
 // Skips questions until this pair comes up, with the older grain under this letter.
 fn quiz_on(older: Int, younger: Int, letter: Letter, made: Magma) -> Quiz {
-  for seed in 0..10 {
-    var asking = Quiz(seed)
+  for random_seed in 0..10 {
+    var asking = Quiz(random_seed)
     while asking.round?.question.pair() != (older, younger) { asking.ask(made.rock, made.crystals) }
     if asking.round?.question.answer() == letter { return asking }
   }

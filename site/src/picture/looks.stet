@@ -39,10 +39,10 @@ pub fn Look.new(birth: Birth, crystal: Crystal) -> Look {
   typical = properties(birth.mineral)
 
   // The slice cuts each crystal at a different tilt, so grains of one mineral differ in color.
-  tilt = mix(0.5, 1, random(birth.seed))
+  tilt = mix(0.5, 1, random(birth.first_cell))
   Look {
     mineral: birth.mineral,
-    luck: random(-birth.seed),
+    luck: random(-birth.first_cell),
     facets: crystal.facets,
     reach: crystal.reach,
     birefringence: typical.birefringence * tilt,

@@ -1,6 +1,6 @@
 // The markings inside a grain, by which a geologist tells one mineral from another. `at` is a place
-// in cells from the grain's seed, with x along its length. `luck` is the grain's own number from 0
-// to 1.
+// in cells from the grain's first cell, with x along its length. `luck` is the grain's own number
+// from 0 to 1.
 import shading { Vec2, direction, mix, noise, sin, smoothstep, vec2 }
 import ../rules/minerals { Mineral }
 

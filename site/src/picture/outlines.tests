@@ -31,9 +31,9 @@ fn Patch.owner_at(self, place: Vec2) -> i32 { @owners[slide.cell_at(place)] }
 fn Patch.drawn_at(self, place: Vec2) -> Found { find(place, @owners, @looks) }
 
 // Adds a grain, which takes the free cells that are inside its facets.
-fn Patch.grow(edit self, seed: Vec2, reach: F32, edit rng: Rng) {
+fn Patch.grow(edit self, center: Vec2, reach: F32, edit rng: Rng) {
   mineral = Mineral.all[rng.below(8)]
-  facets = Facets(mineral, seed, edit rng)
+  facets = Facets(mineral, center, edit rng)
   for middle in @middles() {
     if @owner_at(middle) == no_grain and facets.reach_to(middle) <= reach {
       @owners[slide.cell_at(middle)] = i32(@looks.size)
@@ -54,11 +54,11 @@ fn Patch.grow(edit self, seed: Vec2, reach: F32, edit rng: Rng) {
 
 // Fills the rest with grains from one cell to a few dozen, and leaves a few cells of melt.
 fn Patch.crowd(edit self, edit rng: Rng) {
-  var seeds = @middles()
-  rng.shuffle(edit seeds)
+  var centers = @middles()
+  rng.shuffle(edit centers)
   largest = [0.0, 1.0, 2.0, 4.0][rng.below(4)]
-  for seed in seeds[rng.below(4)..] {
-    if @owner_at(seed) == no_grain { @grow(seed, F32(rng.float() * largest), edit rng) }
+  for center in centers[rng.below(4)..] {
+    if @owner_at(center) == no_grain { @grow(center, F32(rng.float() * largest), edit rng) }
   }
 }
 
@@ -69,9 +69,9 @@ fn crowded(edit rng: Rng) -> Patch {
 }
 
 test "however crowded the grains, whatever is drawn at a place has a cell within two of it" (
-  seed: u32,
+  random_seed: u32,
 ) {
-  var rng = random.new(seed)
+  var rng = random.new(random_seed)
   patch = crowded(edit rng)
   for _ in 0..200 {
     place = patch.any_place(edit rng)
@@ -82,9 +82,9 @@ test "however crowded the grains, whatever is drawn at a place has a cell within
 
 // The shader looks at different cells on either side of a cell's edge, so a step would be there.
 test "the picture never jumps at a cell's edge, and a boundary there has its dark line" (
-  seed: u32,
+  random_seed: u32,
 ) {
-  var rng = random.new(seed)
+  var rng = random.new(random_seed)
   patch = crowded(edit rng)
   for middle in patch.middles() {
     along = F32(rng.float()) - 0.5
@@ -99,10 +99,10 @@ test "the picture never jumps at a cell's edge, and a boundary there has its dar
 }
 
 test "a face stays straight, whether there's melt or a crowd of later grains beyond it" (
-  seed: u32,
+  random_seed: u32,
   is_crowded: Bool,
 ) {
-  var rng = random.new(seed)
+  var rng = random.new(random_seed)
   var patch = Patch(edit rng)
   patch.grow(patch.corner + 7.5, 2 + F32(rng.float()), edit rng)
   if is_crowded { patch.crowd(edit rng) }
@@ -115,8 +115,8 @@ test "a face stays straight, whether there's melt or a crowd of later grains bey
   }
 }
 
-test "even one cell of melt shows, unless it's inside a grain's facets" (seed: u32) {
-  var rng = random.new(seed)
+test "even one cell of melt shows, unless it's inside a grain's facets" (random_seed: u32) {
+  var rng = random.new(random_seed)
   patch = crowded(edit rng)
   for middle in patch.middles() {
     if patch.owner_at(middle) == no_grain

@@ -63,9 +63,13 @@ test "with letters of any size, a replay never shows the younger grain while it 
   set_time_limit(4m)
   (preset, pace) =
     (each(Preset.granite, Preset.diorite, Preset.gabbro), each(Pace.hold, Pace.quench))
-  seed = each(0..2)
-  var world = World(mix.parts_of(preset), seed)
-  world.advance(7.0, pace, jet: Jet { place: vec2(192, F32(192 + 150 * seed)), is_hot: false })
+  random_seed = each(0..2)
+  var world = World(mix.parts_of(preset), random_seed)
+  world.advance(7.0, pace, jet: Jet {
+    place: vec2(192, F32(192 + 150 * random_seed)),
+    is_hot: false,
+  })
+
   for _ in 0..40 {
     world.handle(:ask)
     round = world.quiz.round else panic("a question was asked")
@@ -75,8 +79,8 @@ test "with letters of any size, a replay never shows the younger grain while it 
   }
 }
 
-fn heat_at_random(edit world: World, seed: Int, edit rng: random.Rng) {
-  place = vec2(F32(rng.below(120) + 30 + seed * 5), F32(rng.below(120) + 20))
+fn heat_at_random(edit world: World, random_seed: Int, edit rng: random.Rng) {
+  place = vec2(F32(rng.below(120) + 30 + random_seed * 5), F32(rng.below(120) + 20))
   seconds = F64(1 + rng.below(6))
   pace: Pace = if rng.chance(0.15) { :fast } else { :hold }
   world.advance(seconds, pace, jet: Jet { place, is_hot: rng.chance(0.35) })
@@ -91,10 +95,12 @@ test "a grain that began as a thread along an earlier one isn't drawn after the 
 
 test "however the slide was heated, a replay never draws the younger grain without the older" {
   set_time_limit(4m)
-  seed = each(11..=14)
-  var world = World(mix.parts_of(Preset.all[seed % 4]), seed), rng = random.new(seed), asked = 0
+  random_seed = each(11..=14)
+  var world = World(mix.parts_of(Preset.all[random_seed % 4]), random_seed)
+  var rng = random.new(random_seed)
+  var asked = 0
   for _ in 0..16 {
-    heat_at_random(edit world, seed, edit rng)
+    heat_at_random(edit world, random_seed, edit rng)
     for _ in 0..8 {
       world.handle(:ask)
       round = world.quiz.round else continue
@@ -174,13 +180,13 @@ fn Scene.false_glass(self) -> List<Int> {
 
 test "a rock has no patches of glass where there are only grains, even in a replay" {
   set_time_limit(4m)
-  (preset, seed, pace, seconds) = each(
+  (preset, random_seed, pace, seconds) = each(
     (Preset.diorite, 1, Pace.slow, 140.0),
     (Preset.granite, 1, Pace.slow, 140.0),
     (Preset.diorite, 34, Pace.fast, 35.0),
     (Preset.pegmatite, 1, Pace.fast, 35.0),
   )
-  magma = helpers.cooled(preset, seed, pace, seconds).magma
+  magma = helpers.cooled(preset, random_seed, pace, seconds).magma
   expect Scene(magma).false_glass().size == 0
   ticks = magma.rock.set_at.sorted()
   expect Scene.recalled(magma, ticks[slide.cell_count * 99 / 100]).false_glass().size == 0
@@ -213,12 +219,12 @@ fn expect_letters_on_their_grains(round: Round, scene: Scene) {
 
 test "each letter is on its own grain as that's drawn, where an older grain covers its cells" {
   set_time_limit(4m)
-  (preset, seed, pace, seconds) = each(
+  (preset, random_seed, pace, seconds) = each(
     (Preset.gabbro, 42, Pace.quench, 5.0),
     (Preset.diorite, 34, Pace.fast, 35.0),
     (Preset.pegmatite, 1, Pace.fast, 35.0),
   )
-  var world = helpers.cooled(preset, seed, pace, seconds)
+  var world = helpers.cooled(preset, random_seed, pace, seconds)
   scene = Scene(world.magma)
   for _ in 0..50 {
     world.handle(:ask)
@@ -272,9 +278,9 @@ test "a quenched granite's questions are about grains that are drawn meeting, wi
 // A quench has the smallest grains, and the jets leave threads and half-melted ones.
 test "however a slide was cooled, every question is drawn as it should be, in any window" {
   set_time_limit(4m)
-  (preset, seed) = (each(Preset.all), each(0..4))
-  var world = World(mix.parts_of(preset), seed), rng = random.new(seed)
-  for _ in 0..seed / 3 * 4 { heat_at_random(edit world, seed, edit rng) }
+  (preset, random_seed) = (each(Preset.all), each(0..4))
+  var world = World(mix.parts_of(preset), random_seed), rng = random.new(random_seed)
+  for _ in 0..random_seed / 3 * 4 { heat_at_random(edit world, random_seed, edit rng) }
   world.advance(5.0, :quench)
   scene = Scene(world.magma)
   for round in helpers.every_round(world) {

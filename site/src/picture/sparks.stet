@@ -17,7 +17,7 @@ pub fn glints(rock: Rock, tick: Int) -> List<Spark> {
     age = F32(tick - grain.birth.tick) / F32(glint_ticks)
     if age < 0 or age >= 1 { return none }
     Spark {
-      place: slide.middle_of_cell(grain.birth.seed),
+      place: slide.middle_of_cell(grain.birth.first_cell),
       radius: 6 + 8 * age.sqrt(),
       color: rgb(1, 0.95, 0.85) * (1 - age) * 1.5,
     }

@@ -44,9 +44,9 @@ test "a granite has a face, an inclusion and a contact with no clue" {
   set_time_limit(2m)
   made = slowly_cooled(:granite).magma
   shapes = shapes_in(made)
-  seeds = [(72, 134), (109, 127), (286, 213), (268, 207), (130, 178), (145, 164)]
+  first_cells = [(72, 134), (109, 127), (286, 213), (268, 207), (130, 178), (145, 164)]
   [a, b, c, d, e, f] =
-    seeds.map(((x, y)) => shapes[grain_begun_at(x, y, made.rock)]) else panic("there are six")
+    first_cells.map(((x, y)) => shapes[grain_begun_at(x, y, made.rock)]) else panic("there are six")
 
   expect a.against(b) is Reading { contact: 38, on_faces: 38, .. }
   expect b.against(a) is Reading { contact: 38, on_faces: 4, .. }
@@ -125,11 +125,12 @@ fn plain_readings(made: Magma) -> Map<(Int, Int), Reading> {
 
 test "however a slide was heated, every contact measures as it does in a plain model" {
   set_time_limit(4m)
-  seed = each(0..8)
-  var world = World(mix.parts_of(Preset.all[seed % 4]), seed), rng = random.new(seed)
+  random_seed = each(0..8)
+  var world = World(mix.parts_of(Preset.all[random_seed % 4]), random_seed)
+  var rng = random.new(random_seed)
   for turn in 0..8 {
     place = vec2(F32(rng.below(120)), F32(130 + rng.below(120)))
-    world.advance(4.0, if seed < 4 { :hold } else { :fast }, jet: Jet {
+    world.advance(4.0, if random_seed < 4 { :hold } else { :fast }, jet: Jet {
       place,
       is_hot: turn % 4 == 3,
     })

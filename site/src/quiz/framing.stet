@@ -37,7 +37,7 @@ pub fn Round.offers_hint(self) -> Bool { @is_fair() and @choice is none }
 // The place where the older grain began is inside the ring, and each letter is on its own grain,
 // both in the rock and in the picture. The two are seen to meet.
 pub spec fn Round.is_framed(self, rock: Rock, looks: [Look]) -> Bool {
-  @lens.spot_of(slide.middle_of_cell(@question.older().birth.seed)).length() < field_radius
+  @lens.spot_of(slide.middle_of_cell(@question.older().birth.first_cell)).length() < field_radius
     and (any place: Vec2 {
       is_meeting(place, @question, rock, looks) and is_in_view(place, @lens, @pins)
     })
@@ -82,7 +82,7 @@ fn shows_older_first(
   lens: Lens,
   pins: [Vec2],
 ) -> Bool {
-  if not is_in_view(slide.middle_of_cell(one.older().birth.seed), lens, []) { return false }
+  if not is_in_view(slide.middle_of_cell(one.older().birth.first_cell), lens, []) { return false }
   drawn_at = ticks_of(cells[one.younger().id], rock)[1]
   showing = cells[one.older().id].count(cell => {
     rock.set_at[cell] <= drawn_at

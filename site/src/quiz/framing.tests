@@ -5,8 +5,8 @@ import ../helpers { every_round }
 import ../picture/eyepiece { field_radius }
 import ../world { World }
 
-fn cooled_at(place: Vec2, seconds: F64, preset: Preset, seed: Int) -> World {
-  var world = World(mix.parts_of(preset), seed)
+fn cooled_at(place: Vec2, seconds: F64, preset: Preset, random_seed: Int) -> World {
+  var world = World(mix.parts_of(preset), random_seed)
   world.advance(seconds, :hold, jet: Jet { place, is_hot: false })
   world
 }
@@ -26,18 +26,18 @@ fn entrance(grain: Candidate, lens: Lens, rock: Rock) -> Int {
 
 fn expect_older_enters_first(round: Round, rock: Rock) {
   (older, younger) = (round.question.older(), round.question.younger())
-  expect is_in_picture(older.birth.seed, round.lens)
+  expect is_in_picture(older.birth.first_cell, round.lens)
   expect entrance(older, round.lens, rock) < entrance(younger, round.lens, rock)
 }
 
 test "a long grain beside a small one is never asked about with its beginning out of the picture" {
   set_time_limit(4m)
-  (preset, seed, place, seconds, least_pairs) = each(
+  (preset, random_seed, place, seconds, least_pairs) = each(
     (Preset.granite, 5, vec2(33, 132), 15.0, 100),
     (Preset.gabbro, 8, vec2(324, 85), 15.0, 105),
     (Preset.diorite, 0, vec2(192, 192), 6.0, 75),
   )
-  world = cooled_at(place, seconds, preset, seed)
+  world = cooled_at(place, seconds, preset, random_seed)
   rounds = every_round(world)
   expect rounds.size >= least_pairs
   for round in rounds { expect_older_enters_first(round, world.magma.rock) }

@@ -126,18 +126,19 @@ fn is_near_ring(one: Question) -> Bool { from_middle(one.a.cell) > central }
 
 fn from_middle(cell: Cell) -> F32 { (slide.middle_of_cell(cell) - slide.center).length() }
 
-// A replay leaves out what has melted, so without its seed the older grain might appear second.
+// A replay leaves out what has melted, so without its first cell the older grain might appear
+// second.
 fn is_worth_asking(one: Question, rock: Rock) -> Bool {
   older = one.older()
   one.smaller_size(rock) > speck
-    and rock.owners[older.birth.seed] == older.id
-    and rock.set_at[older.birth.seed] == older.birth.tick
+    and rock.owners[older.birth.first_cell] == older.id
+    and rock.set_at[older.birth.first_cell] == older.birth.tick
 }
 
 // The replay would seem to show the younger grain first if the older one began behind the ring, or
-// if it stalled or melted back, since a seed is too small to draw.
+// if it stalled or melted back, since one cell is too small to draw.
 fn older_leads(one: Question, rock: Rock, cells: [List<Cell>]) -> Bool {
-  if from_middle(one.older().birth.seed) > visible { return false }
+  if from_middle(one.older().birth.first_cell) > visible { return false }
   older = framing.ticks_of(cells[one.older().id], rock)
   younger = framing.ticks_of(cells[one.younger().id], rock)
   for index in 0..=speck {
@@ -154,12 +155,13 @@ pub spec fn is_sound(round: Round, rock: Rock, crystals: [Crystal]) -> Bool {
 }
 
 // A student never sees a replay that contradicts the answer. From the tick at which the older grain
-// began, it shows at its seed, which is in the picture, and the other doesn't show until later.
+// began, it shows at its first cell, which is in the picture, and the other doesn't show until
+// later.
 pub proof fn replay_agrees(round: Round, rock: Rock, crystals: [Crystal], tick: Int) {
   require is_sound(round, rock, crystals)
 
   (older, younger) = (round.question.older(), round.question.younger())
-  claim if tick >= older.birth.tick { rock.owners_at(tick)[older.birth.seed] == older.id }
+  claim if tick >= older.birth.tick { rock.owners_at(tick)[older.birth.first_cell] == older.id }
   claim if tick <= older.birth.tick { rock.owners_at(tick).all(shown => shown != younger.id) }
 }
 

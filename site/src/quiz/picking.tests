@@ -56,9 +56,9 @@ fn fit_pairs(made: Magma) -> Set<(Int, Int)> {
       birth = rock.grains[older].birth
       if birth.tick < rock.grains[younger].birth.tick
           and not pairs.has((older, younger))
-          and is_in_sight(birth.seed)
+          and is_in_sight(birth.first_cell)
           and [older, younger].all(id => rock.grains[id].size > 15)
-          and rock.owners_at(birth.tick)[birth.seed] == older
+          and rock.owners_at(birth.tick)[birth.first_cell] == older
           and (can_frame(cell, other, rock, cells, looks)
             or can_frame(other, cell, rock, cells, looks)) {
         pairs.add((older, younger))
@@ -93,11 +93,11 @@ fn never_trails(older: Int, younger: Int, rock: Rock) -> Bool {
 
 test "wherever grains are grown, every fit pair is asked about before any is repeated" {
   set_time_limit(4m)
-  seed = each(0..4)
-  place = slide.center + shading.direction(F32(seed) * 2) * F32(each(0, 150, 185))
-  var world = World(mix.parts_of(:granite), seed)
+  random_seed = each(0..4)
+  place = slide.center + shading.direction(F32(random_seed) * 2) * F32(each(0, 150, 185))
+  var world = World(mix.parts_of(:granite), random_seed)
   world.advance(4.0, :hold, jet: Jet { place, is_hot: false })
-  expect_every_fit_pair(world, seed)
+  expect_every_fit_pair(world, random_seed)
 }
 
 test "a pair that's cropped at one contact is still asked about at another" {
@@ -107,8 +107,8 @@ test "a pair that's cropped at one contact is still asked about at another" {
   expect_every_fit_pair(world, 8)
 }
 
-fn expect_every_fit_pair(world: World, seed: Int) {
-  var rng = random.new(seed), asked = List<Round>()
+fn expect_every_fit_pair(world: World, random_seed: Int) {
+  var rng = random.new(random_seed), asked = List<Round>()
   wanted = fit_pairs(world.magma)
   expect not wanted.is_empty()
   for _ in 0..wanted.size {
@@ -124,7 +124,7 @@ fn expect_every_fit_pair(world: World, seed: Int) {
 // The counts were taken before a pair had to be drawn meeting, with a place for each letter.
 test "a ready-made mix on Slow or Fast loses under one pair in twenty to the picture" {
   set_time_limit(4m)
-  (preset, seed, pace, before) = each(
+  (preset, random_seed, pace, before) = each(
     (mix.Preset.granite, 1, Pace.slow, 901),
     (mix.Preset.granite, 1, Pace.fast, 1350),
     (mix.Preset.pegmatite, 1, Pace.slow, 328),
@@ -136,7 +136,7 @@ test "a ready-made mix on Slow or Fast loses under one pair in twenty to the pic
     // This one has many grains that only just show inside the ring.
     (mix.Preset.pegmatite, 66, Pace.slow, 322),
   )
-  world = helpers.cooled(preset, seed, pace, if pace is :slow { 140.0 } else { 35.0 })
+  world = helpers.cooled(preset, random_seed, pace, if pace is :slow { 140.0 } else { 35.0 })
   rock = world.magma.rock
   (cells, looks) = (framing.cells_by_grain(rock), looks_of(rock, world.magma.crystals))
   var rng = random.new(1), pairs = Set<Pair>()
@@ -190,7 +190,7 @@ fn Student.may_come_next(self, fit: Map<(Int, Int), Clue?>) -> List<(Int, Int)> 
 
 test "the order and the score follow a plain model, while pairs grow and melt between questions" {
   set_time_limit(4m)
-  (preset, seed) = each(
+  (preset, random_seed) = each(
     (mix.Preset.pegmatite, 0),
     (mix.Preset.pegmatite, 2),
     (mix.Preset.pegmatite, 3),
@@ -198,7 +198,9 @@ test "the order and the score follow a plain model, while pairs grow and melt be
     (mix.Preset.granite, 1),
     (mix.Preset.diorite, 2),
   )
-  var world = World(mix.parts_of(preset), seed), rng = random.new(seed), student = Student {}
+  var world = World(mix.parts_of(preset), random_seed)
+  var rng = random.new(random_seed)
+  var student = Student {}
   var practiced = 0
   world.advance(5.0, :hold, jet: Jet { place: slide.center, is_hot: false })
   for is_hot in [false, false, true, false] {
@@ -240,8 +242,8 @@ test "the order and the score follow a plain model, while pairs grow and melt be
 
 const row: Cell = 198 * 384 + 170
 
-// Two strips of quartz, of 20 cells each. The upper one is older, and has just its seed when the
-// lower begins. That one is two cells thick, or the older would be drawn over it.
+// Two strips of quartz, of 20 cells each. The upper one is older, and has just its first cell when
+// the lower begins. That one is two cells thick, or the older would be drawn over it.
 fn two_strips(left: Cell = row) -> Rock {
   var rock = Rock(Amounts { silica: 1000 })
   for start in [left, left + 384] {
@@ -261,11 +263,11 @@ fn two_strips(left: Cell = row) -> Rock {
 fn has_question(made: Rock) -> Bool {
   var rng = random.new(1), crystals = List<Crystal>()
   for grain in made.grains {
-    facets = Facets(:quartz, slide.middle_of_cell(grain.birth.seed), edit rng)
+    facets = Facets(:quartz, slide.middle_of_cell(grain.birth.first_cell), edit rng)
 
     // A grain is drawn only as far as its crystal has reached, so each is grown alone in a melt.
     var alone = Rock(Amounts { silica: 2000 })
-    expect alone.start(:quartz, grain.birth.seed, Heat(700))
+    expect alone.start(:quartz, grain.birth.first_cell, Heat(700))
     var crystal = Crystal(0, facets, alone)
     crystal.grow(edit alone, Heat(700), 20.0)
     crystals.push(crystal)
@@ -278,7 +280,7 @@ test "there's no question whose replay would show the wrong grain first" {
   var rock = two_strips()
   expect has_question(rock)
 
-  // All that's left of the older grain is now younger than the other's seed.
+  // All that's left of the older grain is now younger than the other's first cell.
   expect rock.melt(row, Heat(800))
   expect not has_question(rock)
 
@@ -304,7 +306,7 @@ test "there's no question whose older grain began out of sight, behind the ring"
   expect not has_question(two_strips(left: 198 * 384))
 }
 
-test "the younger grain may have lost its seed, but neither may be a speck" {
+test "the younger grain may have lost its first cell, but neither may be a speck" {
   var rock = two_strips()
   for step in 0..4 { expect rock.melt(row + 384 + step, Heat(800)) }
   expect has_question(rock)
@@ -328,7 +330,7 @@ test "a granite's first three questions are these, with the first one's letters 
   }
 
   births = rounds.flat_map(round => [round.question.a.birth, round.question.b.birth])
-  expect births.map(birth => "{birth.mineral.name} at {column_and_row(birth.seed)}") == [
+  expect births.map(birth => "{birth.mineral.name} at {column_and_row(birth.first_cell)}") == [
     "plagioclase at (72, 134)", "microcline at (109, 127)", "biotite at (294, 303)",
     "microcline at (300, 286)", "quartz at (181, 222)", "biotite at (172, 212)",
   ]

@@ -30,10 +30,10 @@ pub type Quiz {
   claim @right <= @counted
   claim @counted + Int(@round is some(Round { choice: none, .. })) <= @asked.size
 
-pub fn Quiz.new(seed: Int) -> Quiz {
+pub fn Quiz.new(random_seed: Int) -> Quiz {
   claim result.round is none and result.counted == 0 and result.marks.is_empty()
 
-  Quiz { rng: random.new(seed) }
+  Quiz { rng: random.new(random_seed) }
 }
 
 // This does nothing if no two grains are worth asking about yet.

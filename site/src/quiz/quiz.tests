@@ -46,10 +46,10 @@ test "whatever the grains' sizes, the letters are apart, in view, and leave thei
 
 test "the letters are as legible on grains that the ring cuts off" {
   set_time_limit(4m)
-  seed = each(0..4)
-  var world = World(mix.parts_of(:granite), seed)
+  random_seed = each(0..4)
+  var world = World(mix.parts_of(:granite), random_seed)
   world.advance(5.0, :hold, jet: Jet {
-    place: slide.center + direction(F32(seed)) * 190,
+    place: slide.center + direction(F32(random_seed)) * 190,
     is_hot: false,
   })
 

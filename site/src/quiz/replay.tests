@@ -36,8 +36,10 @@ test "a replay shows neither grain, then the answer, and ends with the rock as i
 
 test "however the slide was heated, a replay never has the younger grain visible before the older" {
   set_time_limit(4m)
-  seed = each(0..4)
-  var world = World(mix.parts_of(mix.Preset.all[seed]), seed), rng = random.new(seed), asked = 0
+  random_seed = each(0..4)
+  var world = World(mix.parts_of(mix.Preset.all[random_seed]), random_seed)
+  var rng = random.new(random_seed)
+  var asked = 0
   for _ in 0..30 {
     place = slide.center + vec2(F32(rng.below(60)), F32(rng.below(60)))
     world.advance(F64(2 + rng.below(5)), :hold, jet: Jet { place, is_hot: rng.chance(0.35) })
@@ -247,7 +249,7 @@ test "whatever the record, a replay runs forward, and gives the older grain half
 // How many cells are showing in each frame.
 fn growth_of(made: Rock) -> List<Int> {
   ticks = made.grains.flat_map(grain => {
-    List.filled_by(grain.size, step => made.set_at[grain.birth.seed + step])
+    List.filled_by(grain.size, step => made.set_at[grain.birth.first_cell + step])
   })
 
   frames_of(first_two_rows(made), made).map(frame => ticks.count(tick => tick <= frame))

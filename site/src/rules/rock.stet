@@ -9,7 +9,7 @@ import ./slide { Cell, Parcel, Side }
 pub const no_grain = -1
 
 // The record of how a grain began, which never changes. `melt` is what its parcel held just before.
-pub data Birth { mineral: Mineral, seed: Cell, tick: Int, degrees: Int, melt: Amounts }
+pub data Birth { mineral: Mineral, first_cell: Cell, tick: Int, degrees: Int, melt: Amounts }
 
 // `size` is in cells.
 pub data Grain { birth: Birth, size: Size }
@@ -119,26 +119,44 @@ pub fn Rock.advance_clock(edit self) {
 }
 
 // Starts a new grain of one cell, if the rules allow it.
-pub fn Rock.start(edit self, mineral: Mineral, seed: Cell, heat: Heat) -> Bool {
+pub fn Rock.start(edit self, mineral: Mineral, first_cell: Cell, heat: Heat) -> Bool {
   claim result
-    == (old @owners[seed] == no_grain and mineral.can_start(heat.at(seed), old @melt_at(seed)))
+    == (old @owners[first_cell] == no_grain
+      and mineral.can_start(heat.at(first_cell), old @melt_at(first_cell)))
   claim if not result { identical(self, old self) }
   claim if result {
-    birth = Birth { mineral, seed, tick: @tick, degrees: heat.at(seed), melt: old @melt_at(seed) }
-    @grains == old @grains + [Grain { birth, size: 1 }] and @owners[seed] == old @grains.size
+    birth = Birth {
+      mineral,
+      first_cell,
+      tick: @tick,
+      degrees: heat.at(first_cell),
+      melt: old @melt_at(first_cell),
+    }
+
+    @grains == old @grains + [Grain { birth, size: 1 }] and @owners[first_cell] == old @grains.size
   }
 
   claim if result {
-    @set_at[seed] == @tick and has_paid(seed, mineral, self, old self)
+    @set_at[first_cell] == @tick and has_paid(first_cell, mineral, self, old self)
   }
 
-  claim differ_only_at(seed, self, old self)
+  claim differ_only_at(first_cell, self, old self)
 
-  birth = Birth { mineral, seed, tick: @tick, degrees: heat.at(seed), melt: @melt_at(seed) }
-  if @owners[seed] != no_grain or not mineral.can_start(birth.degrees, birth.melt) { return false }
-  @pools[slide.parcel_of(seed)] = birth.melt.without(recipe(mineral))
-  @owners[seed] = i32(@grains.size)
-  @set_at[seed] = @tick
+  birth = Birth {
+    mineral,
+    first_cell,
+    tick: @tick,
+    degrees: heat.at(first_cell),
+    melt: @melt_at(first_cell),
+  }
+
+  if @owners[first_cell] != no_grain or not mineral.can_start(birth.degrees, birth.melt) {
+    return false
+  }
+
+  @pools[slide.parcel_of(first_cell)] = birth.melt.without(recipe(mineral))
+  @owners[first_cell] = i32(@grains.size)
+  @set_at[first_cell] = @tick
   @grains.push(Grain { birth, size: 1 })
   true
 }
@@ -222,11 +240,11 @@ pub spec fn Rock.keeps_record(self, earlier: Rock, since: Int) -> Bool {
     }
 }
 
-// Since `earlier`, each new grain has recorded this heat at its seed, and a grain has gained cells
-// only where this heat is in its range, and lost them only where it's above that.
+// Since `earlier`, each new grain has recorded this heat at its first cell, and a grain has gained
+// cells only where this heat is in its range, and lost them only where it's above that.
 pub spec fn Rock.obeys(self, heat: Heat, earlier: Rock) -> Bool {
   (every id in earlier.grains.size..@grains.size {
-    @grains[id].birth.degrees == heat.at(@grains[id].birth.seed)
+    @grains[id].birth.degrees == heat.at(@grains[id].birth.first_cell)
   })
     and (every cell, id in @owners {
       if id != no_grain and id != earlier.owners[cell] {

@@ -7,7 +7,7 @@ test "a new grain takes its recipe from its own parcel, and its birth is recorde
   expect rock.start(:microcline, middle, Heat(800))
   expect rock.melt_at(middle) == Amounts { silica: 22, alumina: 2, potash: 2 }
   expect rock.melt_at(middle + 12) == sandy
-  birth = Birth { mineral: :microcline, seed: middle, tick: 1, degrees: 800, melt: sandy }
+  birth = Birth { mineral: :microcline, first_cell: middle, tick: 1, degrees: 800, melt: sandy }
   expect rock.grains == [Grain { birth, size: 1 }]
 }
 
