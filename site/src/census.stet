@@ -73,8 +73,8 @@ pub fn Census.new(magma: Magma) -> Census {
   }
 }
 
-spec fn is_of(mineral: Mineral, owner: Int, made: Rock) -> Bool {
-  0 <= owner < made.grains.size and made.grains[owner].birth.mineral == mineral
+spec fn is_of(mineral: Mineral, owner: Int, rock: Rock) -> Bool {
+  0 <= owner < rock.grains.size and rock.grains[owner].birth.mineral == mineral
 }
 
 // How much of the slide these minerals cover, to the nearest percent.

@@ -78,9 +78,9 @@ test "grains that have melted away aren't counted" {
   var world = World(mix.parts_of(:granite), 1)
   world.advance(24.0, :fast)
   world.advance(6.0, :hold, jet: Jet { place: slide.center, is_hot: true })
-  made = world.magma.rock
-  showing = Set.of(made.owners.filter(owner => owner >= 0)).size
-  expect 0 < showing < made.grains.size and Census(world.magma).grain_count == showing
+  rock = world.magma.rock
+  showing = Set.of(rock.owners.filter(owner => owner >= 0)).size
+  expect 0 < showing < rock.grains.size and Census(world.magma).grain_count == showing
 }
 
 test "a slide that's still warm is solid once 99% of it is crystals" {

@@ -36,17 +36,17 @@ pub fn every_round(take world: World) -> List<Round> {
   }
 }
 
-pub fn grain_begun_at(x: Int, y: Int, made: Rock) -> Int {
-  made.grains.find_where(grain => grain.birth.first_cell == y * 384 + x)
+pub fn grain_begun_at(x: Int, y: Int, rock: Rock) -> Int {
+  rock.grains.find_where(grain => grain.birth.first_cell == y * 384 + x)
     else panic("a grain began there")
 }
 
 // Holds the torch on the first cell of quartz, until there's none.
 pub fn melt_all_quartz(edit world: World) {
   loop {
-    made = world.magma.rock
+    rock = world.magma.rock
     cell =
-      made.owners.find_where(id => id >= 0 and made.grains[id].birth.mineral is :quartz) else return
+      rock.owners.find_where(id => id >= 0 and rock.grains[id].birth.mineral is :quartz) else return
     world.advance(1.0, :hold, jet: Jet { place: slide.middle_of_cell(cell), is_hot: true })
   }
 }

@@ -7,14 +7,14 @@ import ./rules/rock { Rock, no_grain }
 // of its cells set.
 pub data Bar { mineral: Mineral, from: Int, to: Int }
 
-pub fn bars_of(made: Rock) -> List<Bar> {
+pub fn bars_of(rock: Rock) -> List<Bar> {
   // Each cell's growth is within its mineral's bar.
-  claim every cell, id in made.owners {
-    id == no_grain or any bar in result { bar.spans(cell, made) }
+  claim every cell, id in rock.owners {
+    id == no_grain or any bar in result { bar.spans(cell, rock) }
   }
 
   // No bar is any longer than that, or is for a mineral that isn't there.
-  claim every bar in result { bar.is_tight(made) }
+  claim every bar in result { bar.is_tight(rock) }
 
   // Each mineral has one at most. The earliest is first, and ties go in the range chart's order.
   claim every later in 0..result.size {
@@ -27,26 +27,26 @@ pub fn bars_of(made: Rock) -> List<Bar> {
   }
 
   var bars: List<Bar?> = List.filled(Mineral.all.size, none)
-  for cell, id in made.owners {
+  for cell, id in rock.owners {
     invariant every index, found in bars {
-      if found is some(bar) { Int(bar.mineral) == index and bar.is_tight(made) }
+      if found is some(bar) { Int(bar.mineral) == index and bar.is_tight(rock) }
     }
 
-    invariant every seen, owner in made.owners[..cell] {
+    invariant every seen, owner in rock.owners[..cell] {
       owner == no_grain
-        or (bars[Int(made.grains[owner].birth.mineral)] is some(bar) and bar.spans(seen, made))
+        or (bars[Int(rock.grains[owner].birth.mineral)] is some(bar) and bar.spans(seen, rock))
     }
 
     if id == no_grain { continue }
-    birth = made.grains[id].birth
+    birth = rock.grains[id].birth
     if edit bars[Int(birth.mineral)] is some(bar) {
       bar.from = min(bar.from, birth.tick)
-      bar.to = max(bar.to, made.set_at[cell])
+      bar.to = max(bar.to, rock.set_at[cell])
     } else {
       bars[Int(birth.mineral)] = Bar {
         mineral: birth.mineral,
         from: birth.tick,
-        to: made.set_at[cell],
+        to: rock.set_at[cell],
       }
     }
   }
@@ -59,19 +59,19 @@ pub fn bars_of(made: Rock) -> List<Bar> {
   present.sorted_by(bar => (bar.from, Int(bar.mineral)))
 }
 
-spec fn Bar.has(self, cell: Int, made: Rock) -> Bool {
-  made.owners[cell] != no_grain and made.grains[made.owners[cell]].birth.mineral == @mineral
+spec fn Bar.has(self, cell: Int, rock: Rock) -> Bool {
+  rock.owners[cell] != no_grain and rock.grains[rock.owners[cell]].birth.mineral == @mineral
 }
 
-spec fn Bar.spans(self, cell: Int, made: Rock) -> Bool {
-  @has(cell, made)
-    and @from <= made.grains[made.owners[cell]].birth.tick
-    and made.set_at[cell] <= @to
+spec fn Bar.spans(self, cell: Int, rock: Rock) -> Bool {
+  @has(cell, rock)
+    and @from <= rock.grains[rock.owners[cell]].birth.tick
+    and rock.set_at[cell] <= @to
 }
 
-spec fn Bar.is_tight(self, made: Rock) -> Bool {
-  (any cell, id in made.owners { @has(cell, made) and made.grains[id].birth.tick == @from })
-    and any cell, tick in made.set_at { @has(cell, made) and tick == @to }
+spec fn Bar.is_tight(self, rock: Rock) -> Bool {
+  (any cell, id in rock.owners { @has(cell, rock) and rock.grains[id].birth.tick == @from })
+    and any cell, tick in rock.set_at { @has(cell, rock) and tick == @to }
 }
 
 // So many labels still fit on a phone.

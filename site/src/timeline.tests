@@ -6,8 +6,8 @@ import ./rules/heat { Heat }
 import ./rules/ingredients { Amounts }
 import ./world { World }
 
-fn chart_of(made: Rock) -> List<Text> {
-  bars_of(made).map(bar => "{bar.mineral.name} {time_of(bar.from)} to {time_of(bar.to)}")
+fn chart_of(rock: Rock) -> List<Text> {
+  bars_of(rock).map(bar => "{bar.mineral.name} {time_of(bar.from)} to {time_of(bar.to)}")
 }
 
 test "a granite's bars follow the record, lose quartz to the torch, and go with a new melt" {
@@ -31,9 +31,9 @@ test "a granite's bars follow the record, lose quartz to the torch, and go with 
 
 test "a gabbro's microcline has its bar, although its share is shown as 0%" {
   set_time_limit(2m)
-  made = slowly_cooled(:gabbro).magma
-  expect Census(made).percent([:microcline]) == 0
-  expect chart_of(made.rock) == [
+  magma = slowly_cooled(:gabbro).magma
+  expect Census(magma).percent([:microcline]) == 0
+  expect chart_of(magma.rock) == [
     "olivine 1.00 s to 24.15 s",
     "augite 17.25 s to 77.10 s",
     "plagioclase 57.35 s to 113.45 s",
@@ -43,19 +43,19 @@ test "a gabbro's microcline has its bar, although its share is shown as 0%" {
 
 test "a bar starts with its earliest grain that has a cell, and ties go in the range chart's order" {
   (cell, warm, hot) = (198 * 384 + 194, Heat(700), Heat(900))
-  var made = Rock(Amounts { silica: 800, alumina: 100, potash: 100 })
-  expect made.start(:quartz, cell, warm) and made.start(:microcline, cell + 3, warm)
-  made.advance_clock()
-  expect made.start(:quartz, cell + 6, warm)
-  made.advance_clock()
-  expect made.grow(0, cell + 1, warm)
-  expect chart_of(made) == ["microcline 0.00 s to 0.00 s", "quartz 0.00 s to 0.10 s"]
+  var rock = Rock(Amounts { silica: 800, alumina: 100, potash: 100 })
+  expect rock.start(:quartz, cell, warm) and rock.start(:microcline, cell + 3, warm)
+  rock.advance_clock()
+  expect rock.start(:quartz, cell + 6, warm)
+  rock.advance_clock()
+  expect rock.grow(0, cell + 1, warm)
+  expect chart_of(rock) == ["microcline 0.00 s to 0.00 s", "quartz 0.00 s to 0.10 s"]
 
   // A grain that has lost its first cell still began when it did.
-  expect made.melt(cell, hot) and made.melt(cell + 3, hot)
-  expect chart_of(made) == ["quartz 0.00 s to 0.10 s"]
-  expect made.melt(cell + 1, hot)
-  expect chart_of(made) == ["quartz 0.05 s to 0.05 s"]
+  expect rock.melt(cell, hot) and rock.melt(cell + 3, hot)
+  expect chart_of(rock) == ["quartz 0.00 s to 0.10 s"]
+  expect rock.melt(cell + 1, hot)
+  expect chart_of(rock) == ["quartz 0.05 s to 0.05 s"]
 }
 
 test "a scale has a few round labels, and room for any bar" (from: u32, length: u32) {

@@ -8,7 +8,7 @@ import ./rules/minerals { Mineral }
 import ./rules/question { Pair }
 import ./rules/slide { Cell }
 import ./timeline
-import ./rules/rock
+import ./rules/rock { Grain, Rock }
 
 fn granite() -> World { World(mix.parts_of(:granite), 1) }
 
@@ -247,7 +247,7 @@ fn World.sow(edit self, mineral: Mineral, cell: Cell, seconds: F64, pace: Pace) 
   @advance(seconds, pace)
 }
 
-fn World.grain_at(self, cell: Cell) -> rock.Grain {
+fn World.grain_at(self, cell: Cell) -> Grain {
   @magma.rock.grains[@magma.rock.owner(cell) else panic("a grain has the cell")]
 }
 
@@ -421,7 +421,7 @@ test "asking when there's no pair leaves the caption" {
 test "among crowded seeds and the torch, each outcome matches the slide, and the quiz goes on" {
   set_time_limit(4m)
   var world = granite(), rng = random.new(1), planted = 0
-  var latest: rock.Birth? = none
+  var latest: Birth? = none
   for turn in 1..=600 {
     seed = Seed {
       mineral: Mineral.all[rng.below(8)],
@@ -459,20 +459,20 @@ test "among crowded seeds and the torch, each outcome matches the slide, and the
 type Deed = sowed(cell: Cell, tick: Int, time: F64) | pause
 
 // A seed goes in with the tick after its press. A grain may begin there by chance at any other.
-fn birth_at(cell: Cell, tick: Int, made: rock.Rock) -> rock.Birth? {
-  made.grains.first_where(
+fn birth_at(cell: Cell, tick: Int, rock: Rock) -> Birth? {
+  rock.grains.first_where(
     grain => grain.birth.first_cell == cell and grain.birth.tick == tick + 1
   )?.birth
 }
 
 // README.md's rules for the caption, the plain way. It leaves out a refusal's reason.
-fn words_after(deeds: [Deed], now: F64, made: rock.Rock) -> Text? {
+fn words_after(deeds: [Deed], now: F64, rock: Rock) -> Text? {
   :sowed(cell, tick, time) = try deeds.last() else return none
   if now >= time + 3.0 { return none }
-  if birth_at(cell, tick, made) is some(birth) { return caption.of_outcome(:planted(birth)) }
+  if birth_at(cell, tick, rock) is some(birth) { return caption.of_outcome(:planted(birth)) }
   for deed in reverse deeds {
     :sowed(earlier, earlier_tick, then) = deed else break
-    if time - then <= 1.0 and birth_at(earlier, earlier_tick, made) is some(birth) {
+    if time - then <= 1.0 and birth_at(earlier, earlier_tick, rock) is some(birth) {
       return "{caption.of_outcome(:planted(birth))} Nothing more was planted."
     }
   }

@@ -17,23 +17,23 @@ pub type Obstacle =
 // `nothing_more` is a refusal that came just after this planting, as a double click's does.
 pub type Outcome = planted(Birth) | refused(Mineral, Obstacle) | nothing_more(Birth)
 
-pub spec fn Outcome.is_true_of(self, seed: Seed, degrees: Int, made: Rock) -> Bool {
+pub spec fn Outcome.is_true_of(self, seed: Seed, degrees: Int, rock: Rock) -> Bool {
   match self {
     :planted(birth) => (birth.mineral, birth.first_cell, birth.degrees)
         == (seed.mineral, seed.cell, degrees)
-      and made.owner(seed.cell) is some(id)
-      and made.grains[id].birth == birth
-    :refused(mineral, obstacle) => mineral == seed.mineral and obstacle.stops(seed, degrees, made)
-    :nothing_more(_) => any obstacle: Obstacle { obstacle.stops(seed, degrees, made) }
+      and rock.owner(seed.cell) is some(id)
+      and rock.grains[id].birth == birth
+    :refused(mineral, obstacle) => mineral == seed.mineral and obstacle.stops(seed, degrees, rock)
+    :nothing_more(_) => any obstacle: Obstacle { obstacle.stops(seed, degrees, rock) }
   }
 }
 
 // Whether it's true that this stands in a seed's way. A rock knows nothing of the quiz.
-pub spec fn Obstacle.stops(self, seed: Seed, degrees: Int, made: Rock) -> Bool {
-  (mineral, melt) = (seed.mineral, made.melt_at(seed.cell))
+pub spec fn Obstacle.stops(self, seed: Seed, degrees: Int, rock: Rock) -> Bool {
+  (mineral, melt) = (seed.mineral, rock.melt_at(seed.cell))
   match self {
     :quiz => false
-    :grain => made.owners[seed.cell] != no_grain
+    :grain => rock.owners[seed.cell] != no_grain
     :too_hot(said) => said == degrees and degrees > mineral.hottest
     :too_cold(said) => said == degrees and degrees < mineral.coldest
     :too_little(ingredient) => melt.of(ingredient) < recipe(mineral).of(ingredient)
@@ -43,14 +43,14 @@ pub spec fn Obstacle.stops(self, seed: Seed, degrees: Int, made: Rock) -> Bool {
 }
 
 // Why the rock has refused a seed, whose cell is at this temperature.
-pub fn obstacle_to(seed: Seed, degrees: Int, made: Rock) -> Obstacle {
-  proved require made.owners[seed.cell] != no_grain
-    or not seed.mineral.can_start(degrees, made.melt_at(seed.cell))
-  claim result.stops(seed, degrees, made)
+pub fn obstacle_to(seed: Seed, degrees: Int, rock: Rock) -> Obstacle {
+  proved require rock.owners[seed.cell] != no_grain
+    or not seed.mineral.can_start(degrees, rock.melt_at(seed.cell))
+  claim result.stops(seed, degrees, rock)
 
   Seed { mineral, cell } = seed
-  melt = made.melt_at(cell)
-  if made.owner(cell) is not none { return :grain }
+  melt = rock.melt_at(cell)
+  if rock.owner(cell) is not none { return :grain }
   if degrees > mineral.hottest { return :too_hot(degrees) }
   if degrees < mineral.coldest { return :too_cold(degrees) }
 

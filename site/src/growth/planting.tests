@@ -6,15 +6,15 @@ import ./mix { Preset }
 
 const middle: Cell = 192 * 384 + 192
 
-fn melt_at(degrees: Int, preset: Preset) -> Magma {
-  var melt = Magma(mix.parts_of(preset), 1)
-  melt.heat = Heat(F32(degrees))
-  melt
+fn magma_at(degrees: Int, preset: Preset) -> Magma {
+  var magma = Magma(mix.parts_of(preset), 1)
+  magma.heat = Heat(F32(degrees))
+  magma
 }
 
 fn obstacle(mineral: Mineral, degrees: Int, preset: Preset) -> Obstacle? {
-  var melt = melt_at(degrees, preset)
-  match melt.plant(Seed { mineral, cell: middle }) {
+  var magma = magma_at(degrees, preset)
+  match magma.plant(Seed { mineral, cell: middle }) {
     :planted(_) => none
     :refused(_, found) => found
     :nothing_more(_) => panic("the magma knows nothing of earlier presses")
@@ -36,20 +36,20 @@ test "a seed needs its whole recipe, and a large enough share of its key ingredi
 }
 
 test "a planted seed is recorded and paid for, and a second can't have its cell" {
-  var melt = melt_at(700, :granite)
-  pool = melt.rock.melt_at(middle)
+  var magma = magma_at(700, :granite)
+  pool = magma.rock.melt_at(middle)
   birth = Birth { mineral: :quartz, first_cell: middle, tick: 0, degrees: 700, melt: pool }
-  expect melt.plant(Seed { mineral: :quartz, cell: middle }) == :planted(birth)
-  expect melt.rock.melt_at(middle) == Amounts { ..pool, silica: pool.silica - 12 }
-  expect melt.plant(Seed { mineral: :biotite, cell: middle }) == :refused(:biotite, :grain)
-  expect melt.rock.grains.map(grain => grain.birth) == [birth] and melt.crystals.size == 1
+  expect magma.plant(Seed { mineral: :quartz, cell: middle }) == :planted(birth)
+  expect magma.rock.melt_at(middle) == Amounts { ..pool, silica: pool.silica - 12 }
+  expect magma.plant(Seed { mineral: :biotite, cell: middle }) == :refused(:biotite, :grain)
+  expect magma.rock.grains.map(grain => grain.birth) == [birth] and magma.crystals.size == 1
 }
 
 test "planted crystals have their own mineral's facets, and are turned every way" {
-  var melt = melt_at(800, :granite), quarters = Set<Int>()
+  var magma = magma_at(800, :granite), quarters = Set<Int>()
   for index in 0..30 {
-    expect melt.plant(Seed { mineral: :hornblende, cell: 192 * 384 + index * 12 }) is :planted(_)
-    facets = melt.crystals[index].facets
+    expect magma.plant(Seed { mineral: :hornblende, cell: 192 * 384 + index * 12 }) is :planted(_)
+    facets = magma.crystals[index].facets
     quarters.add((facets.angle / tau * 4).to_int_clamped())
     (end, side) = (facets.faces[0], facets.faces[1])
     expect (end.cross(side).atan2(end.dot(side)) / tau * 360 - 62).abs() < 0.01

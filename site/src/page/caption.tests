@@ -2,27 +2,27 @@ import ../growth/mix
 import ../rules/heat { Heat }
 
 test "pointing at a grain gives its own birth, whichever of its cells it is" {
-  var cooling = Magma(mix.parts_of(:gabbro), 1)
-  cooling.heat = Heat(1150)
-  while cooling.rock.grains.size < 3 { cooling.tick() }
-  began = cooling.rock.tick
+  var magma = Magma(mix.parts_of(:gabbro), 1)
+  magma.heat = Heat(1150)
+  while magma.rock.grains.size < 3 { magma.tick() }
+  began = magma.rock.tick
 
   // By now, the clock and the temperature have both moved on.
-  cooling.heat = Heat(1110)
-  for _ in 0..60 { cooling.tick() }
-  expect cooling.rock.grains[2].size > 1
+  magma.heat = Heat(1110)
+  for _ in 0..60 { magma.tick() }
+  expect magma.rock.grains[2].size > 1
   for cell in 0..slide.cell_count {
-    if cooling.rock.owner(cell) != 2 { continue }
-    expect of_cell(cooling, cell) == "Olivine, which began after {time_of(began)}, at 1,150 °C"
+    if magma.rock.owner(cell) != 2 { continue }
+    expect of_cell(magma, cell) == "Olivine, which began after {time_of(began)}, at 1,150 °C"
   }
 }
 
 test "melt is called glass only once it's too cold for quartz" {
-  var cooling = Magma(mix.parts_of(:granite), 1)
-  cooling.heat = Heat(540)
-  expect of_cell(cooling, slide.cell_at(slide.center)) == "Melt at 540 °C"
-  cooling.heat = Heat(539)
-  expect of_cell(cooling, slide.cell_at(slide.center)) == "Glass"
+  var magma = Magma(mix.parts_of(:granite), 1)
+  magma.heat = Heat(540)
+  expect of_cell(magma, slide.cell_at(slide.center)) == "Melt at 540 °C"
+  magma.heat = Heat(539)
+  expect of_cell(magma, slide.cell_at(slide.center)) == "Glass"
 }
 
 test "a refused seed's caption gives the reason" {

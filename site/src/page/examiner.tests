@@ -9,11 +9,11 @@ import ../world { World }
 
 fn lesson_for(first: Mineral, second: Mineral) -> Text? {
   (cell, warmth) = (198 * 384 + 198, Heat(700))
-  var pair = Rock(Amounts { silica: 80, alumina: 10, potash: 10 })
-  expect pair.start(first, cell, warmth)
-  pair.advance_clock()
-  expect pair.start(second, cell + 1, warmth)
-  lesson(question.ask(pair, cell + 1, :left) else panic("the two grains touch"))
+  var rock = Rock(Amounts { silica: 80, alumina: 10, potash: 10 })
+  expect rock.start(first, cell, warmth)
+  rock.advance_clock()
+  expect rock.start(second, cell + 1, warmth)
+  lesson(question.ask(rock, cell + 1, :left) else panic("the two grains touch"))
 }
 
 test "the lesson says whether the order was the usual one" {
@@ -24,10 +24,13 @@ test "the lesson says whether the order was the usual one" {
 }
 
 // Skips questions until this pair comes up, with the older grain under this letter.
-fn quiz_on(older: Int, younger: Int, letter: Letter, made: Magma) -> Quiz {
+fn quiz_on(older: Int, younger: Int, letter: Letter, magma: Magma) -> Quiz {
   for random_seed in 0..10 {
     var asking = Quiz(random_seed)
-    while asking.round?.question.pair() != (older, younger) { asking.ask(made.rock, made.crystals) }
+    while asking.round?.question.pair() != (older, younger) {
+      asking.ask(magma.rock, magma.crystals)
+    }
+
     if asking.round?.question.answer() == letter { return asking }
   }
 
@@ -62,9 +65,9 @@ test "a guess has no prompt, until it comes back as practice" {
 
 test "a granite's face and its inclusion are each explained after the verdict" {
   set_time_limit(4m)
-  made = slowly_cooled(:granite).magma
+  magma = slowly_cooled(:granite).magma
   var face =
-    quiz_on(grain_begun_at(72, 134, made.rock), grain_begun_at(109, 127, made.rock), :b, made)
+    quiz_on(grain_begun_at(72, 134, magma.rock), grain_begun_at(109, 127, magma.rock), :b, magma)
   face.choose(:a)
   expect (face.right, face.counted) == (0, 1)
   expect remark_on(face)
@@ -72,23 +75,23 @@ test "a granite's face and its inclusion are each explained after the verdict" {
 
   // The pair counts as evidence by its true order, and just once.
   line = "Plagioclase before microcline: 1, after: 0"
-  expect evidence.tallies_of(face.marks, made.rock).map(tally => tally.words()) == [line]
+  expect evidence.tallies_of(face.marks, magma.rock).map(tally => tally.words()) == [line]
 
   // It would be practice only after all the others, so those are melted away.
   pair = face.round?.question.pair() else panic("a question is open")
-  var bare = copy made.rock
+  var bare = copy magma.rock
   hot = Heat(1300)
-  for cell, id in made.rock.owners {
+  for cell, id in magma.rock.owners {
     if id != pair.0 and id != pair.1 { _ = bare.melt(cell, hot) }
   }
 
-  face.ask(bare, made.crystals)
+  face.ask(bare, magma.crystals)
   face.choose(:b)
   expect face.round?.is_practice == true and face.round?.question.pair() == pair
   expect evidence.tallies_of(face.marks, bare).map(tally => tally.words()) == [line]
 
   var inclusion =
-    quiz_on(grain_begun_at(286, 213, made.rock), grain_begun_at(268, 207, made.rock), :b, made)
+    quiz_on(grain_begun_at(286, 213, magma.rock), grain_begun_at(268, 207, magma.rock), :b, magma)
   inclusion.choose(:b)
   expect (inclusion.right, inclusion.counted) == (1, 1)
   expect remark_on(inclusion)
@@ -97,11 +100,11 @@ test "a granite's face and its inclusion are each explained after the verdict" {
 
 test "a misleading clue is owned up to" {
   (older, younger) = each((Letter.a, "B"), (Letter.b, "A"))
-  made = chilled(:pegmatite, 0, 6.0).magma
+  magma = chilled(:pegmatite, 0, 6.0).magma
   var first = Quiz(0)
-  first.ask(made.rock, made.crystals)
+  first.ask(magma.rock, magma.crystals)
   (plagioclase, microcline) = first.round?.question.pair() else panic("there's one pair")
-  var guess = quiz_on(plagioclase, microcline, older, made)
+  var guess = quiz_on(plagioclase, microcline, older, magma)
   guess.choose(older)
   expect remark_on(guess)
     == "Right, {older.label} began first. The shapes mislead here: they point to {younger}. Plagioclase can start in a hotter melt than microcline."

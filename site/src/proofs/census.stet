@@ -5,12 +5,12 @@ spec fn cells_in(grains: [Grain], mineral: Mineral) -> Int {
   grains.sum(grain => if grain.birth.mineral == mineral { grain.size } else { 0 })
 }
 
-proof fn sizes_count_the_cells(made: Rock, mineral: Mineral, end: Int) {
-  require 0 <= end <= made.grains.size
-  claim cells_in(made.grains[..end], mineral)
-    == made.owners.count(owner => owner < end and is_of(mineral, owner, made))
+proof fn sizes_count_the_cells(rock: Rock, mineral: Mineral, end: Int) {
+  require 0 <= end <= rock.grains.size
+  claim cells_in(rock.grains[..end], mineral)
+    == rock.owners.count(owner => owner < end and is_of(mineral, owner, rock))
 
-  if end > 0 { sizes_count_the_cells(made, mineral, end - 1) }
+  if end > 0 { sizes_count_the_cells(rock, mineral, end - 1) }
 }
 
 proof fn grains_hold_recipes(grains: [Grain], ingredient: Ingredient) {

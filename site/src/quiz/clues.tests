@@ -36,17 +36,17 @@ test "nine shared edges give no clue, and ten can" {
   expect judge(large(10, 10), large(10, 0)) == Clue { kind: :face, grain: :a }
 }
 
-fn shapes_in(made: Magma) -> List<Shape> {
-  picking.shapes_of(framing.cells_by_grain(made.rock), made.rock, made.crystals)
+fn shapes_in(magma: Magma) -> List<Shape> {
+  picking.shapes_of(framing.cells_by_grain(magma.rock), magma.rock, magma.crystals)
 }
 
 test "a granite has a face, an inclusion and a contact with no clue" {
   set_time_limit(2m)
-  made = slowly_cooled(:granite).magma
-  shapes = shapes_in(made)
+  magma = slowly_cooled(:granite).magma
+  shapes = shapes_in(magma)
   first_cells = [(72, 134), (109, 127), (286, 213), (268, 207), (130, 178), (145, 164)]
-  [a, b, c, d, e, f] =
-    first_cells.map(((x, y)) => shapes[grain_begun_at(x, y, made.rock)]) else panic("there are six")
+  [a, b, c, d, e, f] = first_cells.map(((x, y)) => shapes[grain_begun_at(x, y, magma.rock)])
+    else panic("there are six")
 
   expect a.against(b) is Reading { contact: 38, on_faces: 38, .. }
   expect b.against(a) is Reading { contact: 38, on_faces: 4, .. }
@@ -86,12 +86,12 @@ test "an outline includes the melt and the slide's edge, and a clue ignores whic
 }
 
 // README.md's measurements the plain way, with every cell and in F64. The key is (own, other).
-fn plain_readings(made: Magma) -> Map<(Int, Int), Reading> {
+fn plain_readings(magma: Magma) -> Map<(Int, Int), Reading> {
   var readings = Map<(Int, Int), Reading>()
-  for id, cells in framing.cells_by_grain(made.rock) {
+  for id, cells in framing.cells_by_grain(magma.rock) {
     places = cells.map(cell => (cell % 384, cell / 384))
     var lines = List<(F64, F64, F64)>()
-    for face in made.crystals[id].facets.faces {
+    for face in magma.crystals[id].facets.faces {
       for sign in [1.0, -1.0] {
         length = F64(face.x).hypot(F64(face.y)) * sign
         (across, down) = (F64(face.x) / length, F64(face.y) / length)
@@ -104,7 +104,7 @@ fn plain_readings(made: Magma) -> Map<(Int, Int), Reading> {
     for (x, y) in places {
       for (column, row) in [(x - 1, y), (x + 1, y), (x, y - 1), (x, y + 1)] {
         is_on_slide = 0 <= column < 384 and 0 <= row < 384
-        other: Int = if is_on_slide { made.rock.owners[row * 384 + column] } else { -1 }
+        other: Int = if is_on_slide { magma.rock.owners[row * 384 + column] } else { -1 }
         if other == id { continue }
         outline += 1
         edit reading = touched.get_or_insert(other, Reading { outline: 0, contact: 0, on_faces: 0 })

@@ -9,18 +9,18 @@ import ./quiz { Mark }
 pub data Tally { upper: Mineral, lower: Mineral, before: Int, after: Int }
 
 // A grain stays in the rock's history even if it melts away, so its tally does too.
-pub fn tallies_of(marks: Map<Pair, Mark>, made: Rock) -> List<Tally> {
+pub fn tallies_of(marks: Map<Pair, Mark>, rock: Rock) -> List<Tally> {
   claim every tally in result {
     Int(tally.upper) < Int(tally.lower)
-      and tally.before == count_in_order(tally.upper, tally.lower, marks, made)
-      and tally.after == count_in_order(tally.lower, tally.upper, marks, made)
+      and tally.before == count_in_order(tally.upper, tally.lower, marks, rock)
+      and tally.after == count_in_order(tally.lower, tally.upper, marks, rock)
       and tally.before + tally.after > 0
   }
 
   claim every one: Mineral {
     every other: Mineral {
       if Int(one) < Int(other)
-          and count_in_order(one, other, marks, made) + count_in_order(other, one, marks, made)
+          and count_in_order(one, other, marks, rock) + count_in_order(other, one, marks, rock)
             > 0 {
         any tally in result { tally.upper == one and tally.lower == other }
       }
@@ -38,8 +38,8 @@ pub fn tallies_of(marks: Map<Pair, Mark>, made: Rock) -> List<Tally> {
   for upper in Mineral.all {
     for lower in Mineral.all {
       if Int(lower) <= Int(upper) { continue }
-      before = count_in_order(upper, lower, marks, made)
-      after = count_in_order(lower, upper, marks, made)
+      before = count_in_order(upper, lower, marks, rock)
+      after = count_in_order(lower, upper, marks, rock)
       if before + after > 0 { tallies.push(Tally { upper, lower, before, after }) }
     }
   }
@@ -48,11 +48,11 @@ pub fn tallies_of(marks: Map<Pair, Mark>, made: Rock) -> List<Tally> {
 }
 
 // A pair has its older grain first.
-fn count_in_order(early: Mineral, late: Mineral, marks: Map<Pair, Mark>, made: Rock) -> Int {
+fn count_in_order(early: Mineral, late: Mineral, marks: Map<Pair, Mark>, rock: Rock) -> Int {
   marks.count((pair, mark) => {
     mark is not :guessed
-      and made.grains[pair.0].birth.mineral == early
-      and made.grains[pair.1].birth.mineral == late
+      and rock.grains[pair.0].birth.mineral == early
+      and rock.grains[pair.1].birth.mineral == late
   })
 }
 

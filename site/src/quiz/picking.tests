@@ -43,9 +43,9 @@ test "questions are new, fair between A and B, and pinned on their own grains in
 
 // Every pair that README.md says may be asked about, found the slow way. framing.tests checks the
 // picture, so this takes the framing's word for that.
-fn fit_pairs(made: Magma) -> Set<(Int, Int)> {
-  rock = made.rock
-  looks = looks_of(rock, made.crystals)
+fn fit_pairs(magma: Magma) -> Set<(Int, Int)> {
+  rock = magma.rock
+  looks = looks_of(rock, magma.crystals)
   var pairs = Set<(Int, Int)>()
   cells = framing.cells_by_grain(rock)
   for cell in 0..slide.cell_count {
@@ -159,10 +159,10 @@ data Student {
 }
 
 // Each fit pair's clue, with the older grain as A. clues.tests checks the clues themselves.
-fn fit_clues(made: Magma) -> Map<(Int, Int), Clue?> {
-  shapes = shapes_of(framing.cells_by_grain(made.rock), made.rock, made.crystals)
+fn fit_clues(magma: Magma) -> Map<(Int, Int), Clue?> {
+  shapes = shapes_of(framing.cells_by_grain(magma.rock), magma.rock, magma.crystals)
   var found = Map<(Int, Int), Clue?>()
-  for pair in fit_pairs(made) { found[pair] = clues.between(shapes[pair.0], shapes[pair.1]) }
+  for pair in fit_pairs(magma) { found[pair] = clues.between(shapes[pair.0], shapes[pair.1]) }
   found
 }
 
@@ -260,9 +260,9 @@ fn two_strips(left: Cell = row) -> Rock {
   rock
 }
 
-fn has_question(made: Rock) -> Bool {
+fn has_question(rock: Rock) -> Bool {
   var rng = random.new(1), crystals = List<Crystal>()
-  for grain in made.grains {
+  for grain in rock.grains {
     facets = Facets(:quartz, slide.middle_of_cell(grain.birth.first_cell), edit rng)
 
     // A grain is drawn only as far as its crystal has reached, so each is grown alone in a melt.
@@ -273,7 +273,7 @@ fn has_question(made: Rock) -> Bool {
     crystals.push(crystal)
   }
 
-  pick(made, crystals, [], Map(), edit rng) is not none
+  pick(rock, crystals, [], Map(), edit rng) is not none
 }
 
 test "there's no question whose replay would show the wrong grain first" {

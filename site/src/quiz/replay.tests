@@ -14,15 +14,15 @@ import ../world { World }
 test "a replay shows neither grain, then the answer, and ends with the rock as it is" {
   var world = World(mix.parts_of(:granite), 1)
   world.advance(70.0, :slow)
-  made = world.magma.rock
+  rock = world.magma.rock
   world.handle(:ask)
   asked = world.quiz.round?.question else panic("a question was asked")
-  var replay = Replay(asked, made)
+  var replay = Replay(asked, rock)
   var appeared = List<Int>()
-  expect not made.owners_at(replay.ticks[0])
+  expect not rock.owners_at(replay.ticks[0])
     .any(owner => owner == asked.a.id or owner == asked.b.id)
   while replay.tick() is some(tick) {
-    owners = made.owners_at(tick)
+    owners = rock.owners_at(tick)
     for id in [asked.a.id, asked.b.id] {
       if owners.has(i32(id)) and not appeared.has(id) { appeared.push(id) }
     }
@@ -31,7 +31,7 @@ test "a replay shows neither grain, then the answer, and ends with the rock as i
   }
 
   expect appeared.size == 2 and appeared[0] == asked.candidate(asked.answer()).id
-  expect made.owners_at(replay.ticks[899]) == made.owners
+  expect rock.owners_at(replay.ticks[899]) == rock.owners
 }
 
 test "however the slide was heated, a replay never has the younger grain visible before the older" {
@@ -47,14 +47,14 @@ test "however the slide was heated, a replay never has the younger grain visible
       world.handle(:ask)
       pair = world.quiz.round?.question else continue
       asked += 1
-      made = world.magma.rock
+      rock = world.magma.rock
       older = pair.candidate(pair.answer())
       younger = if pair.answer() is :a { pair.b } else { pair.a }
 
       // A grain of one cell isn't drawn, one of three barely is, and one of sixteen is plain.
-      ticks = framing.cells_of(younger, made).map(cell => made.set_at[cell]).sorted()
+      ticks = framing.cells_of(younger, rock).map(cell => rock.set_at[cell]).sorted()
       for size in [3, 16] {
-        expect made.owners_at(ticks[size - 1]).count(shown => shown == older.id) >= size
+        expect rock.owners_at(ticks[size - 1]).count(shown => shown == older.id) >= size
       }
     }
 
@@ -116,8 +116,8 @@ test "a granite's first replay shows these times, second by second, and then is 
 const frames_a_second = 60
 
 // The tick that's showing in each frame.
-fn frames_of(asked: Question, made: Rock) -> List<Int> {
-  var replay = Replay(asked, made), frames = List<Int>()
+fn frames_of(asked: Question, rock: Rock) -> List<Int> {
+  var replay = Replay(asked, rock), frames = List<Int>()
   while replay.tick() is some(tick) {
     frames.push(tick)
     replay.advance(1.0 / F64(frames_a_second))
@@ -131,10 +131,10 @@ fn frames_between_beginnings(asked: Question, frames: [Int]) -> Int {
 }
 
 // A granite's hornblende from 13.30 s, and the plagioclase from 28.65 s that touches it.
-fn hornblende_and_plagioclase(made: Rock) -> Question {
-  pair = (helpers.grain_begun_at(286, 213, made), helpers.grain_begun_at(268, 207, made))
+fn hornblende_and_plagioclase(rock: Rock) -> Question {
+  pair = (helpers.grain_begun_at(286, 213, rock), helpers.grain_begun_at(268, 207, rock))
   for cell in 0..slide.cell_count {
-    if question.ask(made, cell, :right) is some(one) and one.pair() == pair {
+    if question.ask(rock, cell, :right) is some(one) and one.pair() == pair {
       expect (one.older().birth.tick, one.younger().birth.tick) == (266, 573)
       return one
     }
@@ -148,13 +148,13 @@ test "a replay passes quickly over ten minutes on Hold, and takes its time over 
   var world = helpers.cooled(:granite, 1, :slow, 35.0)
   world.advance(600.0, :hold)
   world.advance(105.0, :slow)
-  made = world.magma.rock
-  asked = hornblende_and_plagioclase(made)
-  frames = frames_of(asked, made)
+  rock = world.magma.rock
+  asked = hornblende_and_plagioclase(rock)
+  frames = frames_of(asked, rock)
   expect frames_between_beginnings(asked, frames) >= frames_a_second / 2
 
   // That's from 59.35 s to 643.95 s.
-  expect not made.set_at.any(tick => 1187 < tick < 12_879)
+  expect not rock.set_at.any(tick => 1187 < tick < 12_879)
   expect frames.count(tick => 1187 <= tick < 12_879) < frames_a_second / 2
   expect 0 <= frames.size - 9 * frames_a_second <= 1
 }
@@ -172,19 +172,19 @@ test "every replay on a granite has half a second between the beginnings, even a
     world.advance(140.0, :slow)
   }
 
-  made = world.magma.rock
+  rock = world.magma.rock
   var questions = Map<Pair, Question>()
   for cell in 0..slide.cell_count {
     for side in [slide.Side.right, :below] {
-      if question.ask(made, cell, side) is some(one) and one.smaller_size(made) > 15 {
+      if question.ask(rock, cell, side) is some(one) and one.smaller_size(rock) > 15 {
         questions[one.pair()] = one
       }
     }
   }
 
-  expect questions.has(hornblende_and_plagioclase(made).pair()) and questions.size > 900
+  expect questions.has(hornblende_and_plagioclase(rock).pair()) and questions.size > 900
   for _, asked in questions {
-    expect frames_between_beginnings(asked, frames_of(asked, made)) >= frames_a_second / 2
+    expect frames_between_beginnings(asked, frames_of(asked, rock)) >= frames_a_second / 2
   }
 }
 
@@ -196,29 +196,29 @@ type Record = List<Setting> where it.size <= 30
 // The first two rows are the question's grains, and the second begins `lead` ticks after the first.
 // With `has_stray`, a fourth row grows in the middle of each wait, and melts in the end.
 fn rock_of(start: Int, lead: Int, record: [Setting], has_stray: Bool) -> Rock {
-  var made = Rock(Amounts { silica: 2000 }), stray = List<slide.Cell>()
+  var rock = Rock(Amounts { silica: 2000 }), stray = List<slide.Cell>()
   var grown = [0; 4], ids = [0; 4]
   for Setting { wait, row } in [Setting { wait: start, row: 0 }, Setting { wait: lead, row: 1 }]
       + record {
     for tick in 0..wait {
-      made.advance_clock()
-      if has_stray and tick == wait / 2 { stray.push(set_next(3, edit grown, edit ids, edit made)) }
+      rock.advance_clock()
+      if has_stray and tick == wait / 2 { stray.push(set_next(3, edit grown, edit ids, edit rock)) }
     }
 
-    _ = set_next(row, edit grown, edit ids, edit made)
+    _ = set_next(row, edit grown, edit ids, edit rock)
   }
 
-  for cell in stray { expect made.melt(cell, Heat(800)) }
-  made
+  for cell in stray { expect rock.melt(cell, Heat(800)) }
+  rock
 }
 
-fn set_next(row: Int, edit grown: [Int; 4], edit ids: [Int; 4], edit made: Rock) -> slide.Cell {
+fn set_next(row: Int, edit grown: [Int; 4], edit ids: [Int; 4], edit rock: Rock) -> slide.Cell {
   cell = corner + row * 384 + grown[row]
   if grown[row] == 0 {
-    ids[row] = made.grains.size
-    expect made.start(:quartz, cell, Heat(700))
+    ids[row] = rock.grains.size
+    expect rock.start(:quartz, cell, Heat(700))
   } else {
-    expect made.grow(ids[row], cell, Heat(700))
+    expect rock.grow(ids[row], cell, Heat(700))
   }
 
   grown[row] += 1
@@ -227,8 +227,8 @@ fn set_next(row: Int, edit grown: [Int; 4], edit ids: [Int; 4], edit made: Rock)
 
 const corner = 192 * 384 + 192
 
-fn first_two_rows(made: Rock) -> Question {
-  question.ask(made, corner, :below) else panic("the two touch")
+fn first_two_rows(rock: Rock) -> Question {
+  question.ask(rock, corner, :below) else panic("the two touch")
 }
 
 type Wait = Int where 1 <= it <= 3000
@@ -238,21 +238,21 @@ test "whatever the record, a replay runs forward, and gives the older grain half
   lead: Wait,
   record: Record,
 ) {
-  made = rock_of(start, lead, record, false)
-  asked = first_two_rows(made)
-  frames = frames_of(asked, made)
-  expect frames.is_sorted() and 0 <= frames[0] < start and frames[frames.size - 1] <= made.tick
+  rock = rock_of(start, lead, record, false)
+  asked = first_two_rows(rock)
+  frames = frames_of(asked, rock)
+  expect frames.is_sorted() and 0 <= frames[0] < start and frames[frames.size - 1] <= rock.tick
   expect frames_between_beginnings(asked, frames) >= frames_a_second / 2
   expect 0 <= frames.size - 9 * frames_a_second <= 1
 }
 
 // How many cells are showing in each frame.
-fn growth_of(made: Rock) -> List<Int> {
-  ticks = made.grains.flat_map(grain => {
-    List.filled_by(grain.size, step => made.set_at[grain.birth.first_cell + step])
+fn growth_of(rock: Rock) -> List<Int> {
+  ticks = rock.grains.flat_map(grain => {
+    List.filled_by(grain.size, step => rock.set_at[grain.birth.first_cell + step])
   })
 
-  frames_of(first_two_rows(made), made).map(frame => ticks.count(tick => tick <= frame))
+  frames_of(first_two_rows(rock), rock).map(frame => ticks.count(tick => tick <= frame))
 }
 
 test "a replay is the same as if no wait had passed a second, and nothing had grown and melted" (
