@@ -1,7 +1,9 @@
 // Slides that several modules' tests look at.
 import ./furnace { Jet, Pace }
 import ./growth/mix { Preset }
+import ./growth/magma { Magma }
 import ./quiz/framing { Round }
+import ./quiz/survey { Survey }
 import ./rules/rock { Rock }
 import ./rules/slide
 import ./world { World }
@@ -35,6 +37,8 @@ pub fn every_round(take world: World) -> List<Round> {
     rounds.push(round)
   }
 }
+
+pub fn survey_of(magma: Magma) -> Survey { Survey(magma.rock, magma.crystals) }
 
 pub fn grain_begun_at(x: Int, y: Int, rock: Rock) -> Int {
   rock.grains.find_where(grain => grain.birth.first_cell == y * 384 + x)

@@ -8,6 +8,7 @@ import ./picture/eyepiece { Lens }
 import ./quiz/picking
 import ./quiz/quiz { Mark, Quiz }
 import ./quiz/replay { Replay }
+import ./quiz/survey { clue_on_slide }
 import ./rules/ingredients { Amounts }
 import ./rules/question { Letter }
 import ./rules/rock { Birth }
@@ -46,7 +47,7 @@ pub type World {
   claim if @quiz.round is some(round) { picking.is_sound(round, @magma.rock, @magma.crystals) }
   // Its clue is the one that the slide shows.
   claim if @quiz.round is some(round) {
-    round.clue == picking.clue_on_slide(round.question, @magma.rock, @magma.crystals)
+    round.clue == clue_on_slide(round.question, @magma.rock, @magma.crystals)
   }
   // Each answered pair is two of this rock's grains, the older first, as the evidence takes it.
   claim every pair, _ in @quiz.marks {

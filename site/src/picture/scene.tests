@@ -15,7 +15,7 @@ fn Scene.drawn_at(self, place: Vec2) -> i32 {
 // Whether the shader would give any of a grain to a point that's inside the ring, and not under a
 // letter of this radius.
 fn Scene.shows(self, grain: Candidate, round: Round, letter_radius: F32, magma: Magma) -> Bool {
-  framing.cells_of(grain, magma.rock).any(cell => {
+  magma.rock.cells_of(grain.id).any(cell => {
     @owners.items()[cell] == grain.id and List.filled_by(9, at => at).any(at => {
       place = slide.middle_of_cell(cell) + vec2(F32(at % 3 - 1), F32(at / 3 - 1)) / 2
       spot = round.lens.spot_of(place)
@@ -29,7 +29,7 @@ fn Scene.shows(self, grain: Candidate, round: Round, letter_radius: F32, magma: 
 // This looks at each tick at which the younger grain gains a cell, until the older one shows.
 fn is_older_drawn_first(round: Round, letter_radius: F32, magma: Magma) -> Bool {
   (older, younger) = (round.question.older(), round.question.younger())
-  ticks = framing.cells_of(younger, magma.rock).map(cell => magma.rock.set_at[cell]).sorted()
+  ticks = magma.rock.cells_of(younger.id).map(cell => magma.rock.set_at[cell]).sorted()
   for tick in Set.of(ticks) {
     scene = Scene.recalled(magma, tick)
     if scene.shows(older, round, letter_radius, magma) { break }
@@ -45,8 +45,7 @@ const phone_letter: F32 = 0.095
 // This names a contact, since the quiz's order might not come to it.
 fn is_left_out_or_drawn_rightly(cell: slide.Cell, side: slide.Side, magma: Magma) -> Bool {
   one = question.ask(magma.rock, cell, side) else panic("two grains touch there")
-  looks = looks_of(magma.rock, magma.crystals)
-  round = framing.frame(one, magma.rock, framing.cells_by_grain(magma.rock), looks) else return true
+  round = framing.frame(one, helpers.survey_of(magma)) else return true
   is_older_drawn_first(round, phone_letter, magma)
 }
 
@@ -116,7 +115,7 @@ test "however the slide was heated, a replay never draws the younger grain witho
 
 // The middle of each cell edge that a question's grains share.
 fn contact_of(round: Round, magma: Magma) -> List<Vec2> {
-  framing.cells_of(round.question.a, magma.rock).flat_map(cell => {
+  magma.rock.cells_of(round.question.a.id).flat_map(cell => {
     slide.Side.all
       .filter_map(side => slide.neighbor(cell, side))
       .filter(other => magma.rock.owners[other] == round.question.b.id)
@@ -152,7 +151,7 @@ test "the mark runs all along a pair's contact, and nowhere else, on a large scr
     }
 
     for grain in [round.question.a, round.question.b] {
-      for cell in framing.cells_of(grain, world.magma.rock) {
+      for cell in world.magma.rock.cells_of(grain.id) {
         corner = slide.middle_of_cell(cell) + 0.45
         if contact.any(edge => (edge - corner).length() < 1.7) { continue }
         expect scene.color_at(corner, pixel, marked) == scene.color_at(corner, pixel, plain)

@@ -3,10 +3,8 @@ import shading { vec2 }
 import ../furnace { Jet }
 import ../growth/magma { Magma }
 import ../growth/mix { Preset }
-import ../helpers { grain_begun_at, slowly_cooled }
+import ../helpers { grain_begun_at, slowly_cooled, survey_of }
 import ../world { World }
-import ./framing
-import ./picking
 
 fn large(contact: Size, on_faces: Size) -> Reading { Reading { outline: 400, contact, on_faces } }
 
@@ -36,14 +34,10 @@ test "nine shared edges give no clue, and ten can" {
   expect judge(large(10, 10), large(10, 0)) == Clue { kind: :face, grain: :a }
 }
 
-fn shapes_in(magma: Magma) -> List<Shape> {
-  picking.shapes_of(framing.cells_by_grain(magma.rock), magma.rock, magma.crystals)
-}
-
 test "a granite has a face, an inclusion and a contact with no clue" {
   set_time_limit(2m)
   magma = slowly_cooled(:granite).magma
-  shapes = shapes_in(magma)
+  shapes = survey_of(magma).shapes
   first_cells = [(72, 134), (109, 127), (286, 213), (268, 207), (130, 178), (145, 164)]
   [a, b, c, d, e, f] = first_cells.map(((x, y)) => shapes[grain_begun_at(x, y, magma.rock)])
     else panic("there are six")
@@ -88,7 +82,7 @@ test "an outline includes the melt and the slide's edge, and a clue ignores whic
 // README.md's measurements the plain way, with every cell and in F64. The key is (own, other).
 fn plain_readings(magma: Magma) -> Map<(Int, Int), Reading> {
   var readings = Map<(Int, Int), Reading>()
-  for id, cells in framing.cells_by_grain(magma.rock) {
+  for id, cells in survey_of(magma).cells {
     places = cells.map(cell => (cell % 384, cell / 384))
     var lines = List<(F64, F64, F64)>()
     for face in magma.crystals[id].facets.faces {
@@ -136,7 +130,7 @@ test "however a slide was heated, every contact measures as it does in a plain m
     })
   }
 
-  (shapes, readings) = (shapes_in(world.magma), plain_readings(world.magma))
+  (shapes, readings) = (survey_of(world.magma).shapes, plain_readings(world.magma))
   expect readings.size > 20
   for (own, other), reading in readings { expect shapes[own].against(shapes[other]) == reading }
 }

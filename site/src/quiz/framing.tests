@@ -17,7 +17,7 @@ fn is_in_picture(cell: Cell, lens: Lens) -> Bool {
 
 // The tick at which the first of a grain's cells sets inside the ring.
 fn entrance(grain: Candidate, lens: Lens, rock: Rock) -> Int {
-  cells_of(grain, rock)
+  rock.cells_of(grain.id)
       .filter(cell => is_in_picture(cell, lens))
       .map(cell => rock.set_at[cell])
       .min()

@@ -1,13 +1,13 @@
 // Chooses a question that's worth asking.
 import random { Rng }
 import ../growth/crystal { Crystal }
-import ../picture/looks { looks_of }
 import ../rules/question { Pair, Question }
 import ../rules/rock { Rock }
 import ../rules/slide { Cell, Side }
-import ./clues { Clue, Kind, Shape }
+import ./clues { Kind }
 import ./framing { Round }
 import ./quiz { Mark }
+import ./survey { Survey, clue_on_slide }
 
 // In cells, a grain that's too small to see, and one that's as large as anyone needs.
 const speck = 15
@@ -34,9 +34,7 @@ pub fn pick(
     is_sound(round, rock, crystals) and round.choice is none and not round.is_hinted
   }
 
-  cells = framing.cells_by_grain(rock)
-  shapes = shapes_of(cells, rock, crystals)
-  looks = looks_of(rock, crystals)
+  survey = Survey(rock, crystals)
   due: Kind = if asked.last()?.clue?.kind is some(:face) { :inclusion } else { :face }
   groups = contacts_of(rock, edit rng)
 
@@ -44,48 +42,23 @@ pub fn pick(
   places = groups.map(
     group => (
       turn_of(group[0].pair(), asked, marks),
-      Int(merit_of(group[0], shapes, due)),
+      Int(merit_of(group[0], survey, due)),
       rank(group[0], rock),
     )
   )
   for index in List.filled_by(groups.size, index => index).sorted_by(index => places[index]) {
     group = groups[index]
-    if not older_leads(group[0], rock, cells) { continue }
+    if not older_leads(group[0], survey) { continue }
 
     // The picture depends on the contact, so a pair that's cropped at one may be asked at another.
     for one in group {
-      if framing.frame(one, rock, cells, looks) is some(round) {
-        return Round { ..round, clue: clue_of(one, shapes) }
+      if framing.frame(one, survey) is some(round) {
+        return Round { ..round, clue: survey.clue_to(one) }
       }
     }
   }
 
   none
-}
-
-// Each grain's shape, in the order of the rock's history.
-pub fn shapes_of(cells: [List<Cell>], rock: Rock, crystals: [Crystal]) -> List<Shape> {
-  List.filled_by(cells.size, id => Shape(id, cells[id], rock.owners, crystals[id].facets.faces))
-}
-
-// What the two grains' shapes say as they are now.
-pub spec fn clue_on_slide(one: Question, rock: Rock, crystals: [Crystal]) -> Clue? {
-  clue_of(one, shapes_of(framing.cells_by_grain(rock), rock, crystals))
-}
-
-// Whatever their records say, two slides with the same cells and facets have the same shapes.
-pub proof fn shapes_ignore_the_record(one: Rock, other: Rock, crystals: [Crystal]) {
-  require one.owners == other.owners and one.grains.size == other.grains.size == crystals.size
-  claim if framing.cells_by_grain(one) returns cells
-      and framing.cells_by_grain(other) returns other_cells
-      and shapes_of(cells, one, crystals) returns shapes
-      and shapes_of(other_cells, other, crystals) returns other_shapes {
-    shapes == other_shapes
-  }
-}
-
-fn clue_of(one: Question, shapes: [Shape]) -> Clue? {
-  clues.between(shapes[one.a.id], shapes[one.b.id])
 }
 
 // The questions that are worth asking, in a random order. Those in a group are about one pair and
@@ -137,10 +110,10 @@ fn is_worth_asking(one: Question, rock: Rock) -> Bool {
 
 // The replay would seem to show the younger grain first if the older one began behind the ring, or
 // if it stalled or melted back, since one cell is too small to draw.
-fn older_leads(one: Question, rock: Rock, cells: [List<Cell>]) -> Bool {
+fn older_leads(one: Question, survey: Survey) -> Bool {
   if from_middle(one.older().birth.first_cell) > visible { return false }
-  older = framing.ticks_of(cells[one.older().id], rock)
-  younger = framing.ticks_of(cells[one.younger().id], rock)
+  older = survey.ticks_of(one.older())
+  younger = survey.ticks_of(one.younger())
   for index in 0..=speck {
     if older[index] > younger[index] { return false }
   }
@@ -151,7 +124,7 @@ fn older_leads(one: Question, rock: Rock, cells: [List<Cell>]) -> Bool {
 pub spec fn is_sound(round: Round, rock: Rock, crystals: [Crystal]) -> Bool {
   round.question.is_about(rock)
     and is_worth_asking(round.question, rock)
-    and round.is_framed(rock, looks_of(rock, crystals))
+    and round.is_framed(Survey(rock, crystals))
 }
 
 // A student never sees a replay that contradicts the answer. From the tick at which the older grain
@@ -176,8 +149,8 @@ fn turn_of(pair: Pair, asked: [Round], marks: Map<Pair, Mark>) -> (Bool, Bool, I
 // A fair question comes before a guess, and first of all if it has the kind of clue that's due.
 type Merit = due | fair | guess
 
-fn merit_of(one: Question, shapes: [Shape], due: Kind) -> Merit {
-  clue = clue_of(one, shapes) else return :guess
+fn merit_of(one: Question, survey: Survey, due: Kind) -> Merit {
+  clue = survey.clue_to(one) else return :guess
   if clue.grain != one.answer() { :guess } else if clue.kind == due { :due } else { :fair }
 }
 

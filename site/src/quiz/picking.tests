@@ -5,10 +5,10 @@ import ../growth/facets { Facets }
 import ../growth/magma { Magma }
 import ../growth/mix
 import ../helpers
-import ../picture/looks { Look }
 import ../rules/heat { Heat }
 import ../rules/ingredients { Amounts }
 import ../world { World }
+import ./clues { Clue }
 
 test "questions are new, fair between A and B, and pinned on their own grains in view" {
   set_time_limit(120s)
@@ -45,9 +45,8 @@ test "questions are new, fair between A and B, and pinned on their own grains in
 // picture, so this takes the framing's word for that.
 fn fit_pairs(magma: Magma) -> Set<(Int, Int)> {
   rock = magma.rock
-  looks = looks_of(rock, magma.crystals)
+  survey = helpers.survey_of(magma)
   var pairs = Set<(Int, Int)>()
-  cells = framing.cells_by_grain(rock)
   for cell in 0..slide.cell_count {
     older = rock.owner(cell) else continue
     for side in Side.all {
@@ -59,8 +58,7 @@ fn fit_pairs(magma: Magma) -> Set<(Int, Int)> {
           and is_in_sight(birth.first_cell)
           and [older, younger].all(id => rock.grains[id].size > 15)
           and rock.owners_at(birth.tick)[birth.first_cell] == older
-          and (can_frame(cell, other, rock, cells, looks)
-            or can_frame(other, cell, rock, cells, looks)) {
+          and (can_frame(cell, other, survey) or can_frame(other, cell, survey)) {
         pairs.add((older, younger))
       }
     }
@@ -70,11 +68,11 @@ fn fit_pairs(magma: Magma) -> Set<(Int, Int)> {
   pairs
 }
 
-fn can_frame(cell: Cell, other: Cell, rock: Rock, cells: [List<Cell>], looks: [Look]) -> Bool {
+fn can_frame(cell: Cell, other: Cell, survey: Survey) -> Bool {
   is_in_sight(cell) and Side.all.any(side => {
-    question.ask(rock, cell, side) is some(one)
+    question.ask(survey.rock, cell, side) is some(one)
       and one.b.cell == other
-      and framing.frame(one, rock, cells, looks) is not none
+      and framing.frame(one, survey) is not none
   })
 }
 
@@ -137,12 +135,10 @@ test "a ready-made mix on Slow or Fast loses under one pair in twenty to the pic
     (mix.Preset.pegmatite, 66, Pace.slow, 322),
   )
   world = helpers.cooled(preset, random_seed, pace, if pace is :slow { 140.0 } else { 35.0 })
-  rock = world.magma.rock
-  (cells, looks) = (framing.cells_by_grain(rock), looks_of(rock, world.magma.crystals))
+  survey = helpers.survey_of(world.magma)
   var rng = random.new(1), pairs = Set<Pair>()
-  for group in contacts_of(rock, edit rng) {
-    if older_leads(group[0], rock, cells)
-        and group.any(one => framing.frame(one, rock, cells, looks) is not none) {
+  for group in contacts_of(survey.rock, edit rng) {
+    if older_leads(group[0], survey) and group.any(one => framing.frame(one, survey) is not none) {
       pairs.add(group[0].pair())
     }
   }
@@ -160,7 +156,7 @@ data Student {
 
 // Each fit pair's clue, with the older grain as A. clues.tests checks the clues themselves.
 fn fit_clues(magma: Magma) -> Map<(Int, Int), Clue?> {
-  shapes = shapes_of(framing.cells_by_grain(magma.rock), magma.rock, magma.crystals)
+  shapes = helpers.survey_of(magma).shapes
   var found = Map<(Int, Int), Clue?>()
   for pair in fit_pairs(magma) { found[pair] = clues.between(shapes[pair.0], shapes[pair.1]) }
   found

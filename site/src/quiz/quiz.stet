@@ -5,6 +5,7 @@ import ../rules/question { Letter, Pair }
 import ../rules/rock { Rock }
 import ./framing { Round }
 import ./picking
+import ./survey { clue_on_slide }
 
 // How the first answer about a pair went. A guess doesn't count, whether it was right or wrong.
 pub type Mark = right | wrong | guessed
@@ -44,7 +45,7 @@ pub fn Quiz.ask(edit self, rock: Rock, crystals: [Crystal]) {
       and round.choice is none
       and not round.is_hinted
       and picking.is_sound(round, rock, crystals)
-      and round.clue == picking.clue_on_slide(round.question, rock, crystals))
+      and round.clue == clue_on_slide(round.question, rock, crystals))
 
   picked = picking.pick(rock, crystals, @asked, @marks, edit @rng) else return
   @asked.push(picked)

@@ -2,7 +2,7 @@ import math { pi }
 import shading { direction }
 import ../furnace { Jet, Pace }
 import ../growth/mix { Preset }
-import ../helpers { chilled, cold_jet, slowly_cooled }
+import ../helpers { chilled, cold_jet, slowly_cooled, survey_of }
 import ../picture/eyepiece { field_radius }
 import ../rules/slide
 import ../world { World }
@@ -158,11 +158,7 @@ test "a misleading face makes a guess, which has its replay but no score, and th
   round = ask(edit world)
   (older, younger) = (round.question.older(), round.question.younger())
   expect older.birth.mineral is :plagioclase and younger.birth.mineral is :microcline
-  shapes = picking.shapes_of(
-    framing.cells_by_grain(world.magma.rock),
-    world.magma.rock,
-    world.magma.crystals,
-  )
+  shapes = survey_of(world.magma).shapes
   expect shapes[older.id].against(shapes[younger.id])
     is clues.Reading { contact: 45, on_faces: 7, .. }
   expect 39 <= shapes[younger.id].against(shapes[older.id]).on_faces <= 41

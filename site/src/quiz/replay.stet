@@ -2,7 +2,6 @@
 import ../growth/magma { ticks_per_second }
 import ../rules/question { Question }
 import ../rules/rock { Rock, no_grain }
-import ./framing
 
 // A replay is timed in steps. The two grains take seven seconds to grow, and then the rest of the
 // rock catches up.
@@ -44,7 +43,7 @@ pub fn Replay.new(asked: Question, rock: Rock) -> Replay {
     owner == no_grain or rock.set_at[cell] <= result.ticks[result.ticks.size - 1]
   }
 
-  cells = framing.cells_of(asked.a, rock) + framing.cells_of(asked.b, rock)
+  cells = rock.cells_of(asked.a.id) + rock.cells_of(asked.b.id)
   (began, followed) = (asked.older().birth.tick, asked.younger().birth.tick)
   grown = cells.map(cell => rock.set_at[cell]).max() else followed
   moments = moments_of(events_of(rock, began))

@@ -52,7 +52,7 @@ test "however the slide was heated, a replay never has the younger grain visible
       younger = if pair.answer() is :a { pair.b } else { pair.a }
 
       // A grain of one cell isn't drawn, one of three barely is, and one of sixteen is plain.
-      ticks = framing.cells_of(younger, rock).map(cell => rock.set_at[cell]).sorted()
+      ticks = rock.cells_of(younger.id).map(cell => rock.set_at[cell]).sorted()
       for size in [3, 16] {
         expect rock.owners_at(ticks[size - 1]).count(shown => shown == older.id) >= size
       }

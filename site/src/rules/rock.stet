@@ -72,6 +72,17 @@ pub fn Rock.owner(self, cell: Cell) -> Size? {
   Size.of(@owners[cell])
 }
 
+pub fn Rock.cells_of(self, id: Size) -> List<Cell> {
+  claim every cell: Cell { result.has(cell) == (@owners[cell] == id) }
+
+  var cells = List<Cell>()
+  for cell in 0..slide.cell_count {
+    if @owners[cell] == id { cells.push(cell) }
+  }
+
+  cells
+}
+
 // The owners as they were at an earlier tick, leaving out whatever has melted since.
 pub fn Rock.owners_at(self, tick: Int) -> List<i32> {
   claim result.size == slide.cell_count
