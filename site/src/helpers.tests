@@ -2,7 +2,7 @@
 import ./furnace { Jet, Pace }
 import ./growth/mix { Preset }
 import ./growth/magma { Magma }
-import ./quiz/framing { Round }
+import ./quiz/round { Round }
 import ./quiz/survey { Survey }
 import ./rules/rock { Rock }
 import ./rules/slide

@@ -5,9 +5,9 @@ import ./growth/magma { Magma, tick_seconds }
 import ./growth/mix
 import ./growth/planting { Outcome, Seed }
 import ./picture/eyepiece { Lens }
-import ./quiz/picking
-import ./quiz/quiz { Mark, Quiz }
+import ./quiz/quiz { Quiz }
 import ./quiz/replay { Replay }
+import ./quiz/round { Mark }
 import ./quiz/survey { clue_on_slide }
 import ./rules/ingredients { Amounts }
 import ./rules/question { Letter }
@@ -44,7 +44,7 @@ pub type World {
   planting: Planting? = none,
 }
   // An open question is about this rock as it is now, and its replay will agree with its answer.
-  claim if @quiz.round is some(round) { picking.is_sound(round, @magma.rock, @magma.crystals) }
+  claim if @quiz.round is some(round) { round.is_sound(@magma.rock, @magma.crystals) }
   // Its clue is the one that the slide shows.
   claim if @quiz.round is some(round) {
     round.clue == clue_on_slide(round.question, @magma.rock, @magma.crystals)
@@ -64,7 +64,9 @@ pub type World {
   // A replay would give the answer away, so there's one only for a question that's been answered.
   claim if @replay is not none { @quiz.round is some(round) and round.choice is not none }
   // A replay is seen through its question's lens throughout, so the older grain begins in view.
-  claim if @replay is not none { @quiz.round is some(round) and identical(@lens, round.lens) }
+  claim if @replay is not none {
+    @quiz.round is some(round) and identical(@lens, round.framing.lens)
+  }
 
 pub fn World.new(parts: Amounts, random_seed: Int) -> World {
   claim result.quiz.round is none and result.quiz.counted == 0 and result.quiz.marks.is_empty()
@@ -206,7 +208,7 @@ pub fn World.handle(edit self, request: Request) {
   @replay = none
   if @quiz.round is some(round) and round.choice is not none {
     @replay = Replay(round.question, @magma.rock)
-    @lens = round.lens
+    @lens = round.framing.lens
   }
 }
 
@@ -232,6 +234,6 @@ pub fn World.move_lens(edit self, wanted: Lens, seconds: F64) {
   claim identical(self, World { ..old self, lens: @lens })
 
   if @replay is not none { return }
-  goal = @quiz.round?.lens else wanted
+  goal = @quiz.round?.framing.lens else wanted
   @lens = @lens.toward(goal, 1 - exp(-5 * F32(seconds)))
 }

@@ -136,7 +136,7 @@ test "the lens closes in on an open question, and draws back when that's done" {
   world.advance(40.0, :slow)
   world.handle(:ask)
   world.move_lens(Lens {}, 3.0)
-  goal = world.quiz.round?.lens else panic("a question was asked")
+  goal = world.quiz.round?.framing.lens else panic("a question was asked")
   expect world.lens.zoom > 1.99 and (world.lens.focus - goal.focus).length() < 0.01
 
   world.handle(:close)

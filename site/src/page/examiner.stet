@@ -1,8 +1,8 @@
 // The quiz's panel, and the letters that it pins on the slide.
 import ../picture/eyepiece { Lens }
 import ../quiz/clues { Clue }
-import ../quiz/framing { Round }
 import ../quiz/quiz { Quiz }
+import ../quiz/round { Round }
 import ../rules/question { Letter, Question }
 import ../world { Request }
 import ./caption
@@ -122,7 +122,7 @@ fn lesson(asked: Question) -> Text? {
 
 pub view Pins(round: Round, lens: Lens) {
   for letter in Letter.all {
-    percent = (lens.spot_of(round.pins[Int(letter)]) + 1) * 50
+    percent = (lens.spot_of(round.framing.pins[Int(letter)]) + 1) * 50
     <button
       class="plain pin letter-{letter.name}"
       aria-label="Grain {letter.label}"

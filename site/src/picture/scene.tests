@@ -3,7 +3,8 @@ import ../furnace { Pace }
 import ../growth/mix { Preset }
 import ../helpers
 import ../page/caption
-import ../quiz/framing { Round }
+import ../quiz/fitness
+import ../quiz/round { Round }
 import ../rules/question { Candidate, Letter }
 import ../world { World }
 
@@ -18,9 +19,11 @@ fn Scene.shows(self, grain: Candidate, round: Round, letter_radius: F32, magma: 
   magma.rock.cells_of(grain.id).any(cell => {
     @owners.items()[cell] == grain.id and List.filled_by(9, at => at).any(at => {
       place = slide.middle_of_cell(cell) + vec2(F32(at % 3 - 1), F32(at / 3 - 1)) / 2
-      spot = round.lens.spot_of(place)
+      spot = round.framing.lens.spot_of(place)
       spot.length() < field_radius
-        and round.pins.all(pin => (round.lens.spot_of(pin) - spot).length() > letter_radius)
+        and round.framing.pins.all(
+          pin => (round.framing.lens.spot_of(pin) - spot).length() > letter_radius
+        )
         and @drawn_at(place) == grain.id
     })
   })
@@ -45,8 +48,8 @@ const phone_letter: F32 = 0.095
 // This names a contact, since the quiz's order might not come to it.
 fn is_left_out_or_drawn_rightly(cell: slide.Cell, side: slide.Side, magma: Magma) -> Bool {
   one = question.ask(magma.rock, cell, side) else panic("two grains touch there")
-  round = framing.frame(one, helpers.survey_of(magma)) else return true
-  is_older_drawn_first(round, phone_letter, magma)
+  framing = fitness.frame(one, helpers.survey_of(magma)) else return true
+  is_older_drawn_first(Round { question: one, framing, clue: none }, phone_letter, magma)
 }
 
 test "on a phone, a letter doesn't hide the older grain while the younger one grows" {
@@ -133,13 +136,13 @@ test "the mark runs all along a pair's contact, and nowhere else, on a large scr
     round = world.quiz.round else panic("a question was asked")
     plain = Viewing {
       light: Light { filters: :plain, angle: 0, microns: 30 },
-      lens: round.lens,
+      lens: round.framing.lens,
       time: 0,
       spotlight: Spotlight(round.question, false),
     }
 
     marked = Viewing { ..plain, spotlight: Spotlight(round.question, true) }
-    pixel = round.lens.cells_per_unit() * 2 / pixels_across
+    pixel = round.framing.lens.cells_per_unit() * 2 / pixels_across
     contact = contact_of(round, world.magma)
     for edge in contact {
       expect List
@@ -206,10 +209,11 @@ test "a grain is drawn all over the cells where a slow diorite's caption names a
 // The pixel at a letter's middle can be half of one away each way.
 fn expect_letters_on_their_grains(round: Round, scene: Scene) {
   for pixels_across in [F32(180), 328, 1400] {
-    half_pixel = round.lens.cells_per_unit() / pixels_across
+    half_pixel = round.framing.lens.cells_per_unit() / pixels_across
     for letter in Letter.all {
       for at in 0..9 {
-        place = round.pins[Int(letter)] + vec2(F32(at % 3 - 1), F32(at / 3 - 1)) * half_pixel
+        place =
+          round.framing.pins[Int(letter)] + vec2(F32(at % 3 - 1), F32(at / 3 - 1)) * half_pixel
         expect scene.drawn_at(place) == round.question.candidate(letter).id
       }
     }
@@ -244,10 +248,12 @@ fn are_seen_to_meet(round: Round, scene: Scene, magma: Magma) -> Bool {
         var before = i32(no_grain)
         for step in -100..=100 {
           place = edge + across * F32(line) / 8 + along * F32(step) / 50
-          (owner, spot) = (scene.drawn_at(place), round.lens.spot_of(place))
+          (owner, spot) = (scene.drawn_at(place), round.framing.lens.spot_of(place))
           if ((before == a and owner == b) or (before == b and owner == a))
               and spot.length() < field_radius
-              and round.pins.all(pin => (round.lens.spot_of(pin) - spot).length() > phone_letter) {
+              and round.framing.pins.all(
+                pin => (round.framing.lens.spot_of(pin) - spot).length() > phone_letter
+              ) {
             return true
           }
 

@@ -2,7 +2,7 @@
 import ../rules/minerals { Mineral }
 import ../rules/question { Pair }
 import ../rules/rock { Rock }
-import ./quiz { Mark }
+import ./round { Mark }
 
 // `upper` is above `lower` in the range chart. Its grain began first in `before` pairs, and second
 // in `after`.

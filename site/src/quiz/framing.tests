@@ -3,7 +3,9 @@ import ../furnace { Jet }
 import ../growth/mix { Preset }
 import ../helpers { every_round }
 import ../picture/eyepiece { field_radius }
+import ../rules/slide { Cell }
 import ../world { World }
+import ./round { Round }
 
 fn cooled_at(place: Vec2, seconds: F64, preset: Preset, random_seed: Int) -> World {
   var world = World(mix.parts_of(preset), random_seed)
@@ -26,8 +28,8 @@ fn entrance(grain: Candidate, lens: Lens, rock: Rock) -> Int {
 
 fn expect_older_enters_first(round: Round, rock: Rock) {
   (older, younger) = (round.question.older(), round.question.younger())
-  expect is_in_picture(older.birth.first_cell, round.lens)
-  expect entrance(older, round.lens, rock) < entrance(younger, round.lens, rock)
+  expect is_in_picture(older.birth.first_cell, round.framing.lens)
+  expect entrance(older, round.framing.lens, rock) < entrance(younger, round.framing.lens, rock)
 }
 
 test "a long grain beside a small one is never asked about with its beginning out of the picture" {

@@ -1,21 +1,18 @@
-// Chooses a question that's worth asking.
+// Chooses the next question, from among the pairs that are fit to ask about.
 import random { Rng }
 import ../growth/crystal { Crystal }
 import ../rules/question { Pair, Question }
 import ../rules/rock { Rock }
 import ../rules/slide { Cell, Side }
 import ./clues { Kind }
-import ./framing { Round }
-import ./quiz { Mark }
+import ./fitness { is_worth_asking }
+import ./round { Mark, Round }
 import ./survey { Survey, clue_on_slide }
 
-// In cells, a grain that's too small to see, and one that's as large as anyone needs.
-const speck = 15
+// A grain of this many cells is as large as anyone needs.
 const ample = 220
 
-// In cells from the middle of the slide. The ring would hide what's beyond the first, and may cut
-// off two grains that touch beyond the second.
-const visible: F32 = slide.radius - 5
+// In cells from the middle of the slide. The ring may cut off two grains that touch beyond this.
 const central: F32 = slide.radius * 0.8
 
 // Steps of this size visit every cell once, in a scattered order.
@@ -31,7 +28,7 @@ pub fn pick(
 ) -> Round? {
   claim if result is some(round) { round.clue == clue_on_slide(round.question, rock, crystals) }
   claim if result is some(round) {
-    is_sound(round, rock, crystals) and round.choice is none and not round.is_hinted
+    round.is_sound(rock, crystals) and round.choice is none and not round.is_hinted
   }
 
   survey = Survey(rock, crystals)
@@ -48,12 +45,12 @@ pub fn pick(
   )
   for index in List.filled_by(groups.size, index => index).sorted_by(index => places[index]) {
     group = groups[index]
-    if not older_leads(group[0], survey) { continue }
+    if not fitness.older_leads(group[0], survey) { continue }
 
     // The picture depends on the contact, so a pair that's cropped at one may be asked at another.
     for one in group {
-      if framing.frame(one, survey) is some(round) {
-        return Round { ..round, clue: survey.clue_to(one) }
+      if fitness.frame(one, survey) is some(framing) {
+        return Round { question: one, framing, clue: survey.clue_to(one) }
       }
     }
   }
@@ -74,7 +71,7 @@ fn contacts_of(rock: Rock, edit rng: Rng) -> List<List<Question>> {
     // Multiplying would give numbers that are slow in JavaScript.
     cell = next
     next = (cell + stride) % slide.cell_count
-    if slide.is_interior(cell, rock.owners) or from_middle(cell) > visible { continue }
+    if slide.is_interior(cell, rock.owners) or fitness.is_behind_ring(cell) { continue }
 
     // Each contact is met from both of its sides, so the answer is as often A as B.
     for side in Side.all {
@@ -95,48 +92,7 @@ spec fn are_worth_asking(group: [Question], rock: Rock) -> Bool {
   every one in group { one.is_about(rock) and is_worth_asking(one, rock) }
 }
 
-fn is_near_ring(one: Question) -> Bool { from_middle(one.a.cell) > central }
-
-fn from_middle(cell: Cell) -> F32 { (slide.middle_of_cell(cell) - slide.center).length() }
-
-// A replay leaves out what has melted, so without its first cell the older grain might appear
-// second.
-fn is_worth_asking(one: Question, rock: Rock) -> Bool {
-  older = one.older()
-  one.smaller_size(rock) > speck
-    and rock.owners[older.birth.first_cell] == older.id
-    and rock.set_at[older.birth.first_cell] == older.birth.tick
-}
-
-// The replay would seem to show the younger grain first if the older one began behind the ring, or
-// if it stalled or melted back, since one cell is too small to draw.
-fn older_leads(one: Question, survey: Survey) -> Bool {
-  if from_middle(one.older().birth.first_cell) > visible { return false }
-  older = survey.ticks_of(one.older())
-  younger = survey.ticks_of(one.younger())
-  for index in 0..=speck {
-    if older[index] > younger[index] { return false }
-  }
-
-  true
-}
-
-pub spec fn is_sound(round: Round, rock: Rock, crystals: [Crystal]) -> Bool {
-  round.question.is_about(rock)
-    and is_worth_asking(round.question, rock)
-    and round.is_framed(Survey(rock, crystals))
-}
-
-// A student never sees a replay that contradicts the answer. From the tick at which the older grain
-// began, it shows at its first cell, which is in the picture, and the other doesn't show until
-// later.
-pub proof fn replay_agrees(round: Round, rock: Rock, crystals: [Crystal], tick: Int) {
-  require is_sound(round, rock, crystals)
-
-  (older, younger) = (round.question.older(), round.question.younger())
-  claim if tick >= older.birth.tick { rock.owners_at(tick)[older.birth.first_cell] == older.id }
-  claim if tick <= older.birth.tick { rock.owners_at(tick).all(shown => shown != younger.id) }
-}
+fn is_near_ring(one: Question) -> Bool { slide.distance_from_center(one.a.cell) > central }
 
 // The lowest comes first: a new pair, then an unanswered one, then practice, each by its latest
 // showing. The pair that was shown last waits for all the others.

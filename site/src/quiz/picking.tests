@@ -20,12 +20,12 @@ test "questions are new, fair between A and B, and pinned on their own grains in
   for _ in 0..30 {
     round = pick(rock, world.magma.crystals, asked, Map(), edit rng)
       else panic("a granite has touching grains")
-    (one, lens) = (round.question, round.lens)
+    (one, lens) = (round.question, round.framing.lens)
     expect one.a.birth.mineral != one.b.birth.mineral
     expect round.clue?.kind is some(:inclusion) or one.smaller_size(rock) >= 220
     expect (lens.focus - slide.center).length() + slide.radius / lens.zoom < slide.radius + 0.01
     for index, candidate in [one.a, one.b] {
-      pin = round.pins[index]
+      pin = round.framing.pins[index]
       expect rock.owner(slide.cell_at(pin)) == candidate.id and lens.spot_of(pin).length() < 0.8
     }
 
@@ -72,7 +72,7 @@ fn can_frame(cell: Cell, other: Cell, survey: Survey) -> Bool {
   is_in_sight(cell) and Side.all.any(side => {
     question.ask(survey.rock, cell, side) is some(one)
       and one.b.cell == other
-      and framing.frame(one, survey) is not none
+      and fitness.frame(one, survey) is not none
   })
 }
 
@@ -138,7 +138,8 @@ test "a ready-made mix on Slow or Fast loses under one pair in twenty to the pic
   survey = helpers.survey_of(world.magma)
   var rng = random.new(1), pairs = Set<Pair>()
   for group in contacts_of(survey.rock, edit rng) {
-    if older_leads(group[0], survey) and group.any(one => framing.frame(one, survey) is not none) {
+    if fitness.older_leads(group[0], survey)
+        and group.any(one => fitness.frame(one, survey) is not none) {
       pairs.add(group[0].pair())
     }
   }
@@ -330,6 +331,6 @@ test "a granite's first three questions are these, with the first one's letters 
     "plagioclase at (72, 134)", "microcline at (109, 127)", "biotite at (294, 303)",
     "microcline at (300, 286)", "quartz at (181, 222)", "biotite at (172, 212)",
   ]
-  expect rounds[0].pins.map(pin => column_and_row(slide.cell_at(pin)))
+  expect rounds[0].framing.pins.map(pin => column_and_row(slide.cell_at(pin)))
     == ["(88, 130)", "(103, 125)"]
 }

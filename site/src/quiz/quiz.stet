@@ -3,12 +3,9 @@ import random { Rng }
 import ../growth/crystal { Crystal }
 import ../rules/question { Letter, Pair }
 import ../rules/rock { Rock }
-import ./framing { Round }
 import ./picking
+import ./round { Mark, Round }
 import ./survey { clue_on_slide }
-
-// How the first answer about a pair went. A guess doesn't count, whether it was right or wrong.
-pub type Mark = right | wrong | guessed
 
 // `marks` has each pair that has been answered.
 pub type Quiz {
@@ -44,7 +41,7 @@ pub fn Quiz.ask(edit self, rock: Rock, crystals: [Crystal]) {
     or (@round is some(round)
       and round.choice is none
       and not round.is_hinted
-      and picking.is_sound(round, rock, crystals)
+      and round.is_sound(rock, crystals)
       and round.clue == clue_on_slide(round.question, rock, crystals))
 
   picked = picking.pick(rock, crystals, @asked, @marks, edit @rng) else return

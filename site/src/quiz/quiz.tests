@@ -13,18 +13,19 @@ import ./evidence
 const letter_radius: F32 = 0.08
 
 fn expect_legible(round: Round, rock: Rock) {
-  spots = round.pins.map(pin => round.lens.spot_of(pin))
+  spots = round.framing.pins.map(pin => round.framing.lens.spot_of(pin))
   expect (spots[0] - spots[1]).length() > 2 * letter_radius
   expect spots.all(spot => spot.length() < field_radius)
 
-  hidden_cells = pi * (letter_radius * round.lens.cells_per_unit()).powi(2)
+  hidden_cells = pi * (letter_radius * round.framing.lens.cells_per_unit()).powi(2)
   for candidate in [round.question.a, round.question.b] {
     expect hidden_cells < F32(rock.grains[candidate.id].size) * 0.6
   }
 
   // The lens still shows the contact, and nothing beyond the slide.
-  expect round.lens.spot_of(slide.middle_of_cell(round.question.a.cell)).length() < field_radius
-  expect (round.lens.focus - slide.center).length() + slide.radius / round.lens.zoom
+  expect round.framing.lens.spot_of(slide.middle_of_cell(round.question.a.cell)).length()
+    < field_radius
+  expect (round.framing.lens.focus - slide.center).length() + slide.radius / round.framing.lens.zoom
     < slide.radius + 0.01
 }
 

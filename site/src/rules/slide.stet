@@ -37,6 +37,9 @@ proof fn half_is_dropped(position: Int) {
   claim (F32(position) + 0.5).to_int_clamped(0, width - 1) == position
 }
 
+// This is in cells, to the cell's middle.
+pub fn distance_from_center(cell: Cell) -> F32 { (middle_of_cell(cell) - center).length() }
+
 pub fn parcel_of(cell: Cell) -> Parcel {
   claim is_inside(cell, result)
 
