@@ -60,9 +60,16 @@ fn parting(lens: Lens, pins: [Vec2; 2]) -> Lens {
 // a pixel on a small phone.
 const letter_margin: F32 = 0.008
 
-// The best place for a grain's letter leaves the meeting showing, keeps off the ring, is well
-// inside the grain, and is near the contact, in that order. A thin grain may have no place at all,
-// if an older one is drawn over its cells.
+// How good a place is for a letter. These are compared field by field, and the highest is the best.
+// `inwardness` falls as the letter nears the ring. `depth` is how many cells it is inside its
+// grain, less a little for its distance from the contact.
+data Suitability { leaves_meeting_showing: Bool, inwardness: F32, depth: F32 }
+Suitability is Ordered
+
+data RatedPlace { place: Vec2, suitability: Suitability }
+
+// The most suitable place for a grain's letter. A thin grain may have no place at all, if an older
+// one is drawn over its cells.
 fn pin_for(candidate: Candidate, survey: Survey, lens: Lens, meeting: Vec2) -> Vec2? {
   claim if result is some(pin) {
     survey.rock.owners[slide.cell_at(pin)] == candidate.id and is_drawn_at(pin, candidate, survey)
@@ -70,24 +77,25 @@ fn pin_for(candidate: Candidate, survey: Survey, lens: Lens, meeting: Vec2) -> V
 
   contact = slide.middle_of_cell(candidate.cell)
   margin = letter_margin * lens.cells_per_unit()
-  var best: Vec2? = none, best_merit: (Bool, F32, F32) = (false, 0, 0)
+  var best: RatedPlace? = none
   for cell in survey.cells[candidate.id] {
     place = slide.middle_of_cell(cell)
     if not is_inside_ring(place, lens) { continue }
-    merit = (
-      is_inside_ring(meeting, lens) and is_clear_of_letter(meeting, place, lens),
-      -max(lens.spot_of(place).length(), 0.8),
-      F32(clearance(place, survey.rock)) - (place - contact).length() * 0.05,
-    )
+    suitability = Suitability {
+      leaves_meeting_showing: is_inside_ring(meeting, lens)
+        and is_clear_of_letter(meeting, place, lens),
+      inwardness: -max(lens.spot_of(place).length(), 0.8),
+      depth: F32(clearance(place, survey.rock)) - (place - contact).length() * 0.05,
+    }
 
     // Asking the picture is slow, so that's left for a place that would be the best yet.
-    if (best is none or merit > best_merit) and is_drawn_around(place, margin, candidate, survey) {
-      best = place
-      best_merit = merit
+    if best is some(held) and suitability <= held.suitability { continue }
+    if is_drawn_around(place, margin, candidate, survey) {
+      best = RatedPlace { place, suitability }
     }
   }
 
-  best
+  best?.place
 }
 
 fn clearance(place: Vec2, rock: Rock) -> Int {

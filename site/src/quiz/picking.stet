@@ -36,14 +36,13 @@ pub fn pick(
   groups = contacts_of(rock, edit rng)
 
   // Reading a clue is too slow to do at each comparison.
-  places = groups.map(
-    group => (
-      turn_of(group[0].pair(), asked, marks),
-      Int(merit_of(group[0], survey, due)),
-      rank(group[0], rock),
-    )
-  )
-  for index in List.filled_by(groups.size, index => index).sorted_by(index => places[index]) {
+  priorities = groups.map(group => Priority {
+    turn: turn_of(group[0].pair(), asked, marks),
+    fairness: Int(fairness_of(group[0], survey, due)),
+    rank: rank_of(group[0], rock),
+  })
+
+  for index in List.filled_by(groups.size, index => index).sorted_by(index => priorities[index]) {
     group = groups[index]
     if not fitness.older_leads(group[0], survey) { continue }
 
@@ -94,27 +93,44 @@ spec fn are_worth_asking(group: [Question], rock: Rock) -> Bool {
 
 fn is_near_ring(one: Question) -> Bool { slide.distance_from_center(one.a.cell) > central }
 
-// The lowest comes first: a new pair, then an unanswered one, then practice, each by its latest
-// showing. The pair that was shown last waits for all the others.
-fn turn_of(pair: Pair, asked: [Round], marks: Map<Pair, Mark>) -> (Bool, Bool, Int) {
-  latest =
-    asked.find_last_where(earlier => earlier.question.pair() == pair) else return (false, false, -1)
-  (latest == asked.size - 1, marks.has(pair), latest)
+// A pair's place in the queue. This and its parts are compared field by field, and the lowest comes
+// first, so false is ahead of true. `fairness` is a position among the cases of `Fairness`.
+data Priority { turn: Turn, fairness: Int, rank: Rank }
+Priority is Ordered
+
+// A new pair comes first, then an unanswered one, then practice, each by its latest showing. The
+// pair that was shown last waits for all the others.
+data Turn { was_shown_last: Bool, is_answered: Bool, latest_showing: Int }
+Turn is Ordered
+
+const never_shown = Turn { was_shown_last: false, is_answered: false, latest_showing: -1 }
+
+fn turn_of(pair: Pair, asked: [Round], marks: Map<Pair, Mark>) -> Turn {
+  latest_showing =
+    asked.find_last_where(earlier => earlier.question.pair() == pair) else return never_shown
+  Turn {
+    was_shown_last: latest_showing == asked.size - 1,
+    is_answered: marks.has(pair),
+    latest_showing,
+  }
 }
 
 // A fair question comes before a guess, and first of all if it has the kind of clue that's due.
-type Merit = due | fair | guess
+type Fairness = due | fair | guess
 
-fn merit_of(one: Question, survey: Survey, due: Kind) -> Merit {
+fn fairness_of(one: Question, survey: Survey, due: Kind) -> Fairness {
   clue = survey.clue_to(one) else return :guess
   if clue.grain != one.answer() { :guess } else if clue.kind == due { :due } else { :fair }
 }
 
-// The lowest is the best: a question in full view, about large grains of two different minerals.
-fn rank(one: Question, rock: Rock) -> (Bool, Bool, Int) {
-  (
-    is_near_ring(one),
-    one.a.birth.mineral == one.b.birth.mineral,
-    -min(one.smaller_size(rock), ample),
-  )
+// The best question is in full view, and about large grains of two different minerals.
+data Rank { is_near_ring: Bool, is_one_mineral: Bool, cells_short_of_ample: Int }
+Rank is Ordered
+
+fn rank_of(one: Question, rock: Rock) -> Rank {
+  Rank {
+    is_near_ring: is_near_ring(one),
+    is_one_mineral: one.a.birth.mineral == one.b.birth.mineral,
+    cells_short_of_ample: max(ample - one.smaller_size(rock), 0),
+  }
 }

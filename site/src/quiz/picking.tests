@@ -36,7 +36,7 @@ test "questions are new, fair between A and B, and pinned on their own grains in
 
   // This slide has only ten fair inclusions, of which the largest in full view come first.
   inclusions = asked.filter(round => round.clue?.kind is some(:inclusion))
-  ranks = inclusions.map(round => rank(round.question, rock))
+  ranks = inclusions.map(round => rank_of(round.question, rock))
   expect ranks.size == 10 and ranks == ranks.sorted()
   expect 8 < asked.count(round => round.question.answer() is :a) < 22
 }
