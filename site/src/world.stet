@@ -3,34 +3,20 @@ import shading { exp }
 import ./furnace { Jet, Pace }
 import ./growth/magma { Magma, tick_seconds }
 import ./growth/mix
-import ./growth/planting { Outcome, Seed }
 import ./picture/eyepiece { Lens }
+import ./presses { Press, Presses, TimedPress }
 import ./quiz/quiz { Quiz }
 import ./quiz/replay { Replay }
 import ./quiz/round { Mark }
 import ./quiz/survey { clue_on_slide }
 import ./rules/ingredients { Amounts }
 import ./rules/question { Letter }
-import ./rules/rock { Birth }
 import ./rules/slide
 
 // What a student can ask of the quiz.
 pub type Request = ask | hint | choose(Letter) | replay | close
 
-// What came of a press is shown until this long after it.
-const outcome_seconds = 3.0
-
-// A press that's refused this soon after one that planted is taken as part of the same gesture.
-const gesture_seconds = 1.0
-
-// A press on the slide, which has a seed if that's the tool.
-data Press { seed: Seed?, time: F64 }
-
-data Planting { birth: Birth, pressed_at: F64 }
-
-// Times are in seconds. `unspent` is what has passed since the magma's last tick. `presses` are
-// waiting for its next, and `outcome` is what came of the latest. `planting` is the latest one
-// since there was a question or a press with another tool.
+// Times are in seconds. `unspent` is what has passed since the magma's last tick.
 pub type World {
   pub readonly magma: Magma,
   pub readonly quiz: Quiz,
@@ -38,10 +24,7 @@ pub type World {
   pub readonly lens: Lens = Lens {},
   pub readonly time: F64 = 0.0,
   unspent: F64 = 0.0,
-  presses: List<Press> = [],
-  pub readonly outcome: Outcome? = none,
-  pressed_at: F64 = 0.0,
-  planting: Planting? = none,
+  pub readonly presses: Presses = Presses(),
 }
   // An open question is about this rock as it is now, and its replay will agree with its answer.
   claim if @quiz.round is some(round) { round.is_sound(@magma.rock, @magma.crystals) }
@@ -55,12 +38,7 @@ pub type World {
       and @magma.rock.grains[pair.0].birth.tick < @magma.rock.grains[pair.1].birth.tick
   }
   // A student is never told of a planting that isn't on record.
-  claim if @outcome is some(:planted(birth) | :nothing_more(birth)) {
-    any grain in @magma.rock.grains { grain.birth == birth }
-  }
-  claim if @planting is some(latest) {
-    any grain in @magma.rock.grains { grain.birth == latest.birth }
-  }
+  claim @presses.are_on_record(@magma.rock)
   // A replay would give the answer away, so there's one only for a question that's been answered.
   claim if @replay is not none { @quiz.round is some(round) and round.choice is not none }
   // A replay is seen through its question's lens throughout, so the older grain begins in view.
@@ -84,9 +62,9 @@ pub fn World.advance(edit self, seconds: F64, pace: Pace, jet: Jet? = none) {
 
   // No seed outlasts a tick or a question, to be planted again or later.
   claim if @quiz.round is not none or @magma.rock.tick > old @magma.rock.tick {
-    @presses.is_empty()
+    @presses.waiting.is_empty()
   } else {
-    identical(@presses, old @presses)
+    identical(@presses.waiting, old @presses.waiting)
   }
 
   @time += seconds
@@ -94,73 +72,25 @@ pub fn World.advance(edit self, seconds: F64, pace: Pace, jet: Jet? = none) {
 
   // The magma waits while a question is open, so that its two grains stay as they were.
   if @quiz.round is not none {
-    if @presses.last()?.seed is some(seed) { @outcome = :refused(seed.mineral, :quiz) }
-    @presses.clear()
+    @presses.turn_away()
   } else {
     @unspent += seconds
     while @unspent >= tick_seconds {
       @unspent -= tick_seconds
       furnace.apply(edit @magma.heat, pace, jet, F32(tick_seconds))
       @magma.tick()
-      @plant_seeds()
+      @presses.plant(edit @magma)
     }
   }
 
-  if @time >= @pressed_at + outcome_seconds { @outcome = none }
+  @presses.expire_notice(@time)
 }
 
-// A seed waits for the next tick, since the last one is already on record.
-pub fn World.press(edit self, seed: Seed?) {
-  claim identical(@magma, old @magma) and identical(@quiz, old @quiz) and @outcome is none
-  claim identical(@presses, old @presses + [Press { seed, time: @time }])
+pub fn World.press(edit self, press: Press) {
+  claim identical(@magma, old @magma) and identical(@quiz, old @quiz) and @presses.notice is none
+  claim identical(@presses.waiting, old @presses.waiting + [TimedPress { press, time: @time }])
 
-  @outcome = none
-  @pressed_at = @time
-  @presses.push(Press { seed, time: @time })
-}
-
-pub fn World.has_seeds_waiting(self) -> Bool { @presses.any(press => press.seed is not none) }
-
-fn World.plant_seeds(edit self) {
-  proved require @quiz.round is none
-  claim identical(self, World {
-    ..old self,
-    magma: @magma,
-    outcome: @outcome,
-    planting: @planting,
-    presses: [],
-  })
-
-  claim @magma.rock.carries_on(old @magma.rock, @magma.heat)
-
-  // Each seed gives one grain at most, and if none does the magma is left just as it was.
-  claim @magma.rock.grains.size
-    <= old @magma.rock.grains.size + (old @presses).count(press => press.seed is not none)
-  claim if @magma.rock.grains.size == old @magma.rock.grains.size { identical(@magma, old @magma) }
-
-  // The outcome is the last press's, and is true of the slide.
-  claim if (old @presses).last() is some(press) {
-    if press.seed is some(seed) {
-      @outcome is some(outcome) and outcome.is_true_of(seed, @magma.heat.at(seed.cell), @magma.rock)
-    } else {
-      @outcome is none
-    }
-  } else {
-    @outcome == old @outcome
-  }
-
-  for press in @presses {
-    @outcome = press.seed.map(seed => @magma.plant(seed))
-    match @outcome {
-      none => @planting = none
-      some(:planted(birth)) => @planting = Planting { birth, pressed_at: press.time }
-      else => if @planting is some(latest) and press.time - latest.pressed_at <= gesture_seconds {
-        @outcome = :nothing_more(latest.birth)
-      }
-    }
-  }
-
-  @presses.clear()
+  @presses.add(press, @time)
 }
 
 pub fn World.handle(edit self, request: Request) {
@@ -200,10 +130,7 @@ pub fn World.handle(edit self, request: Request) {
     :replay => {}
   }
 
-  if request is :ask and @quiz.round is not none {
-    @outcome = none
-    @planting = none
-  }
+  if request is :ask and @quiz.round is not none { @presses.forget() }
 
   @replay = none
   if @quiz.round is some(round) and round.choice is not none {

@@ -2,13 +2,14 @@ import random
 import shading { Vec2, vec2 }
 import ./census { Census }
 import ./growth/mix
+import ./growth/planting { Seed }
 import ./helpers
 import ./page/caption
 import ./rules/minerals { Mineral }
 import ./rules/question { Pair }
 import ./rules/slide { Cell }
 import ./timeline
-import ./rules/rock { Grain, Rock }
+import ./rules/rock { Birth, Grain, Rock }
 
 fn granite() -> World { World(mix.parts_of(:granite), 1) }
 
@@ -239,11 +240,11 @@ fn cell_at(x: Int, y: Int) -> Cell { y * 384 + x }
 
 const middle = cell_at(192, 192)
 
-fn World.words(self) -> Text? { caption.of_outcome(try @outcome) }
+fn World.words(self) -> Text? { caption.of_notice(try @presses.notice) }
 
 // Presses with a seed, and goes on for this long.
 fn World.sow(edit self, mineral: Mineral, cell: Cell, seconds: F64, pace: Pace) {
-  @press(Seed { mineral, cell })
+  @press(:seed(Seed { mineral, cell }))
   @advance(seconds, pace)
 }
 
@@ -314,7 +315,7 @@ test "a seed neither cools nor heats, and two presses within a tick plant one ea
   cells = [cell_at(132, 192), cell_at(252, 192)]
   var world = World(mix.parts_of(:gabbro), 1)
   world.advance(2.0, :slow)
-  for cell in cells { world.press(Seed { mineral: :olivine, cell }) }
+  for cell in cells { world.press(:seed(Seed { mineral: :olivine, cell })) }
   world.advance(2.0, :hold)
   expect world.words() == "Planted olivine at 1,175 °C."
   expect world.magma.heat.degrees.all(degrees => degrees.round() == 1175)
@@ -326,13 +327,13 @@ test "a seed neither cools nor heats, and two presses within a tick plant one ea
 test "a refusal recalls a planting in its own tick, unless another tool's press came between" {
   var world = granite()
   world.advance(2.0, :slow)
-  world.press(Seed { mineral: :hornblende, cell: middle })
+  world.press(:seed(Seed { mineral: :hornblende, cell: middle }))
   world.sow(:hornblende, middle, 0.1, :slow)
-  expect world.outcome == :nothing_more(world.grain_at(middle).birth)
-  world.press(none)
-  expect world.outcome is none
+  expect world.presses.notice == :nothing_more(world.grain_at(middle).birth)
+  world.press(:other_tool)
+  expect world.presses.notice is none
   world.sow(:hornblende, middle, 0.1, :slow)
-  expect world.outcome == :refused(:hornblende, :grain)
+  expect world.presses.notice == :tried(:refused(:hornblende, :grain))
 }
 
 const nothing_more = "Planted olivine at 1,175 °C. Nothing more was planted."
@@ -353,7 +354,7 @@ test "a double click, or a second finger on a grain, doesn't say that nothing wa
   expect world.words() == "Nothing planted: there was already a grain there."
 
   for cell in if is_free_first { [free, taken] } else { [taken, free] } {
-    world.press(Seed { mineral: :olivine, cell })
+    world.press(:seed(Seed { mineral: :olivine, cell }))
   }
 
   world.advance(0.1, :hold)
@@ -384,7 +385,8 @@ test "a refused seed isn't tried again, and the slide grows as if it had never b
   var world = granite(), untouched = granite()
   for mineral in Mineral.all {
     world.sow(mineral, middle, 0.1, :slow)
-    expect world.outcome is some(:refused(_, :too_hot(_) | :too_cold(_) | :too_little(_)))
+    expect world.presses.notice
+      is some(:tried(:refused(_, :too_hot(_) | :too_cold(_) | :too_little(_))))
     untouched.advance(0.1, :slow)
   }
 
@@ -397,25 +399,25 @@ test "a question ends the caption, and nothing is planted while it's open or aft
   var world = granite()
   world.advance(44.0, :slow)
   world.sow(:microcline, middle, 0.1, :hold)
-  expect world.outcome is some(:planted(_))
+  expect world.presses.notice is some(:tried(:planted(_)))
   world.handle(:ask)
-  expect world.outcome is none
+  expect world.presses.notice is none
 
   (before, free) = (world.fingerprint(), cell_at(100, 100))
   world.sow(:microcline, free, 0.01, :hold)
-  expect world.outcome == :refused(:microcline, :quiz) and world.fingerprint() == before
+  expect world.presses.notice == :question_was_open and world.fingerprint() == before
   world.handle(:close)
   world.advance(0.1, :hold)
   expect world.magma.rock.owner(free) is none
   world.sow(:microcline, free, 0.1, :hold)
-  expect world.outcome is some(:planted(_))
+  expect world.presses.notice is some(:tried(:planted(_)))
 }
 
 test "asking when there's no pair leaves the caption" {
   var world = granite()
   world.sow(:quartz, middle, 0.1, :hold)
   world.handle(:ask)
-  expect world.outcome == :refused(:quartz, :too_hot(1025))
+  expect world.presses.notice == :tried(:refused(:quartz, :too_hot(1025)))
 }
 
 test "among crowded seeds and the torch, each outcome matches the slide, and the quiz goes on" {
@@ -429,7 +431,7 @@ test "among crowded seeds and the torch, each outcome matches the slide, and the
     }
 
     (known, place) = (world.magma.rock.grains.size, slide.middle_of_cell(seed.cell))
-    world.press(seed)
+    world.press(:seed(seed))
     world.advance(
       0.0625,
       :slow,
@@ -437,14 +439,15 @@ test "among crowded seeds and the torch, each outcome matches the slide, and the
     )
     births = world.magma.rock.grains[known..].map(grain => grain.birth)
     there = births.filter(birth => birth.first_cell == seed.cell)
-    match world.outcome else panic("a tick has passed") {
-      :planted(birth) => {
+    match world.presses.notice else panic("a tick has passed") {
+      :tried(:planted(birth)) => {
         expect there == [birth] and birth.mineral == seed.mineral
         planted += 1
         latest = birth
       }
-      :refused(_, obstacle) => expect there.is_empty() or obstacle is :grain
+      :tried(:refused(_, obstacle)) => expect there.is_empty() or obstacle is :grain
       :nothing_more(birth) => expect birth == latest and there.is_empty()
+      :question_was_open => panic("each question was closed")
     }
 
     if turn % 50 == 0 {
@@ -469,11 +472,11 @@ fn birth_at(cell: Cell, tick: Int, rock: Rock) -> Birth? {
 fn words_after(deeds: [Deed], now: F64, rock: Rock) -> Text? {
   :sowed(cell, tick, time) = try deeds.last() else return none
   if now >= time + 3.0 { return none }
-  if birth_at(cell, tick, rock) is some(birth) { return caption.of_outcome(:planted(birth)) }
+  if birth_at(cell, tick, rock) is some(birth) { return caption.of_notice(:tried(:planted(birth))) }
   for deed in reverse deeds {
     :sowed(earlier, earlier_tick, then) = deed else break
     if time - then <= 1.0 and birth_at(earlier, earlier_tick, rock) is some(birth) {
-      return "{caption.of_outcome(:planted(birth))} Nothing more was planted."
+      return "{caption.of_notice(:tried(:planted(birth)))} Nothing more was planted."
     }
   }
 
@@ -490,7 +493,7 @@ test "however presses, pauses and questions fall, the caption agrees with a plai
       cell = cell_at(110 + turn % 20 * 8 + press, 110 + turn / 20 * 8)
       mineral: Mineral = if rng.chance(0.5) { :olivine } else { :quartz }
       is_seed = rng.chance(0.85)
-      world.press(if is_seed { Seed { mineral, cell } } else { none })
+      world.press(if is_seed { :seed(Seed { mineral, cell }) } else { :other_tool })
       deeds.push(if is_seed { :sowed(cell, world.magma.rock.tick, world.time) } else { :pause })
       world.advance(F64(rng.below(2)) / 64.0, :hold)
     }

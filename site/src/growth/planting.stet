@@ -6,16 +6,10 @@ import ../rules/slide { Cell }
 
 pub data Seed { mineral: Mineral, cell: Cell }
 
-// What kept a seed from starting. `quiz` means that a question was open.
-pub type Obstacle =
-  | quiz
-  | grain
-  | too_hot(degrees: Int)
-  | too_cold(degrees: Int)
-  | too_little(Ingredient)
+// What kept a seed from starting.
+pub type Obstacle = grain | too_hot(degrees: Int) | too_cold(degrees: Int) | too_little(Ingredient)
 
-// `nothing_more` is a refusal that came just after this planting, as a double click's does.
-pub type Outcome = planted(Birth) | refused(Mineral, Obstacle) | nothing_more(Birth)
+pub type Outcome = planted(Birth) | refused(Mineral, Obstacle)
 
 pub spec fn Outcome.is_true_of(self, seed: Seed, degrees: Int, rock: Rock) -> Bool {
   match self {
@@ -24,15 +18,13 @@ pub spec fn Outcome.is_true_of(self, seed: Seed, degrees: Int, rock: Rock) -> Bo
       and rock.owner(seed.cell) is some(id)
       and rock.grains[id].birth == birth
     :refused(mineral, obstacle) => mineral == seed.mineral and obstacle.stops(seed, degrees, rock)
-    :nothing_more(_) => any obstacle: Obstacle { obstacle.stops(seed, degrees, rock) }
   }
 }
 
-// Whether it's true that this stands in a seed's way. A rock knows nothing of the quiz.
+// Whether it's true that this stands in a seed's way.
 pub spec fn Obstacle.stops(self, seed: Seed, degrees: Int, rock: Rock) -> Bool {
   (mineral, melt) = (seed.mineral, rock.melt_at(seed.cell))
   match self {
-    :quiz => false
     :grain => rock.owners[seed.cell] != no_grain
     :too_hot(said) => said == degrees and degrees > mineral.hottest
     :too_cold(said) => said == degrees and degrees < mineral.coldest

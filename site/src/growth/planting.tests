@@ -17,7 +17,6 @@ fn obstacle(mineral: Mineral, degrees: Int, preset: Preset) -> Obstacle? {
   match magma.plant(Seed { mineral, cell: middle }) {
     :planted(_) => none
     :refused(_, found) => found
-    :nothing_more(_) => panic("the magma knows nothing of earlier presses")
   }
 }
 

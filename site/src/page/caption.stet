@@ -2,7 +2,8 @@
 // what to try.
 import ../census { Census }
 import ../growth/magma { Magma, tick_seconds }
-import ../growth/planting { Obstacle, Outcome }
+import ../growth/planting { Obstacle }
+import ../presses { Notice }
 import ../rules/minerals { Mineral }
 import ../rules/rock { Birth }
 import ../rules/slide { Cell }
@@ -23,11 +24,12 @@ pub fn of_cell(magma: Magma, cell: Cell) -> Text {
   if degrees < minerals.glass_degrees { "Glass" } else { "Melt at {degrees.with_commas()} °C" }
 }
 
-pub fn of_outcome(outcome: Outcome) -> Text {
-  match outcome {
-    :planted(birth) => planted(birth)
+pub fn of_notice(notice: Notice) -> Text {
+  match notice {
+    :tried(:planted(birth)) => planted(birth)
+    :tried(:refused(mineral, obstacle)) => "Nothing planted: {reason(mineral, obstacle)}."
     :nothing_more(birth) => "{planted(birth)} Nothing more was planted."
-    :refused(mineral, obstacle) => "Nothing planted: {reason(mineral, obstacle)}."
+    :question_was_open => "Nothing planted: the slide was waiting for the quiz."
   }
 }
 
@@ -39,7 +41,6 @@ fn planted(birth: Birth) -> Text {
 fn reason(mineral: Mineral, obstacle: Obstacle) -> Text {
   range = "{mineral.name} ({mineral.hottest.with_commas()} to {mineral.coldest} °C)"
   match obstacle {
-    :quiz => "the slide was waiting for the quiz"
     :grain => "there was already a grain there"
     :too_hot(degrees) => "{degrees.with_commas()} °C was too hot for {range}"
     :too_cold(degrees) => "{degrees.with_commas()} °C was too cold for {range}"

@@ -26,15 +26,14 @@ test "melt is called glass only once it's too cold for quartz" {
 }
 
 test "a refused seed's caption gives the reason" {
-  expect of_outcome(:refused(:quartz, :quiz))
-    == "Nothing planted: the slide was waiting for the quiz."
-  expect of_outcome(:refused(:quartz, :grain))
+  expect of_notice(:question_was_open) == "Nothing planted: the slide was waiting for the quiz."
+  expect of_notice(:tried(:refused(:quartz, :grain)))
     == "Nothing planted: there was already a grain there."
-  expect of_outcome(:refused(:augite, :too_hot(1185)))
+  expect of_notice(:tried(:refused(:augite, :too_hot(1185))))
     == "Nothing planted: 1,185 °C was too hot for augite (1,100 to 800 °C)."
-  expect of_outcome(:refused(:olivine, :too_cold(949)))
+  expect of_notice(:tried(:refused(:olivine, :too_cold(949))))
     == "Nothing planted: 949 °C was too cold for olivine (1,180 to 950 °C)."
-  expect of_outcome(:refused(:biotite, :too_little(:water)))
+  expect of_notice(:tried(:refused(:biotite, :too_little(:water))))
     == "Nothing planted: the melt there had too little water for biotite."
 }
 

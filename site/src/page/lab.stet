@@ -4,10 +4,11 @@ import widgets/toasts
 import ../census { Census }
 import ../furnace { Jet }
 import ../growth/mix
-import ../growth/planting { Outcome, Seed }
+import ../growth/planting { Seed }
 import ../picture/eyepiece { Lens }
 import ../picture/scene { Scene, Viewing }
 import ../picture/spotlight { Spotlight }
+import ../presses { Notice }
 import ../quiz/evidence { Tally }
 import ../quiz/quiz { Quiz }
 import ../rules/slide
@@ -32,10 +33,10 @@ pub var lens = Lens {}
 pub var census: Census? = none
 pub var bars: List<Bar> = []
 pub var tallies: List<Tally> = []
-var outcome: Outcome? = none
+var notice: Notice? = none
 var description = ""
 
-pub live words = if @outcome is some(outcome) { caption.of_outcome(outcome) } else { @description }
+pub live words = if @notice is some(notice) { caption.of_notice(notice) } else { @description }
 
 // The world is a local, since a var's lists would be copied at every frame. It keeps nothing on the
 // GPU, so the rock outlasts the loss of one.
@@ -53,7 +54,7 @@ pub fn run() {
     world.advance(seconds, cooling.pace, jet: jet_on(world))
     world.move_lens(chosen_lens(), seconds)
     @lens = world.lens
-    @outcome = world.outcome
+    @notice = world.presses.notice
     polarizer.drift(seconds)
     draw(world)
     if now >= next_census {
@@ -65,9 +66,11 @@ pub fn run() {
 
 fn take_orders(edit world: World) {
   // These come first, since they were aimed at the slide as it was last drawn.
-  for press in microscope.take_presses() {
-    cell = slide.cell_at(world.lens.place_at(press.spot))
-    world.press(press.mineral.map(mineral => Seed { mineral, cell }))
+  for down in microscope.take_presses() {
+    cell = slide.cell_at(world.lens.place_at(down.spot))
+    world.press(
+      if down.mineral is some(mineral) { :seed(Seed { mineral, cell }) } else { :other_tool }
+    )
   }
 
   if mixer.take_order() is some(parts) {
@@ -77,7 +80,7 @@ fn take_orders(edit world: World) {
   }
 
   // A question would stop the slide, so the quiz waits a tick for any seed that came before it.
-  if world.has_seeds_waiting() { return }
+  if world.presses.has_seeds_waiting() { return }
   for request in examiner.take_requests() {
     world.handle(request)
     if request is :ask and world.quiz.round is none {
