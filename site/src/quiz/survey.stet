@@ -30,14 +30,11 @@ pub fn Survey.ticks_of(self, grain: Candidate) -> List<Int> {
   @cells[grain.id].map(cell => @rock.set_at[cell]).sorted()
 }
 
-pub fn Survey.clue_to(self, one: Question) -> Clue? {
-  clues.between(@shapes[one.a.id], @shapes[one.b.id])
-}
+pub fn Survey.clue_to(self, one: Question) -> Clue? { clue_among(@shapes, one) }
 
 // What the two grains' shapes say as they are now.
 pub spec fn clue_on_slide(one: Question, rock: Rock, crystals: [Crystal]) -> Clue? {
-  shapes = shapes_of(cells_by_grain(rock), rock, crystals)
-  clues.between(shapes[one.a.id], shapes[one.b.id])
+  clue_among(shapes_of(cells_by_grain(rock), rock, crystals), one)
 }
 
 // Whatever their records say, two slides with the same cells and facets have the same shapes.
@@ -49,6 +46,10 @@ pub proof fn shapes_ignore_the_record(one: Rock, other: Rock, crystals: [Crystal
       and shapes_of(other_cells, other, crystals) returns other_shapes {
     shapes == other_shapes
   }
+}
+
+fn clue_among(shapes: [Shape], one: Question) -> Clue? {
+  clues.between(shapes[one.a.id], shapes[one.b.id])
 }
 
 fn shapes_of(cells: [List<Cell>], rock: Rock, crystals: [Crystal]) -> List<Shape> {
