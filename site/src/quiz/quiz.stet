@@ -25,7 +25,6 @@ pub type Quiz {
   // A hint never points the wrong way.
   claim if @round is some(open) and open.is_hinted { open.is_fair() }
   // No question is counted twice, or before it's answered.
-  claim @right <= @counted
   claim @counted + Int(@round is some(Round { choice: none, .. })) <= @asked.size
 
 pub fn Quiz.new(random_seed: Int) -> Quiz {

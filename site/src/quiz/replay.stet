@@ -1,10 +1,20 @@
 // After an answer, the slide is wound back, and the two grains grow again from the rock's records.
+//
+// It's planned by going from the record's clock to the replay's own:
+//
+//     tick      A twentieth of a second on the record's clock.
+//     event     A tick at which something happened that the replay can show.
+//     moment    A tick that the replay passes through. Every event is one, and so are the ticks
+//               between two events, up to a second's worth. That's what shortens a long wait.
+//     position  An index into the list of moments. An even pace is even in these, and not in ticks.
+//     step      A hundredth of a second on the replay's clock.
+//
+// `schedule` gives each step a position, and the moment at that position is the tick that shows.
 import ../growth/magma { ticks_per_second }
 import ../rules/question { Question }
 import ../rules/rock { Rock, no_grain }
 
-// A replay is timed in steps. The two grains take seven seconds to grow, and then the rest of the
-// rock catches up.
+// The two grains take seven seconds to grow, and then the rest of the rock catches up.
 const steps_per_second = 100
 const growing_steps = 700
 const catching_up_steps = 200
@@ -21,7 +31,7 @@ pub fn Replay.new(asked: Question, rock: Rock) -> Replay {
   proved require asked.is_about(rock)
 
   // It lasts nine seconds, opens before either grain began, and never runs backward.
-  claim result.ticks.size == 9 * steps_per_second and result.ticks.is_sorted()
+  claim result.ticks.size == 9 * steps_per_second and never_falls(result.ticks)
   claim result.ticks[0] < min(asked.a.birth.tick, asked.b.birth.tick)
 
   // Whenever the younger grain has begun, the older had begun half a second before.
@@ -91,8 +101,9 @@ fn moments_of(events: [Int]) -> List<Int> {
   moments
 }
 
-// Which moment shows at each step. By `grown` both grains have all their cells, and by `last` every
-// grain does. The pace is even until `grown`, unless that would hurry past either beginning.
+// The position at each step. The parameters are positions too: `began` and `followed` are the two
+// grains' beginnings. By `grown` both grains have all their cells, and by `last` every grain does.
+// The pace is even until `grown`, unless that would hurry past either beginning.
 fn schedule(began: Int, followed: Int, grown: Int, last: Int) -> List<Int> {
   proved require 0 < began < followed <= grown <= last
   claim result.size == growing_steps + catching_up_steps and never_falls(result)
@@ -114,6 +125,7 @@ fn schedule(began: Int, followed: Int, grown: Int, last: Int) -> List<Int> {
     + [last]
 }
 
+// This is `is_sorted`, said of every two numbers, which is the form that the proofs here need.
 spec fn never_falls(numbers: [Int]) -> Bool {
   every later in 0..numbers.size {
     every earlier in 0..later { numbers[earlier] <= numbers[later] }

@@ -28,6 +28,10 @@ pub fn is_meeting(place: Vec2, one: Question, survey: Survey) -> Bool {
     and headings.any(heading => is_drawn_at(place + heading * hair, one.a, survey))
 }
 
+// Where to cross a contact, in eighths of a cell along it: up to a cell each way, nearest first.
+const offsets: List<Int> =
+  List.filled_by(17, index => index - 8).sorted_by(eighths => eighths.abs())
+
 // A place near the question's contact where the two are drawn meeting. They have to meet a quarter
 // of a cell farther along too, since a corner that just grazes a face doesn't look like a contact.
 pub fn meeting_of(one: Question, survey: Survey) -> Vec2? {
@@ -36,7 +40,7 @@ pub fn meeting_of(one: Question, survey: Survey) -> Vec2? {
   (from, to) = (slide.middle_of_cell(one.a.cell), slide.middle_of_cell(one.b.cell))
   (edge, across) = (from.mix(to, 0.5), to - from)
   along = vec2(across.y, across.x)
-  for eighths in [0, -1, 1, -2, 2, -3, 3, -4, 4, -5, 5, -6, 6, -7, 7, -8, 8] {
+  for eighths in offsets {
     start = edge + along * F32(eighths) / 8
     place = crossing(start, across, one, survey) else continue
     if crossing(start + along / 4, across, one, survey) is not none { return place }
@@ -47,8 +51,12 @@ pub fn meeting_of(one: Question, survey: Survey) -> Vec2? {
 
 // Where a line enters B within two cells of `middle`, if it comes straight from A.
 fn crossing(middle: Vec2, way: Vec2, one: Question, survey: Survey) -> Vec2? {
-  line = List.filled_by(17, step => middle + way * F32(step - 8) / 4)
+  // Asking the picture is slow, so this first strides along the line by quarters of a cell.
+  line = List.filled_by(17, quarter => middle + way * F32(quarter - 8) / 4)
   var place = try line.first_where(point => is_drawn_at(point, one.b, survey))
+
+  // B's edge is within the last stride. Each halving keeps the half that it's in, and five of them
+  // leave 1/128 of a cell, which is less than a `hair`.
   for parts in [8, 16, 32, 64, 128] {
     nearer = place - way / F32(parts)
     if is_drawn_at(nearer, one.b, survey) { place = nearer }
