@@ -1,5 +1,6 @@
 import ./furnace { Jet }
 import ./growth/mix
+import ./helpers { cooled, poured, slowly_cooled }
 import ./rules/heat { Heat }
 import ./world { World }
 
@@ -11,7 +12,7 @@ fn census_of(parts: Amounts) -> Census {
 
 test "each ready-made mix cools into the rock that it's named for" {
   set_time_limit(120s)
-  names = mix.Preset.all.map(preset => census_of(mix.parts_of(preset)).rock_name())
+  names = mix.Preset.all.map(preset => Census(slowly_cooled(preset).magma).rock_name())
   expect names == ["granite", "granite", "diorite", "gabbro"]
 }
 
@@ -51,7 +52,7 @@ test "a mix that's rich in olivine is peridotite only if it has few light minera
 // Olivine, augite and hornblende cover these thousandths of the slide.
 fn census_covering(olivine: Int, augite: Int, hornblende: Int) -> Census {
   Census {
-    ..Census(Magma(mix.parts_of(:gabbro), 1)),
+    ..Census(poured(:gabbro, 1).magma),
     cells: [olivine, augite, hornblende, 0, 0, 0, 0, 0].map(
       share => Size(share * slide.poured_cells / 1000)
     ),
@@ -68,15 +69,14 @@ test "the name goes by the total of the chart's figures, and not by the true cov
 
 test "the melt and the crystals add up to what was poured" {
   set_time_limit(120s)
-  census = census_of(mix.parts_of(:granite))
+  census = Census(slowly_cooled(:granite).magma)
   expect census.is_solid() and census.in_crystals.silica > census.in_melt.silica
   expect census.in_melt.with_added(census.in_crystals) == census.poured
 }
 
 test "grains that have melted away aren't counted" {
   set_time_limit(120s)
-  var world = World(mix.parts_of(:granite), 1)
-  world.advance(24.0, :fast)
+  var world = cooled(:granite, 1, :fast, 24.0)
   world.advance(6.0, :hold, jet: Jet { place: slide.center, is_hot: true })
   rock = world.magma.rock
   showing = Set.of(rock.owners.filter(owner => owner >= 0)).size

@@ -1,15 +1,21 @@
 // Slides that several modules' tests look at.
+import shading { Vec2 }
 import ./furnace { Jet, Pace }
 import ./growth/mix { Preset }
 import ./growth/magma { Magma }
 import ./quiz/round { Round }
 import ./quiz/survey { Survey }
+import ./rules/heat { Heat }
 import ./rules/rock { Rock }
 import ./rules/slide
 import ./world { World }
 
+pub fn poured(preset: Preset, random_seed: Int) -> World {
+  World(mix.parts_of(preset), random_seed)
+}
+
 pub fn cooled(preset: Preset, random_seed: Int, pace: Pace, seconds: F64) -> World {
-  var world = World(mix.parts_of(preset), random_seed)
+  var world = poured(preset, random_seed)
   world.advance(seconds, pace)
   world
 }
@@ -19,11 +25,18 @@ pub fn slowly_cooled(preset: Preset) -> World { cooled(preset, 1, :slow, 140.0) 
 
 pub const cold_jet = Jet { place: slide.center, is_hot: false }
 
-// A ready-made mix on Hold, with the cold jet at its middle.
-pub fn chilled(preset: Preset, random_seed: Int, seconds: F64) -> World {
-  var world = World(mix.parts_of(preset), random_seed)
-  world.advance(seconds, :hold, jet: cold_jet)
+// A ready-made mix on Hold, with the cold jet at one place.
+pub fn chilled(preset: Preset, random_seed: Int, seconds: F64, at: Vec2 = slide.center) -> World {
+  var world = poured(preset, random_seed)
+  world.advance(seconds, :hold, jet: Jet { place: at, is_hot: false })
   world
+}
+
+// A ready-made mix with the random seed 1, which is at one temperature all over.
+pub fn magma_at(degrees: Int, preset: Preset) -> Magma {
+  var magma = Magma(mix.parts_of(preset), 1)
+  magma.heat = Heat(F32(degrees))
+  magma
 }
 
 // Asks until a pair comes up again.

@@ -1,10 +1,8 @@
-import ./growth/mix
 import ./census { Census }
-import ./helpers { melt_all_quartz, slowly_cooled }
+import ./helpers { melt_all_quartz, poured, slowly_cooled }
 import ./page/caption { time_of }
 import ./rules/heat { Heat }
 import ./rules/ingredients { Amounts }
-import ./world { World }
 
 fn chart_of(rock: Rock) -> List<Text> {
   bars_of(rock).map(bar => "{bar.mineral.name} {time_of(bar.from)} to {time_of(bar.to)}")
@@ -26,7 +24,7 @@ test "a granite's bars follow the record, lose quartz to the torch, and go with 
   melt_all_quartz(edit world)
   left = bars_of(world.magma.rock)
   expect not left.is_empty() and not left.any(bar => bar.mineral is :quartz)
-  expect bars_of(World(mix.parts_of(:granite), 1).magma.rock).is_empty()
+  expect bars_of(poured(:granite, 1).magma.rock).is_empty()
 }
 
 test "a gabbro's microcline has its bar, although its share is shown as 0%" {

@@ -3,7 +3,7 @@ import shading { Vec2, vec2 }
 import ./census { Census }
 import ./growth/mix
 import ./growth/planting { Seed }
-import ./helpers
+import ./helpers { chilled, cooled, poured }
 import ./page/caption
 import ./rules/minerals { Mineral }
 import ./rules/question { Pair }
@@ -11,19 +11,14 @@ import ./rules/slide { Cell }
 import ./timeline
 import ./rules/rock { Birth, Grain, Rock }
 
-fn granite() -> World { World(mix.parts_of(:granite), 1) }
-
 test "a melt that's held hot stays melt" {
-  var world = granite()
-  world.advance(30.0, :hold)
+  world = cooled(:granite, 1, :hold, 30.0)
   expect world.magma.rock.grains.is_empty()
 }
 
 test "the pointer crystallizes the place that it's held on, and nowhere far off" {
-  var world = granite()
   place = vec2(120, 250)
-  world.advance(15.0, :hold, jet: Jet { place, is_hot: false })
-  rock = world.magma.rock
+  rock = chilled(:granite, 1, 15.0, at: place).magma.rock
   expect rock.owner(slide.cell_at(place)) is not none
   expect rock.grains.any(grain => grain.birth.mineral is :quartz)
   expect rock.grains.all(
@@ -32,8 +27,7 @@ test "the pointer crystallizes the place that it's held on, and nowhere far off"
 }
 
 test "the hot jet melts a hole in cold rock, and the cold one doesn't warm it" {
-  var world = granite()
-  world.advance(30.0, :fast)
+  var world = cooled(:granite, 1, :fast, 30.0)
   (place, far_off) = (vec2(120, 250), vec2(260, 130))
   world.advance(2.0, :hold, jet: Jet { place, is_hot: false })
   expect world.magma.heat.at(slide.cell_at(place)) == 500
@@ -63,7 +57,7 @@ fn World.fingerprint(self) -> Int {
 test "a slide that's left to chance grows cell for cell as it always has" {
   set_time_limit(2m)
   (preset, expected) = each((mix.Preset.granite, 543972359), (mix.Preset.gabbro, 339232815))
-  var world = World(mix.parts_of(preset), 1)
+  var world = poured(preset, 1)
   world.advance(10.0, :slow, jet: Jet { place: vec2(120, 250), is_hot: false })
   world.advance(5.0, :hold, jet: Jet { place: vec2(120, 250), is_hot: true })
   world.advance(30.0, :fast)
@@ -71,8 +65,7 @@ test "a slide that's left to chance grows cell for cell as it always has" {
 }
 
 test "the magma waits while a question is open, and only the first answer counts" {
-  var world = granite()
-  world.advance(40.0, :slow)
+  var world = cooled(:granite, 1, :slow, 40.0)
   world.handle(:ask)
   world.handle(:replay)
   expect world.flashback() is none
@@ -94,7 +87,7 @@ test "the magma waits while a question is open, and only the first answer counts
 
 test "after minutes of heating and cooling at random, the quiz still asks about grains that touch" {
   set_time_limit(4m)
-  var world = granite(), rng = random.new(each(1, 2))
+  var world = poured(:granite, 1), rng = random.new(each(1, 2))
   for _ in 0..40 {
     place = vec2(F32(rng.below(slide.width)), F32(rng.below(slide.width)))
     world.advance(5.0, :slow, jet: Jet { place, is_hot: rng.chance(0.6) })
@@ -114,8 +107,7 @@ test "after minutes of heating and cooling at random, the quiz still asks about 
 
 test "the quiz doesn't repeat a pair while there are others" {
   set_time_limit(120s)
-  var world = granite(), pairs = Set<(Int, Int)>()
-  world.advance(40.0, :slow)
+  var world = cooled(:granite, 1, :slow, 40.0), pairs = Set<(Int, Int)>()
   while pairs.size < 12 {
     world.handle(:ask)
     asked = world.quiz.round?.question else panic("a question was asked")
@@ -126,15 +118,13 @@ test "the quiz doesn't repeat a pair while there are others" {
 }
 
 test "the quiz asks about grains that were grown near the ring" {
-  var world = World(mix.parts_of(:granite), 2)
-  world.advance(4.0, :hold, jet: Jet { place: vec2(116, 357), is_hot: false })
+  var world = chilled(:granite, 2, 4.0, at: vec2(116, 357))
   world.handle(:ask)
   expect world.quiz.round is not none
 }
 
 test "the lens closes in on an open question, and draws back when that's done" {
-  var world = granite()
-  world.advance(40.0, :slow)
+  var world = cooled(:granite, 1, :slow, 40.0)
   world.handle(:ask)
   world.move_lens(Lens {}, 3.0)
   goal = world.quiz.round?.framing.lens else panic("a question was asked")
@@ -146,8 +136,7 @@ test "the lens closes in on an open question, and draws back when that's done" {
 }
 
 test "a replay opens on the older grain's beginning, even if the lens hadn't got there yet" {
-  var world = granite()
-  world.advance(40.0, :slow)
+  var world = cooled(:granite, 1, :slow, 40.0)
   world.handle(:ask)
   world.move_lens(Lens {}, 3.0)
   world.handle(:ask)
@@ -210,8 +199,7 @@ test "the quiz's buttons, pressed in any order, agree with a plain model" {
     :wait, :wait, :press(:ask), :press(:choose(:a)), :press(:choose(:b)), :press(:replay),
     :press(:close), :press(:hint),
   ]
-  var world = granite(), model = Model {}, rng = random.new(1)
-  world.advance(45.0, :slow)
+  var world = cooled(:granite, 1, :slow, 45.0), model = Model {}, rng = random.new(1)
   first_tick = world.magma.rock.tick
   for _ in 0..250 {
     step = steps[rng.below(steps.size)]
@@ -254,8 +242,7 @@ fn World.grain_at(self, cell: Cell) -> Grain {
 
 test "hornblende that's planted in a granite is on record, and grows like any other" {
   set_time_limit(2m)
-  var world = granite()
-  world.advance(2.0, :slow)
+  var world = cooled(:granite, 1, :slow, 2.0)
   world.sow(:hornblende, middle, 0.25, :slow)
   expect world.words() == "Planted hornblende at 1,015 °C."
   world.advance(2.625, :slow)
@@ -270,8 +257,7 @@ test "hornblende that's planted in a granite is on record, and grows like any ot
 }
 
 test "the torch melts a planted grain" {
-  var world = granite()
-  world.advance(2.0, :slow)
+  var world = cooled(:granite, 1, :slow, 2.0)
   world.sow(:hornblende, middle, 10.0, :slow)
   expect world.grain_at(middle).birth.first_cell == middle
   world.advance(8.0, :hold, jet: Jet { place: slide.middle_of_cell(middle), is_hot: true })
@@ -281,8 +267,7 @@ test "the torch melts a planted grain" {
 test "two olivines that are planted side by side meet, and the quiz knows which began first" {
   set_time_limit(2m)
   (left, right) = (cell_at(186, 192), cell_at(200, 192))
-  var world = World(mix.parts_of(:gabbro), 1)
-  world.advance(2.0, :slow)
+  var world = cooled(:gabbro, 1, :slow, 2.0)
   world.sow(:olivine, left, 3.0, :hold)
   world.sow(:olivine, right, 20.0, :hold)
   for cell in [left, right] {
@@ -300,8 +285,7 @@ test "two olivines that are planted side by side meet, and the quiz knows which 
 
 test "microcline that's planted early starts its bar in the order of growth" {
   set_time_limit(2m)
-  var world = granite()
-  world.advance(44.0, :slow)
+  var world = cooled(:granite, 1, :slow, 44.0)
   world.sow(:microcline, middle, 1.0, :slow)
   expect world.words() == "Planted microcline at 805 °C."
   world.advance(95.0, :slow)
@@ -313,8 +297,7 @@ test "microcline that's planted early starts its bar in the order of growth" {
 
 test "a seed neither cools nor heats, and two presses within a tick plant one each" {
   cells = [cell_at(132, 192), cell_at(252, 192)]
-  var world = World(mix.parts_of(:gabbro), 1)
-  world.advance(2.0, :slow)
+  var world = cooled(:gabbro, 1, :slow, 2.0)
   for cell in cells { world.press(:seed(Seed { mineral: :olivine, cell })) }
   world.advance(2.0, :hold)
   expect world.words() == "Planted olivine at 1,175 °C."
@@ -325,8 +308,7 @@ test "a seed neither cools nor heats, and two presses within a tick plant one ea
 }
 
 test "a refusal recalls a planting in its own tick, unless another tool's press came between" {
-  var world = granite()
-  world.advance(2.0, :slow)
+  var world = cooled(:granite, 1, :slow, 2.0)
   world.press(:seed(Seed { mineral: :hornblende, cell: middle }))
   world.sow(:hornblende, middle, 0.1, :slow)
   expect world.presses.notice == :nothing_more(world.grain_at(middle).birth)
@@ -345,8 +327,7 @@ fn World.count_begun_at(self, cell: Cell) -> Int {
 test "a double click, or a second finger on a grain, doesn't say that nothing was planted" {
   (gap, is_free_first) = (each(0.0, 0.15), each(true, false))
   (taken, free) = (cell_at(139, 139), cell_at(252, 192))
-  var world = World(mix.parts_of(:gabbro), 1)
-  world.advance(2.0, :slow)
+  var world = cooled(:gabbro, 1, :slow, 2.0)
   world.sow(:olivine, taken, gap, :hold)
   world.sow(:olivine, taken, 2.0, :hold)
   expect world.words() == nothing_more and world.count_begun_at(taken) == 1
@@ -363,7 +344,7 @@ test "a double click, or a second finger on a grain, doesn't say that nothing wa
 }
 
 test "an Ask me that finds no pair doesn't come between two presses" {
-  var world = helpers.cooled(:gabbro, 1, :slow, 2.0)
+  var world = cooled(:gabbro, 1, :slow, 2.0)
   world.sow(:olivine, cell_at(139, 139), 0.25, :hold)
   world.handle(:ask)
   expect world.quiz.round is none
@@ -373,7 +354,7 @@ test "an Ask me that finds no pair doesn't come between two presses" {
 }
 
 test "a planting is recalled for a second after its own press, and a refusal doesn't add to that" {
-  var world = helpers.cooled(:gabbro, 1, :slow, 2.0)
+  var world = cooled(:gabbro, 1, :slow, 2.0)
   world.sow(:olivine, cell_at(139, 139), 0.75, :hold)
   world.sow(:quartz, cell_at(139, 179), 0.75, :hold)
   expect world.words() == nothing_more
@@ -382,7 +363,7 @@ test "a planting is recalled for a second after its own press, and a refusal doe
 }
 
 test "a refused seed isn't tried again, and the slide grows as if it had never been pressed" {
-  var world = granite(), untouched = granite()
+  var world = poured(:granite, 1), untouched = poured(:granite, 1)
   for mineral in Mineral.all {
     world.sow(mineral, middle, 0.1, :slow)
     expect world.presses.notice
@@ -396,8 +377,7 @@ test "a refused seed isn't tried again, and the slide grows as if it had never b
 }
 
 test "a question ends the caption, and nothing is planted while it's open or afterward" {
-  var world = granite()
-  world.advance(44.0, :slow)
+  var world = cooled(:granite, 1, :slow, 44.0)
   world.sow(:microcline, middle, 0.1, :hold)
   expect world.presses.notice is some(:tried(:planted(_)))
   world.handle(:ask)
@@ -414,7 +394,7 @@ test "a question ends the caption, and nothing is planted while it's open or aft
 }
 
 test "asking when there's no pair leaves the caption" {
-  var world = granite()
+  var world = poured(:granite, 1)
   world.sow(:quartz, middle, 0.1, :hold)
   world.handle(:ask)
   expect world.presses.notice == :tried(:refused(:quartz, :too_hot(1025)))
@@ -422,7 +402,7 @@ test "asking when there's no pair leaves the caption" {
 
 test "among crowded seeds and the torch, each outcome matches the slide, and the quiz goes on" {
   set_time_limit(4m)
-  var world = granite(), rng = random.new(1), planted = 0
+  var world = poured(:granite, 1), rng = random.new(1), planted = 0
   var latest: Birth? = none
   for turn in 1..=600 {
     seed = Seed {
@@ -485,7 +465,7 @@ fn words_after(deeds: [Deed], now: F64, rock: Rock) -> Text? {
 
 test "however presses, pauses and questions fall, the caption agrees with a plain model" {
   set_time_limit(4m)
-  var world = helpers.chilled(:gabbro, 761, 5.0), rng = random.new(each(1, 2)), deeds = List<Deed>()
+  var world = chilled(:gabbro, 761, 5.0), rng = random.new(each(1, 2)), deeds = List<Deed>()
   var endings = Set<Text>()
   for turn in 0..400 {
     // These come in one frame or a few, and each seed has its own cell.

@@ -2,9 +2,10 @@ import ../rules/ingredients { Ingredient }
 import ../rules/minerals { Mineral, recipe }
 import ./mix { Preset }
 
-fn cooled(parts: Amounts, degrees_per_second: F32, down_to: Int = 500) -> Magma {
+// Any mix, cooled at any rate until it can get no colder.
+fn frozen(parts: Amounts, degrees_per_second: F32) -> Magma {
   var magma = Magma(parts, 1)
-  while magma.heat.at(0) > down_to {
+  while magma.heat.at(0) > 500 {
     magma.heat.cool_by(degrees_per_second * F32(tick_seconds))
     magma.tick()
   }
@@ -29,14 +30,14 @@ fn Magma.order(self) -> List<Mineral> {
 }
 
 test "granite crystallizes in Bowen's order, and leaves almost no melt" {
-  magma = cooled(granite, 5)
+  magma = frozen(granite, 5)
   expect magma.order() == [:hornblende, :biotite, :plagioclase, :microcline, :muscovite, :quartz]
   expect [Mineral.plagioclase, :microcline, :quartz].all(mineral => magma.percent_of(mineral) >= 18)
   expect Mineral.all.sum(mineral => magma.percent_of(mineral)) >= 95
 }
 
 test "gabbro is olivine, augite and plagioclase" {
-  magma = cooled(mix.parts_of(:gabbro), 5)
+  magma = frozen(mix.parts_of(:gabbro), 5)
   expect Mineral.all.filter(mineral => magma.percent_of(mineral) > 2)
     == [:olivine, :augite, :plagioclase]
 }
@@ -44,21 +45,21 @@ test "gabbro is olivine, augite and plagioclase" {
 test "early minerals can enrich the melt until a later one may start" {
   parts = Amounts { ..granite, potash: 4, iron: 0 }
   expect not Mineral.microcline.can_start(800, mix.pool_of(parts))
-  expect cooled(parts, 5).percent_of(:microcline) > 10
+  expect frozen(parts, 5).percent_of(:microcline) > 10
 }
 
 test "faster cooling gives more grains, a wet melt fewer, and quenching gives glass" {
-  slow = cooled(granite, 5).rock.grains.size
-  expect cooled(granite, 20).rock.grains.size > slow * 3 / 2
-  expect cooled(mix.parts_of(:pegmatite), 5).rock.grains.size < slow * 2 / 3
-  quenched = cooled(granite, 150)
+  slow = frozen(granite, 5).rock.grains.size
+  expect frozen(granite, 20).rock.grains.size > slow * 3 / 2
+  expect frozen(mix.parts_of(:pegmatite), 5).rock.grains.size < slow * 2 / 3
+  quenched = frozen(granite, 150)
   expect Mineral.all.sum(mineral => quenched.percent_of(mineral)) < 15
 }
 
 test "any mix cools with every unit accounted for, counted cell by cell" (parts: [u8; 6]) {
   set_time_limit(120s)
   poured = Amounts.by(ingredient => parts[Int(ingredient)])
-  rock = cooled(poured, 200).rock
+  rock = frozen(poured, 200).rock
   var found = Amounts {}
   for pool in rock.pools { found = found.with_added(pool) }
   for cell in 0..slide.cell_count {
@@ -72,7 +73,7 @@ test "any mix cools with every unit accounted for, counted cell by cell" (parts:
 
 test "a reheated granite loses its late minerals, keeps its early ones, and can set again" {
   set_time_limit(120s)
-  var magma = cooled(granite, 10)
+  var magma = frozen(granite, 10)
   hornblende = magma.percent_of(:hornblende)
   magma.heat = Heat(900)
   for _ in 0..400 { magma.tick() }
@@ -113,4 +114,4 @@ test "a partly melted grain grows back into the cells that it lost, a little at 
   expect lost.count(cell => magma.rock.owners[cell] == whole.owners[cell]) > lost.size * 9 / 10
 }
 
-test "an empty mix grows nothing" { expect cooled(Amounts {}, 50).rock.grains.is_empty() }
+test "an empty mix grows nothing" { expect frozen(Amounts {}, 50).rock.grains.is_empty() }

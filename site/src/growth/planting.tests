@@ -1,16 +1,9 @@
 import math { tau }
-import ../rules/heat { Heat }
+import ../helpers { magma_at }
 import ../rules/ingredients { Amounts }
-import ./magma { Magma }
 import ./mix { Preset }
 
 const middle: Cell = 192 * 384 + 192
-
-fn magma_at(degrees: Int, preset: Preset) -> Magma {
-  var magma = Magma(mix.parts_of(preset), 1)
-  magma.heat = Heat(F32(degrees))
-  magma
-}
 
 fn obstacle(mineral: Mineral, degrees: Int, preset: Preset) -> Obstacle? {
   var magma = magma_at(degrees, preset)

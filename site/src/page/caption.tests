@@ -1,9 +1,8 @@
-import ../growth/mix
+import ../helpers { magma_at }
 import ../rules/heat { Heat }
 
 test "pointing at a grain gives its own birth, whichever of its cells it is" {
-  var magma = Magma(mix.parts_of(:gabbro), 1)
-  magma.heat = Heat(1150)
+  var magma = magma_at(1150, :gabbro)
   while magma.rock.grains.size < 3 { magma.tick() }
   began = magma.rock.tick
 
@@ -18,8 +17,7 @@ test "pointing at a grain gives its own birth, whichever of its cells it is" {
 }
 
 test "melt is called glass only once it's too cold for quartz" {
-  var magma = Magma(mix.parts_of(:granite), 1)
-  magma.heat = Heat(540)
+  var magma = magma_at(540, :granite)
   expect of_cell(magma, slide.cell_at(slide.center)) == "Melt at 540 °C"
   magma.heat = Heat(539)
   expect of_cell(magma, slide.cell_at(slide.center)) == "Glass"

@@ -1,7 +1,7 @@
 import random
 import ../furnace { Pace }
 import ../growth/mix { Preset }
-import ../helpers
+import ../helpers { chilled, cooled, every_round, grain_begun_at, poured, slowly_cooled, survey_of }
 import ../page/caption
 import ../quiz/fitness
 import ../quiz/round { Round }
@@ -48,13 +48,12 @@ const phone_letter: F32 = 0.095
 // This names a contact, since the quiz's order might not come to it.
 fn is_left_out_or_drawn_rightly(cell: slide.Cell, side: slide.Side, magma: Magma) -> Bool {
   one = question.ask(magma.rock, cell, side) else panic("two grains touch there")
-  framing = fitness.frame(one, helpers.survey_of(magma)) else return true
+  framing = fitness.frame(one, survey_of(magma)) else return true
   is_older_drawn_first(Round { question: one, framing, clue: none }, phone_letter, magma)
 }
 
 test "on a phone, a letter doesn't hide the older grain while the younger one grows" {
-  var world = World(mix.parts_of(:granite), 3)
-  world.advance(8.0, :quench)
+  var world = cooled(:granite, 3, :quench, 8.0)
   world.handle(:ask)
   round = world.quiz.round else panic("a question was asked")
   expect is_older_drawn_first(round, phone_letter, world.magma)
@@ -66,7 +65,7 @@ test "with letters of any size, a replay never shows the younger grain while it 
   (preset, pace) =
     (each(Preset.granite, Preset.diorite, Preset.gabbro), each(Pace.hold, Pace.quench))
   random_seed = each(0..2)
-  var world = World(mix.parts_of(preset), random_seed)
+  var world = poured(preset, random_seed)
   world.advance(7.0, pace, jet: Jet {
     place: vec2(192, F32(192 + 150 * random_seed)),
     is_hot: false,
@@ -90,7 +89,7 @@ fn heat_at_random(edit world: World, random_seed: Int, edit rng: random.Rng) {
 
 test "a grain that began as a thread along an earlier one isn't drawn after the younger" {
   set_time_limit(2m)
-  var world = World(mix.parts_of(:pegmatite), 13), rng = random.new(13)
+  var world = poured(:pegmatite, 13), rng = random.new(13)
   while world.magma.rock.tick < 940 { heat_at_random(edit world, 13, edit rng) }
   expect is_left_out_or_drawn_rightly(32_364, :left, world.magma)
 }
@@ -98,7 +97,7 @@ test "a grain that began as a thread along an earlier one isn't drawn after the 
 test "however the slide was heated, a replay never draws the younger grain without the older" {
   set_time_limit(4m)
   random_seed = each(11..=14)
-  var world = World(mix.parts_of(Preset.all[random_seed % 4]), random_seed)
+  var world = poured(Preset.all[random_seed % 4], random_seed)
   var rng = random.new(random_seed)
   var asked = 0
   for _ in 0..16 {
@@ -128,7 +127,7 @@ fn contact_of(round: Round, magma: Magma) -> List<Vec2> {
 
 test "the mark runs all along a pair's contact, and nowhere else, on a large screen or a small" {
   set_time_limit(4m)
-  var world = helpers.chilled(each(Preset.granite, Preset.gabbro), 1, 9.0)
+  var world = chilled(each(Preset.granite, Preset.gabbro), 1, 9.0)
   scene = Scene(world.magma)
   pixels_across: F32 = each(330, 1400)
   for _ in 0..12 {
@@ -188,7 +187,7 @@ test "a rock has no patches of glass where there are only grains, even in a repl
     (Preset.diorite, 34, Pace.fast, 35.0),
     (Preset.pegmatite, 1, Pace.fast, 35.0),
   )
-  magma = helpers.cooled(preset, random_seed, pace, seconds).magma
+  magma = cooled(preset, random_seed, pace, seconds).magma
   expect Scene(magma).false_glass().size == 0
   ticks = magma.rock.set_at.sorted()
   expect Scene.recalled(magma, ticks[slide.cell_count * 99 / 100]).false_glass().size == 0
@@ -196,7 +195,7 @@ test "a rock has no patches of glass where there are only grains, even in a repl
 
 test "a grain is drawn all over the cells where a slow diorite's caption names a plagioclase" {
   set_time_limit(2m)
-  magma = helpers.slowly_cooled(:diorite).magma
+  magma = slowly_cooled(:diorite).magma
   expect caption.of_cell(magma, 48 * 384 + 133)
     == "Plagioclase, which began after 49.65 s, at 777 °C"
   scene = Scene(magma)
@@ -227,7 +226,7 @@ test "each letter is on its own grain as that's drawn, where an older grain cove
     (Preset.diorite, 34, Pace.fast, 35.0),
     (Preset.pegmatite, 1, Pace.fast, 35.0),
   )
-  var world = helpers.cooled(preset, random_seed, pace, seconds)
+  var world = cooled(preset, random_seed, pace, seconds)
   scene = Scene(world.magma)
   for _ in 0..50 {
     world.handle(:ask)
@@ -268,14 +267,14 @@ fn are_seen_to_meet(round: Round, scene: Scene, magma: Magma) -> Bool {
 
 test "a quenched granite's questions are about grains that are drawn meeting, with glass around" {
   set_time_limit(2m)
-  world = helpers.cooled(:granite, 1, :quench, 5.0)
-  (scene, rounds) = (Scene(world.magma), helpers.every_round(world))
+  world = cooled(:granite, 1, :quench, 5.0)
+  (scene, rounds) = (Scene(world.magma), every_round(world))
   expect rounds.size >= 20
   for round in rounds { expect are_seen_to_meet(round, scene, world.magma) }
 
   // These two touch in the rock, but their facets leave a strip of glass between them.
-  hornblende = helpers.grain_begun_at(240, 80, world.magma.rock)
-  biotite = helpers.grain_begun_at(232, 71, world.magma.rock)
+  hornblende = grain_begun_at(240, 80, world.magma.rock)
+  biotite = grain_begun_at(232, 71, world.magma.rock)
   expect not rounds.any(round => round.question.pair() == (hornblende, biotite))
   expect scene.drawn_at(vec2(237.2, 76.15)) == no_grain
 }
@@ -284,11 +283,11 @@ test "a quenched granite's questions are about grains that are drawn meeting, wi
 test "however a slide was cooled, every question is drawn as it should be, in any window" {
   set_time_limit(4m)
   (preset, random_seed) = (each(Preset.all), each(0..4))
-  var world = World(mix.parts_of(preset), random_seed), rng = random.new(random_seed)
+  var world = poured(preset, random_seed), rng = random.new(random_seed)
   for _ in 0..random_seed / 3 * 4 { heat_at_random(edit world, random_seed, edit rng) }
   world.advance(5.0, :quench)
   scene = Scene(world.magma)
-  for round in helpers.every_round(world) {
+  for round in every_round(world) {
     expect_letters_on_their_grains(round, scene)
     expect are_seen_to_meet(round, scene, world.magma)
   }

@@ -3,8 +3,7 @@ import shading { vec2 }
 import ../furnace { Jet }
 import ../growth/magma { Magma }
 import ../growth/mix { Preset }
-import ../helpers { grain_begun_at, slowly_cooled, survey_of }
-import ../world { World }
+import ../helpers { grain_begun_at, poured, slowly_cooled, survey_of }
 
 fn large(contact: Size, on_faces: Size) -> Reading { Reading { outline: 400, contact, on_faces } }
 
@@ -120,7 +119,7 @@ fn plain_readings(magma: Magma) -> Map<(Int, Int), Reading> {
 test "however a slide was heated, every contact measures as it does in a plain model" {
   set_time_limit(4m)
   random_seed = each(0..8)
-  var world = World(mix.parts_of(Preset.all[random_seed % 4]), random_seed)
+  var world = poured(Preset.all[random_seed % 4], random_seed)
   var rng = random.new(random_seed)
   for turn in 0..8 {
     place = vec2(F32(rng.below(120)), F32(130 + rng.below(120)))

@@ -1,6 +1,6 @@
 import random
 import ../growth/mix
-import ../helpers { chilled, melt_all_quartz, slowly_cooled }
+import ../helpers { chilled, melt_all_quartz, poured, slowly_cooled }
 import ../rules/question { Letter }
 import ../world { World }
 
@@ -61,5 +61,5 @@ test "the evidence outlasts the torch, but not a new melt" {
   world.handle(:close)
   melt_all_quartz(edit world)
   expect lines_of(world) == lines
-  expect lines_of(World(mix.parts_of(:granite), 1)).is_empty()
+  expect lines_of(poured(:granite, 1)).is_empty()
 }

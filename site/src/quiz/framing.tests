@@ -1,17 +1,9 @@
 import shading { vec2 }
-import ../furnace { Jet }
 import ../growth/mix { Preset }
-import ../helpers { every_round }
+import ../helpers { chilled, every_round }
 import ../picture/eyepiece { field_radius }
 import ../rules/slide { Cell }
-import ../world { World }
 import ./round { Round }
-
-fn cooled_at(place: Vec2, seconds: F64, preset: Preset, random_seed: Int) -> World {
-  var world = World(mix.parts_of(preset), random_seed)
-  world.advance(seconds, :hold, jet: Jet { place, is_hot: false })
-  world
-}
 
 fn is_in_picture(cell: Cell, lens: Lens) -> Bool {
   lens.spot_of(slide.middle_of_cell(cell)).length() < field_radius
@@ -39,7 +31,7 @@ test "a long grain beside a small one is never asked about with its beginning ou
     (Preset.gabbro, 8, vec2(324, 85), 15.0, 105),
     (Preset.diorite, 0, vec2(192, 192), 6.0, 75),
   )
-  world = cooled_at(place, seconds, preset, random_seed)
+  world = chilled(preset, random_seed, seconds, at: place)
   rounds = every_round(world)
   expect rounds.size >= least_pairs
   for round in rounds { expect_older_enters_first(round, world.magma.rock) }
@@ -49,7 +41,7 @@ test "wherever a mix is cooled, each pair's older grain begins in the picture, a
   set_time_limit(4m)
   (preset, distance) = (each(Preset.all), each(0, 120, 185))
   place = slide.center + shading.direction(F32(Int(preset) + distance)) * F32(distance)
-  world = cooled_at(place, 9.0, preset, distance)
+  world = chilled(preset, distance, 9.0, at: place)
   rounds = every_round(world)
   expect not rounds.is_empty()
   for round in rounds { expect_older_enters_first(round, world.magma.rock) }

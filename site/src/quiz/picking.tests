@@ -4,7 +4,7 @@ import ../furnace { Jet, Pace }
 import ../growth/facets { Facets }
 import ../growth/magma { Magma }
 import ../growth/mix
-import ../helpers
+import ../helpers { chilled, cooled, poured, slowly_cooled, survey_of }
 import ../rules/heat { Heat }
 import ../rules/ingredients { Amounts }
 import ../world { World }
@@ -12,7 +12,7 @@ import ./clues { Clue }
 
 test "questions are new, fair between A and B, and pinned on their own grains in view" {
   set_time_limit(120s)
-  var world = World(mix.parts_of(:granite), 1), rng = random.new(1), asked = List<Round>()
+  var world = poured(:granite, 1), rng = random.new(1), asked = List<Round>()
   expect pick(world.magma.rock, world.magma.crystals, asked, Map(), edit rng) is none
 
   world.advance(90.0, :slow)
@@ -45,7 +45,7 @@ test "questions are new, fair between A and B, and pinned on their own grains in
 // picture, so this takes the framing's word for that.
 fn fit_pairs(magma: Magma) -> Set<(Int, Int)> {
   rock = magma.rock
-  survey = helpers.survey_of(magma)
+  survey = survey_of(magma)
   var pairs = Set<(Int, Int)>()
   for cell in 0..slide.cell_count {
     older = rock.owner(cell) else continue
@@ -93,15 +93,13 @@ test "wherever grains are grown, every fit pair is asked about before any is rep
   set_time_limit(4m)
   random_seed = each(0..4)
   place = slide.center + shading.direction(F32(random_seed) * 2) * F32(each(0, 150, 185))
-  var world = World(mix.parts_of(:granite), random_seed)
-  world.advance(4.0, :hold, jet: Jet { place, is_hot: false })
+  world = chilled(:granite, random_seed, 4.0, at: place)
   expect_every_fit_pair(world, random_seed)
 }
 
 test "a pair that's cropped at one contact is still asked about at another" {
   set_time_limit(4m)
-  var world = World(mix.parts_of(:gabbro), 8)
-  world.advance(15.0, :hold, jet: Jet { place: shading.vec2(324, 85), is_hot: false })
+  world = chilled(:gabbro, 8, 15.0, at: shading.vec2(324, 85))
   expect_every_fit_pair(world, 8)
 }
 
@@ -134,8 +132,8 @@ test "a ready-made mix on Slow or Fast loses under one pair in twenty to the pic
     // This one has many grains that only just show inside the ring.
     (mix.Preset.pegmatite, 66, Pace.slow, 322),
   )
-  world = helpers.cooled(preset, random_seed, pace, if pace is :slow { 140.0 } else { 35.0 })
-  survey = helpers.survey_of(world.magma)
+  world = cooled(preset, random_seed, pace, if pace is :slow { 140.0 } else { 35.0 })
+  survey = survey_of(world.magma)
   var rng = random.new(1), pairs = Set<Pair>()
   for group in contacts_of(survey.rock, edit rng) {
     if fitness.older_leads(group[0], survey)
@@ -157,7 +155,7 @@ data Student {
 
 // Each fit pair's clue, with the older grain as A. clues.tests checks the clues themselves.
 fn fit_clues(magma: Magma) -> Map<(Int, Int), Clue?> {
-  shapes = helpers.survey_of(magma).shapes
+  shapes = survey_of(magma).shapes
   var found = Map<(Int, Int), Clue?>()
   for pair in fit_pairs(magma) { found[pair] = clues.between(shapes[pair.0], shapes[pair.1]) }
   found
@@ -195,11 +193,10 @@ test "the order and the score follow a plain model, while pairs grow and melt be
     (mix.Preset.granite, 1),
     (mix.Preset.diorite, 2),
   )
-  var world = World(mix.parts_of(preset), random_seed)
+  var world = chilled(preset, random_seed, 5.0)
   var rng = random.new(random_seed)
   var student = Student {}
   var practiced = 0
-  world.advance(5.0, :hold, jet: Jet { place: slide.center, is_hot: false })
   for is_hot in [false, false, true, false] {
     world.handle(:close)
     world.advance(1.0, :hold, jet: Jet { place: slide.center, is_hot })
@@ -320,7 +317,7 @@ fn column_and_row(cell: Cell) -> Text { "({cell % 384}, {cell / 384})" }
 
 test "a granite's first three questions are these, with the first one's letters here" {
   set_time_limit(2m)
-  var world = helpers.slowly_cooled(:granite), rounds = List<Round>()
+  var world = slowly_cooled(:granite), rounds = List<Round>()
   for _ in 0..3 {
     world.handle(:ask)
     rounds.push(world.quiz.round else panic("a question was asked"))

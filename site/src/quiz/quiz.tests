@@ -2,7 +2,7 @@ import math { pi }
 import shading { direction }
 import ../furnace { Jet, Pace }
 import ../growth/mix { Preset }
-import ../helpers { chilled, cold_jet, slowly_cooled, survey_of }
+import ../helpers { chilled, cold_jet, poured, slowly_cooled, survey_of }
 import ../picture/eyepiece { field_radius }
 import ../rules/slide
 import ../world { World }
@@ -32,7 +32,7 @@ fn expect_legible(round: Round, rock: Rock) {
 test "whatever the grains' sizes, the letters are apart, in view, and leave their grains showing" {
   set_time_limit(4m)
   (pace, seconds) = each((Pace.quench, 0.2), (Pace.fast, 1.0), (Pace.slow, 4.0))
-  var world = World(mix.parts_of(each(Preset.all)), 2), asked = 0
+  var world = poured(each(Preset.all), 2), asked = 0
   for _ in 0..20 {
     world.advance(seconds, pace)
     world.handle(:ask)
@@ -48,11 +48,8 @@ test "whatever the grains' sizes, the letters are apart, in view, and leave thei
 test "the letters are as legible on grains that the ring cuts off" {
   set_time_limit(4m)
   random_seed = each(0..4)
-  var world = World(mix.parts_of(:granite), random_seed)
-  world.advance(5.0, :hold, jet: Jet {
-    place: slide.center + direction(F32(random_seed)) * 190,
-    is_hot: false,
-  })
+  var world =
+    chilled(:granite, random_seed, 5.0, at: slide.center + direction(F32(random_seed)) * 190)
 
   for _ in 0..20 {
     world.handle(:ask)

@@ -2,18 +2,16 @@ import random
 import shading { vec2 }
 import ../furnace { Jet }
 import ../growth/mix
-import ../helpers
+import ../helpers { cooled, grain_begun_at, poured, slowly_cooled }
 import ../page/caption
 import ../rules/heat { Heat }
 import ../rules/ingredients { Amounts }
 import ../rules/question { Pair }
 import ../rules/rock { no_grain }
 import ../rules/slide
-import ../world { World }
 
 test "a replay shows neither grain, then the answer, and ends with the rock as it is" {
-  var world = World(mix.parts_of(:granite), 1)
-  world.advance(70.0, :slow)
+  var world = cooled(:granite, 1, :slow, 70.0)
   rock = world.magma.rock
   world.handle(:ask)
   asked = world.quiz.round?.question else panic("a question was asked")
@@ -37,7 +35,7 @@ test "a replay shows neither grain, then the answer, and ends with the rock as i
 test "however the slide was heated, a replay never has the younger grain visible before the older" {
   set_time_limit(4m)
   random_seed = each(0..4)
-  var world = World(mix.parts_of(mix.Preset.all[random_seed]), random_seed)
+  var world = poured(mix.Preset.all[random_seed], random_seed)
   var rng = random.new(random_seed)
   var asked = 0
   for _ in 0..30 {
@@ -66,7 +64,7 @@ test "however the slide was heated, a replay never has the younger grain visible
 
 test "the record gives back the slide as it was, apart from what has melted since" {
   set_time_limit(120s)
-  var world = World(mix.parts_of(:granite), 1), snapshots = List<Rock>()
+  var world = poured(:granite, 1), snapshots = List<Rock>()
   for _ in 0..6 {
     world.advance(4.0, :fast)
     snapshots.push(world.magma.rock)
@@ -101,7 +99,7 @@ test "a replay only runs forward, and gives the two grains seven of its nine sec
 
 test "a granite's first replay shows these times, second by second, and then is over" {
   set_time_limit(2m)
-  var world = helpers.slowly_cooled(:granite), times = List<Text>()
+  var world = slowly_cooled(:granite), times = List<Text>()
   world.handle(:ask)
   world.handle(:choose(:a))
   for _ in 0..9 {
@@ -132,7 +130,7 @@ fn frames_between_beginnings(asked: Question, frames: [Int]) -> Int {
 
 // A granite's hornblende from 13.30 s, and the plagioclase from 28.65 s that touches it.
 fn hornblende_and_plagioclase(rock: Rock) -> Question {
-  pair = (helpers.grain_begun_at(286, 213, rock), helpers.grain_begun_at(268, 207, rock))
+  pair = (grain_begun_at(286, 213, rock), grain_begun_at(268, 207, rock))
   for cell in 0..slide.cell_count {
     if question.ask(rock, cell, :right) is some(one) and one.pair() == pair {
       expect (one.older().birth.tick, one.younger().birth.tick) == (266, 573)
@@ -145,7 +143,7 @@ fn hornblende_and_plagioclase(rock: Rock) -> Question {
 
 test "a replay passes quickly over ten minutes on Hold, and takes its time over the order" {
   set_time_limit(4m)
-  var world = helpers.cooled(:granite, 1, :slow, 35.0)
+  var world = cooled(:granite, 1, :slow, 35.0)
   world.advance(600.0, :hold)
   world.advance(105.0, :slow)
   rock = world.magma.rock
@@ -162,7 +160,7 @@ test "a replay passes quickly over ten minutes on Hold, and takes its time over 
 test "every replay on a granite has half a second between the beginnings, even after the torch" {
   set_time_limit(4m)
   is_torched = each(true, false)
-  var world = helpers.cooled(:granite, 1, :slow, if is_torched { 600.0 } else { 140.0 })
+  var world = cooled(:granite, 1, :slow, if is_torched { 600.0 } else { 140.0 })
   if is_torched {
     world.advance(2.0, :slow, jet: Jet {
       place: slide.middle_of_cell(192 * 384 + 192),
