@@ -1,13 +1,15 @@
 // Slides that several modules' tests look at.
-import shading { Vec2 }
+import random { Rng }
+import shading { Vec2, vec2 }
 import ./furnace { Jet, Pace }
 import ./growth/mix { Preset }
 import ./growth/magma { Magma }
+import ./quiz/quiz { Quiz }
 import ./quiz/round { Round }
 import ./quiz/survey { Survey }
 import ./rules/heat { Heat }
 import ./rules/rock { Rock }
-import ./rules/slide
+import ./rules/slide { Cell }
 import ./world { World }
 
 pub fn poured(preset: Preset, random_seed: Int) -> World {
@@ -39,6 +41,36 @@ pub fn magma_at(degrees: Int, preset: Preset) -> Magma {
   magma
 }
 
+// One go with a jet, at a place in a square that's `width` cells across. It lasts for one of the
+// `seconds`, and is the torch by one chance, and on Fast in place of `pace` by another.
+pub data Heating {
+  corner: Vec2,
+  width: Int,
+  seconds: List<F64>,
+  pace: Pace = :hold,
+  fast_chance: F64 = 0.0,
+  torch_chance: F64,
+}
+
+// Some tests pin what comes of this, so the order of its draws matters. What's certain takes none.
+pub fn heat_at_random(edit world: World, how: Heating, edit rng: Rng) {
+  place = how.corner + vec2(F32(rng.below(how.width)), F32(rng.below(how.width)))
+  seconds = how.seconds[if how.seconds.size > 1 { rng.below(how.seconds.size) } else { 0 }]
+  pace: Pace = if happens(how.fast_chance, edit rng) { :fast } else { how.pace }
+  world.advance(seconds, pace, jet: Jet { place, is_hot: happens(how.torch_chance, edit rng) })
+}
+
+fn happens(chance: F64, edit rng: Rng) -> Bool {
+  chance == 1.0 or (chance > 0.0 and rng.chance(chance))
+}
+
+pub fn open_round(quiz: Quiz) -> Round { quiz.round else panic("a question is open") }
+
+pub fn ask(edit world: World) -> Round {
+  world.handle(:ask)
+  open_round(world.quiz)
+}
+
 // Asks until a pair comes up again.
 pub fn every_round(take world: World) -> List<Round> {
   var rounds = List<Round>()
@@ -53,8 +85,10 @@ pub fn every_round(take world: World) -> List<Round> {
 
 pub fn survey_of(magma: Magma) -> Survey { Survey(magma.rock, magma.crystals) }
 
+pub fn cell_at(x: Int, y: Int) -> Cell { y * 384 + x }
+
 pub fn grain_begun_at(x: Int, y: Int, rock: Rock) -> Int {
-  rock.grains.find_where(grain => grain.birth.first_cell == y * 384 + x)
+  rock.grains.find_where(grain => grain.birth.first_cell == cell_at(x, y))
     else panic("a grain began there")
 }
 

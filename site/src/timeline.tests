@@ -1,5 +1,5 @@
 import ./census { Census }
-import ./helpers { melt_all_quartz, poured, slowly_cooled }
+import ./helpers { cell_at, melt_all_quartz, poured, slowly_cooled }
 import ./page/caption { time_of }
 import ./rules/heat { Heat }
 import ./rules/ingredients { Amounts }
@@ -40,7 +40,7 @@ test "a gabbro's microcline has its bar, although its share is shown as 0%" {
 }
 
 test "a bar starts with its earliest grain that has a cell, and ties go in the range chart's order" {
-  (cell, warm, hot) = (198 * 384 + 194, Heat(700), Heat(900))
+  (cell, warm, hot) = (cell_at(194, 198), Heat(700), Heat(900))
   var rock = Rock(Amounts { silica: 800, alumina: 100, potash: 100 })
   expect rock.start(:quartz, cell, warm) and rock.start(:microcline, cell + 3, warm)
   rock.advance_clock()

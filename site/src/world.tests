@@ -3,7 +3,7 @@ import shading { Vec2, vec2 }
 import ./census { Census }
 import ./growth/mix
 import ./growth/planting { Seed }
-import ./helpers { chilled, cooled, poured }
+import ./helpers { Heating, ask, cell_at, chilled, cooled, heat_at_random, open_round, poured }
 import ./page/caption
 import ./rules/minerals { Mineral }
 import ./rules/question { Pair }
@@ -73,7 +73,7 @@ test "the magma waits while a question is open, and only the first answer counts
   world.advance(5.0, :quench)
   expect world.magma.rock.tick == tick
 
-  answer = world.quiz.round?.question.answer() else panic("a question was asked")
+  answer = open_round(world.quiz).question.answer()
   world.handle(:choose(answer))
   world.handle(:choose(answer))
   expect world.flashback() is not none
@@ -88,9 +88,16 @@ test "the magma waits while a question is open, and only the first answer counts
 test "after minutes of heating and cooling at random, the quiz still asks about grains that touch" {
   set_time_limit(4m)
   var world = poured(:granite, 1), rng = random.new(each(1, 2))
+  anywhere = Heating {
+    corner: vec2(0, 0),
+    width: slide.width,
+    seconds: [5.0],
+    pace: :slow,
+    torch_chance: 0.6,
+  }
+
   for _ in 0..40 {
-    place = vec2(F32(rng.below(slide.width)), F32(rng.below(slide.width)))
-    world.advance(5.0, :slow, jet: Jet { place, is_hot: rng.chance(0.6) })
+    heat_at_random(edit world, anywhere, edit rng)
     world.handle(:ask)
     if world.quiz.round is some(round) {
       for candidate in [round.question.a, round.question.b] {
@@ -109,8 +116,7 @@ test "the quiz doesn't repeat a pair while there are others" {
   set_time_limit(120s)
   var world = cooled(:granite, 1, :slow, 40.0), pairs = Set<(Int, Int)>()
   while pairs.size < 12 {
-    world.handle(:ask)
-    asked = world.quiz.round?.question else panic("a question was asked")
+    asked = ask(edit world).question
     pair: (Int, Int) = (min(asked.a.id, asked.b.id), max(asked.a.id, asked.b.id))
     expect not pairs.has(pair)
     pairs.add(pair)
@@ -127,7 +133,7 @@ test "the lens closes in on an open question, and draws back when that's done" {
   var world = cooled(:granite, 1, :slow, 40.0)
   world.handle(:ask)
   world.move_lens(Lens {}, 3.0)
-  goal = world.quiz.round?.framing.lens else panic("a question was asked")
+  goal = open_round(world.quiz).framing.lens
   expect world.lens.zoom > 1.99 and (world.lens.focus - goal.focus).length() < 0.01
 
   world.handle(:close)
@@ -146,7 +152,7 @@ test "a replay opens on the older grain's beginning, even if the lens hadn't got
 }
 
 fn World.shows_beginning(self) -> Bool {
-  older = @quiz.round?.question.older() else panic("a question was asked")
+  older = open_round(@quiz).question.older()
   @lens.spot_of(slide.middle_of_cell(older.birth.first_cell)).length() < eyepiece.field_radius
 }
 
@@ -224,8 +230,6 @@ test "the quiz's buttons, pressed in any order, agree with a plain model" {
   expect 0 < model.right < model.counted and model.seconds_cooled > 0
 }
 
-fn cell_at(x: Int, y: Int) -> Cell { y * 384 + x }
-
 const middle = cell_at(192, 192)
 
 fn World.words(self) -> Text? { caption.of_notice(try @presses.notice) }
@@ -279,7 +283,7 @@ test "two olivines that are planted side by side meet, and the quiz knows which 
     if world.quiz.round?.question.pair() != pair { world.handle(:ask) }
   }
 
-  asked = world.quiz.round?.question else panic("a question was asked")
+  asked = open_round(world.quiz).question
   expect asked.pair() == pair and asked.older().birth.first_cell == left
 }
 

@@ -1,13 +1,14 @@
+import ../helpers { cell_at }
 import ../rules/ingredients { Amounts }
 
-const corner: Cell = 198 * 384 + 198
+fn in_square(across: Int, down: Int) -> Cell { cell_at(198 + across, 198 + down) }
 
 // A square of quartz, five cells each way. Its range ends at 710 degrees.
 fn square() -> Rock {
   var rock = Rock(Amounts { silica: 1000 })
-  expect rock.start(:quartz, corner, Heat(700))
+  expect rock.start(:quartz, in_square(0, 0), Heat(700))
   for index in 1..25 {
-    expect rock.grow(0, corner + index / 5 * 384 + index % 5, Heat(700))
+    expect rock.grow(0, in_square(index % 5, index / 5), Heat(700))
   }
 
   rock
@@ -33,6 +34,6 @@ test "however hot it is, a grain melts only at its edge" {
   cells = proposed_at(1300)
   expect cells.size == 16
   for index in 0..9 {
-    expect not cells.has(corner + (1 + index / 3) * 384 + 1 + index % 3)
+    expect not cells.has(in_square(1 + index % 3, 1 + index / 3))
   }
 }

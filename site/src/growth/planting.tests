@@ -1,9 +1,9 @@
 import math { tau }
-import ../helpers { magma_at }
+import ../helpers { cell_at, magma_at }
 import ../rules/ingredients { Amounts }
 import ./mix { Preset }
 
-const middle: Cell = 192 * 384 + 192
+const middle = cell_at(192, 192)
 
 fn obstacle(mineral: Mineral, degrees: Int, preset: Preset) -> Obstacle? {
   var magma = magma_at(degrees, preset)
@@ -40,7 +40,7 @@ test "a planted seed is recorded and paid for, and a second can't have its cell"
 test "planted crystals have their own mineral's facets, and are turned every way" {
   var magma = magma_at(800, :granite), quarters = Set<Int>()
   for index in 0..30 {
-    expect magma.plant(Seed { mineral: :hornblende, cell: 192 * 384 + index * 12 }) is :planted(_)
+    expect magma.plant(Seed { mineral: :hornblende, cell: cell_at(index * 12, 192) }) is :planted(_)
     facets = magma.crystals[index].facets
     quarters.add((facets.angle / tau * 4).to_int_clamped())
     (end, side) = (facets.faces[0], facets.faces[1])

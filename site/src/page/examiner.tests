@@ -1,5 +1,5 @@
 import ../growth/magma { Magma }
-import ../helpers { chilled, grain_begun_at, slowly_cooled }
+import ../helpers { ask, cell_at, chilled, grain_begun_at, open_round, slowly_cooled }
 import ../quiz/evidence
 import ../rules/heat { Heat }
 import ../rules/ingredients { Amounts }
@@ -8,7 +8,7 @@ import ../rules/rock { Rock }
 import ../world { World }
 
 fn lesson_for(first: Mineral, second: Mineral) -> Text? {
-  (cell, warmth) = (198 * 384 + 198, Heat(700))
+  (cell, warmth) = (cell_at(198, 198), Heat(700))
   var rock = Rock(Amounts { silica: 80, alumina: 10, potash: 10 })
   expect rock.start(first, cell, warmth)
   rock.advance_clock()
@@ -37,7 +37,7 @@ fn quiz_on(older: Int, younger: Int, letter: Letter, magma: Magma) -> Quiz {
   panic("each letter is as likely")
 }
 
-fn remark_on(asking: Quiz) -> Text { remark(asking.round else panic("a question is open")) }
+fn remark_on(asking: Quiz) -> Text { remark(open_round(asking)) }
 
 const prompt = "Look for a grain's own flat faces, or for one grain inside the other."
 
@@ -52,13 +52,11 @@ test "a face and an inclusion open with the same prompt" {
 
 test "a guess has no prompt, until it comes back as practice" {
   var world = chilled(:pegmatite, 0, 6.0)
-  world.handle(:ask)
-  guess = world.quiz.round else panic("there's one pair")
+  guess = ask(edit world)
   expect is_called_a_guess(guess) and remark(guess) == ""
 
   world.handle(:choose(:a))
-  world.handle(:ask)
-  again = world.quiz.round else panic("it comes back")
+  again = ask(edit world)
   expect again.question.pair() == guess.question.pair() and again.is_practice
   expect not is_called_a_guess(again) and remark(again) == prompt
 }
@@ -78,7 +76,7 @@ test "a granite's face and its inclusion are each explained after the verdict" {
   expect evidence.tallies_of(face.marks, magma.rock).map(tally => tally.words()) == [line]
 
   // It would be practice only after all the others, so those are melted away.
-  pair = face.round?.question.pair() else panic("a question is open")
+  pair = open_round(face).question.pair()
   var bare = copy magma.rock
   hot = Heat(1300)
   for cell, id in magma.rock.owners {
@@ -103,7 +101,7 @@ test "a misleading clue is owned up to" {
   magma = chilled(:pegmatite, 0, 6.0).magma
   var first = Quiz(0)
   first.ask(magma.rock, magma.crystals)
-  (plagioclase, microcline) = first.round?.question.pair() else panic("there's one pair")
+  (plagioclase, microcline) = open_round(first).question.pair()
   var guess = quiz_on(plagioclase, microcline, older, magma)
   guess.choose(older)
   expect remark_on(guess)
@@ -120,8 +118,7 @@ test "with no clue the verdict says so, and speaks of temperatures only for two 
 
   world = World(Amounts { silica: 1 }, 1)
   world.advance(8.0, :slow)
-  world.handle(:ask)
-  round = world.quiz.round else panic("two grains of quartz touch")
+  round = ask(edit world)
   first = round.question.answer()
   expect remark(Round { ..round, clue: none, choice: first })
     == "Right, {first.label} began first. The shapes give no clear clue."

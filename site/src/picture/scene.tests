@@ -1,12 +1,14 @@
 import random
 import ../furnace { Pace }
 import ../growth/mix { Preset }
-import ../helpers { chilled, cooled, every_round, grain_begun_at, poured, slowly_cooled, survey_of }
+import ../helpers {
+  Heating, ask, cell_at, chilled, cooled, every_round, grain_begun_at, heat_at_random, poured,
+  slowly_cooled, survey_of,
+}
 import ../page/caption
 import ../quiz/fitness
 import ../quiz/round { Round }
 import ../rules/question { Candidate, Letter }
-import ../world { World }
 
 // The grain that the shader gives a place to.
 fn Scene.drawn_at(self, place: Vec2) -> i32 {
@@ -54,10 +56,9 @@ fn is_left_out_or_drawn_rightly(cell: slide.Cell, side: slide.Side, magma: Magma
 
 test "on a phone, a letter doesn't hide the older grain while the younger one grows" {
   var world = cooled(:granite, 3, :quench, 8.0)
-  world.handle(:ask)
-  round = world.quiz.round else panic("a question was asked")
+  round = ask(edit world)
   expect is_older_drawn_first(round, phone_letter, world.magma)
-  expect is_left_out_or_drawn_rightly(92_068, :above, world.magma)
+  expect is_left_out_or_drawn_rightly(cell_at(292, 239), :above, world.magma)
 }
 
 test "with letters of any size, a replay never shows the younger grain while it hides the older" {
@@ -72,26 +73,29 @@ test "with letters of any size, a replay never shows the younger grain while it 
   })
 
   for _ in 0..40 {
-    world.handle(:ask)
-    round = world.quiz.round else panic("a question was asked")
+    round = ask(edit world)
     for radius in [0, phone_letter / 2, phone_letter] {
       expect is_older_drawn_first(round, radius, world.magma)
     }
   }
 }
 
-fn heat_at_random(edit world: World, random_seed: Int, edit rng: random.Rng) {
-  place = vec2(F32(rng.below(120) + 30 + random_seed * 5), F32(rng.below(120) + 20))
-  seconds = F64(1 + rng.below(6))
-  pace: Pace = if rng.chance(0.15) { :fast } else { :hold }
-  world.advance(seconds, pace, jet: Jet { place, is_hot: rng.chance(0.35) })
+// The ring cuts across this square, which is a little different for each slide.
+fn at_upper_left(random_seed: Int) -> Heating {
+  Heating {
+    corner: vec2(F32(30 + random_seed * 5), 20),
+    width: 120,
+    seconds: [1.0, 2.0, 3.0, 4.0, 5.0, 6.0],
+    fast_chance: 0.15,
+    torch_chance: 0.35,
+  }
 }
 
 test "a grain that began as a thread along an earlier one isn't drawn after the younger" {
   set_time_limit(2m)
   var world = poured(:pegmatite, 13), rng = random.new(13)
-  while world.magma.rock.tick < 940 { heat_at_random(edit world, 13, edit rng) }
-  expect is_left_out_or_drawn_rightly(32_364, :left, world.magma)
+  while world.magma.rock.tick < 940 { heat_at_random(edit world, at_upper_left(13), edit rng) }
+  expect is_left_out_or_drawn_rightly(cell_at(108, 84), :left, world.magma)
 }
 
 test "however the slide was heated, a replay never draws the younger grain without the older" {
@@ -101,7 +105,7 @@ test "however the slide was heated, a replay never draws the younger grain witho
   var rng = random.new(random_seed)
   var asked = 0
   for _ in 0..16 {
-    heat_at_random(edit world, random_seed, edit rng)
+    heat_at_random(edit world, at_upper_left(random_seed), edit rng)
     for _ in 0..8 {
       world.handle(:ask)
       round = world.quiz.round else continue
@@ -131,8 +135,7 @@ test "the mark runs all along a pair's contact, and nowhere else, on a large scr
   scene = Scene(world.magma)
   pixels_across: F32 = each(330, 1400)
   for _ in 0..12 {
-    world.handle(:ask)
-    round = world.quiz.round else panic("a question was asked")
+    round = ask(edit world)
     plain = Viewing {
       light: Light { filters: :plain, angle: 0, microns: 30 },
       lens: round.framing.lens,
@@ -196,7 +199,7 @@ test "a rock has no patches of glass where there are only grains, even in a repl
 test "a grain is drawn all over the cells where a slow diorite's caption names a plagioclase" {
   set_time_limit(2m)
   magma = slowly_cooled(:diorite).magma
-  expect caption.of_cell(magma, 48 * 384 + 133)
+  expect caption.of_cell(magma, cell_at(133, 48))
     == "Plagioclase, which began after 49.65 s, at 777 °C"
   scene = Scene(magma)
   for at in 0..40 * 10 {
@@ -229,8 +232,7 @@ test "each letter is on its own grain as that's drawn, where an older grain cove
   var world = cooled(preset, random_seed, pace, seconds)
   scene = Scene(world.magma)
   for _ in 0..50 {
-    world.handle(:ask)
-    round = world.quiz.round else panic("a question was asked")
+    round = ask(edit world)
     expect_letters_on_their_grains(round, scene)
     expect are_seen_to_meet(round, scene, world.magma)
   }
@@ -284,7 +286,10 @@ test "however a slide was cooled, every question is drawn as it should be, in an
   set_time_limit(4m)
   (preset, random_seed) = (each(Preset.all), each(0..4))
   var world = poured(preset, random_seed), rng = random.new(random_seed)
-  for _ in 0..random_seed / 3 * 4 { heat_at_random(edit world, random_seed, edit rng) }
+  for _ in 0..random_seed / 3 * 4 {
+    heat_at_random(edit world, at_upper_left(random_seed), edit rng)
+  }
+
   world.advance(5.0, :quench)
   scene = Scene(world.magma)
   for round in every_round(world) {

@@ -1,9 +1,10 @@
 import random
 import shading { vec2 }
-import ../furnace { Jet }
 import ../growth/magma { Magma }
 import ../growth/mix { Preset }
-import ../helpers { grain_begun_at, poured, slowly_cooled, survey_of }
+import ../helpers {
+  Heating, cell_at, grain_begun_at, heat_at_random, poured, slowly_cooled, survey_of,
+}
 
 fn large(contact: Size, on_faces: Size) -> Reading { Reading { outline: 400, contact, on_faces } }
 
@@ -64,8 +65,8 @@ test "an outline includes the melt and the slide's edge, and a clue ignores whic
     for x in 0..16 {
       if x >= 12 and y < 4 { continue }
       id = if x < 12 and y < 6 { block } else { layer }
-      owners[y * 384 + x] = i32(id)
-      cells[id].push(y * 384 + x)
+      owners[cell_at(x, y)] = i32(id)
+      cells[id].push(cell_at(x, y))
     }
   }
 
@@ -122,11 +123,15 @@ test "however a slide was heated, every contact measures as it does in a plain m
   var world = poured(Preset.all[random_seed % 4], random_seed)
   var rng = random.new(random_seed)
   for turn in 0..8 {
-    place = vec2(F32(rng.below(120)), F32(130 + rng.below(120)))
-    world.advance(4.0, if random_seed < 4 { :hold } else { :fast }, jet: Jet {
-      place,
-      is_hot: turn % 4 == 3,
-    })
+    at_left = Heating {
+      corner: vec2(0, 130),
+      width: 120,
+      seconds: [4.0],
+      pace: if random_seed < 4 { :hold } else { :fast },
+      torch_chance: if turn % 4 == 3 { 1.0 } else { 0.0 },
+    }
+
+    heat_at_random(edit world, at_left, edit rng)
   }
 
   (shapes, readings) = (survey_of(world.magma).shapes, plain_readings(world.magma))

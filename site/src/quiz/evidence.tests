@@ -1,6 +1,6 @@
 import random
 import ../growth/mix
-import ../helpers { chilled, melt_all_quartz, poured, slowly_cooled }
+import ../helpers { chilled, melt_all_quartz, open_round, poured, slowly_cooled }
 import ../rules/question { Letter }
 import ../world { World }
 
@@ -35,7 +35,7 @@ test "the evidence has each pair that moved the score, by its true order, and no
     expect lines_of(world) == plain_lines(orders)
     if rng.chance(0.2) { continue }
 
-    round = world.quiz.round else panic("a question was asked")
+    round = open_round(world.quiz)
     counted = world.quiz.counted
     world.handle(:choose(Letter.all[rng.below(2)]))
     births = [round.question.a.birth, round.question.b.birth].sorted_by(birth => birth.tick)

@@ -4,7 +4,7 @@ import ../furnace { Jet, Pace }
 import ../growth/facets { Facets }
 import ../growth/magma { Magma }
 import ../growth/mix
-import ../helpers { chilled, cooled, poured, slowly_cooled, survey_of }
+import ../helpers { ask, cell_at, chilled, cooled, poured, slowly_cooled, survey_of }
 import ../rules/heat { Heat }
 import ../rules/ingredients { Amounts }
 import ../world { World }
@@ -234,21 +234,19 @@ test "the order and the score follow a plain model, while pairs grow and melt be
     or 0 < world.quiz.right < world.quiz.counted < student.first_answers.size
 }
 
-const row: Cell = 198 * 384 + 170
-
 // Two strips of quartz, of 20 cells each. The upper one is older, and has just its first cell when
 // the lower begins. That one is two cells thick, or the older would be drawn over it.
-fn two_strips(left: Cell = row) -> Rock {
+fn two_strips(left: Int = 170) -> Rock {
   var rock = Rock(Amounts { silica: 1000 })
-  for start in [left, left + 384] {
+  for start in [cell_at(left, 198), cell_at(left, 199)] {
     rock.advance_clock()
     expect rock.start(:quartz, start, Heat(700))
   }
 
   rock.advance_clock()
   for step in 1..20 {
-    expect rock.grow(0, left + step, Heat(700))
-    expect rock.grow(1, left + 384 * (1 + step / 10) + step % 10, Heat(700))
+    expect rock.grow(0, cell_at(left + step, 198), Heat(700))
+    expect rock.grow(1, cell_at(left + step % 10, 199 + step / 10), Heat(700))
   }
 
   rock
@@ -275,19 +273,19 @@ test "there's no question whose replay would show the wrong grain first" {
   expect has_question(rock)
 
   // All that's left of the older grain is now younger than the other's first cell.
-  expect rock.melt(row, Heat(800))
+  expect rock.melt(cell_at(170, 198), Heat(800))
   expect not has_question(rock)
 
   // Growing back doesn't restore the record.
-  expect rock.grow(0, row, Heat(700))
+  expect rock.grow(0, cell_at(170, 198), Heat(700))
   expect not has_question(rock)
 }
 
 test "there's no question whose replay would keep the older grain too small to see" {
   var rock = two_strips()
-  for step in 1..20 { expect rock.melt(row + step, Heat(800)) }
+  for step in 1..20 { expect rock.melt(cell_at(170 + step, 198), Heat(800)) }
   rock.advance_clock()
-  for step in 1..20 { expect rock.grow(0, row + step, Heat(700)) }
+  for step in 1..20 { expect rock.grow(0, cell_at(170 + step, 198), Heat(700)) }
 
   // The record has the younger grain full grown, beside one cell of the older.
   shown = rock.owners_at(rock.tick - 1)
@@ -296,15 +294,15 @@ test "there's no question whose replay would keep the older grain too small to s
 }
 
 test "there's no question whose older grain began out of sight, behind the ring" {
-  expect has_question(two_strips(left: 198 * 384 + 6))
-  expect not has_question(two_strips(left: 198 * 384))
+  expect has_question(two_strips(left: 6))
+  expect not has_question(two_strips(left: 0))
 }
 
 test "the younger grain may have lost its first cell, but neither may be a speck" {
   var rock = two_strips()
-  for step in 0..4 { expect rock.melt(row + 384 + step, Heat(800)) }
+  for step in 0..4 { expect rock.melt(cell_at(170 + step, 199), Heat(800)) }
   expect has_question(rock)
-  expect rock.melt(row + 384 + 4, Heat(800))
+  expect rock.melt(cell_at(174, 199), Heat(800))
   expect not has_question(rock)
 }
 
@@ -318,10 +316,7 @@ fn column_and_row(cell: Cell) -> Text { "({cell % 384}, {cell / 384})" }
 test "a granite's first three questions are these, with the first one's letters here" {
   set_time_limit(2m)
   var world = slowly_cooled(:granite), rounds = List<Round>()
-  for _ in 0..3 {
-    world.handle(:ask)
-    rounds.push(world.quiz.round else panic("a question was asked"))
-  }
+  for _ in 0..3 { rounds.push(ask(edit world)) }
 
   births = rounds.flat_map(round => [round.question.a.birth, round.question.b.birth])
   expect births.map(birth => "{birth.mineral.name} at {column_and_row(birth.first_cell)}") == [

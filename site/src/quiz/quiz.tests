@@ -2,7 +2,7 @@ import math { pi }
 import shading { direction }
 import ../furnace { Jet, Pace }
 import ../growth/mix { Preset }
-import ../helpers { chilled, cold_jet, poured, slowly_cooled, survey_of }
+import ../helpers { ask, chilled, cold_jet, open_round, poured, slowly_cooled, survey_of }
 import ../picture/eyepiece { field_radius }
 import ../rules/slide
 import ../world { World }
@@ -51,23 +51,15 @@ test "the letters are as legible on grains that the ring cuts off" {
   var world =
     chilled(:granite, random_seed, 5.0, at: slide.center + direction(F32(random_seed)) * 190)
 
-  for _ in 0..20 {
-    world.handle(:ask)
-    expect_legible(world.quiz.round else panic("a question was asked"), world.magma.rock)
-  }
+  for _ in 0..20 { expect_legible(ask(edit world), world.magma.rock) }
 }
 
 fn one_fair_pair() -> World { chilled(:pegmatite, 92, 6.0) }
 
 fn three_fair_pairs() -> World { chilled(:gabbro, 761, 5.0) }
 
-fn ask(edit world: World) -> Round {
-  world.handle(:ask)
-  world.quiz.round else panic("a question was asked")
-}
-
 fn answer(edit world: World, rightly: Bool) {
-  first = world.quiz.round?.question.answer() else panic("a question is open")
+  first = open_round(world.quiz).question.answer()
   world.handle(:choose(if (first is :a) == rightly { :a } else { :b }))
 }
 

@@ -2,7 +2,9 @@ import random
 import shading { vec2 }
 import ../furnace { Jet }
 import ../growth/mix
-import ../helpers { cooled, grain_begun_at, poured, slowly_cooled }
+import ../helpers {
+  Heating, ask, cell_at, cooled, grain_begun_at, heat_at_random, poured, slowly_cooled,
+}
 import ../page/caption
 import ../rules/heat { Heat }
 import ../rules/ingredients { Amounts }
@@ -13,8 +15,7 @@ import ../rules/slide
 test "a replay shows neither grain, then the answer, and ends with the rock as it is" {
   var world = cooled(:granite, 1, :slow, 70.0)
   rock = world.magma.rock
-  world.handle(:ask)
-  asked = world.quiz.round?.question else panic("a question was asked")
+  asked = ask(edit world).question
   var replay = Replay(asked, rock)
   var appeared = List<Int>()
   expect not rock.owners_at(replay.ticks[0])
@@ -38,9 +39,15 @@ test "however the slide was heated, a replay never has the younger grain visible
   var world = poured(mix.Preset.all[random_seed], random_seed)
   var rng = random.new(random_seed)
   var asked = 0
+  near_middle = Heating {
+    corner: slide.center,
+    width: 60,
+    seconds: [2.0, 3.0, 4.0, 5.0, 6.0],
+    torch_chance: 0.35,
+  }
+
   for _ in 0..30 {
-    place = slide.center + vec2(F32(rng.below(60)), F32(rng.below(60)))
-    world.advance(F64(2 + rng.below(5)), :hold, jet: Jet { place, is_hot: rng.chance(0.35) })
+    heat_at_random(edit world, near_middle, edit rng)
     for _ in 0..3 {
       world.handle(:ask)
       pair = world.quiz.round?.question else continue
@@ -163,7 +170,7 @@ test "every replay on a granite has half a second between the beginnings, even a
   var world = cooled(:granite, 1, :slow, if is_torched { 600.0 } else { 140.0 })
   if is_torched {
     world.advance(2.0, :slow, jet: Jet {
-      place: slide.middle_of_cell(192 * 384 + 192),
+      place: slide.middle_of_cell(cell_at(192, 192)),
       is_hot: true,
     })
 
@@ -211,7 +218,7 @@ fn rock_of(start: Int, lead: Int, record: [Setting], has_stray: Bool) -> Rock {
 }
 
 fn set_next(row: Int, edit grown: [Int; 4], edit ids: [Int; 4], edit rock: Rock) -> slide.Cell {
-  cell = corner + row * 384 + grown[row]
+  cell = cell_at(192 + grown[row], 192 + row)
   if grown[row] == 0 {
     ids[row] = rock.grains.size
     expect rock.start(:quartz, cell, Heat(700))
@@ -223,10 +230,8 @@ fn set_next(row: Int, edit grown: [Int; 4], edit ids: [Int; 4], edit rock: Rock)
   cell
 }
 
-const corner = 192 * 384 + 192
-
 fn first_two_rows(rock: Rock) -> Question {
-  question.ask(rock, corner, :below) else panic("the two touch")
+  question.ask(rock, cell_at(192, 192), :below) else panic("the two touch")
 }
 
 type Wait = Int where 1 <= it <= 3000

@@ -1,4 +1,5 @@
 import shading { vec2 }
+import ../helpers { cell_at }
 
 fn Heat.near(self, x: F32, y: F32) -> Int { @at(slide.cell_at(vec2(x, y))) }
 
@@ -14,11 +15,11 @@ test "on a steady slope, each cell has the temperature of its own middle" {
   }
 
   for (x, y) in [(6, 6), (17, 18), (100, 251), (251, 100), (377, 377)] {
-    expect slope.at(y * 384 + x) == 502 + x + 2 * y
+    expect slope.at(cell_at(x, y)) == 502 + x + 2 * y
   }
 
   // Beyond the outer parcels' middles, it's level.
-  expect slope.at(0) == 519 and slope.at(383) == 891 and slope.at(383 * 384 + 383) == 1635
+  expect slope.at(0) == 519 and slope.at(383) == 891 and slope.at(cell_at(383, 383)) == 1635
 }
 
 test "a jet cools where it's aimed, and not across the slide" {

@@ -1,7 +1,8 @@
+import ../helpers { cell_at }
 import ./heat { Heat }
 import ./ingredients { Amounts }
 
-const middle: Cell = 198 * 384 + 198
+const middle = cell_at(198, 198)
 
 // Quartz usually comes after microcline, but here it starts first, on the left.
 fn quartz_then_microcline(ticks_between: Int) -> Rock {

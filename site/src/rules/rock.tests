@@ -1,4 +1,6 @@
-const middle: Cell = 198 * 384 + 198
+import ../helpers { cell_at }
+
+const middle = cell_at(198, 198)
 const sandy = Amounts { silica: 30, alumina: 4, potash: 4 }
 
 test "a new grain takes its recipe from its own parcel, and its birth is recorded" {
@@ -39,7 +41,7 @@ test "a melted grain gives its recipe back, and stays in the history" {
 }
 
 test "a cell across a parcel's edge is paid for on its own side, and repaid there" {
-  (left, right) = (198 * 384 + 203, 198 * 384 + 204)
+  (left, right) = (cell_at(203, 198), cell_at(204, 198))
   var rock = Rock(sandy)
   expect rock.start(:microcline, left, Heat(800))
   rock.advance_clock()
