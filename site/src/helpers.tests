@@ -101,3 +101,16 @@ pub fn melt_all_quartz(edit world: World) {
     world.advance(1.0, :hold, jet: Jet { place: slide.middle_of_cell(cell), is_hot: true })
   }
 }
+
+// This covers every birth, and each cell's owner and time.
+pub fn fingerprint(rock: Rock) -> Int {
+  var numbers = List<Int>(), mixed = 0
+  for grain in rock.grains {
+    numbers.extend([Int(grain.birth.mineral), grain.birth.first_cell, grain.birth.tick])
+  }
+
+  for cell, owner in rock.owners { numbers.extend([Int(owner) + 1, rock.set_at[cell]]) }
+
+  for number in numbers { mixed = (mixed * 31 + number) % 1_000_000_007 }
+  mixed
+}

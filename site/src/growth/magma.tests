@@ -1,3 +1,6 @@
+import shading { vec2 }
+import ../furnace { Jet }
+import ../helpers { fingerprint, poured }
 import ../rules/ingredients { Ingredient }
 import ../rules/minerals { Mineral, recipe }
 import ./mix { Preset }
@@ -115,3 +118,14 @@ test "a partly melted grain grows back into the cells that it lost, a little at 
 }
 
 test "an empty mix grows nothing" { expect frozen(Amounts {}, 50).rock.grains.is_empty() }
+
+// These were taken before a student could plant seeds.
+test "a slide that's left to chance grows cell for cell as it always has" {
+  set_time_limit(2m)
+  (preset, expected) = each((mix.Preset.granite, 543972359), (mix.Preset.gabbro, 339232815))
+  var world = poured(preset, 1)
+  world.advance(10.0, :slow, jet: Jet { place: vec2(120, 250), is_hot: false })
+  world.advance(5.0, :hold, jet: Jet { place: vec2(120, 250), is_hot: true })
+  world.advance(30.0, :fast)
+  expect fingerprint(world.magma.rock) == expected
+}

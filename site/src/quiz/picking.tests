@@ -1,10 +1,12 @@
 import random
-import shading
+import shading { vec2 }
 import ../furnace { Jet, Pace }
 import ../growth/facets { Facets }
 import ../growth/magma { Magma }
 import ../growth/mix
-import ../helpers { ask, cell_at, chilled, cooled, poured, slowly_cooled, survey_of }
+import ../helpers {
+  Heating, ask, cell_at, chilled, cooled, heat_at_random, poured, slowly_cooled, survey_of,
+}
 import ../rules/heat { Heat }
 import ../rules/ingredients { Amounts }
 import ../world { World }
@@ -39,6 +41,50 @@ test "questions are new, fair between A and B, and pinned on their own grains in
   ranks = inclusions.map(round => rank_of(round.question, rock))
   expect ranks.size == 10 and ranks == ranks.sorted()
   expect 8 < asked.count(round => round.question.answer() is :a) < 22
+}
+
+test "the quiz doesn't repeat a pair while there are others" {
+  set_time_limit(120s)
+  var world = cooled(:granite, 1, :slow, 40.0), pairs = Set<(Int, Int)>()
+  while pairs.size < 12 {
+    asked = ask(edit world).question
+    pair: (Int, Int) = (min(asked.a.id, asked.b.id), max(asked.a.id, asked.b.id))
+    expect not pairs.has(pair)
+    pairs.add(pair)
+  }
+}
+
+test "after minutes of heating and cooling at random, the quiz still asks about grains that touch" {
+  set_time_limit(4m)
+  var world = poured(:granite, 1), rng = random.new(each(1, 2))
+  anywhere = Heating {
+    corner: vec2(0, 0),
+    width: slide.width,
+    seconds: [5.0],
+    pace: :slow,
+    torch_chance: 0.6,
+  }
+
+  for _ in 0..40 {
+    heat_at_random(edit world, anywhere, edit rng)
+    world.handle(:ask)
+    if world.quiz.round is some(round) {
+      for candidate in [round.question.a, round.question.b] {
+        expect world.magma.rock.owner(candidate.cell) == candidate.id
+      }
+    }
+
+    world.handle(:choose(:a))
+    world.handle(:close)
+  }
+
+  expect world.quiz.counted > 30
+}
+
+test "the quiz asks about grains that were grown near the ring" {
+  var world = chilled(:granite, 2, 4.0, at: vec2(116, 357))
+  world.handle(:ask)
+  expect world.quiz.round is not none
 }
 
 // Every pair that README.md says may be asked about, found the slow way. framing.tests checks the
@@ -99,7 +145,7 @@ test "wherever grains are grown, every fit pair is asked about before any is rep
 
 test "a pair that's cropped at one contact is still asked about at another" {
   set_time_limit(4m)
-  world = chilled(:gabbro, 8, 15.0, at: shading.vec2(324, 85))
+  world = chilled(:gabbro, 8, 15.0, at: vec2(324, 85))
   expect_every_fit_pair(world, 8)
 }
 
