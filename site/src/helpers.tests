@@ -8,6 +8,7 @@ import ./quiz/quiz { Quiz }
 import ./quiz/round { Round }
 import ./quiz/survey { Survey }
 import ./rules/heat { Heat }
+import ./rules/question { Question }
 import ./rules/rock { Rock }
 import ./rules/slide { Cell }
 import ./world { World }
@@ -113,4 +114,25 @@ pub fn fingerprint(rock: Rock) -> Int {
 
   for number in numbers { mixed = (mixed * 31 + number) % 1_000_000_007 }
   mixed
+}
+
+// The ring cuts across this square, which is a little different for each slide.
+pub fn at_upper_left(random_seed: Int) -> Heating {
+  Heating {
+    corner: vec2(F32(30 + random_seed * 5), 20),
+    width: 120,
+    seconds: [1.0, 2.0, 3.0, 4.0, 5.0, 6.0],
+    fast_chance: 0.15,
+    torch_chance: 0.35,
+  }
+}
+
+// The middle of each cell edge that a question's grains share.
+pub fn contact_of(asked: Question, magma: Magma) -> List<Vec2> {
+  magma.rock.cells_of(asked.a.id).flat_map(cell => {
+    slide.Side.all
+      .filter_map(side => slide.neighbor(cell, side))
+      .filter(other => magma.rock.owners[other] == asked.b.id)
+      .map(other => slide.middle_of_cell(cell).mix(slide.middle_of_cell(other), 0.5))
+  })
 }

@@ -1,16 +1,18 @@
 import random
 import shading { vec2 }
 import ../furnace { Jet, Pace }
-import ../growth/facets { Facets }
 import ../growth/magma { Magma }
 import ../growth/mix
-import ../helpers {
-  Heating, ask, cell_at, chilled, cooled, heat_at_random, poured, slowly_cooled, survey_of,
-}
-import ../rules/heat { Heat }
-import ../rules/ingredients { Amounts }
+import ../helpers { ask, chilled, cooled, poured, slowly_cooled, survey_of }
 import ../world { World }
 import ./clues { Clue }
+import ./fitness { fit_pairs }
+
+// In groups, each of which is about one pair.
+pub fn every_contact(rock: Rock) -> List<List<Question>> {
+  var rng = random.new(1)
+  contacts_of(rock, edit rng)
+}
 
 test "questions are new, fair between A and B, and pinned on their own grains in view" {
   set_time_limit(120s)
@@ -43,6 +45,22 @@ test "questions are new, fair between A and B, and pinned on their own grains in
   expect 8 < asked.count(round => round.question.answer() is :a) < 22
 }
 
+fn column_and_row(cell: Cell) -> Text { "({cell % 384}, {cell / 384})" }
+
+test "a granite's first three questions are these, with the first one's letters here" {
+  set_time_limit(2m)
+  var world = slowly_cooled(:granite), rounds = List<Round>()
+  for _ in 0..3 { rounds.push(ask(edit world)) }
+
+  births = rounds.flat_map(round => [round.question.a.birth, round.question.b.birth])
+  expect births.map(birth => "{birth.mineral.name} at {column_and_row(birth.first_cell)}") == [
+    "plagioclase at (72, 134)", "microcline at (109, 127)", "biotite at (294, 303)",
+    "microcline at (300, 286)", "quartz at (181, 222)", "biotite at (172, 212)",
+  ]
+  expect rounds[0].framing.pins.map(pin => column_and_row(slide.cell_at(pin)))
+    == ["(88, 130)", "(103, 125)"]
+}
+
 test "the quiz doesn't repeat a pair while there are others" {
   set_time_limit(120s)
   var world = cooled(:granite, 1, :slow, 40.0), pairs = Set<(Int, Int)>()
@@ -52,87 +70,6 @@ test "the quiz doesn't repeat a pair while there are others" {
     expect not pairs.has(pair)
     pairs.add(pair)
   }
-}
-
-test "after minutes of heating and cooling at random, the quiz still asks about grains that touch" {
-  set_time_limit(4m)
-  var world = poured(:granite, 1), rng = random.new(each(1, 2))
-  anywhere = Heating {
-    corner: vec2(0, 0),
-    width: slide.width,
-    seconds: [5.0],
-    pace: :slow,
-    torch_chance: 0.6,
-  }
-
-  for _ in 0..40 {
-    heat_at_random(edit world, anywhere, edit rng)
-    world.handle(:ask)
-    if world.quiz.round is some(round) {
-      for candidate in [round.question.a, round.question.b] {
-        expect world.magma.rock.owner(candidate.cell) == candidate.id
-      }
-    }
-
-    world.handle(:choose(:a))
-    world.handle(:close)
-  }
-
-  expect world.quiz.counted > 30
-}
-
-test "the quiz asks about grains that were grown near the ring" {
-  var world = chilled(:granite, 2, 4.0, at: vec2(116, 357))
-  world.handle(:ask)
-  expect world.quiz.round is not none
-}
-
-// Every pair that README.md says may be asked about, found the slow way. framing.tests checks the
-// picture, so this takes the framing's word for that.
-fn fit_pairs(magma: Magma) -> Set<(Int, Int)> {
-  rock = magma.rock
-  survey = survey_of(magma)
-  var pairs = Set<(Int, Int)>()
-  for cell in 0..slide.cell_count {
-    older = rock.owner(cell) else continue
-    for side in Side.all {
-      other = slide.neighbor(cell, side) else continue
-      younger = rock.owner(other) else continue
-      birth = rock.grains[older].birth
-      if birth.tick < rock.grains[younger].birth.tick
-          and not pairs.has((older, younger))
-          and is_in_sight(birth.first_cell)
-          and [older, younger].all(id => rock.grains[id].size > 15)
-          and rock.owners_at(birth.tick)[birth.first_cell] == older
-          and (can_frame(cell, other, survey) or can_frame(other, cell, survey)) {
-        pairs.add((older, younger))
-      }
-    }
-  }
-
-  pairs.retain(((older, younger)) => never_trails(older, younger, rock))
-  pairs
-}
-
-fn can_frame(cell: Cell, other: Cell, survey: Survey) -> Bool {
-  is_in_sight(cell) and Side.all.any(side => {
-    question.ask(survey.rock, cell, side) is some(one)
-      and one.b.cell == other
-      and fitness.frame(one, survey) is not none
-  })
-}
-
-fn is_in_sight(cell: Cell) -> Bool { (slide.middle_of_cell(cell) - slide.center).length() <= 187 }
-
-fn never_trails(older: Int, younger: Int, rock: Rock) -> Bool {
-  for tick in rock.grains[younger].birth.tick..=rock.tick {
-    shown = rock.owners_at(tick)
-    size = shown.count(id => id == older)
-    if size >= 16 { break }
-    if size < shown.count(id => id == younger) { return false }
-  }
-
-  true
 }
 
 test "wherever grains are grown, every fit pair is asked about before any is repeated" {
@@ -161,34 +98,6 @@ fn expect_every_fit_pair(world: World, random_seed: Int) {
   }
 
   expect Set.of(asked.map(round => round.question.pair())) == wanted
-}
-
-// The counts were taken before a pair had to be drawn meeting, with a place for each letter.
-test "a ready-made mix on Slow or Fast loses under one pair in twenty to the picture" {
-  set_time_limit(4m)
-  (preset, random_seed, pace, before) = each(
-    (mix.Preset.granite, 1, Pace.slow, 901),
-    (mix.Preset.granite, 1, Pace.fast, 1350),
-    (mix.Preset.pegmatite, 1, Pace.slow, 328),
-    (mix.Preset.pegmatite, 1, Pace.fast, 368),
-    (mix.Preset.diorite, 1, Pace.slow, 792),
-    (mix.Preset.diorite, 1, Pace.fast, 1270),
-    (mix.Preset.gabbro, 1, Pace.slow, 595),
-    (mix.Preset.gabbro, 1, Pace.fast, 1040),
-    // This one has many grains that only just show inside the ring.
-    (mix.Preset.pegmatite, 66, Pace.slow, 322),
-  )
-  world = cooled(preset, random_seed, pace, if pace is :slow { 140.0 } else { 35.0 })
-  survey = survey_of(world.magma)
-  var rng = random.new(1), pairs = Set<Pair>()
-  for group in contacts_of(survey.rock, edit rng) {
-    if fitness.older_leads(group[0], survey)
-        and group.any(one => fitness.frame(one, survey) is not none) {
-      pairs.add(group[0].pair())
-    }
-  }
-
-  expect pairs.size * 20 > before * 19
 }
 
 // README.md's rules for the order and the score, the plain way. A pair is (older, younger), and
@@ -280,95 +189,7 @@ test "the order and the score follow a plain model, while pairs grow and melt be
     or 0 < world.quiz.right < world.quiz.counted < student.first_answers.size
 }
 
-// Two strips of quartz, of 20 cells each. The upper one is older, and has just its first cell when
-// the lower begins. That one is two cells thick, or the older would be drawn over it.
-fn two_strips(left: Int = 170) -> Rock {
-  var rock = Rock(Amounts { silica: 1000 })
-  for start in [cell_at(left, 198), cell_at(left, 199)] {
-    rock.advance_clock()
-    expect rock.start(:quartz, start, Heat(700))
-  }
-
-  rock.advance_clock()
-  for step in 1..20 {
-    expect rock.grow(0, cell_at(left + step, 198), Heat(700))
-    expect rock.grow(1, cell_at(left + step % 10, 199 + step / 10), Heat(700))
-  }
-
-  rock
-}
-
-fn has_question(rock: Rock) -> Bool {
-  var rng = random.new(1), crystals = List<Crystal>()
-  for grain in rock.grains {
-    facets = Facets(:quartz, slide.middle_of_cell(grain.birth.first_cell), edit rng)
-
-    // A grain is drawn only as far as its crystal has reached, so each is grown alone in a melt.
-    var alone = Rock(Amounts { silica: 2000 })
-    expect alone.start(:quartz, grain.birth.first_cell, Heat(700))
-    var crystal = Crystal(0, facets, alone)
-    crystal.grow(edit alone, Heat(700), 20.0)
-    crystals.push(crystal)
-  }
-
-  pick(rock, crystals, [], Map(), edit rng) is not none
-}
-
-test "there's no question whose replay would show the wrong grain first" {
-  var rock = two_strips()
-  expect has_question(rock)
-
-  // All that's left of the older grain is now younger than the other's first cell.
-  expect rock.melt(cell_at(170, 198), Heat(800))
-  expect not has_question(rock)
-
-  // Growing back doesn't restore the record.
-  expect rock.grow(0, cell_at(170, 198), Heat(700))
-  expect not has_question(rock)
-}
-
-test "there's no question whose replay would keep the older grain too small to see" {
-  var rock = two_strips()
-  for step in 1..20 { expect rock.melt(cell_at(170 + step, 198), Heat(800)) }
-  rock.advance_clock()
-  for step in 1..20 { expect rock.grow(0, cell_at(170 + step, 198), Heat(700)) }
-
-  // The record has the younger grain full grown, beside one cell of the older.
-  shown = rock.owners_at(rock.tick - 1)
-  expect (shown.count(id => id == 0), shown.count(id => id == 1)) == (1, 20)
-  expect not has_question(rock)
-}
-
-test "there's no question whose older grain began out of sight, behind the ring" {
-  expect has_question(two_strips(left: 6))
-  expect not has_question(two_strips(left: 0))
-}
-
-test "the younger grain may have lost its first cell, but neither may be a speck" {
-  var rock = two_strips()
-  for step in 0..4 { expect rock.melt(cell_at(170 + step, 199), Heat(800)) }
-  expect has_question(rock)
-  expect rock.melt(cell_at(174, 199), Heat(800))
-  expect not has_question(rock)
-}
-
 test "the search for a question visits every cell" {
   visited = List.filled_by(slide.cell_count, turn => turn * stride % slide.cell_count)
   expect Set.of(visited).size == slide.cell_count
-}
-
-fn column_and_row(cell: Cell) -> Text { "({cell % 384}, {cell / 384})" }
-
-test "a granite's first three questions are these, with the first one's letters here" {
-  set_time_limit(2m)
-  var world = slowly_cooled(:granite), rounds = List<Round>()
-  for _ in 0..3 { rounds.push(ask(edit world)) }
-
-  births = rounds.flat_map(round => [round.question.a.birth, round.question.b.birth])
-  expect births.map(birth => "{birth.mineral.name} at {column_and_row(birth.first_cell)}") == [
-    "plagioclase at (72, 134)", "microcline at (109, 127)", "biotite at (294, 303)",
-    "microcline at (300, 286)", "quartz at (181, 222)", "biotite at (172, 212)",
-  ]
-  expect rounds[0].framing.pins.map(pin => column_and_row(slide.cell_at(pin)))
-    == ["(88, 130)", "(103, 125)"]
 }

@@ -1,10 +1,6 @@
-import random
 import shading { vec2 }
 import ../furnace { Jet }
-import ../growth/mix
-import ../helpers {
-  Heating, ask, cell_at, cooled, grain_begun_at, heat_at_random, poured, slowly_cooled,
-}
+import ../helpers { ask, cell_at, cooled, grain_begun_at, poured, slowly_cooled }
 import ../page/caption
 import ../rules/heat { Heat }
 import ../rules/ingredients { Amounts }
@@ -31,42 +27,6 @@ test "a replay shows neither grain, then the answer, and ends with the rock as i
 
   expect appeared.size == 2 and appeared[0] == asked.candidate(asked.answer()).id
   expect rock.owners_at(replay.ticks[899]) == rock.owners
-}
-
-test "however the slide was heated, a replay never has the younger grain visible before the older" {
-  set_time_limit(4m)
-  random_seed = each(0..4)
-  var world = poured(mix.Preset.all[random_seed], random_seed)
-  var rng = random.new(random_seed)
-  var asked = 0
-  near_middle = Heating {
-    corner: slide.center,
-    width: 60,
-    seconds: [2.0, 3.0, 4.0, 5.0, 6.0],
-    torch_chance: 0.35,
-  }
-
-  for _ in 0..30 {
-    heat_at_random(edit world, near_middle, edit rng)
-    for _ in 0..3 {
-      world.handle(:ask)
-      pair = world.quiz.round?.question else continue
-      asked += 1
-      rock = world.magma.rock
-      older = pair.candidate(pair.answer())
-      younger = if pair.answer() is :a { pair.b } else { pair.a }
-
-      // A grain of one cell isn't drawn, one of three barely is, and one of sixteen is plain.
-      ticks = rock.cells_of(younger.id).map(cell => rock.set_at[cell]).sorted()
-      for size in [3, 16] {
-        expect rock.owners_at(ticks[size - 1]).count(shown => shown == older.id) >= size
-      }
-    }
-
-    world.handle(:close)
-  }
-
-  expect asked > 30
 }
 
 test "the record gives back the slide as it was, apart from what has melted since" {
