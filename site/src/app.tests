@@ -15,6 +15,11 @@ fn open_lab() -> BrowserTab {
   tab
 }
 
+fn caption_of(tab: BrowserTab) -> Text {
+  [caption] = tab.texts(css("figcaption")) else panic("there's one caption")
+  caption
+}
+
 fn develop(tab: BrowserTab) {
   tab.set_gpu_drawing(true)
   wait(500ms)
@@ -139,7 +144,7 @@ test "each mineral is drawn where the caption says it is" {
   for index, color in colors {
     tab.point_at(canvas, F64(86 + index % 7 * 38), F64(86 + index / 7 * 38))
     wait(250ms)
-    name = tab.texts(css("figcaption"))[0].cut(',').0
+    name = caption_of(tab).cut(',').0
     if suits(color, name) { seen.push(name) }
   }
 
@@ -213,11 +218,17 @@ test "dragging the ring turns its arrow and the filters, which then stay put" {
   expect not is_colorful(tab.color_at(canvas, 334.0, 65.0))
 }
 
+// Where a letter's middle is on the canvas.
+fn middle_of_letter(tab: BrowserTab, letter: Str) -> (F64, F64) {
+  (pin, frame) = (tab.bounding_box("Grain {letter}"), tab.bounding_box(canvas))
+  (pin.x + pin.width / 2.0 - frame.x, pin.y + pin.height / 2.0 - frame.y)
+}
+
 // The colors along a line from a grain's letter to the right.
 fn colors_from_pin(tab: BrowserTab, letter: Str) -> List<TestColor> {
-  (pin, frame) = (tab.bounding_box("Grain {letter}"), tab.bounding_box(canvas))
-  (x, y) = (pin.x + pin.width / 2.0 - frame.x, pin.y + pin.height / 2.0 - frame.y)
-  List.filled_by(100, step => tab.color_at(canvas, min(x + F64(step), frame.width - 1.0), y))
+  (x, y) = middle_of_letter(tab, letter)
+  last = tab.bounding_box(canvas).width - 1.0
+  List.filled_by(100, step => tab.color_at(canvas, min(x + F64(step), last), y))
 }
 
 fn expect_letters_inside_their_outlines(tab: BrowserTab) {
@@ -272,7 +283,7 @@ test "a question's letters are inside their outlines, the rest is dim, and an an
   tab.click("Grain B")
   develop(tab)
   expect not is_contact_marked(tab)
-  expect tab.has_text(css("figcaption"), "Replaying the record: ")
+  expect caption_of(tab).contains("Replaying the record: ")
   expect whole_slide(tab).count(color => color.r > color.g + 25 and color.b < 40) > 24
   wait(9s)
   develop(tab)
@@ -372,7 +383,7 @@ test "pure silica becomes all quartz, which leaves one unit in thirteen" {
   wait(45s)
   expect tab.texts(css(".share")) == ["0%", "0%", "0%", "0%", "0%", "0%", "0%", "100%"]
   expect tab.is_visible("Si 7%") and tab.is_visible("500 °C")
-  expect tab.has_text(css("figcaption"), "You've made quartzolite")
+  expect caption_of(tab).contains("You've made quartzolite")
 }
 
 test "a gabbro without its soda is named for the quartz and olivine in its chart" {
@@ -383,7 +394,7 @@ test "a gabbro without its soda is named for the quartz and olivine in its chart
   tab.click("Pour this mix")
   wait(135s)
   expect tab.texts(css(".share")) == ["27%", "0%", "0%", "0%", "0%", "1%", "0%", "56%"]
-  expect tab.has_text(css("figcaption"), "You've made a rock of quartz and olivine, with")
+  expect caption_of(tab).contains("You've made a rock of quartz and olivine, with")
 
   // So long a name takes a third line on a small phone, which mustn't spill over the controls.
   tab.resize(320, 640)
@@ -400,7 +411,7 @@ test "the quiz marks each answer by the times that it then shows, and keeps the 
     wait(500ms)
     tab.point_at(canvas, tab.bounding_box(canvas).width / 2.0, 50.0)
     wait(250ms)
-    expect tab.texts(css("figcaption")) == ["Which began first, A or B?"]
+    expect caption_of(tab) == "Which began first, A or B?"
     expect tab.count(css(".candidate small")) == 0 and tab.count(css(".first")) == 0
 
     tab.click("Grain A")
@@ -436,6 +447,7 @@ fn grow_pegmatite(tab: BrowserTab) {
 }
 
 const guess_line = "The shapes can't settle this one, so it doesn't count."
+
 const prompt = "Look for a grain's own flat faces, or for one grain inside the other."
 
 test "a guess and a pair that's been answered each say so, and don't count, until a new melt" {
@@ -472,7 +484,7 @@ test "a guess and a pair that's been answered each say so, and don't count, unti
       css(".quiz p"),
       if is_right { "Right, A began first." } else { "No, B began first." },
     )
-    expect tab.has_text(css("figcaption"), "Replaying the record: ")
+    expect caption_of(tab).contains("Replaying the record: ")
     counted = marks.values().filter_map(mark => mark)
     expect tab.texts(css(".score")).first()
       == if counted.is_empty() { none } else { "{counted.count(mark => mark)} of {counted.size}" }
@@ -493,14 +505,13 @@ test "a guess and a pair that's been answered each say so, and don't count, unti
 // A letter hides the slide under it, so this points just beyond each of its four sides, and gives
 // the caption that comes up most.
 fn caption_at_pin(tab: BrowserTab, letter: Str) -> Text {
-  (pin, frame) = (tab.bounding_box("Grain {letter}"), tab.bounding_box(canvas))
-  (x, y) = (pin.x + pin.width / 2.0 - frame.x, pin.y + pin.height / 2.0 - frame.y)
-  gap = pin.width / 2.0 + 2.0
+  (x, y) = middle_of_letter(tab, letter)
+  gap = tab.bounding_box("Grain {letter}").width / 2.0 + 2.0
   var seen = List<Text>()
   for (across, down) in [(gap, 0.0), (-gap, 0.0), (0.0, gap), (0.0, -gap)] {
     tab.point_at(canvas, x + across, y + down)
     wait(250ms)
-    seen.append(tab.texts(css("figcaption")))
+    seen.push(caption_of(tab))
   }
 
   seen.max_by(words => seen.count(other => other == words)) else panic("there's a caption")
@@ -546,7 +557,7 @@ test "the slide waits for the quiz, which can be replayed only after an answer" 
 
   tab.click("Grain B")
   wait(10s)
-  expect tab.texts(css("figcaption")) == ["The slide waits until you're done with the quiz."]
+  expect caption_of(tab) == "The slide waits until you're done with the quiz."
 
   // A second choice changes neither the verdict nor the score.
   marked = tab.texts(css(".quiz"))
@@ -555,12 +566,12 @@ test "the slide waits for the quiz, which can be replayed only after an answer" 
   expect tab.texts(css(".quiz")) == marked
   tab.click("Replay")
   wait(500ms)
-  expect tab.has_text(css("figcaption"), "Replaying the record: ") and figures(tab) == paused
+  expect caption_of(tab).contains("Replaying the record: ") and figures(tab) == paused
 
   tab.click("Done")
   wait(2s)
   expect tab.count(css(".pin")) == 0 and tab.has_text(css(".score"), " of 1")
-  expect figures(tab)[0] != paused[0] and not tab.has_text(css("figcaption"), "Replaying")
+  expect figures(tab)[0] != paused[0] and not caption_of(tab).contains("Replaying")
 }
 
 test "a second click on Ask me doesn't answer the question that the first one opened" {
@@ -585,6 +596,7 @@ fn quiz_buttons(tab: BrowserTab) -> Map<Text, BoundingBox> {
     places[labels[index].cut(' ').0.replace("Next", "Ask")] = box
   }
 
+  expect places.size == labels.size
   places
 }
 
@@ -606,9 +618,6 @@ test "pressing one of the quiz's buttons never puts another in its place" {
   expect tab.has_text(css(".score"), " of 2")
 }
 
-// Where the quiz's five buttons are, with Hint or Replay as the third.
-fn button_places(tab: BrowserTab) -> List<BoundingBox> { tab.bounding_boxes(css(".quiz button")) }
-
 test "a hint names its kind of clue, lasts for one question, and moves no button" {
   set_time_limit(8m)
   hints = [
@@ -622,13 +631,13 @@ test "a hint names its kind of clue, lasts for one question, and moves no button
   wait(500ms)
   tab.scroll_by(css(".quiz"), 0.0, 2000.0)
   wait(500ms)
-  places = button_places(tab)
+  places = quiz_buttons(tab).values()
   for number in 0..4 {
-    expect not hints.any(hint => tab.is_visible(hint)) and button_places(tab) == places
+    expect not hints.any(hint => tab.is_visible(hint)) and quiz_buttons(tab).values() == places
     tab.press_in("Hint", "enter")
     wait(500ms)
     expect tab.texts(css(".quiz p")) == [hints[number % 2]] and tab.is_focused("Hint")
-    expect button_places(tab) == places
+    expect quiz_buttons(tab).values() == places
 
     tab.press_in(css(".candidate", text: "AOutlined in yellow"), "enter")
     wait(500ms)
@@ -636,7 +645,7 @@ test "a hint names its kind of clue, lasts for one question, and moves no button
       css(".quiz p"),
       ["'s own flat faces.", " is mostly enclosed by "][number % 2],
     )
-    expect not tab.is_visible("Hint") and button_places(tab) == places
+    expect not tab.is_visible("Hint") and quiz_buttons(tab).values() == places
     expect tab.has_text(css(".score"), " of {number + 1}")
     tab.press_in("Next pair", "enter")
     wait(500ms)
@@ -765,7 +774,7 @@ test "a quench lasts only until the next melt is poured" {
   tab = open_unlit()
   tab.click("Quench")
   wait(4s)
-  expect tab.has_text(css("figcaption"), "You've made volcanic glass")
+  expect caption_of(tab).contains("You've made volcanic glass")
   tab.click("Gabbro")
   wait(1s)
   expect tab.attribute("Slow", "aria-pressed") == "true" and tab.is_visible("1,180 °C")
@@ -791,7 +800,7 @@ test "a student whose slide has frozen with nothing to ask about is told to pour
   wait(500ms)
   tab.click("Quench")
   wait(4s)
-  expect tab.has_text(css("figcaption"), "volcanic glass, with 0 grains. Try the quiz")
+  expect caption_of(tab).contains("volcanic glass, with 0 grains. Try the quiz")
   tab.click("Ask me")
   wait(1s)
   expect tab.has_text(css("body"), "pour a new melt")
@@ -853,8 +862,6 @@ test "every control shows when the keyboard reaches it, in either direction and 
   }
 }
 
-fn caption_of(tab: BrowserTab) -> Text { tab.texts(css("figcaption"))[0] }
-
 // Where a cell's column or row is on the canvas, when the whole slide shows.
 fn pixel_of(tab: BrowserTab, position: Int) -> F64 {
   (1.0 + (F64(position) + 0.5 - 192.0) / 192.0 * 0.91) * tab.bounding_box(canvas).width / 2.0
@@ -882,6 +889,7 @@ fn prepare_gabbro(tab: BrowserTab) {
 }
 
 const seed_hint = "Press on the melt to plant a seed. Drag the ring to turn the filters."
+
 const planted_olivine = "Planted olivine at 1,175 °C."
 
 test "a drag plants one seed where it began, and a tap within one frame plants another" {
